@@ -1,0 +1,22 @@
+# Notes
+
+## Open questions about the spec
+- **How small is "small", and how flat is "nearly flat"?** A hole's size is the greatest distance
+  between two corners of its rim, and the default limit is 5. STL has no units, so that's 5 mm for a
+  model in millimetres. The rim may stray from its plane by a tenth of that size. Both are options.
+- **Is every enclosed surface a cavity?** A part that a student buried wholly inside another looks
+  just like a cavity whose faces are inside out. It's taken for a cavity, and the report says so.
+- **What if the file is longer than its count says?** If the count is 0, or the extra bytes are a
+  whole number of triangles, the count is taken to be wrong and they're read. Otherwise they're
+  ignored. The report says which happened.
+
+## Rules that must always hold
+1. A surface is called closed only when every edge belongs to exactly two triangles running in
+   opposite directions.
+2. Every edge that still prevents printing is reported.
+3. Holes above the chosen size stay open.
+4. A truncated file yields all its complete triangles, and is reported as truncated.
+5. A closed solid comes out facing outward, and an enclosed cavity stays hollow.
+6. Mending doesn't reshape my model: no corner moves further than the tolerance, and a sound model
+   keeps its triangles.
+7. My original file is never changed, and the repaired one is never left half written.
