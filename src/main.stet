@@ -1,0 +1,59 @@
+// mesh-mender INPUT OUTPUT
+//
+// Reads a binary STL file, writes a repaired one, and prints what it did and what's still wrong.
+import cli
+import io
+import system
+import ./report
+import ./stl
+
+// Repairs a binary STL file for 3D printing, and reports any edges that still prevent it.
+data Options {
+  input: cli.File,   // the binary STL file to read
+  output: cli.File,  // where to write the repaired file
+}
+
+Options is cli.Cli { input as "INPUT", output as "OUTPUT" }
+
+const exit_printable: u8 = 0
+const exit_needs_attention: u8 = 1
+const exit_bad_input: u8 = 2
+const exit_not_written: u8 = 3
+
+data Failure { exit_code: u8, message: Text }
+
+fn read_model(options: Options) -> stl.Model {
+  bytes = io.read(options.input.path()) catch e {
+    fail Failure { exit_code: exit_bad_input, message: "{e}" }
+  }
+
+  stl.read(bytes) catch e {
+    fail Failure { exit_code: exit_bad_input, message: "{e.message}" }
+  }
+}
+
+fn save(options: Options, bytes: [u8]) {
+  {
+    if io.is_same_file(options.input.path(), options.output.path()) {
+      fail Failure { exit_code: exit_bad_input, message: "OUTPUT would overwrite INPUT" }
+    }
+
+    io.save(options.output.path(), bytes)
+  } catch io.Error(e) {
+    fail Failure { exit_code: exit_not_written, message: "{e}" }
+  }
+}
+
+fn run(options: Options) -> u8 {
+  model = read_model(options)
+  save(options, stl.write(model.header, model.triangles))
+  Console.print(report.describe_input(model))
+  if model.length is :truncated { exit_needs_attention } else { exit_printable }
+}
+
+fn main() -> u8 {
+  options = cli.read<Options>("mesh-mender") catch e { return cli.report(e) }
+  run(options) catch failure {
+    io.report(failure.exit_code, "mesh-mender: {system.unquoted_line(failure.message)}")
+  }
+}

@@ -1,0 +1,66 @@
+// These tests run the real main on a simulated machine.
+import server/scenarios {
+  CommandResult, check_all_or_nothing, check_concurrent, read_file_bytes, run_command, write_file,
+}
+import ./samples { cube, file_of }
+
+// Runs a test's commands on a machine where in.stl holds these bytes.
+fn with_input(bytes: [u8], scene: fn()) {
+  scenarios.run(main, autostart: false, () => {
+    write_file("in.stl", bytes)
+    scene()
+  })
+}
+
+test "a sound model is written as it came" with scenarios {
+  bytes = file_of(cube(0.0, 10.0))
+  with_input(bytes, () => {
+    expect run_command("in.stl out.stl") == CommandResult { stdout: "Read 12 triangles.\n" }
+    expect read_file_bytes("out.stl") == bytes
+  })
+}
+
+test "a truncated file is reported, and its complete triangles are written" with scenarios {
+  with_input(file_of(cube(0.0, 10.0))[..84 + 50 * 10 + 49], () => {
+    result = run_command("in.stl out.stl")
+    expect result.exit_code == 1
+    expect result.stdout.starts_with("Read 10 triangles. The file is truncated: its count says 12.")
+    expect read_file_bytes("out.stl") == file_of(cube(0.0, 10.0)[..10])
+  })
+}
+
+fn refusal(exit_code: u8, message: Str) -> CommandResult {
+  CommandResult { exit_code, stderr: "mesh-mender: {message}\n" }
+}
+
+test "nothing is written if the input can't be read" with scenarios {
+  with_input("solid", () => {
+    expect run_command("x out.stl") == refusal(2, "\"x\": no such file or folder")
+    expect run_command("in.stl out.stl")
+      == refusal(2, "the file is truncated before its first triangle, or isn't binary STL")
+    expect read_file_bytes("out.stl") is none
+  })
+}
+
+test "the input is never overwritten, and a failed write is reported" with scenarios {
+  bytes = copy file_of(cube(0.0, 10.0))[..200]
+  with_input(bytes, () => {
+    expect run_command("in.stl ./in.stl") == refusal(2, "OUTPUT would overwrite INPUT")
+    expect run_command("in.stl no/out.stl") == refusal(3, "\"no/out.stl\": no such file or folder")
+    expect read_file_bytes("in.stl") == bytes
+  })
+}
+
+test "whatever fails, the output is the old file or the new one" with scenarios {
+  with_input(file_of(cube(0.0, 10.0)), () => {
+    write_file("out.stl", "an earlier repair")
+    check_all_or_nothing("in.stl out.stl")
+  })
+}
+
+test "two runs with one output act as if one ran after the other" with scenarios {
+  with_input(file_of(cube(0.0, 10.0)), () => {
+    write_file("other.stl", file_of(cube(0.0, 20.0)))
+    check_concurrent("in.stl out.stl", "other.stl out.stl")
+  })
+}

@@ -1,0 +1,30 @@
+// Models for the tests to damage and mend.
+import vectors { vec3 }
+import ./stl
+import ./triangles { Point, Triangle, Vector }
+
+pub fn point(x: F64, y: F64, z: F64) -> Point { Point.near(vec3(x, y, z)) }
+
+pub fn quad(a: Point, b: Point, c: Point, d: Point) -> List<Triangle> {
+  [Triangle { a, b, c }, Triangle { a, b: c, c: d }]
+}
+
+// Faces outward. There are two triangles each for the top, bottom, front, back, left and right.
+pub fn block(low: Vector, high: Vector) -> List<Triangle> {
+  p = List.filled_by(
+    8,
+    i => point(
+      if (i & 1) == 0 { low.x } else { high.x },
+      if (i & 2) == 0 { low.y } else { high.y },
+      if (i & 4) == 0 { low.z } else { high.z },
+    ),
+  )
+  sides = [(4, 5, 7, 6), (0, 2, 3, 1), (0, 1, 5, 4), (2, 6, 7, 3), (0, 4, 6, 2), (1, 3, 7, 5)]
+  sides.flat_map(((a, b, c, d)) => quad(p[a], p[b], p[c], p[d]))
+}
+
+pub fn cube(low: F64, high: F64) -> List<Triangle> {
+  block(vec3(low, low, low), vec3(high, high, high))
+}
+
+pub fn file_of(triangles: [Triangle]) -> List<u8> { stl.write(List.filled(80, u8(' ')), triangles) }

@@ -1,0 +1,28 @@
+// Separate triangles, as an STL file lists them.
+import vectors { Vec3, vec3 }
+
+pub type Vector = Vec3<F64>
+
+// Each coordinate is the bits of a 32-bit float, so points compare exactly and can be keys.
+pub data Point { x: u32, y: u32, z: u32 }
+
+// Seen from outside, the corners run counterclockwise. Some programs keep a color in `attribute`.
+pub data Triangle { a: Point, b: Point, c: Point, attribute: u16 = 0 }
+
+// Rounds a position to the precision of an STL file.
+pub fn Point.near(position: Vector) -> Point {
+  rounded = position.to_f32()
+  Point { x: rounded.x.bits(), y: rounded.y.bits(), z: rounded.z.bits() }
+}
+
+pub fn Point.position(self) -> Vector {
+  vec3(F32.from_bits(@x), F32.from_bits(@y), F32.from_bits(@z)).to_f64()
+}
+
+// Points to the triangle's outside, and is as long as the triangle's area.
+pub fn area_vector(a: Vector, b: Vector, c: Vector) -> Vector { (b - a).cross(c - a).scale(0.5) }
+
+// This is zero if the triangle has no area.
+pub fn Triangle.normal(self) -> Vector {
+  area_vector(@a.position(), @b.position(), @c.position()).normalize_or_zero()
+}

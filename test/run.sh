@@ -1,0 +1,30 @@
+#!/bin/sh
+# Tests the exit codes of the built program, $PROGRAM, on real files. It runs in an empty folder.
+set -eu
+
+# Runs a command, saves what it prints in the file out, and checks its exit code and its words.
+expect() {
+  expected_code=$1
+  expected_text=$2
+  shift 2
+  code=0
+  "$@" > out 2>&1 || code=$?
+  if [ "$code" != "$expected_code" ] || ! grep -qF -- "$expected_text" out; then
+    echo "$*: expected $expected_code and '$expected_text', but got $code: $(cat out)"
+    exit 1
+  fi
+}
+
+expect 0 usage "$PROGRAM" --help
+expect 2 'no such file or folder' "$PROGRAM" missing.stl out.stl
+
+# A header whose count is 5, with nothing after it.
+printf '%80s\005\000\000\000' '' > cut.stl
+cp cut.stl original.stl
+expect 1 truncated "$PROGRAM" cut.stl out.stl
+
+ln -s cut.stl symbolic.stl
+ln cut.stl hard.stl
+expect 2 'would overwrite' "$PROGRAM" cut.stl symbolic.stl
+expect 2 'would overwrite' "$PROGRAM" cut.stl hard.stl
+cmp cut.stl original.stl
