@@ -4,6 +4,7 @@
 import cli
 import io
 import system
+import ./inspection
 import ./report
 import ./stl
 
@@ -48,7 +49,13 @@ fn run(options: Options) -> u8 {
   model = read_model(options)
   save(options, stl.write(model.header, model.triangles))
   Console.print(report.describe_input(model))
-  if model.length is :truncated { exit_needs_attention } else { exit_printable }
+  bad_edges = inspection.find_bad_edges(model.triangles)
+  for line in report.describe_edges(bad_edges) { Console.print(line) }
+  if model.length is :truncated or not bad_edges.is_empty() {
+    exit_needs_attention
+  } else {
+    exit_printable
+  }
 }
 
 fn main() -> u8 {

@@ -29,6 +29,19 @@ test "a truncated file is reported, and its complete triangles are written" with
   })
 }
 
+test "the edges that prevent printing are listed" with scenarios {
+  with_input(file_of(cube(0.0, 10.5)[1..]), () => {
+    result = run_command("in.stl out.stl")
+    expect result.exit_code == 1
+    expect result.stdout.contains("""
+      Edges that prevent printing:
+        (0, 0, 10.5) to (10.5, 10.5, 10.5): open
+        (10.5, 0, 10.5) to (0, 0, 10.5): open
+        (10.5, 10.5, 10.5) to (10.5, 0, 10.5): open
+      """)
+  })
+}
+
 fn refusal(exit_code: u8, message: Str) -> CommandResult {
   CommandResult { exit_code, stderr: "mesh-mender: {message}\n" }
 }

@@ -1,5 +1,7 @@
 // Words the report.
+import ./inspection { BadEdges }
 import ./stl
+import ./triangles { Point }
 
 pub fn describe_input(model: stl.Model) -> Text {
   found = model.triangles.size.with_noun("triangle", "triangles")
@@ -10,4 +12,19 @@ pub fn describe_input(model: stl.Model) -> Text {
     :count_too_low => "Read {found}, though the file's count says {count}."
     :trailing_bytes(size) => "Read {found}, and ignored {size.with_noun("byte", "bytes")} more."
   }
+}
+
+pub fn describe_edges(bad_edges: BadEdges) -> List<Text> {
+  if bad_edges.is_empty() { return [] }
+
+  var lines: List<Text> = ["Edges that prevent printing:"]
+  for edge, uses in bad_edges {
+    lines.push("  {coordinates(edge.from)} to {coordinates(edge.to)}: {uses.fault().label}")
+  }
+
+  lines
+}
+
+fn coordinates(point: Point) -> Text {
+  "({F32.from_bits(point.x)}, {F32.from_bits(point.y)}, {F32.from_bits(point.z)})"
 }

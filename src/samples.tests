@@ -28,3 +28,7 @@ pub fn cube(low: F64, high: F64) -> List<Triangle> {
 }
 
 pub fn file_of(triangles: [Triangle]) -> List<u8> { stl.write(List.filled(80, u8(' ')), triangles) }
+
+pub fn turned(triangle: Triangle) -> Triangle {
+  Triangle { ..triangle, b: triangle.c, c: triangle.b }
+}
