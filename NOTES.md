@@ -20,3 +20,11 @@
 6. Mending doesn't reshape my model: no corner moves further than the tolerance, and a sound model
    keeps its triangles.
 7. My original file is never changed, and the repaired one is never left half written.
+
+## Other rules
+- Stored normals are ignored, and written afresh from the order of the corners. The header and each
+  triangle's attribute bytes are kept. A coordinate of -0 is written as 0.
+- A triangle is dropped if it has a coordinate that isn't finite, has two corners in one place, or
+  repeats an earlier one. One whose three different corners lie in a line is kept.
+- Of two triangles that lie back to back, the later is dropped, unless the model would still have an
+  edge with more than two triangles. Then all such pairs stay, as they may be walls of touching parts.

@@ -4,7 +4,7 @@
 import cli
 import io
 import system
-import ./inspection
+import ./mend
 import ./report
 import ./stl
 
@@ -47,15 +47,12 @@ fn save(options: Options, bytes: [u8]) {
 
 fn run(options: Options) -> u8 {
   model = read_model(options)
-  save(options, stl.write(model.header, model.triangles))
-  Console.print(report.describe_input(model))
-  bad_edges = inspection.find_bad_edges(model.triangles)
-  for line in report.describe_edges(bad_edges) { Console.print(line) }
-  if model.length is :truncated or not bad_edges.is_empty() {
-    exit_needs_attention
-  } else {
-    exit_printable
-  }
+  mended = mend.mend(model.triangles)
+  save(options, stl.write(model.header, mended.triangles))
+  for line in report.lines(model, mended) { Console.print(line) }
+
+  is_ready = mended.is_printable() and model.length is not :truncated
+  if is_ready { exit_printable } else { exit_needs_attention }
 }
 
 fn main() -> u8 {

@@ -15,7 +15,14 @@ fn with_input(bytes: [u8], scene: fn()) {
 test "a sound model is written as it came" with scenarios {
   bytes = file_of(cube(0.0, 10.0))
   with_input(bytes, () => {
-    expect run_command("in.stl out.stl") == CommandResult { stdout: "Read 12 triangles.\n" }
+    expect run_command("in.stl out.stl") == CommandResult {
+      stdout: """
+        Read 12 triangles.
+        Wrote 12 triangles. Ready to print.
+
+        """,
+    }
+
     expect read_file_bytes("out.stl") == bytes
   })
 }
@@ -39,6 +46,20 @@ test "the edges that prevent printing are listed" with scenarios {
         (10.5, 0, 10.5) to (0, 0, 10.5): open
         (10.5, 10.5, 10.5) to (10.5, 0, 10.5): open
       """)
+  })
+}
+
+test "a model with no usable triangle isn't ready to print" with scenarios {
+  with_input(file_of(cube(1.0, 1.0)), () => {
+    expect run_command("in.stl out.stl") == CommandResult {
+      exit_code: 1,
+      stdout: """
+        Read 12 triangles.
+        Dropped 12 triangles with two corners in one place.
+        Wrote 0 triangles. Not ready to print: the model is empty.
+
+        """,
+    }
   })
 }
 

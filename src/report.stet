@@ -1,10 +1,20 @@
 // Words the report.
 import ./inspection { BadEdges }
+import ./mend { Mended }
 import ./stl
 import ./triangles { Point }
 
-pub fn describe_input(model: stl.Model) -> Text {
-  found = model.triangles.size.with_noun("triangle", "triangles")
+// The verdict comes last, where it's still on the screen after a long list.
+pub fn lines(model: stl.Model, mended: Mended) -> List<Text> {
+  var all: List<Text> = [describe_input(model)]
+  all += describe_repairs(mended)
+  all += describe_edges(mended.bad_edges)
+  all.push("Wrote {triangle_count(mended.triangles.size)}. {verdict(model, mended)}")
+  all
+}
+
+fn describe_input(model: stl.Model) -> Text {
+  found = triangle_count(model.triangles.size)
   count = Int(model.count).with_commas()
   match model.length {
     :matches => "Read {found}."
@@ -14,16 +24,41 @@ pub fn describe_input(model: stl.Model) -> Text {
   }
 }
 
-pub fn describe_edges(bad_edges: BadEdges) -> List<Text> {
-  if bad_edges.is_empty() { return [] }
-
-  var lines: List<Text> = ["Edges that prevent printing:"]
-  for edge, uses in bad_edges {
-    lines.push("  {coordinates(edge.from)} to {coordinates(edge.to)}: {uses.fault().label}")
+fn describe_repairs(mended: Mended) -> List<Text> {
+  var repairs = List<Text>()
+  for (count, reason) in [
+    (mended.dropped.not_finite, "with a coordinate that isn't a finite number"),
+    (mended.dropped.collapsed, "with two corners in one place"),
+    (mended.dropped.repeated, "that repeated another"),
+  ] {
+    if count > 0 { repairs.push("Dropped {triangle_count(count)} {reason}.") }
   }
 
-  lines
+  repairs
 }
+
+fn describe_edges(bad_edges: BadEdges) -> List<Text> {
+  section("Edges that prevent printing:", bad_edges.map((edge, uses) => {
+    "{coordinates(edge.from)} to {coordinates(edge.to)}: {uses.fault().label}"
+  }))
+}
+
+fn verdict(model: stl.Model, mended: Mended) -> Text {
+  if not mended.is_printable() { return "Not ready to print: {obstacle(mended)}." }
+  if model.length is :truncated { return "Closed, but part of the model may be missing." }
+  "Ready to print."
+}
+
+fn obstacle(mended: Mended) -> Text {
+  if mended.triangles.is_empty() { return "the model is empty" }
+  mended.bad_edges.size.with_noun("bad edge", "bad edges")
+}
+
+fn section(title: Text, items: [Text]) -> List<Text> {
+  if items.is_empty() { [] } else { [title] + items.map(item => "  {item}") }
+}
+
+fn triangle_count(count: Int) -> Text { count.with_noun("triangle", "triangles") }
 
 fn coordinates(point: Point) -> Text {
   "({F32.from_bits(point.x)}, {F32.from_bits(point.y)}, {F32.from_bits(point.z)})"

@@ -19,6 +19,17 @@ pub fn Point.position(self) -> Vector {
   vec3(F32.from_bits(@x), F32.from_bits(@y), F32.from_bits(@z)).to_f64()
 }
 
+pub fn Point.is_finite(self) -> Bool { [@x, @y, @z].all(bits => F32.from_bits(bits).is_finite()) }
+
+// Zero and negative zero are the same place, but have different bits.
+pub fn Point.with_plain_zeros(self) -> Point {
+  Point { x: plain_zero(@x), y: plain_zero(@y), z: plain_zero(@z) }
+}
+
+fn plain_zero(bits: u32) -> u32 {
+  if bits == 0x8000_0000 { 0 } else { bits }
+}
+
 // Points to the triangle's outside, and is as long as the triangle's area.
 pub fn area_vector(a: Vector, b: Vector, c: Vector) -> Vector { (b - a).cross(c - a).scale(0.5) }
 

@@ -1,0 +1,69 @@
+// Triangles that know how they connect: corners in the same place are one vertex.
+import ./triangles { Point, Triangle }
+
+// Indexes into a mesh's `points` and `faces`.
+pub type VertexId = Size
+pub type FaceId = Size
+
+pub data Face { a: VertexId, b: VertexId, c: VertexId, attribute: u16 = 0 }
+pub data Mesh { points: List<Point>, faces: List<Face> }
+
+// One face's use of an edge, in the direction that the face runs.
+pub data Side { from: VertexId, to: VertexId, face: FaceId }
+
+pub fn Face.turned(self) -> Face { Face { ..self, b: @c, c: @b } }
+
+// Joins the corners that are in exactly the same place.
+pub fn Mesh.of(triangles: [Triangle]) -> Mesh {
+  var ids = Map<Point, VertexId>(), faces = List<Face>()
+  for triangle in triangles {
+    a = vertex_at(edit ids, triangle.a)
+    b = vertex_at(edit ids, triangle.b)
+    c = vertex_at(edit ids, triangle.c)
+    faces.push(Face { a, b, c, attribute: triangle.attribute })
+  }
+
+  Mesh { points: ids.keys(), faces }
+}
+
+fn vertex_at(edit ids: Map<Point, VertexId>, point: Point) -> VertexId {
+  next_id = ids.size
+  ids.get_or_insert(point.with_plain_zeros(), next_id)
+}
+
+pub fn Mesh.triangles(self) -> List<Triangle> {
+  @faces.map(face => Triangle {
+    a: @points[face.a],
+    b: @points[face.b],
+    c: @points[face.c],
+    attribute: face.attribute,
+  })
+}
+
+pub fn Mesh.sides(self, id: FaceId) -> [Side; 3] {
+  face = @faces[id]
+  [
+    Side { from: face.a, to: face.b, face: id },
+    Side { from: face.b, to: face.c, face: id },
+    Side { from: face.c, to: face.a, face: id },
+  ]
+}
+
+// Calls `visit` once for each edge, with the sides that lie along it.
+pub fn Mesh.each_edge(self, visit: fn([Side])) {
+  var sides = List<Side>()
+  for id in 0..@faces.size { sides.extend(@sides(id)) }
+  sides.sort_by_int(side => @edge_key(side))
+
+  var start = 0
+  for end in 1..=sides.size {
+    if end == sides.size or @edge_key(sides[end]) != @edge_key(sides[start]) {
+      visit(sides[start..end])
+      start = end
+    }
+  }
+}
+
+fn Mesh.edge_key(self, side: Side) -> Int {
+  min(side.from, side.to) * @points.size + max(side.from, side.to)
+}
