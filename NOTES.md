@@ -28,3 +28,5 @@
   repeats an earlier one. One whose three different corners lie in a line is kept.
 - Of two triangles that lie back to back, the later is dropped, unless the model would still have an
   edge with more than two triangles. Then all such pairs stay, as they may be walls of touching parts.
+- Only an edge with exactly two triangles connects them. So parts that share just a corner or a
+  crowded edge are separate surfaces, and a crowded edge keeps all of them from being closed.

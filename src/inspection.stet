@@ -59,6 +59,51 @@ pub fn find_bad_edges(triangles: [Triangle]) -> BadEdges {
   bad
 }
 
+pub data Inspection { bad_edges: BadEdges, is_closed: List<Bool> }
+
+// Each surface is a list of indexes into `triangles`.
+pub fn inspect(triangles: [Triangle], surfaces: [List<Size>]) -> Inspection {
+  require every surface in surfaces {
+    every at in surface { at < triangles.size }
+  }
+
+  // A surface is called closed exactly when each of its edges belongs to just two triangles in the
+  // whole model, which run in opposite directions.
+  claim result.is_closed.size == surfaces.size
+  claim every i, surface in surfaces {
+    result.is_closed[i] == every at in surface { is_sealed(triangles, triangles[at]) }
+  }
+
+  claim result.bad_edges.is_empty()
+    == every triangle in triangles { is_sealed(triangles, triangle) }
+
+  bad_edges = find_bad_edges(triangles)
+  prove every triangle in triangles {
+    has_bad_edge(triangle, bad_edges) == not is_sealed(triangles, triangle)
+  } by {
+    own_edges_are_counted(triangles, triangle)
+  }
+
+  prove every edge, _ in bad_edges {
+    any triangle in triangles { not is_sealed(triangles, triangle) }
+  } by {
+    bad_edge_has_owner(triangles, edge.from, edge.to)
+  }
+
+  is_closed = surfaces.map(surface => surface.all(at => not has_bad_edge(triangles[at], bad_edges)))
+  Inspection { bad_edges, is_closed }
+}
+
+fn has_bad_edge(triangle: Triangle, bad_edges: BadEdges) -> Bool {
+  is_listed(bad_edges, triangle.a, triangle.b)
+    or is_listed(bad_edges, triangle.b, triangle.c)
+    or is_listed(bad_edges, triangle.c, triangle.a)
+}
+
+fn is_listed(bad_edges: BadEdges, from: Point, to: Point) -> Bool {
+  bad_edges.has(Edge { from, to }) or bad_edges.has(Edge { from: to, to: from })
+}
+
 fn count_edges(triangles: [Triangle]) -> Map<Edge, Int> {
   claim every edge: Edge {
     (result.get(edge) else 0) == runs(triangles, edge.from, edge.to)
@@ -89,4 +134,22 @@ spec fn runs(triangles: [Triangle], from: Point, to: Point) -> Int {
 
 spec fn is_paired(triangles: [Triangle], from: Point, to: Point) -> Bool {
   from != to and runs(triangles, from, to) == 1 and runs(triangles, to, from) == 1
+}
+
+pub spec fn is_sealed(triangles: [Triangle], triangle: Triangle) -> Bool {
+  is_paired(triangles, triangle.a, triangle.b)
+    and is_paired(triangles, triangle.b, triangle.c)
+    and is_paired(triangles, triangle.c, triangle.a)
+}
+
+proof fn own_edges_are_counted(triangles: [Triangle], triangle: Triangle) {
+  require triangles.has(triangle)
+  claim runs(triangles, triangle.a, triangle.b) > 0
+  claim runs(triangles, triangle.b, triangle.c) > 0
+  claim runs(triangles, triangle.c, triangle.a) > 0
+}
+
+proof fn bad_edge_has_owner(triangles: [Triangle], from: Point, to: Point) {
+  require runs(triangles, from, to) > 0, not is_paired(triangles, from, to)
+  claim any triangle in triangles { not is_sealed(triangles, triangle) }
 }

@@ -26,3 +26,10 @@ test "a triangle with two corners in one place doesn't close itself" {
   a = point(0.0, 0.0, 0.0)
   expect faults([Triangle { a, b: a, c: point(1.0, 0.0, 0.0) }]) != []
 }
+
+test "a surface isn't closed if another one uses its edge" {
+  touching = block(vec3(1.0, 1.0, 0.0), vec3(2.0, 2.0, 1.0))
+  surfaces = List.filled_by(3, i => List.filled_by(12, at => Size(12 * i + at)))
+  expect inspect(cube(0.0, 1.0) + touching + cube(5.0, 6.0), surfaces).is_closed
+    == [false, false, true]
+}

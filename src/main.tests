@@ -18,6 +18,8 @@ test "a sound model is written as it came" with scenarios {
     expect run_command("in.stl out.stl") == CommandResult {
       stdout: """
         Read 12 triangles.
+        Surfaces:
+          closed, 12 triangles
         Wrote 12 triangles. Ready to print.
 
         """,

@@ -2,16 +2,36 @@
 import ./cleanup { Dropped }
 import ./inspection { BadEdges }
 import ./mesh { Mesh }
+import ./surfaces
 import ./triangles { Triangle }
 
-pub data Mended { triangles: List<Triangle>, dropped: Dropped, bad_edges: BadEdges }
+pub data SurfaceSummary { triangle_count: Size, is_closed: Bool }
+
+pub data Mended {
+  triangles: List<Triangle>,
+  dropped: Dropped,
+  turned: Int,
+  surfaces: List<SurfaceSummary>,
+  bad_edges: BadEdges,
+}
 
 pub fn mend(original: [Triangle]) -> Mended {
   var mesh = Mesh.of(original), dropped = Dropped {}
   cleanup.drop_useless_faces(edit mesh, edit dropped)
+  found = surfaces.find_and_align(edit mesh)
 
   triangles = mesh.triangles()
-  Mended { triangles, dropped, bad_edges: inspection.find_bad_edges(triangles) }
+  inspected = inspection.inspect(triangles, found)
+  Mended {
+    triangles,
+    dropped,
+    turned: mesh.faces.count(face => face.is_turned),
+    surfaces: List.filled_by(found.size, i => SurfaceSummary {
+      triangle_count: found[i].size,
+      is_closed: inspected.is_closed[i],
+    }),
+    bad_edges: inspected.bad_edges,
+  }
 }
 
 pub fn Mended.is_printable(self) -> Bool { not @triangles.is_empty() and @bad_edges.is_empty() }

@@ -1,17 +1,25 @@
 // Triangles that know how they connect: corners in the same place are one vertex.
-import ./triangles { Point, Triangle }
+import math
+import ./triangles { Point, Triangle, Vector, area_vector }
 
 // Indexes into a mesh's `points` and `faces`.
 pub type VertexId = Size
 pub type FaceId = Size
 
-pub data Face { a: VertexId, b: VertexId, c: VertexId, attribute: u16 = 0 }
+pub data Face {
+  a: VertexId,
+  b: VertexId,
+  c: VertexId,
+  attribute: u16 = 0,
+  is_turned: Bool = false,  // compared with how it came
+}
+
 pub data Mesh { points: List<Point>, faces: List<Face> }
 
 // One face's use of an edge, in the direction that the face runs.
 pub data Side { from: VertexId, to: VertexId, face: FaceId }
 
-pub fn Face.turned(self) -> Face { Face { ..self, b: @c, c: @b } }
+pub fn Face.turned(self) -> Face { Face { ..self, b: @c, c: @b, is_turned: not @is_turned } }
 
 // Joins the corners that are in exactly the same place.
 pub fn Mesh.of(triangles: [Triangle]) -> Mesh {
@@ -39,6 +47,24 @@ pub fn Mesh.triangles(self) -> List<Triangle> {
     attribute: face.attribute,
   })
 }
+
+pub fn Mesh.turn(edit self, ids: [FaceId]) {
+  for id in ids { @faces[id] = @faces[id].turned() }
+}
+
+pub fn Mesh.position(self, vertex: VertexId) -> Vector { @points[vertex].position() }
+
+pub fn Mesh.corners(self, id: FaceId) -> (Vector, Vector, Vector) {
+  face = @faces[id]
+  (@position(face.a), @position(face.b), @position(face.c))
+}
+
+pub fn Mesh.area_vector(self, id: FaceId) -> Vector {
+  (a, b, c) = @corners(id)
+  area_vector(a, b, c)
+}
+
+pub fn Mesh.area(self, ids: [FaceId]) -> F64 { math.sum_of(ids, id => @area_vector(id).length()) }
 
 pub fn Mesh.sides(self, id: FaceId) -> [Side; 3] {
   face = @faces[id]

@@ -1,6 +1,6 @@
 // Words the report.
 import ./inspection { BadEdges }
-import ./mend { Mended }
+import ./mend { Mended, SurfaceSummary }
 import ./stl
 import ./triangles { Point }
 
@@ -8,6 +8,7 @@ import ./triangles { Point }
 pub fn lines(model: stl.Model, mended: Mended) -> List<Text> {
   var all: List<Text> = [describe_input(model)]
   all += describe_repairs(mended)
+  all += section("Surfaces:", mended.surfaces.map(describe_surface))
   all += describe_edges(mended.bad_edges)
   all.push("Wrote {triangle_count(mended.triangles.size)}. {verdict(model, mended)}")
   all
@@ -34,7 +35,15 @@ fn describe_repairs(mended: Mended) -> List<Text> {
     if count > 0 { repairs.push("Dropped {triangle_count(count)} {reason}.") }
   }
 
+  if mended.turned > 0 {
+    repairs.push("Turned {triangle_count(mended.turned)} around.")
+  }
+
   repairs
+}
+
+fn describe_surface(surface: SurfaceSummary) -> Text {
+  "{if surface.is_closed { "closed" } else { "not closed" }}, {triangle_count(surface.triangle_count)}"
 }
 
 fn describe_edges(bad_edges: BadEdges) -> List<Text> {

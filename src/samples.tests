@@ -1,4 +1,5 @@
 // Models for the tests to damage and mend.
+import math { tau }
 import vectors { vec3 }
 import ./stl
 import ./triangles { Point, Triangle, Vector }
@@ -31,4 +32,17 @@ pub fn file_of(triangles: [Triangle]) -> List<u8> { stl.write(List.filled(80, u8
 
 pub fn turned(triangle: Triangle) -> Triangle {
   Triangle { ..triangle, b: triangle.c, c: triangle.b }
+}
+
+pub fn moebius_strip() -> List<Triangle> {
+  // The strip's one border goes around twice, in 24 steps.
+  border = List.filled_by(24, i => {
+    angle = tau * F64(i) / 12.0
+    radius = 3.0 + (angle / 2.0).cos()
+    point(radius * angle.cos(), radius * angle.sin(), (angle / 2.0).sin())
+  })
+
+  List.filled_by(12, i => i).flat_map(i => {
+    quad(border[i], border[i + 1], border[(i + 13) % 24], border[i + 12])
+  })
 }

@@ -1,0 +1,62 @@
+// Finds the connected surfaces, and makes the faces of each agree with one another.
+import graph { Graph }
+import ./mesh { FaceId, Mesh }
+
+// Faces that are connected by edges with just two faces. An edge with more doesn't say which of
+// them belong together, so it connects none.
+pub type Surface = List<FaceId>
+
+// Returns the surfaces in the order of their first faces. Each ends up facing the way that most of
+// its area already did, which needn't be outward.
+pub fn find_and_align(edit mesh: Mesh) -> List<Surface> {
+  neighbors = neighbors_of(mesh)
+  var is_found = List.filled(mesh.faces.size, false), surfaces = List<Surface>()
+  for first in 0..mesh.faces.size {
+    if is_found[first] { continue }
+    surface = align_from(edit mesh, neighbors, first, edit is_found)
+    if is_mostly_turned(mesh, surface) { mesh.turn(surface) }
+    surfaces.push(surface)
+  }
+
+  surfaces
+}
+
+fn neighbors_of(mesh: Mesh) -> Graph {
+  var links = List<(Int, Int)>()
+  mesh.each_edge(sides => if sides is [one, other] {
+    links.push((one.face, other.face))
+    links.push((other.face, one.face))
+  })
+
+  Graph.from_edges(mesh.faces.size, links) else panic("a mesh has fewer than 2^30 sides")
+}
+
+// Spreads out from the first face, and turns each new one to agree with the face that led to it. On
+// a surface with only one side, such as a Möbius strip, that leaves a seam for the report.
+fn align_from(edit mesh: Mesh, neighbors: Graph, first: FaceId, edit is_found: [Bool]) -> Surface {
+  var surface: Surface = [first], done = 0
+  is_found[first] = true
+  while done < surface.size {
+    face = surface[done]
+    for neighbor in neighbors.successors(face) {
+      if is_found[neighbor] { continue }
+      is_found[neighbor] = true
+      if disagree(mesh, face, neighbor) { mesh.turn([Int(neighbor)]) }
+      surface.push(neighbor)
+    }
+
+    done += 1
+  }
+
+  surface
+}
+
+// Faces that agree run along the edge between them in opposite directions.
+fn disagree(mesh: Mesh, one: FaceId, other: FaceId) -> Bool {
+  others = mesh.sides(other)
+  mesh.sides(one).any(side => others.any(it => it.from == side.from and it.to == side.to))
+}
+
+fn is_mostly_turned(mesh: Mesh, surface: Surface) -> Bool {
+  2.0 * mesh.area(surface.filter(id => mesh.faces[id].is_turned)) > mesh.area(surface)
+}
