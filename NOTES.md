@@ -30,3 +30,6 @@
   edge with more than two triangles. Then all such pairs stay, as they may be walls of touching parts.
 - Only an edge with exactly two triangles connects them. So parts that share just a corner or a
   crowded edge are separate surfaces, and a crowded edge keeps all of them from being closed.
+- An open surface is turned outward only if it mostly surrounds a space, as a box with no lid does.
+  Any other, such as a tube or a sheet, faces the way that most of its area already did.
+- An empty model, or one with a closed surface of no thickness, isn't ready to print.

@@ -2,7 +2,7 @@
 import server/scenarios {
   CommandResult, check_all_or_nothing, check_concurrent, read_file_bytes, run_command, write_file,
 }
-import ./samples { cube, file_of }
+import ./samples { cube, file_of, inside_out, point, quad }
 
 // Runs a test's commands on a machine where in.stl holds these bytes.
 fn with_input(bytes: [u8], scene: fn()) {
@@ -19,13 +19,31 @@ test "a sound model is written as it came" with scenarios {
       stdout: """
         Read 12 triangles.
         Surfaces:
-          closed, 12 triangles
+          solid, closed, 12 triangles
         Wrote 12 triangles. Ready to print.
 
         """,
     }
 
     expect read_file_bytes("out.stl") == bytes
+  })
+}
+
+test "an inside-out model is turned around" with scenarios {
+  with_input(file_of(inside_out(cube(0.0, 10.0))), () => {
+    result = run_command("in.stl out.stl")
+    expect result.exit_code == 0 and result.stdout.contains("\nTurned 12 triangles around.\n")
+    expect read_file_bytes("out.stl") == file_of(cube(0.0, 10.0))
+  })
+}
+
+test "a closed surface with no thickness isn't ready to print" with scenarios {
+  (a, b) = (point(0.0, 0.0, 0.0), point(1.0, 0.0, 0.0))
+  (c, d) = (point(1.0, 1.0, 0.0), point(0.0, 1.0, 0.0))
+  with_input(file_of(quad(a, b, c, d) + quad(b, a, d, c)), () => {
+    result = run_command("in.stl out.stl")
+    expect result.exit_code == 1
+    expect result.stdout.ends_with("Not ready to print: a surface has no thickness.\n")
   })
 }
 

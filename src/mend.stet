@@ -2,10 +2,11 @@
 import ./cleanup { Dropped }
 import ./inspection { BadEdges }
 import ./mesh { Mesh }
+import ./outside { Role }
 import ./surfaces
 import ./triangles { Triangle }
 
-pub data SurfaceSummary { triangle_count: Size, is_closed: Bool }
+pub data SurfaceSummary { triangle_count: Size, is_closed: Bool, role: Role }
 
 pub data Mended {
   triangles: List<Triangle>,
@@ -19,6 +20,7 @@ pub fn mend(original: [Triangle]) -> Mended {
   var mesh = Mesh.of(original), dropped = Dropped {}
   cleanup.drop_useless_faces(edit mesh, edit dropped)
   found = surfaces.find_and_align(edit mesh)
+  roles = outside.turn_outward(edit mesh, found)
 
   triangles = mesh.triangles()
   inspected = inspection.inspect(triangles, found)
@@ -29,9 +31,14 @@ pub fn mend(original: [Triangle]) -> Mended {
     surfaces: List.filled_by(found.size, i => SurfaceSummary {
       triangle_count: found[i].size,
       is_closed: inspected.is_closed[i],
+      role: roles[i],
     }),
     bad_edges: inspected.bad_edges,
   }
 }
 
-pub fn Mended.is_printable(self) -> Bool { not @triangles.is_empty() and @bad_edges.is_empty() }
+pub fn Mended.is_printable(self) -> Bool {
+  not @triangles.is_empty()
+    and @bad_edges.is_empty()
+    and @surfaces.all(surface => surface.role is not :sheet)
+}

@@ -1,5 +1,6 @@
 // Triangles that know how they connect: corners in the same place are one vertex.
 import math
+import extra/space { Bounds }
 import ./triangles { Point, Triangle, Vector, area_vector }
 
 // Indexes into a mesh's `points` and `faces`.
@@ -65,6 +66,24 @@ pub fn Mesh.area_vector(self, id: FaceId) -> Vector {
 }
 
 pub fn Mesh.area(self, ids: [FaceId]) -> F64 { math.sum_of(ids, id => @area_vector(id).length()) }
+
+pub fn Mesh.bounds(self, ids: [FaceId]) -> Bounds<F64> {
+  var bounds = Bounds.empty<F64>()
+  for id in ids {
+    (a, b, c) = @corners(id)
+    bounds = bounds.expand_to_point(a).expand_to_point(b).expand_to_point(c)
+  }
+
+  bounds
+}
+
+pub fn Mesh.center(self, vertices: [VertexId]) -> Vector {
+  require not vertices.is_empty()
+
+  var total = Vector.zero()
+  for vertex in vertices { total += @position(vertex) }
+  total.scale(1.0 / F64(vertices.size))
+}
 
 pub fn Mesh.sides(self, id: FaceId) -> [Side; 3] {
   face = @faces[id]

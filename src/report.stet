@@ -43,7 +43,8 @@ fn describe_repairs(mended: Mended) -> List<Text> {
 }
 
 fn describe_surface(surface: SurfaceSummary) -> Text {
-  "{if surface.is_closed { "closed" } else { "not closed" }}, {triangle_count(surface.triangle_count)}"
+  state = if surface.is_closed { "closed" } else { "not closed" }
+  "{surface.role.label}, {state}, {triangle_count(surface.triangle_count)}"
 }
 
 fn describe_edges(bad_edges: BadEdges) -> List<Text> {
@@ -60,6 +61,7 @@ fn verdict(model: stl.Model, mended: Mended) -> Text {
 
 fn obstacle(mended: Mended) -> Text {
   if mended.triangles.is_empty() { return "the model is empty" }
+  if mended.bad_edges.is_empty() { return "a surface has no thickness" }
   mended.bad_edges.size.with_noun("bad edge", "bad edges")
 }
 

@@ -1,5 +1,5 @@
 // Models for the tests to damage and mend.
-import math { tau }
+import math { pi, tau }
 import vectors { vec3 }
 import ./stl
 import ./triangles { Point, Triangle, Vector }
@@ -45,4 +45,41 @@ pub fn moebius_strip() -> List<Triangle> {
   List.filled_by(12, i => i).flat_map(i => {
     quad(border[i], border[i + 1], border[(i + 13) % 24], border[i + 12])
   })
+}
+
+pub fn inside_out(triangles: [Triangle]) -> List<Triangle> { triangles.map(turned) }
+
+// Runs counterclockwise around the z axis.
+pub fn circle(radius: F64, z: F64, corners: Size) -> List<Point> {
+  List.filled_by(corners, i => {
+    angle = tau * F64(i) / F64(corners)
+    point(radius * angle.cos(), radius * angle.sin(), z).with_plain_zeros()
+  })
+}
+
+// Joins two loops. It faces outward if they run counterclockwise and the first is lower.
+pub fn band(first: [Point], second: [Point]) -> List<Triangle> {
+  List.filled_by(first.size, i => i).flat_map(i => {
+    next = (i + 1) % first.size
+    quad(first[i], first[next], second[next], second[i])
+  })
+}
+
+// Both of its ends are open.
+pub fn tube(radius: F64, height: F64, corners: Size) -> List<Triangle> {
+  band(circle(radius, 0.0, corners), circle(radius, height, corners))
+}
+
+// A sphere around the origin, listed from the bottom up.
+pub fn ball(radius: F64, bands: Size) -> List<Triangle> {
+  circles = List.filled_by(bands + 1, i => {
+    angle = pi * F64(i) / F64(bands)
+    width = if i == bands { 0.0 } else { radius * angle.sin() }
+    circle(width, -radius * angle.cos(), 2 * bands)
+  })
+
+  List
+    .filled_by(bands, i => i)
+    .flat_map(i => band(circles[i], circles[i + 1]))
+    .filter(t => t.a != t.b and t.b != t.c)
 }

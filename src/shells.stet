@@ -1,0 +1,71 @@
+// Measures the space that a surface wraps around. Only a surface that has some has an outside.
+import math
+import extra/space { Bounds }
+import ./mesh { Mesh, Side }
+import ./surfaces { Surface }
+import ./triangles { area_vector }
+
+// How much an open surface may lack, as a share of its area, and still show where its inside is. A
+// box with no lid lacks 0.2. A half sphere or a tube lacks 0.5 or more, and could as well be a dent
+// or a bore that has come loose from its model.
+const max_missing_share = 0.4
+
+pub data Shell {
+  surface: Size,  // its index among all the surfaces
+  bounds: Bounds<F64>,
+  volume: F64,
+  faces_inward: Bool,
+}
+
+// Leaves out the surfaces that are too open, or too thin, to have an inside.
+pub fn find(mesh: Mesh, surfaces: [Surface]) -> List<Shell> {
+  borders = borders_of(mesh, surfaces)
+  var shells = List<Shell>()
+  for index, surface in surfaces {
+    if measure(mesh, index, surface, borders[index]) is some(shell) { shells.push(shell) }
+  }
+
+  shells
+}
+
+// For each surface, the sides at which it ends.
+fn borders_of(mesh: Mesh, surfaces: [Surface]) -> List<List<Side>> {
+  var owners = List.filled(mesh.faces.size, 0)
+  for index, surface in surfaces {
+    for id in surface { owners[id] = index }
+  }
+
+  var borders = List.filled(surfaces.size, List<Side>())
+  mesh.each_edge(sides => if sides.size != 2 {
+    for side in sides { borders[owners[side.face]].push(side) }
+  })
+
+  borders
+}
+
+fn measure(mesh: Mesh, index: Size, surface: Surface, border: [Side]) -> Shell? {
+  bounds = mesh.bounds(surface)
+  area = mesh.area(surface)
+
+  // The volume is measured as if a fan of triangles joined the border to its own center.
+  apex = if border.is_empty() {
+    bounds.center()
+  } else {
+    mesh.center(border.map(side => side.from))
+  }
+
+  missing_area = math.sum_of(border, side => {
+    area_vector(apex, mesh.position(side.from), mesh.position(side.to)).length()
+  })
+
+  volume = math.sum_of(surface, id => mesh.area_vector(id).dot(mesh.corners(id).0 - apex)) / 3.0
+
+  if missing_area > max_missing_share * area { return none }
+  if volume.abs() <= area * rounding_error(bounds) { return none }
+  Shell { surface: index, bounds, volume: volume.abs(), faces_inward: volume < 0.0 }
+}
+
+// How far rounding to 32 bits may have moved a point that's within these bounds.
+fn rounding_error(bounds: Bounds<F64>) -> F64 {
+  F64(F32.epsilon()) / 2.0 * bounds.low.abs().max(bounds.high.abs()).length()
+}
