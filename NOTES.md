@@ -33,3 +33,7 @@
 - An open surface is turned outward only if it mostly surrounds a space, as a box with no lid does.
   Any other, such as a tube or a sheet, faces the way that most of its area already did.
 - An empty model, or one with a closed surface of no thickness, isn't ready to print.
+- A cavity has to lie wholly within one solid. A surface that pokes out of it, or lies flush with its
+  wall, is an overlapping solid, even if the file had it facing inward.
+- If an enclosed surface touches another, or its container isn't closed, it's a cavity only if the
+  file had it facing the opposite way from its container.

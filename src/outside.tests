@@ -42,3 +42,60 @@ test "a closed surface with no thickness has no inside" {
   (c, d) = (point(1.0, 1.0, 0.5), point(0.0, 1.0, 0.4))
   expect oriented(quad(a, b, c, d) + quad(b, a, d, c)).1 == [:sheet]
 }
+
+// Checks that the parts come out as they're given, whichever of them were inside out.
+fn expect_restored(parts: [List<Triangle>], roles: [Role]) {
+  damaged = parts.flat_map(part => if each(false, true) { inside_out(part) } else { copy part })
+  expect oriented(damaged) == (parts.join([]), copy roles)
+}
+
+test "shells within shells are solid and hollow by turns, in any order" {
+  expect_restored(
+    [cube(-2.0, 2.0), inside_out(ball(8.0, 6)), cube(-10.0, 10.0), inside_out(ball(1.0, 4))],
+    [:solid, :cavity, :solid, :cavity],
+  )
+}
+
+test "a solid may have several cavities, and a thin wall" {
+  expect_restored(
+    [cube(0.0, 10.0), inside_out(cube(0.001, 4.0)), inside_out(cube(5.0, 9.0))],
+    [:solid, :cavity, :cavity],
+  )
+}
+
+test "a part that's only within another's bounds is a solid" {
+  expect_restored([ball(10.0, 8), cube(7.0, 8.0)], [:solid, :solid])
+}
+
+test "a part that pokes out of another, or lies flush with its wall, is a solid" {
+  expect_restored([ball(10.0, 8), cube(1.0, 7.0)], [:solid, :solid])
+  flush = block(vec3(2.0, 3.0, 0.0), vec3(4.0, 7.0, 1.0))
+  expect_restored([cube(0.0, 10.0), flush], [:solid, :solid])
+}
+
+test "a cavity where two solids overlap is still a cavity" {
+  expect_restored(
+    [cube(0.0, 10.0), cube(5.0, 16.0), inside_out(cube(6.0, 9.0))],
+    [:solid, :solid, :cavity],
+  )
+}
+
+test "a cavity may share a corner with its solid" {
+  (a, b) = (point(0.0, 0.0, 0.0), point(5.0, 1.0, 1.0))
+  (c, d) = (point(1.0, 5.0, 1.0), point(1.0, 1.0, 5.0))
+  hollow =
+    [(a, b, c), (a, c, d), (a, d, b), (b, d, c)].map(((p, q, r)) => Triangle { a: p, b: q, c: r })
+  expect_restored([cube(0.0, 10.0), hollow], [:solid, :cavity])
+}
+
+test "a pillar that's sunk into the walls of a cavity stays solid" {
+  pillar = block(vec3(4.0, 4.0, 0.5), vec3(6.0, 6.0, 9.5))
+  sound = cube(0.0, 10.0) + inside_out(cube(1.0, 9.0)) + pillar
+  expect oriented(each(copy sound, inside_out(sound))) == (sound, [:solid, :cavity, :solid])
+}
+
+test "within an open surface, a cavity stays hollow and a solid stays solid" {
+  (inner, role) = each((inside_out(cube(4.0, 6.0)), Role.cavity), (cube(4.0, 6.0), Role.solid))
+  sound = cube(0.0, 10.0)[2..] + inner
+  expect oriented(each(copy sound, inside_out(sound))) == (sound, [:solid, role])
+}

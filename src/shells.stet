@@ -15,6 +15,7 @@ pub data Shell {
   bounds: Bounds<F64>,
   volume: F64,
   faces_inward: Bool,
+  is_open: Bool,
 }
 
 // Leaves out the surfaces that are too open, or too thin, to have an inside.
@@ -62,7 +63,13 @@ fn measure(mesh: Mesh, index: Size, surface: Surface, border: [Side]) -> Shell? 
 
   if missing_area > max_missing_share * area { return none }
   if volume.abs() <= area * rounding_error(bounds) { return none }
-  Shell { surface: index, bounds, volume: volume.abs(), faces_inward: volume < 0.0 }
+  Shell {
+    surface: index,
+    bounds,
+    volume: volume.abs(),
+    faces_inward: volume < 0.0,
+    is_open: not border.is_empty(),
+  }
 }
 
 // How far rounding to 32 bits may have moved a point that's within these bounds.
