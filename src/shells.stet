@@ -2,8 +2,8 @@
 import math
 import extra/space { Bounds }
 import ./mesh { Mesh, Side }
-import ./surfaces { Surface }
-import ./triangles { area_vector }
+import ./surfaces { Surface, sides_by_surface }
+import ./triangles { area_vector, rounding_error }
 
 // How much an open surface may lack, as a share of its area, and still show where its inside is. A
 // box with no lid lacks 0.2. A half sphere or a tube lacks 0.5 or more, and could as well be a dent
@@ -20,28 +20,13 @@ pub data Shell {
 
 // Leaves out the surfaces that are too open, or too thin, to have an inside.
 pub fn find(mesh: Mesh, surfaces: [Surface]) -> List<Shell> {
-  borders = borders_of(mesh, surfaces)
+  borders = sides_by_surface(mesh, surfaces, face_count => face_count != 2)
   var shells = List<Shell>()
   for index, surface in surfaces {
     if measure(mesh, index, surface, borders[index]) is some(shell) { shells.push(shell) }
   }
 
   shells
-}
-
-// For each surface, the sides at which it ends.
-fn borders_of(mesh: Mesh, surfaces: [Surface]) -> List<List<Side>> {
-  var owners = List.filled(mesh.faces.size, 0)
-  for index, surface in surfaces {
-    for id in surface { owners[id] = index }
-  }
-
-  var borders = List.filled(surfaces.size, List<Side>())
-  mesh.each_edge(sides => if sides.size != 2 {
-    for side in sides { borders[owners[side.face]].push(side) }
-  })
-
-  borders
 }
 
 fn measure(mesh: Mesh, index: Size, surface: Surface, border: [Side]) -> Shell? {
@@ -70,9 +55,4 @@ fn measure(mesh: Mesh, index: Size, surface: Surface, border: [Side]) -> Shell? 
     faces_inward: volume < 0.0,
     is_open: not border.is_empty(),
   }
-}
-
-// How far rounding to 32 bits may have moved a point that's within these bounds.
-fn rounding_error(bounds: Bounds<F64>) -> F64 {
-  F64(F32.epsilon()) / 2.0 * bounds.low.abs().max(bounds.high.abs()).length()
 }

@@ -1,6 +1,6 @@
 // Finds the connected surfaces, and makes the faces of each agree with one another.
 import graph { Graph }
-import ./mesh { FaceId, Mesh }
+import ./mesh { FaceId, Mesh, Side }
 
 // Faces that are connected by edges with just two faces. An edge with more doesn't say which of
 // them belong together, so it connects none.
@@ -59,4 +59,23 @@ fn disagree(mesh: Mesh, one: FaceId, other: FaceId) -> Bool {
 
 fn is_mostly_turned(mesh: Mesh, surface: Surface) -> Bool {
   2.0 * mesh.area(surface.filter(id => mesh.faces[id].is_turned)) > mesh.area(surface)
+}
+
+// For each surface, its sides along the edges whose number of faces passes `is_wanted`.
+pub fn sides_by_surface(
+  mesh: Mesh,
+  surfaces: [Surface],
+  is_wanted: fn(Int) -> Bool,
+) -> List<List<Side>> {
+  var owners = List.filled(mesh.faces.size, 0)
+  for index, surface in surfaces {
+    for id in surface { owners[id] = index }
+  }
+
+  var found = List.filled(surfaces.size, List<Side>())
+  mesh.each_edge(sides => if is_wanted(sides.size) {
+    for side in sides { found[owners[side.face]].push(side) }
+  })
+
+  found
 }

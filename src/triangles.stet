@@ -1,5 +1,6 @@
 // Separate triangles, as an STL file lists them.
 import vectors { Vec3, vec3 }
+import extra/space { Bounds }
 
 pub type Vector = Vec3<F64>
 
@@ -13,6 +14,11 @@ pub data Triangle { a: Point, b: Point, c: Point, attribute: u16 = 0 }
 pub fn Point.near(position: Vector) -> Point {
   rounded = position.to_f32()
   Point { x: rounded.x.bits(), y: rounded.y.bits(), z: rounded.z.bits() }
+}
+
+// How far that rounding may have moved a point that's within these bounds.
+pub fn rounding_error(bounds: Bounds<F64>) -> F64 {
+  F64(F32.epsilon()) / 2.0 * bounds.low.abs().max(bounds.high.abs()).length()
 }
 
 pub fn Point.position(self) -> Vector {

@@ -1,0 +1,119 @@
+// Traces the loops of open edges, and measures them.
+import math
+import vectors { vec2, vec3 }
+import extra/space { Bounds }
+import ./mesh { Mesh, Side, VertexId }
+import ./polygon { Corner }
+import ./surfaces { Surface, sides_by_surface }
+import ./triangles { Vector, area_vector, rounding_error }
+
+// The vertices run against the surface's own sides, as the faces of a patch would.
+pub type Rim {
+  pub readonly surface: Size,
+  pub readonly vertices: List<VertexId>,
+  pub readonly corners: List<Vector>,
+  pub readonly center: Vector,
+  pub readonly area: Vector,  // the area vector that a patch would have
+  pub readonly size: F64,
+}
+  claim not is_wider_than(@corners, @size)
+
+pub spec fn is_wider_than(corners: [Vector], limit: F64) -> Bool {
+  any i in 0..corners.size {
+    any j in 0..i { (corners[i] - corners[j]).length() > limit }
+  }
+}
+
+pub fn find(mesh: Mesh, surfaces: [Surface]) -> List<Rim> {
+  var rims = List<Rim>()
+  for surface, open_sides in sides_by_surface(mesh, surfaces, face_count => face_count == 1) {
+    for vertices in trace_loops(open_sides) { rims.push(Rim(mesh, surface, vertices)) }
+  }
+
+  rims
+}
+
+// Walks backward along the sides, and cuts off a loop whenever it meets its own path. So holes that
+// touch at a corner come out separately. Sides that lead to a dead end are in no loop.
+fn trace_loops(sides: [Side]) -> List<List<VertexId>> {
+  var unwalked = Map<VertexId, List<VertexId>>()
+  for side in sides { unwalked.get_or_insert(side.to, []).push(side.from) }
+
+  var loops = List<List<VertexId>>(), path = List<VertexId>(), place_in_path = Map<VertexId, Size>()
+  for side in sides {
+    path.push(side.to)
+    while path.last() is some(last) {
+      here = last
+      place_in_path[here] = path.size - 1
+      next = unwalked.get_or_insert(here, []).pop() else {
+        _ = place_in_path.swap_remove(here)
+        _ = path.pop()
+        continue
+      }
+
+      if place_in_path.get(next) is some(start) {
+        found = path.split_off(start)
+        for vertex in found { _ = place_in_path.swap_remove(vertex) }
+        loops.push(found)
+      }
+
+      path.push(next)
+    }
+  }
+
+  loops
+}
+
+fn Rim.new(mesh: Mesh, surface: Size, vertices: [VertexId]) -> Rim {
+  corners = vertices.map(vertex => mesh.position(vertex))
+  var area = Vector.zero()
+  for i in 2..corners.size { area += area_vector(corners[0], corners[i - 1], corners[i]) }
+  Rim { surface, vertices, corners, center: mesh.center(vertices), area, size: diameter(corners) }
+}
+
+fn diameter(corners: [Vector]) -> F64 {
+  claim not is_wider_than(corners, result)
+
+  var greatest = 0.0
+  for i in 0..corners.size {
+    invariant not is_wider_than(corners[..i], greatest)
+
+    for j in 0..i {
+      invariant not is_wider_than(corners[..i], greatest)
+      invariant every k in 0..j { not ((corners[i] - corners[k]).length() > greatest) }
+
+      distance = (corners[i] - corners[j]).length()
+      if distance > greatest { greatest = distance }
+    }
+  }
+
+  greatest
+}
+
+// Whether the rim has no width, as where one face's edge meets the edges of two smaller faces.
+pub fn Rim.is_crack(self) -> Bool {
+  swept_area = math.sum_of_pairs(@corners[..@corners.size - 1], @corners[1..], (a, b) => {
+    area_vector(@corners[0], a, b).length()
+  })
+
+  swept_area <= 4.0 * @size * rounding_error(Bounds.from_points(@corners))
+}
+
+// How far a point is from the rim's plane.
+pub fn Rim.height_of(self, point: Vector) -> F64 {
+  (point - @center).dot(@area.normalize_or_zero()).abs()
+}
+
+// How far the rim strays from its plane.
+pub fn Rim.warp(self) -> F64 {
+  @corners.map(corner => @height_of(corner)).max() else panic("a rim has corners")
+}
+
+// Projects points onto the rim's plane, seen so that the rim runs counterclockwise.
+pub fn Rim.flatten(self, points: [Vector]) -> List<Corner> {
+  normal = @area.normalize_or_zero()
+  off_normal = if normal.x.abs() < 0.5 { vec3(1.0, 0.0, 0.0) } else { vec3(0.0, 1.0, 0.0) }
+  right = off_normal.cross(normal).normalize_or_zero()
+  up = normal.cross(right)
+  points.map(point => vec2((point - @center).dot(right), (point - @center).dot(up)))
+}
