@@ -37,3 +37,8 @@
   wall, is an overlapping solid, even if the file had it facing inward.
 - If an enclosed surface touches another, or its container isn't closed, it's a cavity only if the
   file had it facing the opposite way from its container.
+- A patch adds no corner and reuses no edge. If that can't be done, or the rim crosses itself, the
+  hole is reported as tangled. A patch takes the attribute bytes of its surface's first triangle.
+- A crack with no width, where one edge meets several shorter ones, is a hole as long as the crack.
+  It's closed with triangles that have no area.
+- The outline of a flat scrap isn't a hole. Nor is a gap whose rim runs along a crowded edge.

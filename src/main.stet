@@ -1,20 +1,30 @@
-// mesh-mender INPUT OUTPUT
+// mesh-mender [OPTIONS] INPUT OUTPUT
 //
 // Reads a binary STL file, writes a repaired one, and prints what it did and what's still wrong.
 import cli
 import io
 import system
+import ./holes
 import ./mend
 import ./report
 import ./stl
 
 // Repairs a binary STL file for 3D printing, and reports any edges that still prevent it.
 data Options {
-  input: cli.File,   // the binary STL file to read
-  output: cli.File,  // where to write the repaired file
+  input: cli.File,         // the binary STL file to read
+  output: cli.File,        // where to write the repaired file
+  max_hole: Amount = 5.0,  // fill holes up to this wide, in the model's units
+  max_warp: Amount = 0.1,  // how far a hole's rim may stray from flat, as a share of its width
 }
 
-Options is cli.Cli { input as "INPUT", output as "OUTPUT" }
+type Amount = F64 where it >= 0.0, "has to be 0 or more"
+
+Options is cli.Cli {
+  input as "INPUT",
+  output as "OUTPUT",
+  max_hole as "--max-hole SIZE",
+  max_warp as "--max-warp SHARE"
+}
 
 const exit_printable: u8 = 0
 const exit_needs_attention: u8 = 1
@@ -47,7 +57,8 @@ fn save(options: Options, bytes: [u8]) {
 
 fn run(options: Options) -> u8 {
   model = read_model(options)
-  mended = mend.mend(model.triangles)
+  hole_limits = holes.Limits { max_size: options.max_hole, max_warp: options.max_warp }
+  mended = mend.mend(model.triangles, hole_limits)
   save(options, stl.write(model.header, mended.triangles))
   for line in report.lines(model, mended) { Console.print(line) }
 

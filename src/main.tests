@@ -47,6 +47,48 @@ test "a closed surface with no thickness isn't ready to print" with scenarios {
   })
 }
 
+test "a hole is filled once --max-hole reaches the size in the report" with scenarios {
+  with_input(file_of(cube(0.0, 10.0)[2..]), () => {
+    left_open = run_command("in.stl out.stl")
+    expect left_open.exit_code == 1
+    expect left_open.stdout.contains("14.143 wide at (5, 5, 10), 4 edges: left open, too large\n")
+
+    expect run_command("in.stl out.stl --max-hole 14.143") == CommandResult {
+      stdout: """
+        Read 10 triangles.
+        Holes:
+          14.143 wide at (5, 5, 10), 4 edges: filled
+        Surfaces:
+          solid, closed, 12 triangles
+        Wrote 12 triangles. Ready to print.
+
+        """,
+    }
+  })
+}
+
+test "a truncated file is still reported when all that it lost was patched" with scenarios {
+  with_input(file_of(cube(0.0, 1.0))[..84 + 50 * 11 + 1], () => {
+    result = run_command("in.stl out.stl")
+    expect result.exit_code == 1 and result.stdout.contains("The file is truncated")
+    expect result.stdout.ends_with(
+      "Wrote 12 triangles. Closed, but part of the model may be missing.\n"
+    )
+  })
+}
+
+test "a limit has to be a number that isn't negative" with scenarios {
+  with_input(file_of(cube(0.0, 1.0)), () => {
+    for option in ["--max-hole", "--max-warp"] {
+      for value in ["-1", "nan", "wide"] {
+        expect run_command("in.stl out.stl {option}={value}").exit_code == 2
+      }
+    }
+
+    expect read_file_bytes("out.stl") is none
+  })
+}
+
 test "a truncated file is reported, and its complete triangles are written" with scenarios {
   with_input(file_of(cube(0.0, 10.0))[..84 + 50 * 10 + 49], () => {
     result = run_command("in.stl out.stl")

@@ -1,5 +1,6 @@
 // Runs the repairs in order, and has the result inspected.
 import ./cleanup { Dropped }
+import ./holes { Hole }
 import ./inspection { BadEdges }
 import ./mesh { Mesh }
 import ./outside { Role }
@@ -12,14 +13,18 @@ pub data Mended {
   triangles: List<Triangle>,
   dropped: Dropped,
   turned: Int,
+  holes: List<Hole>,
   surfaces: List<SurfaceSummary>,
   bad_edges: BadEdges,
 }
 
-pub fn mend(original: [Triangle]) -> Mended {
+pub fn mend(original: [Triangle], hole_limits: holes.Limits) -> Mended {
   var mesh = Mesh.of(original), dropped = Dropped {}
   cleanup.drop_useless_faces(edit mesh, edit dropped)
-  found = surfaces.find_and_align(edit mesh)
+  var found = surfaces.find_and_align(edit mesh)
+
+  // Holes come first, since it's easier to tell what a surface encloses once it's closed.
+  found_holes = holes.fill(edit mesh, edit found, hole_limits)
   roles = outside.turn_outward(edit mesh, found)
 
   triangles = mesh.triangles()
@@ -27,7 +32,8 @@ pub fn mend(original: [Triangle]) -> Mended {
   Mended {
     triangles,
     dropped,
-    turned: mesh.faces.count(face => face.is_turned),
+    turned: mesh.faces.count(face => face.is_turned and not face.is_patch),
+    holes: found_holes,
     surfaces: List.filled_by(found.size, i => SurfaceSummary {
       triangle_count: found[i].size,
       is_closed: inspected.is_closed[i],

@@ -12,6 +12,7 @@ pub data Face {
   b: VertexId,
   c: VertexId,
   attribute: u16 = 0,
+  is_patch: Bool = false,
   is_turned: Bool = false,  // compared with how it came
 }
 

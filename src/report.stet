@@ -1,4 +1,5 @@
 // Words the report.
+import ./holes { Hole }
 import ./inspection { BadEdges }
 import ./mend { Mended, SurfaceSummary }
 import ./stl
@@ -8,6 +9,7 @@ import ./triangles { Point }
 pub fn lines(model: stl.Model, mended: Mended) -> List<Text> {
   var all: List<Text> = [describe_input(model)]
   all += describe_repairs(mended)
+  all += section("Holes:", mended.holes.map(describe_hole))
   all += section("Surfaces:", mended.surfaces.map(describe_surface))
   all += describe_edges(mended.bad_edges)
   all.push("Wrote {triangle_count(mended.triangles.size)}. {verdict(model, mended)}")
@@ -41,6 +43,17 @@ fn describe_repairs(mended: Mended) -> List<Text> {
 
   repairs
 }
+
+fn describe_hole(hole: Hole) -> Text {
+  place = "({rounded(hole.center.x)}, {rounded(hole.center.y)}, {rounded(hole.center.z)})"
+
+  // The size is rounded up, so that giving it as --max-hole admits the hole.
+  size = (hole.size * 1000.0).ceil() / 1000.0
+  "{size} wide at {place}, {hole.edge_count.with_commas()} edges: {hole.outcome.label}"
+}
+
+// Adding 0 turns -0 into 0.
+fn rounded(coordinate: F64) -> F64 { coordinate.round_to(3) + 0.0 }
 
 fn describe_surface(surface: SurfaceSummary) -> Text {
   state = if surface.is_closed { "closed" } else { "not closed" }

@@ -1,0 +1,97 @@
+// Fills the holes that are small and nearly flat, using only the corners of their rims.
+import ./mesh { Face, Mesh, VertexId }
+import ./polygon
+import ./rims { Rim, is_wider_than }
+import ./surfaces { Surface }
+import ./triangles { Vector }
+
+// `max_warp` is how far a rim may stray from its plane, as a share of its size.
+pub data Limits { max_size: F64, max_warp: F64 }
+
+pub table Outcome | label: Str {
+  filled          | "filled"
+  too_large       | "left open, too large"
+  not_flat        | "left open, not flat enough"
+  tangled         | "left open, its rim is tangled"
+}
+
+pub data Hole { center: Vector, size: F64, edge_count: Size, outcome: Outcome }
+
+// Each edge's lower vertex comes first.
+type EdgeSet = Set<(VertexId, VertexId)>
+
+// Adds each patch to the mesh and to its surface. The faces of each surface have to agree already.
+pub fn fill(edit mesh: Mesh, edit surfaces: [Surface], limits: Limits) -> List<Hole> {
+  sheet_areas = surfaces.map(surface => area_if_flat(mesh, surface))
+  found = rims.find(mesh, surfaces).filter(rim => not is_outline(rim, sheet_areas[rim.surface]))
+  var taken = edges_between_rims(mesh, found), holes = List<Hole>()
+  for rim in found {
+    (outcome, patch) = plan_patch(rim, limits, taken)
+    attribute = mesh.faces[surfaces[rim.surface][0]].attribute
+    for (a, b, c) in patch {
+      taken.extend([edge(a, b), edge(b, c), edge(c, a)])
+      surfaces[rim.surface].push(mesh.faces.size)
+      mesh.faces.push(Face { a, b, c, attribute, is_patch: true })
+    }
+
+    holes.push(Hole { center: rim.center, size: rim.size, edge_count: rim.vertices.size, outcome })
+  }
+
+  holes
+}
+
+type Patch = List<(VertexId, VertexId, VertexId)>
+
+// A patch can't use an edge that's `taken`, since that would then have more than two faces.
+fn plan_patch(rim: Rim, limits: Limits, taken: EdgeSet) -> (Outcome, Patch) {
+  // A hole gets no patch if any two of its corners are further apart than the chosen size.
+  claim if is_wider_than(rim.corners, limits.max_size) {
+    result.0 is :too_large and result.1.is_empty()
+  }
+
+  if not (rim.size <= limits.max_size) { return (:too_large, []) }
+  is_crack = rim.is_crack()
+  if not is_crack and rim.warp() > limits.max_warp * rim.size { return (:not_flat, []) }
+
+  ids = rim.vertices
+  pieces = if is_crack {
+    polygon.triangulate_line(ids.size, (i, j) => not taken.has(edge(ids[i], ids[j])))
+  } else {
+    polygon.triangulate(rim.flatten(rim.corners), (i, j) => not taken.has(edge(ids[i], ids[j])))
+  }
+
+  some(found) = pieces else return (:tangled, [])
+  (:filled, found.map(((i, j, k)) => (ids[i], ids[j], ids[k])))
+}
+
+// The sum of a surface's area vectors, if they all point within some 10 degrees of one way.
+fn area_if_flat(mesh: Mesh, surface: Surface) -> Vector? {
+  var total = Vector.zero()
+  for id in surface { total += mesh.area_vector(id) }
+  if total.length() >= 0.985 * mesh.area(surface) { total } else { none }
+}
+
+// The outline of a flat scrap isn't a hole. A patch would lie back on the scrap, and make a closed
+// surface with nothing in it.
+fn is_outline(rim: Rim, sheet_area: Vector?) -> Bool {
+  sheet_area is some(sheet) and rim.area.dot(sheet) <= -0.5 * sheet.length_squared()
+}
+
+fn edges_between_rims(mesh: Mesh, found: [Rim]) -> EdgeSet {
+  var is_on_rim = List.filled(mesh.points.size, false), edges = EdgeSet()
+  for rim in found {
+    for vertex in rim.vertices { is_on_rim[vertex] = true }
+  }
+
+  for id in 0..mesh.faces.size {
+    for side in mesh.sides(id) {
+      if is_on_rim[side.from] and is_on_rim[side.to] { _ = edges.add(edge(side.from, side.to)) }
+    }
+  }
+
+  edges
+}
+
+fn edge(one: VertexId, other: VertexId) -> (VertexId, VertexId) {
+  (min(one, other), max(one, other))
+}

@@ -1,0 +1,79 @@
+import vectors { vec3 }
+import ./inspection
+import ./samples { ball, band, block, circle, cube, point, tube }
+import ./surfaces { find_and_align }
+import ./triangles { Triangle }
+
+data Filled { triangles: List<Triangle>, outcomes: List<Outcome>, is_closed: Bool }
+
+fn filled(given: [Triangle], max_size: F64 = 5.0, max_warp: F64 = 0.1) -> Filled {
+  var mesh = Mesh.of(given)
+  var found = find_and_align(edit mesh)
+  holes = fill(edit mesh, edit found, Limits { max_size, max_warp })
+  triangles = mesh.triangles()
+  expect triangles[..given.size] == given and found.sum(it => it.size) == triangles.size
+  Filled {
+    triangles,
+    outcomes: holes.map(hole => hole.outcome),
+    is_closed: inspection.find_bad_edges(triangles).is_empty(),
+  }
+}
+
+test "a hole of just the chosen size is filled, and a larger one stays open" {
+  lidless = copy block(vec3(0.0, 0.0, 0.0), vec3(3.0, 4.0, 9.0))[2..]
+  result = filled(lidless, max_size: 5.0)
+  expect result.outcomes == [:filled] and result.is_closed and result.triangles.size == 12
+  expect filled(lidless, max_size: 4.999_999)
+    == Filled { triangles: lidless, outcomes: [:too_large], is_closed: false }
+}
+
+test "each hole is judged by its own size" {
+  expect filled(band(circle(10.0, 0.0, 9), circle(1.0, 5.0, 9))).outcomes == [:too_large, :filled]
+}
+
+test "a short, wide tube gets a lid at each end" {
+  result = filled(tube(2.0, 0.1, 40))
+  expect result.outcomes == [:filled, :filled] and result.is_closed
+}
+
+test "a hole that bends around an edge stays open, unless that much warp is allowed" {
+  sound = cube(0.0, 1.0)
+  bent = sound[2..4] + sound[6..]
+  expect filled(bent) == Filled { triangles: bent, outcomes: [:not_flat], is_closed: false }
+  expect filled(bent, max_warp: 0.5).is_closed
+}
+
+test "the cap of a ball is filled" { expect filled(ball(10.0, 16)[32..]).is_closed }
+
+test "a flat scrap isn't doubled over, but a hole in it is filled" {
+  scrap = copy cube(0.0, 1.0)[..each(1, 2)]
+  expect filled(scrap) == Filled { triangles: scrap, outcomes: [], is_closed: false }
+
+  washer = filled(band(circle(2.0, 0.0, 8), circle(1.0, 0.0, 8)))
+  expect washer.outcomes == [:filled] and washer.triangles.size == 16 + 6
+}
+
+test "a crack where one edge meets several is closed" {
+  sound = cube(0.0, 3.0)
+  top = sound[0]
+  path = [top.a, point(1.0, 0.0, 3.0), point(2.0, 0.0, 3.0), top.b]
+  split = List.filled_by(3, i => Triangle { a: path[i], b: path[i + 1], c: top.c })
+  result = filled(sound[1..] + split)
+  expect result.outcomes == [:filled] and result.is_closed
+}
+
+test "a patch doesn't reuse an edge of another part" {
+  lidless = copy cube(0.0, 1.0)[2..]
+  fins = [
+    Triangle { a: point(0.0, 0.0, 1.0), b: point(1.0, 1.0, 1.0), c: point(0.0, 0.0, 2.0) },
+    Triangle { a: point(1.0, 0.0, 1.0), b: point(0.0, 1.0, 1.0), c: point(1.0, 0.0, 2.0) },
+  ]
+  with_fin = filled(lidless + [fins[each(0, 1)]])
+  expect with_fin.outcomes == [:filled] and inspection.find_bad_edges(with_fin.triangles).size == 3
+  expect filled(lidless + fins).outcomes == [:tangled]
+}
+
+test "a patch takes the color of its surface" {
+  colored = cube(0.0, 1.0)[2..].map(triangle => Triangle { ..triangle, attribute: 7 })
+  expect filled(colored).triangles.map(triangle => triangle.attribute) == List.filled(12, u16(7))
+}
