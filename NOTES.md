@@ -42,3 +42,5 @@
 - A crack with no width, where one edge meets several shorter ones, is a hole as long as the crack.
   It's closed with triangles that have no area.
 - The outline of a flat scrap isn't a hole. Nor is a gap whose rim runs along a crowded edge.
+- Two rims that lie one inside the other in one plane, as at the missing end of a pipe, both stay
+  open, since a patch would cover the bore. So does a hole with a loose scrap lying in it.

@@ -2,6 +2,7 @@
 import ./mesh { Face, Mesh, VertexId }
 import ./polygon
 import ./rims { Rim, is_wider_than }
+import ./rings
 import ./surfaces { Surface }
 import ./triangles { Vector }
 
@@ -12,6 +13,7 @@ pub table Outcome | label: Str {
   filled          | "filled"
   too_large       | "left open, too large"
   not_flat        | "left open, not flat enough"
+  ring            | "left open, part of a ring-shaped gap"
   tangled         | "left open, its rim is tangled"
 }
 
@@ -23,10 +25,15 @@ type EdgeSet = Set<(VertexId, VertexId)>
 // Adds each patch to the mesh and to its surface. The faces of each surface have to agree already.
 pub fn fill(edit mesh: Mesh, edit surfaces: [Surface], limits: Limits) -> List<Hole> {
   sheet_areas = surfaces.map(surface => area_if_flat(mesh, surface))
-  found = rims.find(mesh, surfaces).filter(rim => not is_outline(rim, sheet_areas[rim.surface]))
+  found = rims.find(mesh, surfaces)
+  is_in_ring = rings.find(found, rim => {
+    not is_outline(rim, sheet_areas[rim.surface]) and is_flat(rim, limits)
+  })
+
   var taken = edges_between_rims(mesh, found), holes = List<Hole>()
-  for rim in found {
-    (outcome, patch) = plan_patch(rim, limits, taken)
+  for index, rim in found {
+    if is_outline(rim, sheet_areas[rim.surface]) { continue }
+    (outcome, patch) = plan_patch(rim, is_in_ring[index], limits, taken)
     attribute = mesh.faces[surfaces[rim.surface][0]].attribute
     for (a, b, c) in patch {
       taken.extend([edge(a, b), edge(b, c), edge(c, a)])
@@ -43,7 +50,7 @@ pub fn fill(edit mesh: Mesh, edit surfaces: [Surface], limits: Limits) -> List<H
 type Patch = List<(VertexId, VertexId, VertexId)>
 
 // A patch can't use an edge that's `taken`, since that would then have more than two faces.
-fn plan_patch(rim: Rim, limits: Limits, taken: EdgeSet) -> (Outcome, Patch) {
+fn plan_patch(rim: Rim, is_in_ring: Bool, limits: Limits, taken: EdgeSet) -> (Outcome, Patch) {
   // A hole gets no patch if any two of its corners are further apart than the chosen size.
   claim if is_wider_than(rim.corners, limits.max_size) {
     result.0 is :too_large and result.1.is_empty()
@@ -51,7 +58,8 @@ fn plan_patch(rim: Rim, limits: Limits, taken: EdgeSet) -> (Outcome, Patch) {
 
   if not (rim.size <= limits.max_size) { return (:too_large, []) }
   is_crack = rim.is_crack()
-  if not is_crack and rim.warp() > limits.max_warp * rim.size { return (:not_flat, []) }
+  if not is_crack and not is_flat(rim, limits) { return (:not_flat, []) }
+  if is_in_ring { return (:ring, []) }
 
   ids = rim.vertices
   pieces = if is_crack {
@@ -62,6 +70,11 @@ fn plan_patch(rim: Rim, limits: Limits, taken: EdgeSet) -> (Outcome, Patch) {
 
   some(found) = pieces else return (:tangled, [])
   (:filled, found.map(((i, j, k)) => (ids[i], ids[j], ids[k])))
+}
+
+// Any three corners are in one plane, whatever rounding makes of their warp.
+fn is_flat(rim: Rim, limits: Limits) -> Bool {
+  rim.corners.size == 3 or rim.warp() <= limits.max_warp * rim.size
 }
 
 // The sum of a surface's area vectors, if they all point within some 10 degrees of one way.

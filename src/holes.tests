@@ -1,6 +1,6 @@
 import vectors { vec3 }
 import ./inspection
-import ./samples { ball, band, block, circle, cube, point, tube }
+import ./samples { ball, band, block, circle, cube, inside_out, point, tube }
 import ./surfaces { find_and_align }
 import ./triangles { Triangle }
 
@@ -76,4 +76,25 @@ test "a patch doesn't reuse an edge of another part" {
 test "a patch takes the color of its surface" {
   colored = cube(0.0, 1.0)[2..].map(triangle => Triangle { ..triangle, attribute: 7 })
   expect filled(colored).triangles.map(triangle => triangle.attribute) == List.filled(12, u16(7))
+}
+
+test "a pipe that has lost an end doesn't get its bore capped" {
+  radius = each(2.0, 20.0)
+  bottom = band(circle(1.0, 0.0, 12), circle(radius, 0.0, 12))
+  pipe = tube(radius, 9.0, 12) + inside_out(tube(1.0, 9.0, 12)) + bottom
+  result = filled(pipe)
+  expect result.triangles == pipe
+  expect result.outcomes == [if radius == 2.0 { :ring } else { :too_large }, :ring]
+}
+
+test "a hole isn't patched over a scrap that lies in it" {
+  scrap = Triangle { a: point(1.0, 1.0, 3.0), b: point(2.0, 1.0, 3.0), c: point(1.0, 2.0, 3.0) }
+  expect filled(cube(0.0, 3.0)[2..] + [scrap]).outcomes == [:ring]
+}
+
+test "holes that face each other across a thin wall, or only overlap, aren't a ring" {
+  expect filled(band(circle(2.0, 0.0, 12), circle(1.0, 0.5, 12))).is_closed
+
+  beside = block(vec3(1.0, 1.0, 0.5), vec3(2.5, 2.5, 2.0))
+  expect filled(cube(0.0, 2.0)[2..] + beside[2..]).is_closed
 }

@@ -42,6 +42,18 @@ pub fn triangulate_line(count: Size, may_join: fn(Size, Size) -> Bool) -> Pieces
   clip(count, may_join, (_, _, _) => true)
 }
 
+// Counts the edges that a ray to the right crosses. A point on an edge may go either way.
+pub fn contains(corners: [Corner], point: Corner) -> Bool {
+  var is_inside = false
+  for i, a in corners {
+    b = corners[(i + 1) % corners.size]
+    spans = (a.y > point.y) != (b.y > point.y)
+    if spans and (turn(a, b, point) > 0.0) == (b.y > a.y) { is_inside = not is_inside }
+  }
+
+  is_inside
+}
+
 // This is positive if the path from a through b to c turns left.
 fn turn(a: Corner, b: Corner, c: Corner) -> F64 { (b - a).cross(c - a) }
 

@@ -56,3 +56,9 @@ test "a diagonal that's taken isn't used" {
   expect triangulate(square, (_, _) => false) is none
   expect triangulate_line(4, (a, b) => a + b != 2) == [(1, 2, 3), (3, 0, 1)]
 }
+
+test "a point in a notch is outside" {
+  notched = corners_of([(0, 0), (4, 0), (4, 4), (2, 2), (0, 4)])
+  points = corners_of([(1, 2), (2, 1), (2, 3), (-1, 2), (5, 2)])
+  expect points.map(point => contains(notched, point)) == [true, true, false, false, false]
+}
