@@ -44,3 +44,4 @@
 - The outline of a flat scrap isn't a hole. Nor is a gap whose rim runs along a crowded edge.
 - Two rims that lie one inside the other in one plane, as at the missing end of a pipe, both stay
   open, since a patch would cover the bore. So does a hole with a loose scrap lying in it.
+- A corner that's joined by the tolerance moves to the one that comes first in the file.

@@ -11,10 +11,11 @@ import ./stl
 
 // Repairs a binary STL file for 3D printing, and reports any edges that still prevent it.
 data Options {
-  input: cli.File,         // the binary STL file to read
-  output: cli.File,        // where to write the repaired file
-  max_hole: Amount = 5.0,  // fill holes up to this wide, in the model's units
-  max_warp: Amount = 0.1,  // how far a hole's rim may stray from flat, as a share of its width
+  input: cli.File,            // the binary STL file to read
+  output: cli.File,           // where to write the repaired file
+  max_hole: Amount = 5.0,     // fill holes up to this wide, in the model's units
+  max_warp: Amount = 0.1,     // how far a hole's rim may stray from flat, as a share of its width
+  tolerance: Amount = 0.001,  // join corners on open edges that are at most this far apart
 }
 
 type Amount = F64 where it >= 0.0, "has to be 0 or more"
@@ -23,7 +24,8 @@ Options is cli.Cli {
   input as "INPUT",
   output as "OUTPUT",
   max_hole as "--max-hole SIZE",
-  max_warp as "--max-warp SHARE"
+  max_warp as "--max-warp SHARE",
+  tolerance as "--tolerance DISTANCE"
 }
 
 const exit_printable: u8 = 0
@@ -58,7 +60,7 @@ fn save(options: Options, bytes: [u8]) {
 fn run(options: Options) -> u8 {
   model = read_model(options)
   hole_limits = holes.Limits { max_size: options.max_hole, max_warp: options.max_warp }
-  mended = mend.mend(model.triangles, hole_limits)
+  mended = mend.mend(model.triangles, options.tolerance, hole_limits)
   save(options, stl.write(model.header, mended.triangles))
   for line in report.lines(model, mended) { Console.print(line) }
 

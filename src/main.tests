@@ -77,9 +77,20 @@ test "a truncated file is still reported when all that it lost was patched" with
   })
 }
 
+test "a corner that nearly matches is joined, unless --tolerance is 0" with scenarios {
+  var triangles = cube(0.0, 10.0)
+  triangles[11].c = point(10.0005, 0.0, 10.0)
+  with_input(file_of(triangles), () => {
+    expect run_command("in.stl out.stl --tolerance 0").exit_code == 1
+    result = run_command("in.stl out.stl")
+    expect result.exit_code == 0 and result.stdout.contains("Joined 1 corner that nearly matched.")
+    expect read_file_bytes("out.stl") == file_of(cube(0.0, 10.0))
+  })
+}
+
 test "a limit has to be a number that isn't negative" with scenarios {
   with_input(file_of(cube(0.0, 1.0)), () => {
-    for option in ["--max-hole", "--max-warp"] {
+    for option in ["--max-hole", "--max-warp", "--tolerance"] {
       for value in ["-1", "nan", "wide"] {
         expect run_command("in.stl out.stl {option}={value}").exit_code == 2
       }

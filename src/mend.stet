@@ -4,6 +4,7 @@ import ./holes { Hole }
 import ./inspection { BadEdges }
 import ./mesh { Mesh }
 import ./outside { Role }
+import ./seams
 import ./surfaces
 import ./triangles { Triangle }
 
@@ -12,15 +13,18 @@ pub data SurfaceSummary { triangle_count: Size, is_closed: Bool, role: Role }
 pub data Mended {
   triangles: List<Triangle>,
   dropped: Dropped,
+  joined: Int,
   turned: Int,
   holes: List<Hole>,
   surfaces: List<SurfaceSummary>,
   bad_edges: BadEdges,
 }
 
-pub fn mend(original: [Triangle], hole_limits: holes.Limits) -> Mended {
+pub fn mend(original: [Triangle], tolerance: F64, hole_limits: holes.Limits) -> Mended {
   var mesh = Mesh.of(original), dropped = Dropped {}
   cleanup.drop_useless_faces(edit mesh, edit dropped)
+  joined = seams.join_near_corners(edit mesh, tolerance)
+  if joined > 0 { cleanup.drop_useless_faces(edit mesh, edit dropped) }
   var found = surfaces.find_and_align(edit mesh)
 
   // Holes come first, since it's easier to tell what a surface encloses once it's closed.
@@ -32,6 +36,7 @@ pub fn mend(original: [Triangle], hole_limits: holes.Limits) -> Mended {
   Mended {
     triangles,
     dropped,
+    joined,
     turned: mesh.faces.count(face => face.is_turned and not face.is_patch),
     holes: found_holes,
     surfaces: List.filled_by(found.size, i => SurfaceSummary {

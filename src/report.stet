@@ -29,6 +29,10 @@ fn describe_input(model: stl.Model) -> Text {
 
 fn describe_repairs(mended: Mended) -> List<Text> {
   var repairs = List<Text>()
+  if mended.joined > 0 {
+    repairs.push("Joined {mended.joined.with_noun("corner", "corners")} that nearly matched.")
+  }
+
   for (count, reason) in [
     (mended.dropped.not_finite, "with a coordinate that isn't a finite number"),
     (mended.dropped.collapsed, "with two corners in one place"),
