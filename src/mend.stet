@@ -8,7 +8,8 @@ import ./seams
 import ./surfaces
 import ./triangles { Triangle }
 
-pub data SurfaceSummary { triangle_count: Size, is_closed: Bool, role: Role }
+// `triangles` are indexes into those of the whole model.
+pub data SurfaceSummary { triangles: List<Size>, is_closed: Bool, role: Role }
 
 pub data Mended {
   triangles: List<Triangle>,
@@ -21,6 +22,15 @@ pub data Mended {
 }
 
 pub fn mend(original: [Triangle], tolerance: F64, hole_limits: holes.Limits) -> Mended {
+  // The verdicts are about the very triangles that are returned to be written.
+  claim result.bad_edges.is_empty()
+    == every triangle in result.triangles { inspection.is_sealed(result.triangles, triangle) }
+  claim every summary in result.surfaces {
+    summary.is_closed == every at in summary.triangles {
+      at < result.triangles.size and inspection.is_sealed(result.triangles, result.triangles[at])
+    }
+  }
+
   var mesh = Mesh.of(original), dropped = Dropped {}
   cleanup.drop_useless_faces(edit mesh, edit dropped)
   joined = seams.join_near_corners(edit mesh, tolerance)
@@ -40,7 +50,7 @@ pub fn mend(original: [Triangle], tolerance: F64, hole_limits: holes.Limits) -> 
     turned: mesh.faces.count(face => face.is_turned and not face.is_patch),
     holes: found_holes,
     surfaces: List.filled_by(found.size, i => SurfaceSummary {
-      triangle_count: found[i].size,
+      triangles: found[i],
       is_closed: inspected.is_closed[i],
       role: roles[i],
     }),

@@ -61,7 +61,7 @@ fn rounded(coordinate: F64) -> F64 { coordinate.round_to(3) + 0.0 }
 
 fn describe_surface(surface: SurfaceSummary) -> Text {
   state = if surface.is_closed { "closed" } else { "not closed" }
-  "{surface.role.label}, {state}, {triangle_count(surface.triangle_count)}"
+  "{surface.role.label}, {state}, {triangle_count(surface.triangles.size)}"
 }
 
 fn describe_edges(bad_edges: BadEdges) -> List<Text> {

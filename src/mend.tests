@@ -1,0 +1,99 @@
+// These tests damage whole models at random, and check the result in slow and obvious ways.
+import math
+import random
+import tasks
+import ./report
+import ./samples { ball, cube, file_of, inside_out, point, turned }
+import ./stl
+import ./triangles { Point }
+
+fn mend_with(triangles: [Triangle], max_hole: F64) -> Mended {
+  mend(triangles, 0.001, holes.Limits { max_size: max_hole, max_warp: 0.5 })
+}
+
+fn edges_of(triangles: [Triangle]) -> List<(Point, Point)> {
+  triangles.flat_map(t => [(t.a, t.b), (t.b, t.c), (t.c, t.a)])
+}
+
+fn is_watertight(triangles: [Triangle]) -> Bool {
+  edges = edges_of(triangles)
+  edges.all(((from, to)) => {
+    edges.count(it => it == (from, to)) == 1 and edges.count(it => it == (to, from)) == 1
+  })
+}
+
+fn volume(triangles: [Triangle]) -> F64 {
+  math.sum_of(triangles, t => t.a.position().dot(t.b.position().cross(t.c.position()))) / 6.0
+}
+
+fn corners_of(triangle: Triangle) -> [Point; 3] { [triangle.a, triangle.b, triangle.c] }
+
+test "a shuffled, flipped and punctured hollow model gets its volume back" (seed: u64) {
+  sound = cube(-10.0, 10.0) + inside_out(ball(8.0, 4)) + cube(-1.0, 1.0) + cube(20.0, 21.0)
+  var rng = random.new(seed), shuffled = copy sound
+  rng.shuffle(edit shuffled)
+
+  // The lost triangles share no corner, so there's just one way to put them back.
+  var damaged = List<Triangle>(), on_rims = Set<Point>()
+  for triangle in shuffled {
+    if rng.below(8) == 0 and not corners_of(triangle).any(corner => on_rims.has(corner)) {
+      on_rims.extend(corners_of(triangle))
+      continue
+    }
+
+    for _ in 0..1 + Int(rng.below(10) == 0) {
+      damaged.push(if rng.below(2) == 0 { turned(triangle) } else { triangle })
+    }
+  }
+
+  mended = mend_with(damaged, 100.0)
+  expect mended.is_printable() and is_watertight(mended.triangles)
+  expect mended.triangles.size == sound.size and mended.holes.size == on_rims.size / 3
+  expect volume(mended.triangles).is_near(volume(sound), 1e-6)
+  expect mended.surfaces.count(surface => surface.role is :cavity) == 1
+  expect mend_with(mended.triangles, 100.0).triangles == mended.triangles
+}
+
+// With so few places, triangles often share corners and edges, repeat, cross or collapse.
+type Spot = Int where 0 <= it < 12
+
+fn at_spot(spot: Spot) -> Point { point(F64(spot % 2), F64(spot / 2 % 2), F64(spot / 4)) }
+
+test "any jumble is judged rightly, and keeps its shape" (
+  spots: List<(Spot, Spot, Spot)>,
+  cube_triangles: u8,
+  max_hole: Spot,
+) {
+  given = cube(0.0, 1.0).first_items(cube_triangles % 16)
+    + spots.map(((a, b, c)) => Triangle { a: at_spot(a), b: at_spot(b), c: at_spot(c) })
+  limit = F64(max_hole) / 4.0
+  mended = mend_with(given, limit)
+  expect mended.bad_edges.is_empty() == is_watertight(mended.triangles)
+  expect mended.bad_edges.is_empty() == mended.surfaces.all(surface => surface.is_closed)
+
+  // Every real triangle survives, one way round or the other.
+  for triangle in given.filter(t => t.a != t.b and t.b != t.c and t.c != t.a) {
+    expect mended.triangles.any(kept => Set.of(corners_of(kept)) == Set.of(corners_of(triangle)))
+  }
+
+  // Whatever was added is no larger than the limit, and made no edge crowded.
+  added = mended.triangles.filter(kept => {
+    not given.any(triangle => Set.of(corners_of(kept)) == Set.of(corners_of(triangle)))
+  })
+
+  edges = edges_of(mended.triangles)
+  for (from, to) in edges_of(added) {
+    expect (from.position() - to.position()).length() <= limit
+    expect edges.count(it => it == (from, to) or it == (to, from)) == 2
+  }
+}
+
+test "damaged bytes neither crash nor hang the program" (changes: List<(u16, u8)>, lost: u8) {
+  var bytes = file_of(cube(0.0, 3.0)[1..] + inside_out(cube(1.0, 2.0)))
+  for (at, byte) in changes { bytes[Int(at) % bytes.size] = byte }
+  model = stl.read(bytes[..bytes.size - lost])
+  _ = tasks.isolated(
+    limits: tasks.Limits { cpu: :total(5s), memory: 1 << 28 },
+    () => report.lines(model, mend_with(model.triangles, F64.infinity())).size,
+  )
+}
