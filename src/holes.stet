@@ -85,9 +85,10 @@ fn area_if_flat(mesh: Mesh, surface: Surface) -> Vector? {
 }
 
 // The outline of a flat scrap isn't a hole. A patch would lie back on the scrap, and make a closed
-// surface with nothing in it.
+// surface with nothing in it. A scrap with no width has no direction to compare.
 fn is_outline(rim: Rim, sheet_area: Vector?) -> Bool {
-  sheet_area is some(sheet) and rim.area.dot(sheet) <= -0.5 * sheet.length_squared()
+  sheet_area is some(sheet)
+    and (rim.is_crack() or rim.area.dot(sheet) <= -0.5 * sheet.length_squared())
 }
 
 fn edges_between_rims(mesh: Mesh, found: [Rim]) -> EdgeSet {

@@ -53,6 +53,13 @@ test "a flat scrap isn't doubled over, but a hole in it is filled" {
   expect washer.outcomes == [:filled] and washer.triangles.size == 16 + 6
 }
 
+test "a scrap whose area is lost in rounding isn't doubled over either" {
+  scrap = [
+    Triangle { a: point(1e30, 1e30, 1e30), b: point(1.0, 0.0, 0.0), c: point(0.0, 1.0, 0.0) },
+  ]
+  expect filled(scrap, max_size: 1e31).triangles == scrap
+}
+
 test "a crack where one edge meets several is closed" {
   sound = cube(0.0, 3.0)
   top = sound[0]

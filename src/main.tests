@@ -91,7 +91,7 @@ test "a corner that nearly matches is joined, unless --tolerance is 0" with scen
 test "a limit has to be a number that isn't negative" with scenarios {
   with_input(file_of(cube(0.0, 1.0)), () => {
     for option in ["--max-hole", "--max-warp", "--tolerance"] {
-      for value in ["-1", "nan", "wide"] {
+      for value in ["-1", "nan", "inf", "wide"] {
         expect run_command("in.stl out.stl {option}={value}").exit_code == 2
       }
     }

@@ -19,7 +19,7 @@ pub fn find(rims: [Rim], may_be_outer: fn(Rim) -> Bool) -> List<Bool> {
   by_place = bvh.new(boxes)
   var is_in_ring = List.filled(rims.size, false), nearby = List<Int>()
   for outer, rim in rims {
-    if not may_be_outer(rim) { continue }
+    if rim.is_crack() or not may_be_outer(rim) { continue }
     thickness = 2.0 * rim.warp() + plane_tolerance * rim.size
     by_place.query_box(boxes[outer].expand(thickness), edit nearby)
     for inner in nearby {

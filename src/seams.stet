@@ -1,29 +1,23 @@
 // Joins corners that were meant to match, but that an exporter rounded differently.
-import extra/space/grid
 import ./mesh { Face, Mesh, VertexId }
+import ./triangles { Vector }
 
 // Returns how many vertices were moved. Only those on open edges are, so fine detail in the sound
 // parts of a model is safe from any tolerance. Faces may collapse or become repeats.
 pub fn join_near_corners(edit mesh: Mesh, tolerance: F64) -> Int {
   if tolerance == 0.0 { return 0 }
 
-  loose = vertices_on_open_edges(mesh)
-  var cells = grid.new(2.0 * tolerance)
-  cells.rebuild(loose.map(vertex => mesh.position(vertex)))
-
   // Each vertex joins the first one within reach that stays put. So a row of close vertices doesn't
   // draw together, and none moves further than the tolerance.
   var targets: List<VertexId> = List.filled_by(mesh.points.size, vertex => vertex)
-  var nearby = List<Int>(), moved = 0
-  for anchor in loose {
-    if targets[anchor] != anchor { continue }
-    cells.query_radius(mesh.position(anchor), tolerance, edit nearby)
-    for at in nearby {
-      vertex = loose[at]
-      if vertex > anchor and targets[vertex] == vertex {
-        targets[vertex] = anchor
-        moved += 1
-      }
+  var anchors = Map<Cell, List<VertexId>>(), moved = 0
+  for vertex in vertices_on_open_edges(mesh) {
+    position = mesh.position(vertex)
+    if first_within(mesh, anchors, position, tolerance) is some(anchor) {
+      targets[vertex] = anchor
+      moved += 1
+    } else {
+      anchors.get_or_insert(cell_of(position, tolerance), []).push(vertex)
     }
   }
 
@@ -41,4 +35,37 @@ fn vertices_on_open_edges(mesh: Mesh) -> List<VertexId> {
   vertices.sort_by_int(vertex => vertex)
   vertices.dedup()
   vertices
+}
+
+// A cube of space that's several tolerances wide. Its place is the bits of three whole floats, and
+// not three Ints as in extra/space/grid, which is quadratic on a corrupt file's huge coordinates.
+type Cell = (u64, u64, u64)
+
+fn cell_of(position: Vector, tolerance: F64) -> Cell {
+  width = 4.0 * max(tolerance, F64(F32.smallest_normal()))
+  place = position.map(it => (it / width).floor() + 0.0)  // Adding 0 turns -0 into 0.
+  (place.x.bits(), place.y.bits(), place.z.bits())
+}
+
+fn first_within(
+  mesh: Mesh,
+  anchors: Map<Cell, List<VertexId>>,
+  position: Vector,
+  tolerance: F64,
+) -> VertexId? {
+  low = cell_of(position.map(it => it - tolerance), tolerance)
+  high = cell_of(position.map(it => it + tolerance), tolerance)
+  var first: VertexId? = none
+  for x in [low.0, high.0][..1 + Int(low.0 != high.0)] {
+    for y in [low.1, high.1][..1 + Int(low.1 != high.1)] {
+      for z in [low.2, high.2][..1 + Int(low.2 != high.2)] {
+        in_cell = anchors.get((x, y, z)) else continue
+        found = in_cell.first_where(it => (mesh.position(it) - position).length() <= tolerance)
+          else continue
+        first = min(first else found, found)
+      }
+    }
+  }
+
+  first
 }

@@ -1,0 +1,95 @@
+#!/usr/bin/env python3
+"""Runs the built program on large models, and checks what it writes with code of its own."""
+import math
+import os
+import random
+import struct
+import subprocess
+import time
+
+RECORD = struct.Struct("<12fH")
+
+
+def mend(name, triangles, *options):
+    """Returns the exit code, the report and the triangles that were written."""
+    body = b"".join(RECORD.pack(0, 0, 0, *a, *b, *c, 0) for a, b, c in triangles)
+    return mend_bytes(name, bytes(80) + struct.pack("<I", len(triangles)) + body, *options)
+
+
+def mend_bytes(name, contents, *options):
+    with open("in.stl", "wb") as file:
+        file.write(contents)
+    start = time.monotonic()
+    command = [os.environ["PROGRAM"], "in.stl", "out.stl", *options]
+    run = subprocess.run(command, capture_output=True, text=True, timeout=120)
+    print(f"{name}: {time.monotonic() - start:.1f} s")
+    assert run.stderr == "", run.stderr
+
+    with open("out.stl", "rb") as file:
+        written = file.read()
+    assert len(written) == 84 + 50 * struct.unpack_from("<I", written, 80)[0]
+    triangles = [(r[3:6], r[6:9], r[9:12]) for r in RECORD.iter_unpack(written[84:])]
+    return run.returncode, run.stdout, triangles
+
+
+def is_watertight(triangles):
+    edges = {edge for a, b, c in triangles for edge in (a + b, b + c, c + a)}
+    return len(edges) == 3 * len(triangles) and all(e[3:] + e[:3] in edges for e in edges)
+
+
+def volume(triangles):
+    return sum(
+        ax * (by * cz - bz * cy) + ay * (bz * cx - bx * cz) + az * (bx * cy - by * cx)
+        for (ax, ay, az), (bx, by, bz), (cx, cy, cz) in triangles
+    ) / 6
+
+
+def circle(radius, z, count):
+    angles = (math.tau * i / count for i in range(count))
+    return [(radius * math.cos(angle), radius * math.sin(angle), z) for angle in angles]
+
+
+def band(low, high):
+    for i in range(len(low)):
+        yield low[i - 1], low[i], high[i]
+        yield low[i - 1], high[i], high[i - 1]
+
+
+def octahedron(x, y, z, radius):
+    ring = [(x + dx, y + dy, z) for dx, dy, _ in circle(radius, 0, 4)]
+    top, bottom = (x, y, z + radius), (x, y, z - radius)
+    return [t for i in range(4) for t in ((ring[i - 1], ring[i], top), (ring[i], ring[i - 1], bottom))]
+
+
+def test_a_million_triangles():
+    rings = [circle(50 + x, y, 1000) for x, y, _ in circle(20, 0, 500)]
+    torus = [triangle for i in range(500) for triangle in band(rings[i - 1], rings[i])]
+    bubbles = [t for z in range(-4, 6) for p in circle(50, z, 200) for t in octahedron(*p, 0.4)]
+    expected_volume = volume(torus) - volume(bubbles)
+
+    damaged = [t for t in torus if random.random() > 0.002] + bubbles
+    damaged = [(a, c, b) if random.random() < 0.6 else (a, b, c) for a, b, c in damaged]
+    random.shuffle(damaged)
+    code, report, mended = mend("a million triangles", damaged)
+    assert code == 0, report[-1000:]
+    assert report.count("cavity, closed, 8 triangles") == 2000
+    assert len(mended) == len(torus) + len(bubbles) and is_watertight(mended)
+    assert math.isclose(volume(mended), expected_volume, rel_tol=1e-6)
+
+
+def test_long_rims():
+    tube = list(band(circle(2, 0, 10_000), circle(2, 3, 10_000)))
+    code, report, mended = mend("two holes of 10,000 edges", tube)
+    assert code == 0, report[-1000:]
+    assert is_watertight(mended) and math.isclose(volume(mended), 12 * math.pi, rel_tol=1e-5)
+
+
+def test_a_file_that_is_not_stl():
+    code, report, _ = mend_bytes("20 MB of noise", random.randbytes(20_000_000))
+    assert code == 1 and "truncated" in report and "Not ready to print" in report
+
+
+random.seed(1)
+test_a_million_triangles()
+test_long_rims()
+test_a_file_that_is_not_stl()
