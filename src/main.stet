@@ -9,6 +9,13 @@ import ./mend
 import ./report
 import ./stl
 
+// The only write is one save, which never goes to the file that was read.
+claim never uses files except [io.read, io.is_same_file, io.save]
+
+claim before io.save(target, _, _) {
+  any io.read(source, _) returned _ { io.is_same_file(source, target) returned false }
+}
+
 // Repairs a binary STL file for 3D printing, and reports any edges that still prevent it.
 data Options {
   input: cli.File,            // the binary STL file to read
