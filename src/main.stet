@@ -69,7 +69,9 @@ fn run(options: Options) -> u8 {
   hole_limits = holes.Limits { max_size: options.max_hole, max_warp: options.max_warp }
   mended = mend.mend(model.triangles, options.tolerance, hole_limits)
   save(options, stl.write(model.header, mended.triangles))
-  for line in report.lines(model, mended) { Console.print(line) }
+  io.with_stdout(add => for line in report.lines(model, mended) { add("{line}\n") }) catch e {
+    fail Failure { exit_code: exit_not_written, message: "the report is incomplete: {e}" }
+  }
 
   is_ready = mended.is_printable() and model.length is not :truncated
   if is_ready { exit_printable } else { exit_needs_attention }

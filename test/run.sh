@@ -22,6 +22,9 @@ expect 2 'no such file or folder' "$PROGRAM" missing.stl out.stl
 printf '%80s\005\000\000\000' '' > cut.stl
 cp cut.stl original.stl
 expect 1 truncated "$PROGRAM" cut.stl out.stl
+if [ -w /dev/full ]; then
+  expect 3 'the report is incomplete' sh -c '"$PROGRAM" cut.stl out.stl > /dev/full'
+fi
 
 ln -s cut.stl symbolic.stl
 ln cut.stl hard.stl
