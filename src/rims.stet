@@ -76,8 +76,6 @@ fn diameter(corners: [Vector]) -> F64 {
 
   var greatest = 0.0
   for i in 0..corners.size {
-    invariant not is_wider_than(corners[..i], greatest)
-
     for j in 0..i {
       invariant not is_wider_than(corners[..i], greatest)
       invariant every k in 0..j { not ((corners[i] - corners[k]).length() > greatest) }
