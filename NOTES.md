@@ -36,12 +36,14 @@
 - A cavity has to lie wholly within one solid. A surface that pokes out of it, or lies flush with its
   wall, is an overlapping solid, even if the file had it facing inward.
 - If an enclosed surface touches another, or its container isn't closed, it's a cavity only if the
-  file had it facing the opposite way from its container.
-- A patch adds no corner and reuses no edge. If that can't be done, or the rim crosses itself, the
-  hole is reported as tangled. A patch takes the attribute bytes of its surface's first triangle.
+  file had it facing the opposite way from its container. A surface with no inside contains nothing.
+- A patch adds no corner, and uses no existing edge but its rim's. If that can't be done, or the rim
+  crosses itself, the hole is reported as tangled. It takes the attribute bytes of its surface's
+  first triangle.
 - A crack with no width, where one edge meets several shorter ones, is a hole as long as the crack.
   It's closed with triangles that have no area.
 - The outline of a flat scrap isn't a hole. Nor is a gap whose rim runs along a crowded edge.
 - Two rims that lie one inside the other in one plane, as at the missing end of a pipe, both stay
   open, since a patch would cover the bore. So does a hole with a loose scrap lying in it.
 - A corner that's joined by the tolerance moves to the one that comes first in the file.
+- A file that ends within its first 84 bytes is refused as truncated, and nothing is written.

@@ -39,14 +39,14 @@ Sizes are in the model's own units, and the defaults suit millimetres.
 
 "Ready to print" means that every surface is closed and has an inside. It doesn't check wall
 thickness, or whether faces or patches cut through each other. A million triangles take about 3
-seconds and 400 MB. NOTES.md has the finer rules.
+seconds and 300 MB. NOTES.md has the finer rules.
 
 ## What's proved
 - A surface is judged closed exactly when each of its edges belongs to just two of the repaired
   model's triangles, running in opposite directions.
 - The list of bad edges has every edge that breaks that rule, and no other.
-- A binary file that's shorter than its count says is read as truncated, and yields every complete
-  triangle, bit for bit. A file of the right length is read whole.
+- A binary file that has its header, but is shorter than its count says, is read as truncated, and
+  yields every complete triangle, bit for bit. A file of the right length is read whole.
 - The bytes to be saved have the right count and length, and hold exactly the triangles given.
 - No patch is planned for a rim that has two corners further apart than `--max-hole`.
 - The program saves only after it has found that the output isn't the input file.

@@ -74,6 +74,7 @@ pub fn inspect(triangles: [Triangle], surfaces: [List<Size>]) -> Inspection {
     result.is_closed[i] == every at in surface { is_sealed(triangles, triangles[at]) }
   }
 
+  claim identical(result.bad_edges, find_bad_edges(triangles))
   claim result.bad_edges.is_empty()
     == every triangle in triangles { is_sealed(triangles, triangle) }
 

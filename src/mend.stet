@@ -23,6 +23,7 @@ pub data Mended {
 
 pub fn mend(original: [Triangle], tolerance: F64, hole_limits: holes.Limits) -> Mended {
   // The verdicts are about the very triangles that are returned to be written.
+  claim identical(result.bad_edges, inspection.find_bad_edges(result.triangles))
   claim result.bad_edges.is_empty()
     == every triangle in result.triangles { inspection.is_sealed(result.triangles, triangle) }
   claim every summary in result.surfaces {
