@@ -2,6 +2,7 @@
 import math
 import random
 import tasks
+import ./drawn
 import ./report
 import ./samples { ball, cube, file_of, inside_out, point, turned }
 import ./stl
@@ -52,6 +53,21 @@ test "a shuffled, flipped and punctured hollow model gets its volume back" (seed
   expect volume(mended.triangles).is_near(volume(sound), 1e-6)
   expect mended.surfaces.count(surface => surface.role is :cavity) == 1
   expect mend_with(mended.triangles, 100.0).triangles == mended.triangles
+}
+
+test "a sound model comes out with just the triangles that it had, whatever the options" (
+  seed: u64,
+) {
+  var rng = random.new(seed)
+  sound = drawn.sound_model(edit rng)
+  expect is_watertight(sound) and volume(sound) > 0.0
+
+  [tolerance, max_size, max_warp] =
+    List.filled_by(3, _ => [0.0, 0.001, 5.0, 1e6][rng.below(4)]) else panic("there are three")
+  mended = mend(sound, tolerance, holes.Limits { max_size, max_warp })
+  expect mended.triangles == sound and mended.is_printable()
+  expect mended.dropped == Dropped {} and mended.joined == 0 and mended.turned == 0
+  expect mended.holes.is_empty()
 }
 
 // With so few places, triangles often share corners and edges, repeat, cross or collapse.

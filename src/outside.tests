@@ -1,4 +1,6 @@
+import random
 import vectors { vec3 }
+import ./drawn
 import ./samples { ball, block, cube, inside_out, point, quad, tube, turned }
 import ./surfaces as surface_finder
 import ./triangles { Triangle }
@@ -98,4 +100,11 @@ test "within an open surface, a cavity stays hollow and a solid stays solid" {
   (inner, role) = each((inside_out(cube(4.0, 6.0)), Role.cavity), (cube(4.0, 6.0), Role.solid))
   sound = cube(0.0, 10.0)[2..] + inner
   expect oriented(each(copy sound, inside_out(sound))) == (sound, [:solid, role])
+}
+
+test "rotated, concave and ring-shaped parts face the right way, however they came" (seed: u64) {
+  var rng = random.new(seed)
+  parts = drawn.sound_parts(edit rng)
+  damaged = parts.flat_map(part => drawn.some_turned(edit rng, part))
+  expect oriented(damaged).0 == parts.join([])
 }
