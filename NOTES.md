@@ -34,7 +34,8 @@
   Any other, such as a tube or a sheet, faces the way that most of its area already did.
 - An empty model, or one with a closed surface of no thickness, isn't ready to print.
 - A cavity has to lie wholly within one solid. A surface that pokes out of it, or lies flush with its
-  wall, is an overlapping solid, even if the file had it facing inward.
+  wall, is an overlapping solid, even if the file had it facing inward. Walls count as flush if
+  they're no further apart than the rounding of the file's numbers.
 - If an enclosed surface touches another, or its container isn't closed, it's a cavity only if the
   file had it facing the opposite way from its container. A surface with no inside contains nothing.
 - A patch adds no corner, and uses no existing edge but its rim's. If that can't be done, or the rim

@@ -1,11 +1,11 @@
 // Finds which shells lie inside which.
 import vectors { vec3 }
 import extra/space/bvh
-import extra/space/shapes { Ray }
+import extra/space/shapes { Ray, closest_point_on_triangle }
 import ./mesh { FaceId, Mesh }
 import ./shells { Shell }
 import ./surfaces { Surface }
-import ./triangles { Vector, area_vector }
+import ./triangles { Vector, area_vector, rounding_error }
 
 pub data Enclosure {
   container: Size,  // the smallest shell that wholly surrounds this one
@@ -24,7 +24,7 @@ pub fn find_enclosures(mesh: Mesh, surfaces: [Surface], shells: [Shell]) -> List
     enclosures.push(container.map(found => Enclosure {
       container: found,
       touches_another: nearby.any(other => {
-        other != index and other != found and probe.touches(shell.surface, shells[other].surface)
+        other != index and other != found and probe.touches(shell, shells[other])
       }),
     }))
   }
@@ -46,8 +46,7 @@ fn Probe.encloses(edit self, outer: Shell, inner: Shell) -> Bool {
 
   // If the two don't touch, any point of one is on the same side of the other.
   (a, b, c) = @mesh.corners(@surfaces[inner.surface][0])
-  @surrounds(outer.surface, (a + b + c).scale(1.0 / 3.0))
-    and not @touches(inner.surface, outer.surface)
+  @surrounds(outer.surface, (a + b + c).scale(1.0 / 3.0)) and not @touches(inner, outer)
 }
 
 // These are spread out, and follow no axis or diagonal that a model is likely to have.
@@ -78,43 +77,44 @@ fn Probe.surrounds(edit self, surface: Size, point: Vector) -> Bool {
   2 * votes > ray_directions.size
 }
 
-// Whether two surfaces cross or meet anywhere but at a corner that they share.
-fn Probe.touches(edit self, one: Size, other: Size) -> Bool {
-  (small, large) = if @surfaces[one].size < @surfaces[other].size {
-    (one, other)
+// Whether two shells cross or meet anywhere but at a corner that they share. Walls that were flush
+// before the model was rotated may each have been moved by rounding.
+fn Probe.touches(edit self, one: Shell, other: Shell) -> Bool {
+  (small, large) = if @surfaces[one.surface].size < @surfaces[other.surface].size {
+    (one.surface, other.surface)
   } else {
-    (other, one)
+    (other.surface, one.surface)
   }
 
   @prepare(large)
+  margin = rounding_error(one.bounds) + rounding_error(other.bounds)
   var candidates = List<Int>()
   for face in @surfaces[small] {
-    @trees[large].query_box(@mesh.bounds([face]), edit candidates)
+    @trees[large].query_box(@mesh.bounds([face]).expand(margin), edit candidates)
     for at in candidates {
       nearby = @surfaces[large][at]
-      if pierces(@mesh, face, nearby) or pierces(@mesh, nearby, face) { return true }
+      if reaches(@mesh, face, nearby, margin) or reaches(@mesh, nearby, face, margin) {
+        return true
+      }
     }
   }
 
   false
 }
 
-// Whether an edge of one face reaches the other face from outside its plane.
-fn pierces(mesh: Mesh, one: FaceId, other: FaceId) -> Bool {
+// Whether an edge of one face comes within `margin` of the other face, from outside its plane.
+fn reaches(mesh: Mesh, one: FaceId, other: FaceId, margin: F64) -> Bool {
   target = mesh.faces[other]
   (a, b, c) = mesh.corners(other)
-  normal = area_vector(a, b, c)
+  normal = area_vector(a, b, c).normalize_or_zero()
   mesh.sides(one).any(side => {
     if [target.a, target.b, target.c].any(it => it == side.from or it == side.to) { return false }
 
     (from, to) = (mesh.position(side.from), mesh.position(side.to))
-    heights = [normal.dot(from - a), normal.dot(to - a)]
-    if heights.all(it => it > 0.0) or heights.all(it => it < 0.0) or heights.all(it => it == 0.0) {
-      return false
-    }
+    (start, end) = (normal.dot(from - a), normal.dot(to - a))
+    if start == end or min(start, end) > margin or max(start, end) < -margin { return false }
 
-    // The line goes through the triangle if it passes all three edges on the same hand.
-    turns = [(a, b), (b, c), (c, a)].map(((p, q)) => area_vector(from, p, q).dot(to - from))
-    turns.all(it => it >= 0.0) or turns.all(it => it <= 0.0)
+    nearest_to_plane = from.mix(to, (start / (start - end)).clamp(0.0, 1.0))
+    (closest_point_on_triangle(nearest_to_plane, a, b, c) - nearest_to_plane).length() <= margin
   })
 }

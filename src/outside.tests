@@ -108,3 +108,10 @@ test "rotated, concave and ring-shaped parts face the right way, however they ca
   damaged = parts.flat_map(part => drawn.some_turned(edit rng, part))
   expect oriented(damaged).0 == parts.join([])
 }
+
+test "a part that's flush with a wall is a solid, whichever way rounding took it" {
+  var rng = random.new(u64(each(0..200)))
+  flush = block(vec3(2.0, 3.0, 0.0), vec3(4.0, 7.0, 1.0))
+  sound = drawn.tumbled(edit rng, [cube(0.0, 10.0), flush]).join([])
+  expect oriented(sound) == (sound, [:solid, :solid])
+}
