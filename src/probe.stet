@@ -1,0 +1,99 @@
+// Tests how one shell lies against another: inside it, touching it or apart.
+import vectors { vec3 }
+import extra/space/bvh
+import extra/space/shapes { Ray, closest_point_on_triangle }
+import ./mesh { FaceId, Mesh }
+import ./shells { Shell }
+import ./surfaces { Surface }
+import ./triangles { Vector, area_vector, rounding_error }
+
+// Most models have nothing nested, so a surface's tree of faces is only built when it's needed.
+pub type Probe { mesh: read Mesh, surfaces: [Surface], trees: Map<Size, bvh.Tree> }
+
+pub fn Probe.new(mesh: Mesh, surfaces: [Surface]) -> Probe {
+  Probe { mesh, surfaces, trees: Map() }
+}
+
+fn Probe.prepare(edit self, surface: Size) {
+  if not @trees.has(surface) {
+    @trees[surface] = bvh.new(@surfaces[surface].map(id => @mesh.bounds([id])))
+  }
+}
+
+pub fn Probe.encloses(edit self, outer: Shell, inner: Shell) -> Bool {
+  if not outer.bounds.contains_bounds(inner.bounds) { return false }
+
+  // If the two don't touch, any point of one is on the same side of the other.
+  (a, b, c) = @mesh.corners(@surfaces[inner.surface][0])
+  @surrounds(outer.surface, (a + b + c).scale(1.0 / 3.0)) and not @touches(inner, outer)
+}
+
+// These are spread out, and follow no axis or diagonal that a model is likely to have.
+const ray_directions: [Vector; 5] = [
+  vec3(0.131, 0.217, 0.967),
+  vec3(0.913, 0.347, -0.211),
+  vec3(-0.739, 0.661, 0.113),
+  vec3(-0.193, -0.971, 0.139),
+  vec3(-0.277, -0.173, -0.941),
+]
+
+// A ray from inside crosses a surface an odd number of times. One ray could escape by a hole, or
+// hit an edge and count twice, so several of them vote.
+fn Probe.surrounds(edit self, surface: Size, point: Vector) -> Bool {
+  @prepare(surface)
+  var candidates = List<Int>(), votes = 0
+  for direction in ray_directions {
+    ray = Ray.new(point, direction) else panic("a mesh's faces are finite")
+    @trees[surface].query_ray(ray, F64.infinity(), edit candidates)
+    crossings = candidates.count(at => {
+      (a, b, c) = @mesh.corners(@surfaces[surface][at])
+      ray.intersect_triangle(a, b, c) is not none
+    })
+
+    votes += crossings % 2
+  }
+
+  2 * votes > ray_directions.size
+}
+
+// Whether two shells cross or meet anywhere but at a corner that they share. Walls that were flush
+// before the model was rotated may each have been moved by rounding.
+pub fn Probe.touches(edit self, one: Shell, other: Shell) -> Bool {
+  (small, large) = if @surfaces[one.surface].size < @surfaces[other.surface].size {
+    (one.surface, other.surface)
+  } else {
+    (other.surface, one.surface)
+  }
+
+  @prepare(large)
+  margin = rounding_error(one.bounds) + rounding_error(other.bounds)
+  var candidates = List<Int>()
+  for face in @surfaces[small] {
+    @trees[large].query_box(@mesh.bounds([face]).expand(margin), edit candidates)
+    for at in candidates {
+      nearby = @surfaces[large][at]
+      if reaches(@mesh, face, nearby, margin) or reaches(@mesh, nearby, face, margin) {
+        return true
+      }
+    }
+  }
+
+  false
+}
+
+// Whether an edge of one face comes within `margin` of the other face, from outside its plane.
+fn reaches(mesh: Mesh, one: FaceId, other: FaceId, margin: F64) -> Bool {
+  target = mesh.faces[other]
+  (a, b, c) = mesh.corners(other)
+  normal = area_vector(a, b, c).normalize_or_zero()
+  mesh.sides(one).any(side => {
+    if [target.a, target.b, target.c].any(it => it == side.from or it == side.to) { return false }
+
+    (from, to) = (mesh.position(side.from), mesh.position(side.to))
+    (start, end) = (normal.dot(from - a), normal.dot(to - a))
+    if start == end or min(start, end) > margin or max(start, end) < -margin { return false }
+
+    nearest_to_plane = from.mix(to, (start / (start - end)).clamp(0.0, 1.0))
+    (closest_point_on_triangle(nearest_to_plane, a, b, c) - nearest_to_plane).length() <= margin
+  })
+}
