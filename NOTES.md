@@ -36,8 +36,9 @@
 - A cavity has to lie wholly within one solid. A surface that pokes out of it, or lies flush with its
   wall, is an overlapping solid, even if the file had it facing inward. Walls count as flush if
   they're no further apart than the rounding of the file's numbers.
-- If an enclosed surface touches another, or its container isn't closed, it's a cavity only if the
-  file had it facing the opposite way from its container. A surface with no inside contains nothing.
+- If an enclosed surface touches another, or its container isn't closed, or it lies where a solid
+  and a cavity overlap, then the file decides. It keeps the direction that it had, unless all of
+  those around it were inside out. A surface with no inside contains nothing.
 - A patch adds no corner, and uses no existing edge but its rim's. If that can't be done, or the rim
   crosses itself, the hole is reported as tangled. It takes the attribute bytes of its surface's
   first triangle.

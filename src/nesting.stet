@@ -5,27 +5,35 @@ import ./probe { Probe }
 import ./shells { Shell }
 import ./surfaces { Surface }
 
-pub data Enclosure {
-  container: Size,  // the smallest shell that wholly surrounds this one
-  touches_another: Bool,
+// What lies around a shell. The numbers are indexes of other shells.
+pub data Place {
+  // The innermost ones that each wholly surround it. There are several only if they overlap.
+  containers: List<Size>,
+  touches_another: Bool,  // only worked out if it has a container
 }
 
 // The shells have to be sorted largest first, so each container comes before what it holds.
-pub fn find_enclosures(mesh: Mesh, surfaces: [Surface], shells: [Shell]) -> List<Enclosure?> {
+pub fn find_places(mesh: Mesh, surfaces: [Surface], shells: [Shell]) -> List<Place> {
   by_place = bvh.new(shells.map(shell => shell.bounds))
-  var probe = Probe(mesh, surfaces)
-  var enclosures = List<Enclosure?>(), nearby = List<Int>()
+  var probe = Probe(mesh, surfaces), places = List<Place>(), nearby = List<Int>()
   for index, shell in shells {
     by_place.query_box(shell.bounds, edit nearby)
-    smallest_first = nearby.filter(other => other < index).sorted_by(other => -other)
-    container = smallest_first.first_where(other => probe.encloses(shells[other], shell))
-    enclosures.push(container.map(found => Enclosure {
-      container: found,
-      touches_another: nearby.any(other => {
-        other != index and other != found and probe.touches(shell, shells[other])
-      }),
-    }))
+    var containers = List<Size>(), around_containers = Set<Size>(), neighbors = List<Size>()
+    for other in nearby.filter(other => other != index).sorted_by(other => -other) {
+      if around_containers.has(other) {
+        around_containers.extend(places[other].containers)
+      } else if other < index and probe.encloses(shells[other], shell) {
+        around_containers.extend(places[other].containers)
+        containers.push(other)
+      } else {
+        neighbors.push(other)
+      }
+    }
+
+    touches_another =
+      not containers.is_empty() and neighbors.any(other => probe.touches(shell, shells[other]))
+    places.push(Place { containers, touches_another })
   }
 
-  enclosures
+  places
 }

@@ -115,3 +115,10 @@ test "a part that's flush with a wall is a solid, whichever way rounding took it
   sound = drawn.tumbled(edit rng, [cube(0.0, 10.0), flush]).join([])
   expect oriented(sound) == (sound, [:solid, :solid])
 }
+
+test "a cavity in a large part that's sunk into a room stays hollow" {
+  room_and_part = cube(0.0, 100.0) + inside_out(cube(10.0, 30.0)) + cube(20.0, 90.0)
+  sound = room_and_part + inside_out(cube(22.0, 28.0))
+  expect oriented(each(copy sound, inside_out(sound)))
+    == (sound, [:solid, :cavity, :solid, :cavity])
+}
