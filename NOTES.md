@@ -6,6 +6,8 @@
   model in millimetres. The rim may stray from its plane by a tenth of that size. Both are options.
 - **Is every enclosed surface a cavity?** A part that a student buried wholly inside another looks
   just like a cavity whose faces are inside out. It's taken for a cavity, and the report says so.
+- **Is a surface that reaches from one solid into another a cavity, or a peg?** Their shapes are the
+  same, so the file decides, as below. A peg that's the only part to be inside out is left hollow.
 - **What if the file is longer than its count says?** If the count is 0, or the extra bytes are a
   whole number of triangles, the count is taken to be wrong and they're read. Otherwise they're
   ignored. The report says which happened.
@@ -33,12 +35,15 @@
 - An open surface is turned outward only if it mostly surrounds a space, as a box with no lid does.
   Any other, such as a tube or a sheet, faces the way that most of its area already did.
 - An empty model, or one with a closed surface of no thickness, isn't ready to print.
-- A cavity has to lie wholly within one solid. A surface that pokes out of it, or lies flush with its
-  wall, is an overlapping solid, even if the file had it facing inward. Walls count as flush if
-  they're no further apart than the rounding of the file's numbers.
+- A cavity has to lie wholly within solids, which may be several that overlap or abut. A surface
+  that pokes out of them, or lies flush with an outer wall, is an overlapping solid, even if the
+  file had it facing inward. Walls count as flush if they're no further apart than a few times the
+  rounding of the file's numbers.
 - If an enclosed surface touches another, or its container isn't closed, or it lies where a solid
   and a cavity overlap, then the file decides. It keeps the direction that it had, unless all of
   those around it were inside out. A surface with no inside contains nothing.
+- Solids that overlap aren't merged, and a cavity isn't cut out of each one. What's printed where
+  they overlap is up to the slicer.
 - A patch adds no corner, and uses no existing edge but its rim's. If that can't be done, or the rim
   crosses itself, the hole is reported as tangled. It takes the attribute bytes of its surface's
   first triangle.

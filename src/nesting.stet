@@ -1,5 +1,6 @@
 // Finds which shells lie inside which.
 import extra/space/bvh
+import ./burial
 import ./mesh { Mesh }
 import ./probe { Probe }
 import ./shells { Shell }
@@ -10,6 +11,8 @@ pub data Place {
   // The innermost ones that each wholly surround it. There are several only if they overlap.
   containers: List<Size>,
   touches_another: Bool,  // only worked out if it has a container
+  // Its other neighbors, if they wholly surround it between them. Otherwise this is empty.
+  covers: List<Size>,
 }
 
 // The shells have to be sorted largest first, so each container comes before what it holds.
@@ -32,7 +35,20 @@ pub fn find_places(mesh: Mesh, surfaces: [Surface], shells: [Shell]) -> List<Pla
 
     touches_another =
       not containers.is_empty() and neighbors.any(other => probe.touches(shell, shells[other]))
-    places.push(Place { containers, touches_another })
+
+    // If its neighbors all face the way that it does, the file doesn't say that it's a cavity.
+    is_buried = neighbors.any(other => shells[other].faces_inward != shell.faces_inward)
+      and burial.is_buried(
+        edit probe,
+        mesh,
+        surfaces[shell.surface],
+        neighbors.map(it => shells[it]),
+      )
+    places.push(Place {
+      containers,
+      touches_another,
+      covers: if is_buried { neighbors } else { [] },
+    })
   }
 
   places

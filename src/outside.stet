@@ -17,11 +17,13 @@ data Decision { is_cavity: Bool, is_turned: Bool }
 pub fn turn_outward(edit mesh: Mesh, surfaces: [Surface]) -> List<Role> {
   largest_first = shells.find(mesh, surfaces).sorted_by(shell => -shell.volume)
   places = nesting.find_places(mesh, surfaces, largest_first)
-  var roles = List.filled(surfaces.size, Role.sheet), decisions = List<Decision>()
-  for index, shell in largest_first {
+  var roles = List.filled(surfaces.size, Role.sheet)
+  var decisions = List<Decision?>.filled(places.size, none)
+  for index in from_outside_in(largest_first, places) {
+    shell = largest_first[index]
     is_cavity = is_hollow(shell, places[index], largest_first, decisions)
     is_turned = shell.faces_inward != is_cavity
-    decisions.push(Decision { is_cavity, is_turned })
+    decisions[index] = Decision { is_cavity, is_turned }
     roles[shell.surface] = if is_cavity { :cavity } else { :solid }
     if is_turned { mesh.turn(surfaces[shell.surface]) }
   }
@@ -29,15 +31,32 @@ pub fn turn_outward(edit mesh: Mesh, surfaces: [Surface]) -> List<Role> {
   roles
 }
 
+// The shells that have nothing around them come first, and then the rest from left to right. So
+// each comes after its containers, and after at least one of its covers, which may all be smaller.
+fn from_outside_in(largest_first: [Shell], places: [Place]) -> List<Size> {
+  List.filled_by(places.size, index => Size(index)).sorted_by(index => {
+    is_enclosed = not places[index].containers.is_empty() or not places[index].covers.is_empty()
+    (is_enclosed, largest_first[index].bounds.low.x)
+  })
+}
+
 // A shell within a solid is a cavity, unless there's a doubt. A container may be open, or two
 // shells may cross, as a pillar does the wall of a room, and their shapes don't say which is which.
-// Then the file decides: the shell is turned only if all of those around it were.
-fn is_hollow(shell: Shell, place: Place, all_shells: [Shell], decisions: [Decision]) -> Bool {
-  around = place.containers.map(container => decisions[container])
-  if around.all(container => container.is_cavity) { return false }
+// Nor do they tell a cavity that reaches from one solid into another from a peg that joins the two.
+fn is_hollow(shell: Shell, place: Place, all_shells: [Shell], decisions: [Decision?]) -> Bool {
+  containers = place.containers.map(it => decisions[it] else panic("containers come first"))
+  if containers.all(container => container.is_cavity) {
+    covers = place.covers.filter_map(cover => decisions[cover])
+    return covers.any(cover => not cover.is_cavity) and is_hollow_in_file(shell, covers)
+  }
 
   is_in_doubt = place.touches_another
-    or around.any(container => container.is_cavity)
+    or containers.any(container => container.is_cavity)
     or place.containers.any(container => all_shells[container].is_open)
-  not is_in_doubt or shell.faces_inward != around.all(container => container.is_turned)
+  not is_in_doubt or is_hollow_in_file(shell, containers)
+}
+
+// In doubt, the file decides: a shell is turned only if all of those around it were.
+fn is_hollow_in_file(shell: Shell, around: [Decision]) -> Bool {
+  shell.faces_inward != around.all(other => other.is_turned)
 }

@@ -122,3 +122,71 @@ test "a cavity in a large part that's sunk into a room stays hollow" {
   expect oriented(each(copy sound, inside_out(sound)))
     == (sound, [:solid, :cavity, :solid, :cavity])
 }
+
+fn box(low: (Int, Int, Int), high: (Int, Int, Int)) -> List<Triangle> {
+  block(vec3(F64(low.0), F64(low.1), F64(low.2)), vec3(F64(high.0), F64(high.1), F64(high.2)))
+}
+
+// Checks that the parts come out as they're given, even if all of them were inside out.
+fn expect_kept(parts: [List<Triangle>], roles: [Role]) {
+  sound = parts.join([])
+  expect oriented(each(copy sound, inside_out(sound))) == (sound, copy roles)
+}
+
+fn overlapping_pair() -> List<List<Triangle>> {
+  [box((0, 0, 0), (12, 10, 10)), box((8, -1, -1), (20, 11, 11))]
+}
+
+test "a cavity that reaches from one solid into another stays hollow, and a peg stays solid" {
+  middle = box((4, 3, 3), (16, 7, 7))
+  expect_kept(overlapping_pair() + [inside_out(middle)], [:solid, :solid, :cavity])
+  expect_kept(overlapping_pair() + [middle], [:solid, :solid, :solid])
+}
+
+test "such a cavity stays hollow if just one of its solids is inside out" {
+  sound = overlapping_pair() + [inside_out(box((4, 3, 3), (16, 7, 7)))]
+  damaged = each(0, 1)
+  given = List.filled_by(3, i => if i == damaged { inside_out(sound[i]) } else { copy sound[i] })
+  expect oriented(given.join([])) == (sound.join([]), [:solid, :solid, :cavity])
+}
+
+test "a cavity may be larger than each of its solids, and hold parts of its own" {
+  hollow = inside_out(box((1, 1, 1), (19, 9, 9)))
+  island = box((2, 4, 4), (4, 6, 6))
+  expect_kept(overlapping_pair() + [hollow, island], [:solid, :solid, :cavity, :solid])
+
+  islands = [box((3, 3, 3), (11, 7, 7)), box((9, 2, 2), (17, 8, 8))]
+  inner_hollow = inside_out(box((4, 4, 4), (16, 6, 6)))
+  expect_kept(overlapping_pair() + [hollow] + islands + [inner_hollow], [
+    :solid,
+    :solid,
+    :cavity,
+    :solid,
+    :solid,
+    :cavity,
+  ])
+}
+
+test "a part that reaches from one such cavity into another stays solid" {
+  hollows = [box((1, 2, 2), (14, 8, 8)), box((6, 1, 1), (19, 9, 9))].map(it => inside_out(it))
+  expect_kept(overlapping_pair() + hollows + [box((3, 4, 4), (17, 6, 6))], [
+    :solid,
+    :solid,
+    :cavity,
+    :cavity,
+    :solid,
+  ])
+}
+
+test "a part that crosses a narrow gap is a solid, though all its corners are buried" {
+  beyond_gap = block(vec3(5.001, -1.0, -1.0), vec3(20.0, 11.0, 11.0))
+  expect_restored(
+    [box((0, 0, 0), (5, 10, 10)), beyond_gap, box((4, 3, 3), (16, 7, 7))],
+    [:solid, :solid, :solid],
+  )
+}
+
+test "a cavity that touches its solid's wall at one point stays hollow" {
+  touching = drawn.moved(ball(3.0, 4), position => position + vec3(4.0, 5.0, 3.0))
+  expect_kept([cube(0.0, 10.0), inside_out(touching)], [:solid, :cavity])
+}

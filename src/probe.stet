@@ -1,5 +1,6 @@
 // Tests how one shell lies against another: inside it, touching it or apart.
 import vectors { vec3 }
+import extra/space { Bounds }
 import extra/space/bvh
 import extra/space/shapes { Ray, closest_point_on_triangle }
 import ./mesh { FaceId, Mesh }
@@ -26,6 +27,25 @@ pub fn Probe.encloses(edit self, outer: Shell, inner: Shell) -> Bool {
   // If the two don't touch, any point of one is on the same side of the other.
   (a, b, c) = @mesh.corners(@surfaces[inner.surface][0])
   @surrounds(outer.surface, (a + b + c).scale(1.0 / 3.0)) and not @touches(inner, outer)
+}
+
+// Whether a point is inside the shell, or within `margin` of it.
+pub fn Probe.holds(edit self, shell: Shell, point: Vector, margin: F64) -> Bool {
+  box = Bounds.from_points([point]).expand(margin)
+  if not shell.bounds.intersects(box) { return false }
+  @surrounds(shell.surface, point)
+    or @faces_near(shell, box).any(([a, b, c]) => distance_to_face(point, a, b, c) <= margin)
+}
+
+// The corners of each of the shell's faces whose bounds meet the box.
+pub fn Probe.faces_near(edit self, shell: Shell, box: Bounds<F64>) -> List<[Vector; 3]> {
+  @prepare(shell.surface)
+  var found = List<Int>()
+  @trees[shell.surface].query_box(box, edit found)
+  found.map(at => {
+    (a, b, c) = @mesh.corners(@surfaces[shell.surface][at])
+    [a, b, c]
+  })
 }
 
 // These are spread out, and follow no axis or diagonal that a model is likely to have.
@@ -94,6 +114,10 @@ fn reaches(mesh: Mesh, one: FaceId, other: FaceId, margin: F64) -> Bool {
     if start == end or min(start, end) > margin or max(start, end) < -margin { return false }
 
     nearest_to_plane = from.mix(to, (start / (start - end)).clamp(0.0, 1.0))
-    (closest_point_on_triangle(nearest_to_plane, a, b, c) - nearest_to_plane).length() <= margin
+    distance_to_face(nearest_to_plane, a, b, c) <= margin
   })
+}
+
+fn distance_to_face(point: Vector, a: Vector, b: Vector, c: Vector) -> F64 {
+  (closest_point_on_triangle(point, a, b, c) - point).length()
 }
