@@ -17,16 +17,19 @@ const offset_in_margins = 4.0
 
 // Whether both sides of every face of the shell are wholly inside the covers.
 pub fn is_buried(edit probe: Probe, mesh: Mesh, surface: Surface, covers: [Shell]) -> Bool {
+  bounds = mesh.bounds(surface)
   var reach = Bounds.empty<F64>()
   for cover in covers { reach = reach.union(cover.bounds) }
-  if not reach.contains_bounds(mesh.bounds(surface)) { return false }
+  if not reach.contains_bounds(bounds) { return false }
 
+  // The covers that take in most of the shell tend to need the fewest cuts.
+  best_first = covers.sorted_by(cover => -shared_volume(cover.bounds, bounds))
   margin = rounding_error(reach)
   for face in surface {
     (a, b, c) = mesh.corners(face)
     for side in [1.0, -1.0] {
       plane = Plane { point: a, normal: plane_of(a, b, c).normal.scale(side) }
-      if not is_side_covered(edit probe, [a, b, c], plane, covers, margin) { return false }
+      if not is_side_covered(edit probe, [a, b, c], plane, best_first, margin) { return false }
     }
   }
 
@@ -62,6 +65,11 @@ fn is_side_covered(
   }
 
   true
+}
+
+fn shared_volume(one: Bounds<F64>, other: Bounds<F64>) -> F64 {
+  size = one.high.min(other.high) - one.low.max(other.low)
+  size.x * size.y * size.z
 }
 
 fn center_of(piece: Piece) -> Vector {

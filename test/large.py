@@ -61,20 +61,46 @@ def octahedron(x, y, z, radius):
     return [t for i in range(4) for t in ((ring[i - 1], ring[i], top), (ring[i], ring[i - 1], bottom))]
 
 
-def test_a_million_triangles():
-    rings = [circle(50 + x, y, 1000) for x, y, _ in circle(20, 0, 500)]
-    torus = [triangle for i in range(500) for triangle in band(rings[i - 1], rings[i])]
-    bubbles = [t for z in range(-4, 6) for p in circle(50, z, 200) for t in octahedron(*p, 0.4)]
-    expected_volume = volume(torus) - volume(bubbles)
+def torus(x, girth, count):
+    """A ring around the z axis, moved along the x axis, with 4 * count * count triangles."""
+    loops = [circle(50 + out, z, 2 * count) for out, z, _ in circle(girth, 0, count)]
+    loops = [[(px + x, py, pz) for px, py, pz in loop] for loop in loops]
+    return [triangle for i in range(count) for triangle in band(loops[i - 1], loops[i])]
 
-    damaged = [t for t in torus if random.random() > 0.002] + bubbles
+
+def inside_out(triangles):
+    return [(a, c, b) for a, b, c in triangles]
+
+
+def test_a_million_triangles():
+    ring = torus(0, 20, 500)
+    bubbles = [t for z in range(-4, 6) for p in circle(50, z, 200) for t in octahedron(*p, 0.4)]
+    expected_volume = volume(ring) - volume(bubbles)
+
+    damaged = [t for t in ring if random.random() > 0.002] + bubbles
     damaged = [(a, c, b) if random.random() < 0.6 else (a, b, c) for a, b, c in damaged]
     random.shuffle(damaged)
     code, report, mended = mend("a million triangles", damaged)
     assert code == 0, report[-1000:]
     assert report.count("cavity, closed, 8 triangles") == 2000
-    assert len(mended) == len(torus) + len(bubbles) and is_watertight(mended)
+    assert len(mended) == len(ring) + len(bubbles) and is_watertight(mended)
     assert math.isclose(volume(mended), expected_volume, rel_tol=1e-6)
+
+
+def test_a_cavity_between_two_rings():
+    solids = torus(-9, 20, 150) + torus(9, 20, 150)
+    for count in (12, 150):
+        sound = solids + inside_out(torus(0, 13, count))
+        code, report, mended = mend(f"a ring-shaped cavity in {len(sound)} triangles", sound)
+        assert code == 0 and report.count("cavity, closed") == 1, report[-1000:]
+        assert len(mended) == len(sound) and "Turned" not in report
+
+
+def test_a_heap_of_overlapping_parts():
+    parts = [octahedron(*(random.uniform(0, 10) for _ in range(3)), 4) for _ in range(1000)]
+    heap = [t for part in parts for t in (inside_out(part) if random.random() < 0.5 else part)]
+    code, report, mended = mend("1,000 overlapping parts", heap)
+    assert code == 0 and len(mended) == len(heap), report[-1000:]
 
 
 def test_long_rims():
@@ -91,5 +117,7 @@ def test_a_file_that_is_not_stl():
 
 random.seed(1)
 test_a_million_triangles()
+test_a_cavity_between_two_rings()
+test_a_heap_of_overlapping_parts()
 test_long_rims()
 test_a_file_that_is_not_stl()

@@ -1,0 +1,115 @@
+// These tests compare the search with a count of cells, on boxes that have whole coordinates.
+import arrays
+import random { Rng }
+import vectors { vec3 }
+import ./drawn { Part }
+import ./holes { Limits }
+import ./mend { mend }
+import ./samples { block, inside_out }
+
+type Cell = [Int; 3]
+
+// It has the cells from `low` up to, but not including, `high`.
+data Box { low: Cell, high: Cell }
+
+fn Box.has(self, cell: Cell) -> Bool {
+  every axis in 0..3 { @low[axis] <= cell[axis] < @high[axis] }
+}
+
+fn Box.cells(self) -> List<Cell> {
+  var cells = List<Cell>()
+  for x in @low[0]..@high[0] {
+    for y in @low[1]..@high[1] {
+      for z in @low[2]..@high[2] { cells.push([x, y, z]) }
+    }
+  }
+
+  cells
+}
+
+// The cells that lie against its walls, on either side.
+fn Box.lining(self) -> List<Cell> {
+  var cells = List<Cell>()
+  for axis in 0..3 {
+    for wall in [@low[axis], @high[axis]] {
+      var slab = self
+      (slab.low[axis], slab.high[axis]) = (wall - 1, wall + 1)
+      cells += slab.cells()
+    }
+  }
+
+  cells
+}
+
+fn Box.part(self) -> Part {
+  [low, high] = arrays.map([@low, @high], it => vec3(F64(it[0]), F64(it[1]), F64(it[2])))
+  block(low, high)
+}
+
+fn is_enclosed(box: Box, others: [Box]) -> Bool {
+  box.lining().all(cell => others.any(other => other.has(cell)))
+}
+
+// Cuts a block into pieces, and moves their walls, so that they overlap, abut or leave a gap.
+fn draw_solids(edit rng: Rng) -> List<Box> {
+  var boxes: List<Box> = [Box { low: [0, 0, 0], high: [8, 8, 8] }]
+  for axis in 0..=rng.below(3) {
+    at = rng.below(boxes.size)
+    var upper = boxes[at]
+    upper.low[axis] = 3 + rng.below(3)
+    boxes[at].high[axis] = upper.low[axis]
+    boxes.push(upper)
+  }
+
+  for edit box in boxes {
+    for axis in 0..3 {
+      box.low[axis] -= [-1, 0, 0, 0, 1, 1, 2, 3][rng.below(8)]
+      box.high[axis] += [-1, 0, 0, 0, 1, 1, 2, 3][rng.below(8)]
+    }
+  }
+
+  boxes
+}
+
+fn draw_hollow(edit rng: Rng) -> Box {
+  Box {
+    low: [rng.below(4), rng.below(4), rng.below(4)],
+    high: [8 - rng.below(4), 8 - rng.below(4), 8 - rng.below(4)],
+  }
+}
+
+// Boxes that shared an edge wouldn't be closed, and a solid that's buried could be a cavity too.
+fn draw_scene(edit rng: Rng) -> (List<Box>, Box) {
+  loop {
+    (solids, hollow) = (draw_solids(edit rng), draw_hollow(edit rng))
+    boxes = solids + [hollow]
+    corners = Set.of(boxes.flat_map(box => box.part().flat_map(t => [t.a, t.b, t.c])))
+    is_clear = solids.all(solid => not is_enclosed(solid, boxes))
+    if corners.size == 8 * boxes.size and is_clear { return (solids, hollow) }
+  }
+}
+
+test "an inward box stays hollow exactly when solids enclose it, however it's rotated" (seed: u64) {
+  var rng = random.new(seed)
+  (solids, hollow) = draw_scene(edit rng)
+  upright = solids.map(solid => solid.part()) + [hollow.part()]
+  parts = if rng.below(4) == 0 { upright } else { drawn.tumbled(edit rng, upright) }
+  (outer, inner) = (parts[..solids.size].join([]), parts[solids.size])
+
+  given = outer + inside_out(inner)
+  damaged = if rng.below(2) == 0 { inside_out(given) } else { copy given }
+  mended = mend(damaged, 0.001, Limits { max_size: 5.0, max_warp: 0.1 })
+  if is_enclosed(hollow, solids) {
+    expect mended.triangles == given
+  } else {
+    expect mended.triangles == outer + inner
+  }
+}
+
+test "the scenes include many of each kind" {
+  var rng = random.new(1)
+  scenes = List.filled_by(200, _ => draw_scene(edit rng))
+  exposed = scenes.count(((solids, hollow)) => not is_enclosed(hollow, solids))
+  in_one = scenes.count(((solids, hollow)) => solids.any(solid => is_enclosed(hollow, [solid])))
+  expect exposed >= 30 and scenes.size - exposed - in_one >= 30
+}
