@@ -3,7 +3,7 @@ import ./mesh { Face, Mesh, VertexId }
 import ./polygon
 import ./rims { Rim, is_wider_than }
 import ./rings
-import ./surfaces { Surface }
+import ./surfaces { Surface, is_partition }
 import ./triangles { Vector }
 
 // `max_warp` is how far a rim may stray from its plane, as a share of its size.
@@ -24,6 +24,10 @@ type EdgeSet = Set<(VertexId, VertexId)>
 
 // Adds each patch to the mesh and to its surface. The faces of each surface have to agree already.
 pub fn fill(edit mesh: Mesh, edit surfaces: [Surface], limits: Limits) -> List<Hole> {
+  proved require is_partition(surfaces, mesh.faces.size)
+
+  claim is_partition(surfaces, mesh.faces.size)
+
   sheet_areas = surfaces.map(surface => area_if_flat(mesh, surface))
   found = rims.find(mesh, surfaces)
   is_in_ring = rings.find(found, rim => {
@@ -36,6 +40,8 @@ pub fn fill(edit mesh: Mesh, edit surfaces: [Surface], limits: Limits) -> List<H
     (outcome, patch) = plan_patch(rim, is_in_ring[index], limits, taken)
     attribute = mesh.faces[surfaces[rim.surface][0]].attribute
     for (a, b, c) in patch {
+      invariant is_partition(surfaces, mesh.faces.size)
+
       taken.extend([edge(a, b), edge(b, c), edge(c, a)])
       surfaces[rim.surface].push(mesh.faces.size)
       mesh.faces.push(Face { a, b, c, attribute, is_patch: true })

@@ -32,6 +32,12 @@ pub fn mend(original: [Triangle], tolerance: F64, hole_limits: holes.Limits) -> 
     }
   }
 
+  // Each of those triangles is in exactly one surface, and no surface is empty.
+  claim surfaces.is_partition(
+    result.surfaces.map(summary => summary.triangles),
+    result.triangles.size,
+  )
+
   var mesh = Mesh.of(original), dropped = Dropped {}
   cleanup.drop_useless_faces(edit mesh, edit dropped)
   joined = seams.join_near_corners(edit mesh, tolerance)

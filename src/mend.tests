@@ -70,6 +70,23 @@ test "a sound model comes out with just the triangles that it had, whatever the 
   expect mended.holes.is_empty()
 }
 
+// The surfaces as lists of indexes, found by spreading over each edge that has just two triangles.
+fn connected_groups(triangles: [Triangle]) -> List<List<Size>> {
+  var groups = List.filled_by(triangles.size, at => at)
+  for (from, to) in edges_of(triangles) {
+    sharing = List.filled_by(triangles.size, at => at).filter(at => {
+      corners_of(triangles[at]).has(from) and corners_of(triangles[at]).has(to)
+    })
+
+    if sharing is [one, other] {
+      (kept, merged) = (groups[one], groups[other])
+      groups = groups.map(group => if group == merged { kept } else { group })
+    }
+  }
+
+  List.filled_by(triangles.size, at => Size(at)).group_by(at => groups[at]).values()
+}
+
 // With so few places, triangles often share corners and edges, repeat, cross or collapse.
 type Spot = Int where 0 <= it < 12
 
@@ -86,6 +103,9 @@ test "any jumble is judged rightly, and keeps its shape" (
   mended = mend_with(given, limit)
   expect mended.bad_edges.is_empty() == is_watertight(mended.triangles)
   expect mended.bad_edges.is_empty() == mended.surfaces.all(surface => surface.is_closed)
+
+  expect mended.surfaces.map(surface => surface.triangles.sorted()).sorted()
+    == connected_groups(mended.triangles).sorted()
 
   // Every real triangle survives, one way round or the other.
   for triangle in given.filter(t => t.a != t.b and t.b != t.c and t.c != t.a) {

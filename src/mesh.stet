@@ -51,7 +51,22 @@ pub fn Mesh.triangles(self) -> List<Triangle> {
 }
 
 pub fn Mesh.turn(edit self, ids: [FaceId]) {
-  for id in ids { @faces[id] = @faces[id].turned() }
+  claim is_only_turned(old self, self)
+
+  for id in ids {
+    invariant is_only_turned(old self, self)
+
+    @faces[id] = @faces[id].turned()
+  }
+}
+
+// Nothing has changed but which way some faces point.
+pub spec fn is_only_turned(before: Mesh, after: Mesh) -> Bool {
+  after.points == before.points
+    and after.faces.size == before.faces.size
+    and every id, face in after.faces {
+      face == before.faces[id] or face == before.faces[id].turned()
+    }
 }
 
 pub fn Mesh.position(self, vertex: VertexId) -> Vector { @points[vertex].position() }

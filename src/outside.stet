@@ -1,5 +1,5 @@
 // Decides which side of each surface is its outside, and turns it that way.
-import ./mesh { Mesh }
+import ./mesh { Mesh, is_only_turned }
 import ./nesting { Place }
 import ./shells { Shell }
 import ./surfaces { Surface }
@@ -15,11 +15,15 @@ data Decision { is_cavity: Bool, is_turned: Bool }
 
 // Returns each surface's role. A sheet keeps facing the way that it did.
 pub fn turn_outward(edit mesh: Mesh, surfaces: [Surface]) -> List<Role> {
+  claim is_only_turned(old mesh, mesh)
+
   largest_first = shells.find(mesh, surfaces).sorted_by(shell => -shell.volume)
   places = nesting.find_places(mesh, surfaces, largest_first)
   var roles = List.filled(surfaces.size, Role.sheet)
   var decisions = List<Decision?>.filled(places.size, none)
   for index in from_outside_in(largest_first, places) {
+    invariant is_only_turned(old mesh, mesh)
+
     shell = largest_first[index]
     is_cavity = is_hollow(shell, places[index], largest_first, decisions)
     is_turned = shell.faces_inward != is_cavity
