@@ -75,8 +75,7 @@ pub fn inspect(triangles: [Triangle], surfaces: [List<Size>]) -> Inspection {
   }
 
   claim identical(result.bad_edges, find_bad_edges(triangles))
-  claim result.bad_edges.is_empty()
-    == every triangle in triangles { is_sealed(triangles, triangle) }
+  claim result.bad_edges.is_empty() == is_watertight(triangles)
 
   bad_edges = find_bad_edges(triangles)
   prove every triangle in triangles {
@@ -141,6 +140,10 @@ pub spec fn is_sealed(triangles: [Triangle], triangle: Triangle) -> Bool {
   is_paired(triangles, triangle.a, triangle.b)
     and is_paired(triangles, triangle.b, triangle.c)
     and is_paired(triangles, triangle.c, triangle.a)
+}
+
+pub spec fn is_watertight(triangles: [Triangle]) -> Bool {
+  every triangle in triangles { is_sealed(triangles, triangle) }
 }
 
 proof fn own_edges_are_counted(triangles: [Triangle], triangle: Triangle) {

@@ -11,33 +11,27 @@ import ./triangles { Triangle }
 // `triangles` are indexes into those of the whole model.
 pub data SurfaceSummary { triangles: List<Size>, is_closed: Bool, role: Role }
 
-pub data Mended {
-  triangles: List<Triangle>,
-  dropped: Dropped,
-  joined: Int,
-  turned: Int,
-  holes: List<Hole>,
-  surfaces: List<SurfaceSummary>,
-  bad_edges: BadEdges,
+pub type Mended {
+  pub readonly triangles: List<Triangle>,
+  pub readonly dropped: Dropped,
+  pub readonly joined: Int,
+  pub readonly turned: Int,
+  pub readonly holes: List<Hole>,
+  pub readonly surfaces: List<SurfaceSummary>,
+  pub readonly bad_edges: BadEdges,
 }
-
-pub fn mend(original: [Triangle], tolerance: F64, hole_limits: holes.Limits) -> Mended {
-  // The verdicts are about the very triangles that are returned to be written.
-  claim identical(result.bad_edges, inspection.find_bad_edges(result.triangles))
-  claim result.bad_edges.is_empty()
-    == every triangle in result.triangles { inspection.is_sealed(result.triangles, triangle) }
-  claim every summary in result.surfaces {
+  // The verdicts are about the very triangles that are to be written.
+  claim identical(@bad_edges, inspection.find_bad_edges(@triangles))
+  claim @bad_edges.is_empty() == inspection.is_watertight(@triangles)
+  claim every summary in @surfaces {
     summary.is_closed == every at in summary.triangles {
-      at < result.triangles.size and inspection.is_sealed(result.triangles, result.triangles[at])
+      at < @triangles.size and inspection.is_sealed(@triangles, @triangles[at])
     }
   }
-
   // Each of those triangles is in exactly one surface, and no surface is empty.
-  claim surfaces.is_partition(
-    result.surfaces.map(summary => summary.triangles),
-    result.triangles.size,
-  )
+  claim surfaces.is_partition(@surfaces.map(summary => summary.triangles), @triangles.size)
 
+pub fn mend(original: [Triangle], tolerance: F64, hole_limits: holes.Limits) -> Mended {
   var mesh = Mesh.of(original), dropped = Dropped {}
   cleanup.drop_useless_faces(edit mesh, edit dropped)
   joined = seams.join_near_corners(edit mesh, tolerance)
@@ -66,6 +60,16 @@ pub fn mend(original: [Triangle], tolerance: F64, hole_limits: holes.Limits) -> 
 }
 
 pub fn Mended.is_printable(self) -> Bool {
+  // No model is printable if it's empty, or if any edge of it isn't shared as it should be.
+  claim if result {
+    not @triangles.is_empty() and inspection.is_watertight(@triangles)
+  }
+
+  // It's printable exactly when it has surfaces, and each is closed and has an inside.
+  claim result
+    == (not @surfaces.is_empty()
+      and every surface in @surfaces { surface.is_closed and surface.role is not :sheet })
+
   not @triangles.is_empty()
     and @bad_edges.is_empty()
     and @surfaces.all(surface => surface.role is not :sheet)

@@ -1,17 +1,29 @@
 // Words the report.
 import ./holes { Hole }
-import ./inspection { BadEdges }
+import ./inspection { Edge, Uses }
 import ./mend { Mended, SurfaceSummary }
 import ./stl
 import ./triangles { Point }
 
 // The verdict comes last, where it's still on the screen after a long list.
 pub fn lines(model: stl.Model, mended: Mended) -> List<Text> {
+  // It ends with "Ready to print." exactly when the model is printable and wasn't truncated.
+  claim result.last() is some(last)
+    and last.ends_with("Ready to print.")
+      == (mended.is_printable() and model.length is not :truncated)
+
+  // A truncated file is reported as such, in the first line.
+  claim if model.length is :truncated { result[0].contains("The file is truncated") }
+
+  // Each bad edge has its line, and so does each surface.
+  claim every edge, uses in mended.bad_edges { result.has(indented(describe_edge(edge, uses))) }
+  claim every surface in mended.surfaces { result.has(indented(describe_surface(surface))) }
+
   var all: List<Text> = [describe_input(model)]
   all += describe_repairs(mended)
   all += section("Holes:", mended.holes.map(describe_hole))
   all += section("Surfaces:", mended.surfaces.map(describe_surface))
-  all += describe_edges(mended.bad_edges)
+  all += section("Edges that prevent printing:", mended.bad_edges.map(describe_edge))
   all.push("Wrote {triangle_count(mended.triangles.size)}. {verdict(model, mended)}")
   all
 }
@@ -60,14 +72,15 @@ fn describe_hole(hole: Hole) -> Text {
 fn rounded(coordinate: F64) -> F64 { coordinate.round_to(3) + 0.0 }
 
 fn describe_surface(surface: SurfaceSummary) -> Text {
+  // Only a closed surface is called closed.
+  claim result.starts_with("{surface.role.label}, closed,") == surface.is_closed
+
   state = if surface.is_closed { "closed" } else { "not closed" }
   "{surface.role.label}, {state}, {triangle_count(surface.triangles.size)}"
 }
 
-fn describe_edges(bad_edges: BadEdges) -> List<Text> {
-  section("Edges that prevent printing:", bad_edges.map((edge, uses) => {
-    "{coordinates(edge.from)} to {coordinates(edge.to)}: {uses.fault().label}"
-  }))
+fn describe_edge(edge: Edge, uses: Uses) -> Text {
+  "{coordinates(edge.from)} to {coordinates(edge.to)}: {uses.fault().label}"
 }
 
 fn verdict(model: stl.Model, mended: Mended) -> Text {
@@ -83,8 +96,10 @@ fn obstacle(mended: Mended) -> Text {
 }
 
 fn section(title: Text, items: [Text]) -> List<Text> {
-  if items.is_empty() { [] } else { [title] + items.map(item => "  {item}") }
+  if items.is_empty() { [] } else { [title] + items.map(item => indented(item)) }
 }
+
+fn indented(item: Str) -> Text { "  {item}" }
 
 fn triangle_count(count: Int) -> Text { count.with_noun("triangle", "triangles") }
 
