@@ -16,6 +16,26 @@ claim before io.save(target, _, _) {
   any io.read(source, _) returned _ { io.is_same_file(source, target) returned false }
 }
 
+// What's saved is INPUT's header, and its triangles as mended with the options that were given.
+claim before io.save(target, bytes, _) {
+  any cli.read<Options>(_, _, _, _, _) returned options {
+    target == options.output.path() and any io.read(source, _) returned contents {
+      source == options.input.path() and bytes == repaired(contents, options)
+    }
+  }
+}
+
+// The header is kept.
+claim before io.save(_, bytes, _) {
+  any io.read(_, _) returned contents { bytes[..80] == contents[..80] }
+}
+
+spec fn repaired(contents: [u8], options: Options) -> [u8] {
+  model = stl.read(contents) catch _ { return [] }
+  limits = holes.Limits { max_size: options.max_hole, max_warp: options.max_warp }
+  stl.write(model.header, mend.mend(model.triangles, options.tolerance, limits).triangles)
+}
+
 // Repairs a binary STL file for 3D printing, and reports any edges that still prevent it.
 data Options {
   input: cli.File,            // the binary STL file to read

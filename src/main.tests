@@ -2,6 +2,8 @@
 import server/scenarios {
   CommandResult, check_all_or_nothing, check_concurrent, read_file_bytes, run_command, write_file,
 }
+import random
+import ./drawn
 import ./samples { cube, file_of, inside_out, point, quad }
 
 // Runs a test's commands on a machine where in.stl holds these bytes.
@@ -25,6 +27,19 @@ test "a sound model is written as it came" with scenarios {
         """,
     }
 
+    expect read_file_bytes("out.stl") == bytes
+  })
+}
+
+test "any header is kept, and a drawn sound model comes back byte for byte" (
+  header: [u8; 80],
+  seed: u64,
+) with scenarios {
+  var rng = random.new(seed)
+  var bytes = file_of(drawn.sound_model(edit rng))
+  bytes[..80].copy_from(header)
+  with_input(bytes, () => {
+    expect run_command("in.stl out.stl").exit_code == 0
     expect read_file_bytes("out.stl") == bytes
   })
 }

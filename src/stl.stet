@@ -18,13 +18,19 @@ pub table Unreadable | message: LogLine {
   text               | "the file is text, not binary STL: export the model again as binary"
 }
 
+// It's shorter than its count says, or it has no count yet and ends partway through a triangle.
+pub spec fn is_truncated(bytes: [u8]) -> Bool {
+  count = bytes.le32(80) else return true
+  bytes.size < 84 + 50 * Int(count) or (count == 0 and (bytes.size - 84) % 50 != 0)
+}
+
 pub fn read(bytes: [u8]) -> Model {
   // Only a file that has no whole header, or that could be text, is refused.
   claim if bytes.size >= 84 and bytes.has(0) { succeeds }
 
-  // A file that's shorter than its count says is reported as truncated, with all of its complete
-  // triangles. A file of the right length is read whole.
-  claim if succeeds and bytes.size < 84 + 50 * Int(bytes.load_le32(80)) {
+  // A truncated file is reported as such, with all of its complete triangles. A file of the right
+  // length is read whole.
+  claim if succeeds and is_truncated(bytes) {
     result.length is :truncated and result.triangles.size == (bytes.size - 84) / 50
   }
 
@@ -32,6 +38,7 @@ pub fn read(bytes: [u8]) -> Model {
     result.length is :matches and result.triangles.size == bytes.load_le32(80)
   }
 
+  claim if succeeds { bytes.size >= 84 and result.header == bytes[..80] }
   claim if succeeds {
     every i, triangle in result.triangles { is_stored_at(bytes, 84 + 50 * i, triangle) }
   }
@@ -78,6 +85,7 @@ pub fn write(header: Header, triangles: [Triangle]) -> List<u8> {
   // The file has the right count and length, and holds exactly these triangles.
   claim result.size == 84 + 50 * triangles.size and result.load_le32(80) == triangles.size
   claim every i, triangle in triangles { is_stored_at(result, 84 + 50 * i, triangle) }
+  claim result[..80] == header
 
   var bytes: List<u8> = copy header
   bytes.put_le32(u32(triangles.size))
