@@ -5,6 +5,7 @@ import cli
 import io
 import system
 import ./holes
+import ./inspection
 import ./mend
 import ./report
 import ./stl
@@ -60,7 +61,7 @@ const exit_needs_attention: u8 = 1
 const exit_bad_input: u8 = 2
 const exit_not_written: u8 = 3
 
-data Failure { exit_code: u8, message: Text }
+data Failure { exit_code: u8, message: Text } where exit_code >= exit_bad_input
 
 fn read_model(options: Options) -> stl.Model {
   bytes = io.read(options.input.path()) catch e {
@@ -84,20 +85,74 @@ fn save(options: Options, bytes: [u8]) {
   }
 }
 
+spec fn listing(lines: [Text]) -> [u8] { lines.flat_map(line => "{line}\n".bytes) }
+
+proof fn first_line_is_listed(lines: [Text], words: Str) {
+  require not lines.is_empty()
+  claim if lines[0].contains(words) { listing(lines).contains(words) }
+
+  prove listing(lines) == "{lines[0]}\n".bytes + listing(lines[1..])
+}
+
+fn print_report(lines: [Text]) {
+  claim if succeeds { io.printed() == listing(lines) }
+
+  io.with_stdout(add => for line in lines { add("{line}\n") }) catch e {
+    fail Failure { exit_code: exit_not_written, message: "the report is incomplete: {e}" }
+  }
+}
+
 fn run(options: Options) -> u8 {
+  // It ends with 0 or 1 only once it has saved the repaired model and printed the whole report.
+  claim if succeeds {
+    any stl.read(_) returned model {
+      any mend.mend(_, _, _) returned mended {
+        io.save(_, stl.write(model.header, mended.triangles), _) returned _
+          and io.printed() == listing(report.lines(model, mended))
+          and result == if mended.is_printable() and model.length is not :truncated { 0 } else { 1 }
+      }
+    }
+  }
+
   model = read_model(options)
   hole_limits = holes.Limits { max_size: options.max_hole, max_warp: options.max_warp }
   mended = mend.mend(model.triangles, options.tolerance, hole_limits)
   save(options, stl.write(model.header, mended.triangles))
-  io.with_stdout(add => for line in report.lines(model, mended) { add("{line}\n") }) catch e {
-    fail Failure { exit_code: exit_not_written, message: "the report is incomplete: {e}" }
-  }
+  lines = report.lines(model, mended)
+  print_report(lines)
+  proof first_line_is_listed(lines, "The file is truncated")
 
   is_ready = mended.is_printable() and model.length is not :truncated
   if is_ready { exit_printable } else { exit_needs_attention }
 }
 
 fn main() -> u8 {
+  // Unless it only printed its help, it exits with 0 only if it saved a model that isn't empty and
+  // has no bad edge.
+  claim result != 0 or cli.read<Options> failed _ or any io.save(_, bytes, _) returned _ {
+    any stl.write(_, triangles) returned written {
+      bytes == written and not triangles.is_empty() and inspection.is_watertight(triangles)
+    }
+  }
+
+  // A binary file that has its header is never refused, unless OUTPUT may be the same file.
+  claim after io.read(_, _) returned contents {
+    contents.size < 84
+      or not contents.has(0)
+      or io.save called
+      or io.is_same_file returned true
+      or io.is_same_file failed _
+  }
+
+  // A truncated file never exits with 0. Unless it's refused or there's a failure to write, the
+  // report says that it's truncated.
+  claim every io.read(_, _) returned contents {
+    if stl.is_truncated(contents) {
+      result >= 2
+        or (result == 1 and io.printed() is some(out) and out.contains("The file is truncated"))
+    }
+  }
+
   options = cli.read<Options>("mesh-mender") catch e { return cli.report(e) }
   run(options) catch failure {
     io.report(failure.exit_code, "mesh-mender: {system.unquoted_line(failure.message)}")
