@@ -4,6 +4,9 @@ import ./mesh { Face, Mesh, VertexId }
 pub data Dropped { not_finite: Int = 0, collapsed: Int = 0, repeated: Int = 0 }
 
 pub fn drop_useless_faces(edit mesh: Mesh, edit dropped: Dropped) {
+  claim mesh.points == old mesh.points
+  claim every face in mesh.faces { (old mesh).faces.has(face) }
+
   is_finite = mesh.points.map(point => point.is_finite())
   dropped.not_finite += drop_where(edit mesh.faces, face => {
     not (is_finite[face.a] and is_finite[face.b] and is_finite[face.c])
@@ -27,6 +30,9 @@ fn drop_where(edit faces: List<Face>, should_drop: fn(Face) -> Bool) -> Int {
 // may be the walls of two parts that touch, and each part needs its own. If keeping just one would
 // leave a crowded edge, that's the likelier case, so both stay.
 fn drop_repeats(edit mesh: Mesh) -> Int {
+  claim mesh.points == old mesh.points
+  claim every face in mesh.faces { (old mesh).faces.has(face) }
+
   var seen = Set<Corners>()
   exact_repeats = drop_where(edit mesh.faces, face => not seen.add(corners_in_order(face)))
   has_back_to_back = mesh.faces.any(face => seen.has(corners_in_order(face.turned())))

@@ -27,6 +27,7 @@ pub fn fill(edit mesh: Mesh, edit surfaces: [Surface], limits: Limits) -> List<H
   proved require is_partition(surfaces, mesh.faces.size)
 
   claim is_partition(surfaces, mesh.faces.size)
+  claim mesh.points == old mesh.points and (old mesh).faces.is_prefix_of(mesh.faces)
 
   sheet_areas = surfaces.map(surface => area_if_flat(mesh, surface))
   found = rims.find(mesh, surfaces)

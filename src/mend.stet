@@ -2,7 +2,8 @@
 import ./cleanup { Dropped }
 import ./holes { Hole }
 import ./inspection { BadEdges }
-import ./mesh { Mesh }
+import ./likeness { is_from }
+import ./mesh { Mesh, triangle_of }
 import ./outside { Role }
 import ./seams
 import ./surfaces
@@ -32,10 +33,8 @@ pub type Mended {
   claim surfaces.is_partition(@surfaces.map(summary => summary.triangles), @triangles.size)
 
 pub fn mend(original: [Triangle], tolerance: F64, hole_limits: holes.Limits) -> Mended {
-  var mesh = Mesh.of(original), dropped = Dropped {}
-  cleanup.drop_useless_faces(edit mesh, edit dropped)
-  joined = seams.join_near_corners(edit mesh, tolerance)
-  if joined > 0 { cleanup.drop_useless_faces(edit mesh, edit dropped) }
+  var dropped = Dropped {}, joined = 0
+  var mesh = connect(original, tolerance, edit dropped, edit joined)
   var found = surfaces.find_and_align(edit mesh)
 
   // Holes come first, since it's easier to tell what a surface encloses once it's closed.
@@ -57,6 +56,18 @@ pub fn mend(original: [Triangle], tolerance: F64, hole_limits: holes.Limits) -> 
     }),
     bad_edges: inspected.bad_edges,
   }
+}
+
+fn connect(original: [Triangle], tolerance: F64, edit dropped: Dropped, edit joined: Int) -> Mesh {
+  claim every face in result.faces {
+    is_from(original, triangle_of(result.points, face), tolerance)
+  }
+
+  var mesh = Mesh.of(original)
+  cleanup.drop_useless_faces(edit mesh, edit dropped)
+  joined = seams.join_near_corners(edit mesh, tolerance)
+  if joined > 0 { cleanup.drop_useless_faces(edit mesh, edit dropped) }
+  mesh
 }
 
 pub fn Mended.is_printable(self) -> Bool {

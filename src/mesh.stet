@@ -25,8 +25,14 @@ pub fn Face.turned(self) -> Face { Face { ..self, b: @c, c: @b, is_turned: not @
 
 // Joins the corners that are in exactly the same place.
 pub fn Mesh.of(triangles: [Triangle]) -> Mesh {
+  claim result.faces.size == triangles.size
+  claim every id, face in result.faces { is_made_from(result.points, face, triangles[id]) }
+
   var ids = Map<Point, VertexId>(), faces = List<Face>()
-  for triangle in triangles {
+  for at, triangle in triangles {
+    invariant is_numbered(ids) and faces.size == at
+    invariant every id, face in faces { is_made_from(ids.keys(), face, triangles[id]) }
+
     a = vertex_at(edit ids, triangle.a)
     b = vertex_at(edit ids, triangle.b)
     c = vertex_at(edit ids, triangle.c)
@@ -36,12 +42,44 @@ pub fn Mesh.of(triangles: [Triangle]) -> Mesh {
   Mesh { points: ids.keys(), faces }
 }
 
+pub spec fn is_made_from(points: [Point], face: Face, triangle: Triangle) -> Bool {
+  points.get(face.a) == triangle.a.with_plain_zeros()
+    and points.get(face.b) == triangle.b.with_plain_zeros()
+    and points.get(face.c) == triangle.c.with_plain_zeros()
+    and face.attribute == triangle.attribute
+}
+
+spec fn is_numbered(ids: Map<Point, VertexId>) -> Bool {
+  every id, entry in ids.entry_list() { entry.value == id }
+}
+
 fn vertex_at(edit ids: Map<Point, VertexId>, point: Point) -> VertexId {
+  proved require is_numbered(ids)
+
+  claim is_numbered(ids) and (old ids).keys().is_prefix_of(ids.keys())
+  claim ids.keys().get(result) == point.with_plain_zeros()
+
   next_id = ids.size
   ids.get_or_insert(point.with_plain_zeros(), next_id)
 }
 
+// This has a value even for a face whose corners don't exist, as claims need.
+pub spec fn triangle_of(points: [Point], face: Face) -> Triangle {
+  Triangle {
+    a: point_at(points, face.a),
+    b: point_at(points, face.b),
+    c: point_at(points, face.c),
+    attribute: face.attribute,
+  }
+}
+
+pub spec fn point_at(points: [Point], vertex: VertexId) -> Point {
+  points.get(vertex) else Point { x: 0, y: 0, z: 0 }
+}
+
 pub fn Mesh.triangles(self) -> List<Triangle> {
+  claim result == @faces.map(face => triangle_of(@points, face))
+
   @faces.map(face => Triangle {
     a: @points[face.a],
     b: @points[face.b],

@@ -1,10 +1,17 @@
 // Joins corners that were meant to match, but that an exporter rounded differently.
-import ./mesh { Face, Mesh, VertexId }
-import ./triangles { Vector }
+import ./mesh { Face, Mesh, VertexId, point_at }
+import ./triangles { Point, Vector }
 
 // Returns how many vertices were moved. Only those on open edges are, so fine detail in the sound
 // parts of a model is safe from any tolerance. Faces may collapse or become repeats.
 pub fn join_near_corners(edit mesh: Mesh, tolerance: F64) -> Int {
+  claim mesh.points == old mesh.points and mesh.faces.size == old mesh.faces.size
+  claim every id, face in mesh.faces {
+    is_nudged(mesh.points, (old mesh).faces[id], face, tolerance)
+  }
+
+  claim if result == 0 { mesh.faces == old mesh.faces }
+
   if tolerance == 0.0 { return 0 }
 
   // Each vertex joins the first one within reach that stays put. So a row of close vertices doesn't
@@ -12,6 +19,11 @@ pub fn join_near_corners(edit mesh: Mesh, tolerance: F64) -> Int {
   var targets: List<VertexId> = List.filled_by(mesh.points.size, vertex => vertex)
   var anchors = Map<Cell, List<VertexId>>(), moved = 0
   for vertex in vertices_on_open_edges(mesh) {
+    invariant targets.size == mesh.points.size and moved >= 0
+    invariant every from, to in targets {
+      to == from or (moved > 0 and is_within(mesh.points, from, to, tolerance))
+    }
+
     position = mesh.position(vertex)
     if first_within(mesh, anchors, position, tolerance) is some(anchor) {
       targets[vertex] = anchor
@@ -26,6 +38,19 @@ pub fn join_near_corners(edit mesh: Mesh, tolerance: F64) -> Int {
   }
 
   moved
+}
+
+// It's the same face, but each corner may have moved as far as the tolerance.
+pub spec fn is_nudged(points: [Point], before: Face, after: Face, tolerance: F64) -> Bool {
+  after.attribute == before.attribute
+    and is_within(points, before.a, after.a, tolerance)
+    and is_within(points, before.b, after.b, tolerance)
+    and is_within(points, before.c, after.c, tolerance)
+}
+
+spec fn is_within(points: [Point], from: VertexId, to: VertexId, tolerance: F64) -> Bool {
+  to == from
+    or (point_at(points, to).position() - point_at(points, from).position()).length() <= tolerance
 }
 
 // They're in rising order.
@@ -53,6 +78,10 @@ fn first_within(
   position: Vector,
   tolerance: F64,
 ) -> VertexId? {
+  claim if result is some(found) {
+    (point_at(mesh.points, found).position() - position).length() <= tolerance
+  }
+
   low = cell_of(position.map(it => it - tolerance), tolerance)
   high = cell_of(position.map(it => it + tolerance), tolerance)
   var first: VertexId? = none

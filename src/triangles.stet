@@ -29,6 +29,10 @@ pub fn Point.is_finite(self) -> Bool { [@x, @y, @z].all(bits => F32.from_bits(bi
 
 // Zero and negative zero are the same place, but have different bits.
 pub fn Point.with_plain_zeros(self) -> Point {
+  claim every (before, after) in [(@x, result.x), (@y, result.y), (@z, result.z)] {
+    after == before or (before == 1 << 31 and after == 0)
+  }
+
   Point { x: plain_zero(@x), y: plain_zero(@y), z: plain_zero(@z) }
 }
 
