@@ -1,10 +1,10 @@
 // Fills the holes that are small and nearly flat, using only the corners of their rims.
-import ./mesh { Face, Mesh, VertexId }
+import ./mesh { Face, Mesh, VertexId, triangle_of }
 import ./polygon
 import ./rims { Rim, is_wider_than }
 import ./rings
 import ./surfaces { Surface, is_partition }
-import ./triangles { Vector }
+import ./triangles { Point, Triangle, Vector }
 
 // `max_warp` is how far a rim may stray from its plane, as a share of its size.
 pub data Limits { max_size: F64, max_warp: F64 }
@@ -17,7 +17,21 @@ pub table Outcome | label: Str {
   tangled         | "left open, its rim is tangled"
 }
 
-pub data Hole { center: Vector, size: F64, edge_count: Size, outcome: Outcome }
+pub data Hole { rim: List<Point>, center: Vector, size: F64, outcome: Outcome }
+
+// No two corners of the hole's rim are further apart than the limit.
+pub spec fn Hole.is_within(self, limit: F64) -> Bool {
+  not is_wider_than(@rim.map(corner => corner.position()), limit)
+}
+
+// The triangle spans three corners of the rim of a hole that's reported as filled.
+pub spec fn is_patch(holes: [Hole], triangle: Triangle) -> Bool {
+  any hole in holes { hole.outcome is :filled and spans(hole.rim, triangle) }
+}
+
+spec fn spans(rim: [Point], triangle: Triangle) -> Bool {
+  rim.has(triangle.a) and rim.has(triangle.b) and rim.has(triangle.c)
+}
 
 // Each edge's lower vertex comes first.
 type EdgeSet = Set<(VertexId, VertexId)>
@@ -28,6 +42,13 @@ pub fn fill(edit mesh: Mesh, edit surfaces: [Surface], limits: Limits) -> List<H
 
   claim is_partition(surfaces, mesh.faces.size)
   claim mesh.points == old mesh.points and (old mesh).faces.is_prefix_of(mesh.faces)
+  claim every id in (old mesh.faces.size)..mesh.faces.size {
+    is_patch(result, triangle_of(mesh.points, mesh.faces[id]))
+  }
+
+  claim every hole in result {
+    hole.is_within(limits.max_size) or hole.outcome is :too_large
+  }
 
   sheet_areas = surfaces.map(surface => area_if_flat(mesh, surface))
   found = rims.find(mesh, surfaces)
@@ -37,18 +58,31 @@ pub fn fill(edit mesh: Mesh, edit surfaces: [Surface], limits: Limits) -> List<H
 
   var taken = edges_between_rims(mesh, found), holes = List<Hole>()
   for index, rim in found {
+    invariant every id in (old mesh.faces.size)..mesh.faces.size {
+      is_patch(holes, triangle_of(mesh.points, mesh.faces[id]))
+    }
+
+    invariant every hole in holes {
+      hole.is_within(limits.max_size) or hole.outcome is :too_large
+    }
+
     if is_outline(rim, sheet_areas[rim.surface]) { continue }
     (outcome, patch) = plan_patch(rim, is_in_ring[index], limits, taken)
+    corners = rim.vertices.map(vertex => mesh.points[vertex])
+    prove identical(corners.map(corner => corner.position()), rim.corners)
+    holes.push(Hole { rim: corners, center: rim.center, size: rim.size, outcome })
+
     attribute = mesh.faces[surfaces[rim.surface][0]].attribute
     for (a, b, c) in patch {
       invariant is_partition(surfaces, mesh.faces.size)
+      invariant every id in (old mesh.faces.size)..mesh.faces.size {
+        is_patch(holes, triangle_of(mesh.points, mesh.faces[id]))
+      }
 
       taken.extend([edge(a, b), edge(b, c), edge(c, a)])
       surfaces[rim.surface].push(mesh.faces.size)
       mesh.faces.push(Face { a, b, c, attribute, is_patch: true })
     }
-
-    holes.push(Hole { center: rim.center, size: rim.size, edge_count: rim.vertices.size, outcome })
   }
 
   holes
@@ -61,6 +95,11 @@ fn plan_patch(rim: Rim, is_in_ring: Bool, limits: Limits, taken: EdgeSet) -> (Ou
   // A hole gets no patch if any two of its corners are further apart than the chosen size.
   claim if is_wider_than(rim.corners, limits.max_size) {
     result.0 is :too_large and result.1.is_empty()
+  }
+
+  claim result.0 is :filled or result.1.is_empty()
+  claim every (a, b, c) in result.1 {
+    rim.vertices.has(a) and rim.vertices.has(b) and rim.vertices.has(c)
   }
 
   if not (rim.size <= limits.max_size) { return (:too_large, []) }

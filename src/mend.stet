@@ -33,6 +33,17 @@ pub type Mended {
   claim surfaces.is_partition(@surfaces.map(summary => summary.triangles), @triangles.size)
 
 pub fn mend(original: [Triangle], tolerance: F64, hole_limits: holes.Limits) -> Mended {
+  // Each triangle is either one of the file's, with no corner moved further than the tolerance, or
+  // part of the patch of a hole that's reported as filled.
+  claim every triangle in result.triangles {
+    is_from(original, triangle, tolerance) or holes.is_patch(result.holes, triangle)
+  }
+
+  // A hole that's above the chosen size isn't filled, and is reported as too large.
+  claim every hole in result.holes {
+    hole.is_within(hole_limits.max_size) or hole.outcome is :too_large
+  }
+
   var dropped = Dropped {}, joined = 0
   var mesh = connect(original, tolerance, edit dropped, edit joined)
   var found = surfaces.find_and_align(edit mesh)

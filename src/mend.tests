@@ -4,7 +4,7 @@ import random
 import tasks
 import ./drawn
 import ./report
-import ./samples { ball, cube, file_of, inside_out, point, turned }
+import ./samples { ball, band, cube, file_of, inside_out, point, turned }
 import ./stl
 import ./triangles { Point }
 
@@ -68,6 +68,28 @@ test "a sound model comes out with just the triangles that it had, whatever the 
   expect mended.triangles == sound and mended.is_printable()
   expect mended.dropped == Dropped {} and mended.joined == 0 and mended.turned == 0
   expect mended.holes.is_empty()
+}
+
+// The rim of a slot that's 1 wide, with a corner at each whole number.
+fn slot(length: Size, z: F64) -> List<Point> {
+  List.filled_by(length + 1, x => point(F64(x), 0.0, z))
+    + List.filled_by(length + 1, x => point(F64(length - x), 1.0, z))
+}
+
+test "a slot is judged by its whole length, though small triangles could fill it" (seed: u64) {
+  var rng = random.new(seed)
+  length = 1 + rng.below(20)
+  (bottom, top) = (slot(length, 0.0), slot(length, 9.0))
+  given = drawn.tumbled(edit rng, [band(bottom, top)])[0]
+
+  // The walls start at the bottom's corners in turn, so these two are opposite each other.
+  size = (given[0].a.position() - given[2 * (length + 1)].a.position()).length()
+  limits = holes.Limits { max_size: size * drawn.between(edit rng, 0.5, 0.999), max_warp: 0.1 }
+  left_open = mend(given, 0.0, limits)
+  expect left_open.triangles == given and left_open.bad_edges.size == bottom.size + top.size
+  expect left_open.holes.map(hole => (hole.rim.size, hole.outcome))
+    == List.filled(2, (bottom.size, holes.Outcome.too_large))
+  expect mend(given, 0.0, holes.Limits { ..limits, max_size: size * 1.001 }).is_printable()
 }
 
 // The surfaces as lists of indexes, found by spreading over each edge that has just two triangles.

@@ -65,7 +65,7 @@ fn describe_hole(hole: Hole) -> Text {
 
   // The size is rounded up, so that giving it as --max-hole admits the hole.
   size = (hole.size * 1000.0).ceil() / 1000.0
-  "{size} wide at {place}, {hole.edge_count.with_commas()} edges: {hole.outcome.label}"
+  "{size} wide at {place}, {hole.rim.size.with_commas()} edges: {hole.outcome.label}"
 }
 
 // Adding 0 turns -0 into 0.

@@ -5,7 +5,7 @@ import extra/space { Bounds }
 import ./mesh { Mesh, Side, VertexId }
 import ./polygon { Corner }
 import ./surfaces { Surface, sides_by_surface }
-import ./triangles { Vector, area_vector, rounding_error }
+import ./triangles { Point, Vector, area_vector, rounding_error }
 
 // The vertices run against the surface's own sides, as the faces of a patch would.
 pub type Rim {
@@ -24,7 +24,15 @@ pub spec fn is_wider_than(corners: [Vector], limit: F64) -> Bool {
   }
 }
 
+pub spec fn Rim.is_on(self, points: [Point]) -> Bool {
+  @corners.size == @vertices.size and every i, vertex in @vertices {
+    vertex < points.size and identical(@corners[i], points[vertex].position())
+  }
+}
+
 pub fn find(mesh: Mesh, surfaces: [Surface]) -> List<Rim> {
+  claim every rim in result { rim.is_on(mesh.points) }
+
   var rims = List<Rim>()
   for surface, open_sides in sides_by_surface(mesh, surfaces, face_count => face_count == 1) {
     for vertices in trace_loops(open_sides) { rims.push(Rim(mesh, surface, vertices)) }
@@ -65,6 +73,8 @@ fn trace_loops(sides: [Side]) -> List<List<VertexId>> {
 }
 
 fn Rim.new(mesh: Mesh, surface: Size, vertices: [VertexId]) -> Rim {
+  claim result.is_on(mesh.points)
+
   corners = vertices.map(vertex => mesh.position(vertex))
   var area = Vector.zero()
   for i in 2..corners.size { area += area_vector(corners[0], corners[i - 1], corners[i]) }
