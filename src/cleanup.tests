@@ -4,6 +4,7 @@ import ./triangles { Triangle }
 
 fn cleaned(triangles: [Triangle]) -> (List<Triangle>, Dropped) {
   var mesh = Mesh.of(triangles), dropped = Dropped {}
+  drop_not_finite(edit mesh, edit dropped)
   drop_useless_faces(edit mesh, edit dropped)
   (mesh.triangles(), dropped)
 }

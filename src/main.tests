@@ -4,7 +4,7 @@ import server/scenarios {
 }
 import random
 import ./drawn
-import ./samples { cube, file_of, inside_out, point, quad }
+import ./samples { cube, file_of, inside_out, point, quad, turned }
 
 // Runs a test's commands on a machine where in.stl holds these bytes.
 fn with_input(bytes: [u8], scene: fn()) {
@@ -121,6 +121,22 @@ test "a truncated file is reported, and its complete triangles are written" with
     expect result.exit_code == 1
     expect result.stdout.starts_with("Read 10 triangles. The file is truncated: its count says 12.")
     expect read_file_bytes("out.stl") == file_of(cube(0.0, 10.0)[..10])
+  })
+}
+
+test "a drawn model that's cut anywhere yields its complete triangles" (seed: u64) with scenarios {
+  var rng = random.new(seed)
+  sound = drawn.sound_model(edit rng)
+  (complete, extra_bytes) = (rng.below(sound.size), rng.below(50))
+  with_input(file_of(sound)[..84 + 50 * complete + extra_bytes], () => {
+    result = run_command("in.stl out.stl")
+    expect result.exit_code == 1 and result.stdout.contains("The file is truncated")
+
+    written = stl.read(read_file_bytes("out.stl") else panic("nothing was written")).triangles
+    expect written.size >= complete
+    for at, given in sound[..complete] {
+      expect written[at] == given or written[at] == turned(given)
+    }
   })
 }
 

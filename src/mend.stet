@@ -1,9 +1,11 @@
 // Runs the repairs in order, and has the result inspected.
+part proofs/mend
+
 import ./cleanup { Dropped }
 import ./holes { Hole }
 import ./inspection { BadEdges }
-import ./likeness { is_from }
-import ./mesh { Mesh, triangle_of }
+import ./likeness { is_accounted_for, is_from }
+import ./mesh { Mesh, triangle_of, triangles_of }
 import ./outside { Role }
 import ./seams
 import ./surfaces
@@ -38,6 +40,9 @@ pub fn mend(original: [Triangle], tolerance: F64, hole_limits: holes.Limits) -> 
   claim every triangle in result.triangles {
     is_from(original, triangle, tolerance) or holes.is_patch(result.holes, triangle)
   }
+
+  // Each of the file's triangles is still there, unless it isn't finite or may have collapsed.
+  claim every given in original { is_accounted_for(given, result.triangles, tolerance) }
 
   // A hole that's above the chosen size isn't filled, and is reported as too large.
   claim every hole in result.holes {
@@ -74,10 +79,33 @@ fn connect(original: [Triangle], tolerance: F64, edit dropped: Dropped, edit joi
     is_from(original, triangle_of(result.points, face), tolerance)
   }
 
+  claim every given in original {
+    is_accounted_for(given, triangles_of(result.points, result.faces), tolerance)
+  }
+
   var mesh = Mesh.of(original)
+  spec made = mesh.faces
+  cleanup.drop_not_finite(edit mesh, edit dropped)
   cleanup.drop_useless_faces(edit mesh, edit dropped)
+  spec cleaned = mesh.faces
   joined = seams.join_near_corners(edit mesh, tolerance)
-  if joined > 0 { cleanup.drop_useless_faces(edit mesh, edit dropped) }
+  spec nudged = mesh.faces
+  proof nudged_faces_are_copies(original, mesh.points, made, cleaned, nudged, tolerance)
+  prove every at, given in original {
+    is_accounted_for(given, triangles_of(mesh.points, nudged), tolerance)
+  } by {
+    nudging_loses_nothing(given, mesh.points, made[at], cleaned, nudged, tolerance)
+  }
+
+  if joined > 0 {
+    cleanup.drop_useless_faces(edit mesh, edit dropped)
+    prove every given in original {
+      is_accounted_for(given, triangles_of(mesh.points, mesh.faces), tolerance)
+    } by {
+      dropping_loses_nothing(given, mesh.points, nudged, mesh.faces, tolerance)
+    }
+  }
+
   mesh
 }
 

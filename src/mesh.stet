@@ -73,12 +73,16 @@ pub spec fn triangle_of(points: [Point], face: Face) -> Triangle {
   }
 }
 
+pub spec fn triangles_of(points: [Point], faces: [Face]) -> [Triangle] {
+  faces.map(face => triangle_of(points, face))
+}
+
 pub spec fn point_at(points: [Point], vertex: VertexId) -> Point {
   points.get(vertex) else Point { x: 0, y: 0, z: 0 }
 }
 
 pub fn Mesh.triangles(self) -> List<Triangle> {
-  claim result == @faces.map(face => triangle_of(@points, face))
+  claim result == triangles_of(@points, @faces)
 
   @faces.map(face => Triangle {
     a: @points[face.a],
