@@ -55,6 +55,13 @@ fn bar(sections: [List<Point>]) -> Part {
   List.filled_by(sections.size - 1, i => band(sections[i], sections[i + 1])).join([])
 }
 
+fn capped_bar(sections: [List<Point>]) -> Part {
+  (first, last) = (sections[0], sections[sections.size - 1])
+  bar(sections)
+    + quad(first[3], first[2], first[1], first[0])
+    + quad(last[0], last[1], last[2], last[3])
+}
+
 // Its hole has room for anything within 3 of the origin.
 fn ring(girth: F64) -> Part {
   bar(List.filled_by(8, i => section(tau * F64(i % 7) / 7.0, girth)))
@@ -68,9 +75,12 @@ fn horseshoe(girth: F64) -> Part {
     Point.near(sections[end][i].position().mix(sections[next][i].position(), inset))
   }))
 
-  bar([first] + sections[1..6] + [last])
-    + quad(first[3], first[2], first[1], first[0])
-    + quad(last[0], last[1], last[2], last[3])
+  capped_bar([first] + sections[1..6] + [last])
+}
+
+// One surface that goes a quarter turn too far, and so runs into itself between the x and y axes.
+pub fn coil() -> Part {
+  capped_bar(List.filled_by(11, i => section(tau * F64(i) / 8.0, 1.0 - 0.02 * F64(i))))
 }
 
 // Up to four surfaces of one form, each within the last, which are solid and hollow by turns. A

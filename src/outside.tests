@@ -190,3 +190,9 @@ test "a cavity that touches its solid's wall at one point stays hollow" {
   touching = drawn.moved(ball(3.0, 4), position => position + vec3(4.0, 5.0, 3.0))
   expect_kept([cube(0.0, 10.0), inside_out(touching)], [:solid, :cavity])
 }
+
+test "a cavity stays hollow where its solid runs into itself" {
+  center = each(vec3(5.0, 5.0, 0.0), vec3(0.0, 7.0, 0.0))
+  hollow = drawn.moved(cube(-0.5, 0.5), position => position + center)
+  expect_kept([drawn.coil(), inside_out(hollow)], [:solid, :cavity])
+}

@@ -57,20 +57,21 @@ const ray_directions: [Vector; 5] = [
   vec3(-0.277, -0.173, -0.941),
 ]
 
-// A ray from inside crosses a surface an odd number of times. One ray could escape by a hole, or
-// hit an edge and count twice, so several of them vote.
+// A ray from inside leaves a surface more often than it enters, even where the surface runs into
+// itself. One ray could escape by a hole, or hit an edge and count twice, so several of them vote.
 fn Probe.surrounds(edit self, surface: Size, point: Vector) -> Bool {
   @prepare(surface)
   var candidates = List<Int>(), votes = 0
   for direction in ray_directions {
     ray = Ray.new(point, direction) else panic("a mesh's faces are finite")
     @trees[surface].query_ray(ray, F64.infinity(), edit candidates)
-    crossings = candidates.count(at => {
+    net_crossings = candidates.sum(at => {
       (a, b, c) = @mesh.corners(@surfaces[surface][at])
-      ray.intersect_triangle(a, b, c) is not none
+      if ray.intersect_triangle(a, b, c) is none { return 0 }
+      if area_vector(a, b, c).dot(direction) > 0.0 { 1 } else { -1 }
     })
 
-    votes += crossings % 2
+    votes += Int(net_crossings != 0)
   }
 
   2 * votes > ray_directions.size
