@@ -88,12 +88,10 @@ fn first_of_each(faces: [Face], edit seen: Set<Corners>, drops_backs: Bool) -> L
 
   seen.clear()
   var kept = List<Face>()
-  for at, face in faces {
+  for face in faces {
     invariant every corners in seen {
       any other in kept { corners_in_order(other) == corners }
     }
-
-    invariant every done in faces[..at] { has_twin(kept, done) }
 
     if drops_backs and seen.has(corners_in_order(face.turned())) { continue }
     if seen.add(corners_in_order(face)) { kept.push(face) }

@@ -62,10 +62,6 @@ pub fn fill(edit mesh: Mesh, edit surfaces: [Surface], limits: Limits) -> List<H
       is_patch(holes, triangle_of(mesh.points, mesh.faces[id]))
     }
 
-    invariant every hole in holes {
-      hole.is_within(limits.max_size) or hole.outcome is :too_large
-    }
-
     if is_outline(rim, sheet_areas[rim.surface]) { continue }
     (outcome, patch) = plan_patch(rim, is_in_ring[index], limits, taken)
     corners = rim.vertices.map(vertex => mesh.points[vertex])

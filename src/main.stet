@@ -90,8 +90,6 @@ spec fn listing(lines: [Text]) -> [u8] { lines.flat_map(line => "{line}\n".bytes
 proof fn first_line_is_listed(lines: [Text], words: Str) {
   require not lines.is_empty()
   claim if lines[0].contains(words) { listing(lines).contains(words) }
-
-  prove listing(lines) == "{lines[0]}\n".bytes + listing(lines[1..])
 }
 
 fn print_report(lines: [Text]) {

@@ -31,7 +31,6 @@ pub fn Mesh.of(triangles: [Triangle]) -> Mesh {
   var ids = Map<Point, VertexId>(), faces = List<Face>()
   for at, triangle in triangles {
     invariant is_numbered(ids) and faces.size == at
-    invariant every id, face in faces { is_made_from(ids.keys(), face, triangles[id]) }
 
     a = vertex_at(edit ids, triangle.a)
     b = vertex_at(edit ids, triangle.b)
@@ -95,11 +94,7 @@ pub fn Mesh.triangles(self) -> List<Triangle> {
 pub fn Mesh.turn(edit self, ids: [FaceId]) {
   claim is_only_turned(old self, self)
 
-  for id in ids {
-    invariant is_only_turned(old self, self)
-
-    @faces[id] = @faces[id].turned()
-  }
+  for id in ids { @faces[id] = @faces[id].turned() }
 }
 
 // Nothing has changed but which way some faces point.

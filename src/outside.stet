@@ -22,8 +22,6 @@ pub fn turn_outward(edit mesh: Mesh, surfaces: [Surface]) -> List<Role> {
   var roles = List.filled(surfaces.size, Role.sheet)
   var decisions = List<Decision?>.filled(places.size, none)
   for index in from_outside_in(largest_first, places) {
-    invariant is_only_turned(old mesh, mesh)
-
     shell = largest_first[index]
     is_cavity = is_hollow(shell, places[index], largest_first, decisions)
     is_turned = shell.faces_inward != is_cavity

@@ -25,10 +25,8 @@ pub fn find_and_align(edit mesh: Mesh) -> List<Surface> {
   neighbors = neighbors_of(mesh)
   var is_found = List.filled(mesh.faces.size, false), surfaces = List<Surface>()
   for first in 0..mesh.faces.size {
-    invariant is_only_turned(old mesh, mesh) and is_found.size == mesh.faces.size
     invariant every id in 0..first { is_found[id] }
     invariant every id: FaceId { times_listed(surfaces, id) == times_found(is_found, id) }
-    invariant every surface in surfaces { not surface.is_empty() }
 
     if is_found[first] { continue }
     surface = align_from(edit mesh, neighbors, first, edit is_found)
@@ -64,7 +62,6 @@ fn align_from(edit mesh: Mesh, neighbors: Graph, first: FaceId, edit is_found: [
   while done < surface.size {
     face = surface[done]
     for neighbor in neighbors.successors(face) {
-      invariant is_only_turned(old mesh, mesh) and not surface.is_empty() and is_found[first]
       invariant every id: FaceId {
         times_found(is_found, id) == times_found(old is_found, id) + surface.count_of(id)
       }

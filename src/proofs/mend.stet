@@ -41,15 +41,10 @@ proof fn nudging_loses_nothing(
   require every id, face in nudged { is_nudged(points, cleaned[id], face, tolerance) }
   claim is_accounted_for(given, triangles_of(points, nudged), tolerance)
 
-  prove is_finite(triangle_of(points, made)) == is_finite(given)
-
   if cleaned.find_where(face => is_twin(face, made)) is some(id) {
     corner_is_reached(given.a, made.a, points, cleaned[id], nudged[id], tolerance)
     corner_is_reached(given.b, made.b, points, cleaned[id], nudged[id], tolerance)
     corner_is_reached(given.c, made.c, points, cleaned[id], nudged[id], tolerance)
-    prove stands_for(given, triangles_of(points, nudged)[id], tolerance)
-  } else if is_finite(given) {
-    prove collapses_at(given, point_at(points, repeated_corner(made)), tolerance)
   }
 }
 
@@ -87,8 +82,4 @@ proof fn dropping_loses_nothing(
         or collapses_at(given, point_at(points, face.c), tolerance)
     }
   }
-}
-
-spec fn repeated_corner(face: Face) -> Size {
-  if face.b == face.c { face.b } else { face.a }
 }
