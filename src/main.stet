@@ -125,7 +125,7 @@ fn run(options: Options) -> u8 {
 }
 
 fn main() -> u8 {
-  // Unless it only printed its help, it exits with 0 only if it saved a model that isn't empty and
+  // Once the options are accepted, it exits with 0 only if it saved a model that isn't empty and
   // has no bad edge.
   claim result != 0 or cli.read<Options> failed _ or any io.save(_, bytes, _) returned _ {
     any stl.write(_, triangles) returned written {

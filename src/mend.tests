@@ -134,10 +134,13 @@ test "any jumble is judged rightly, and keeps its shape" (
     expect mended.triangles.any(kept => Set.of(corners_of(kept)) == Set.of(corners_of(triangle)))
   }
 
-  // Whatever was added is no larger than the limit, and made no edge crowded.
+  // Whatever was added is no larger than the limit, has no new corner, and made no edge crowded.
   added = mended.triangles.filter(kept => {
     not given.any(triangle => Set.of(corners_of(kept)) == Set.of(corners_of(triangle)))
   })
+
+  given_corners = Set.of(given.flat_map(triangle => corners_of(triangle)))
+  expect added.all(triangle => corners_of(triangle).all(corner => given_corners.has(corner)))
 
   edges = edges_of(mended.triangles)
   for (from, to) in edges_of(added) {
