@@ -39,9 +39,10 @@
   that pokes out of them, or lies flush with an outer wall, is an overlapping solid, even if the
   file had it facing inward. Walls count as flush if they're no further apart than a few times the
   rounding of the file's numbers.
-- If an enclosed surface touches another, or its container isn't closed, or it lies where a solid
-  and a cavity overlap, then the file decides. It keeps the direction that it had, unless all of
-  those around it were inside out. A surface with no inside contains nothing.
+- The file decides whether a surface within solids is a cavity if it touches another, or its
+  container isn't closed, or it lies where a solid and a cavity overlap. It then keeps the direction
+  that it had, unless all of those around it were inside out. A surface with no inside contains
+  nothing.
 - Solids that overlap aren't merged, and a cavity isn't cut out of each one. What's printed where
   they overlap is up to the slicer.
 - A patch adds no corner, and uses no existing edge but its rim's. If that can't be done, or the rim

@@ -42,19 +42,53 @@ thickness, or whether faces or patches cut through each other. A million triangl
 seconds and 300 MB. NOTES.md has the finer rules.
 
 ## What's proved
-- A surface is judged closed exactly when each of its edges belongs to just two of the repaired
-  model's triangles, running in opposite directions.
-- The list of bad edges has every edge that breaks that rule, and no other.
-- A binary file that has its header, but is shorter than its count says, is read as truncated, and
-  yields every complete triangle, bit for bit. A file of the right length is read whole.
-- The bytes to be saved have the right count and length, and hold exactly the triangles given.
-- No patch is planned for a rim that has two corners further apart than `--max-hole`.
+The proofs cover every input, for runs that don't crash.
+
+**Closed surfaces and bad edges**
+- Each written triangle is in exactly one surface, and no surface is empty. That the surfaces are
+  the connected groups of triangles is only tested.
+- The report has a line for each surface. It says "closed" exactly when each of the surface's edges
+  belongs to just two of the written triangles, running in opposite directions.
+- The report has a line for every edge that breaks that rule, and the list has no other edge. How
+  its coordinates are spelled is only tested.
+
+**The verdict**
+- The report ends with "Ready to print." exactly when the input wasn't truncated, the model isn't
+  empty, and every surface is closed and was judged to have an inside. That judgment is only tested.
+- Once the options are accepted, the exit code is 0 or 1 only if the file was saved and the whole
+  report printed. It's then 0 exactly when the report ends that way.
+
+**Truncated files**
+- A truncated file never exits with 0. If it exits with 1, the report says that it's truncated.
+- Every complete triangle of a truncated file is read, bit for bit, and a file of the right length
+  is read whole.
+- A file that has its first 84 bytes is never refused as unreadable, unless it has no zero byte and
+  so may be text.
+
+**What's written**
+- What's saved is INPUT's header, unchanged, and the triangles that were read from it, as mended with
+  the options given. The count and the length are right.
+- Each written triangle is either one of the input's, perhaps turned around, with its color and with
+  no corner moved further than `--tolerance`, or it spans the rim of a hole that's listed as filled.
+- No hole is filled if two corners of its rim are further apart than `--max-hole`. That the rim
+  which was traced is the hole's whole rim is only tested.
+- Each triangle that was read is still there: its corners are within `--tolerance` of one written
+  triangle's. The exceptions are one with a coordinate that isn't finite, and one with two corners
+  within `--tolerance` of one place.
 - The program saves only after it has found that the output isn't the input file.
 
 ## What's only tested
-- Joining corners and how far they move, dropping useless triangles, and grouping the rest into
-  surfaces.
-- Which way faces point, and which surfaces are cavities.
-- Tracing rims, judging flatness, the shape of a patch, and adding only the planned patches.
-- The report's words, the exit codes, and that a crash leaves the old output or the new one.
-- That damaged input doesn't crash the program. Indexes and arithmetic are checked at run time.
+- Which way faces point, and which surfaces are cavities. The tests draw rotated, concave and
+  ring-shaped solids and cavities. Cavities that span several solids are compared with a count of
+  cells, for boxes that overlap, abut or leave a gap.
+- That a sound model comes out with just the triangles that it had, on the same drawn models.
+- That corners which should be joined are, that useless triangles are dropped, and that small, flat
+  holes are filled.
+- The shape of a patch, and that it adds no corner.
+- Files that are longer than their count says, and the normals that are written.
+- The rest of the report's words, the error messages, and which failures exit with 2 and which with 3.
+- That a crash leaves the old output or the new one.
+
+## What's checked at run time
+Indexes and arithmetic. A failed check would end the program with code 101. That damaged input
+doesn't cause one is only tested.
