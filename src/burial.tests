@@ -1,11 +1,11 @@
 // These tests compare the search with a count of cells, on boxes that have whole coordinates.
-import arrays
 import random { Rng }
 import vectors { vec3 }
 import ./drawn { Part }
 import ./holes { Limits }
 import ./mend { mend }
 import ./samples { block, inside_out }
+import ./triangles { Vector }
 
 type Cell = [Int; 3]
 
@@ -41,10 +41,9 @@ fn Box.lining(self) -> List<Cell> {
   cells
 }
 
-fn Box.part(self) -> Part {
-  [low, high] = arrays.map([@low, @high], it => vec3(F64(it[0]), F64(it[1]), F64(it[2])))
-  block(low, high)
-}
+fn Box.part(self) -> Part { block(corner_of(@low), corner_of(@high)) }
+
+fn corner_of(cell: Cell) -> Vector { vec3(F64(cell[0]), F64(cell[1]), F64(cell[2])) }
 
 fn is_enclosed(box: Box, others: [Box]) -> Bool {
   box.lining().all(cell => others.any(other => other.has(cell)))

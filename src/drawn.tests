@@ -1,5 +1,4 @@
 // Sound models that are drawn at random: concave, ring-shaped, nested and lined up with no axis.
-import arrays
 import math { tau }
 import random { Rng }
 import vectors { vec3 }
@@ -17,13 +16,16 @@ pub fn vector(edit rng: Rng, limit: F64) -> Vector {
 }
 
 pub fn moved(triangles: [Triangle], move: fn(Vector) -> Vector) -> Part {
-  triangles.map(triangle => {
-    [a, b, c] = arrays.map([triangle.a, triangle.b, triangle.c], corner => {
-      Point.near(move(corner.position())).with_plain_zeros()
-    })
-
-    Triangle { ..triangle, a, b, c }
+  triangles.map(triangle => Triangle {
+    ..triangle,
+    a: moved_corner(triangle.a, move),
+    b: moved_corner(triangle.b, move),
+    c: moved_corner(triangle.c, move),
   })
+}
+
+fn moved_corner(corner: Point, move: fn(Vector) -> Vector) -> Point {
+  Point.near(move(corner.position())).with_plain_zeros()
 }
 
 // Rotates, scales and shifts all the parts as one.
@@ -51,6 +53,10 @@ fn section(angle: F64, girth: F64) -> List<Point> {
   })
 }
 
+fn section_between(from: [Point], to: [Point], share: F64) -> List<Point> {
+  List.filled_by(from.size, i => Point.near(from[i].position().mix(to[i].position(), share)))
+}
+
 fn bar(sections: [List<Point>]) -> Part {
   List.filled_by(sections.size - 1, i => band(sections[i], sections[i + 1])).join([])
 }
@@ -71,10 +77,8 @@ fn ring(girth: F64) -> Part {
 fn horseshoe(girth: F64) -> Part {
   sections = List.filled_by(7, i => section(tau * F64(i) / 8.0, girth))
   inset = 0.4 * (1.0 - girth)
-  [first, last] = arrays.map([(0, 1), (6, 5)], ((end, next)) => List.filled_by(4, i => {
-    Point.near(sections[end][i].position().mix(sections[next][i].position(), inset))
-  }))
-
+  first = section_between(sections[0], sections[1], inset)
+  last = section_between(sections[6], sections[5], inset)
   capped_bar([first] + sections[1..6] + [last])
 }
 
