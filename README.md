@@ -49,8 +49,8 @@ The proofs cover every input, for runs that don't crash.
   the connected groups of triangles is only tested.
 - The report has a line for each surface. It says "closed" exactly when each of the surface's edges
   belongs to just two of the written triangles, running in opposite directions.
-- The report has a line for every edge that breaks that rule, and the list has no other edge. How
-  its coordinates are spelled is only tested.
+- The list of bad edges has every edge that breaks that rule, and no other. The report has a line
+  for each, whose wording is only tested.
 
 **The verdict**
 - The report ends with "Ready to print." exactly when the input wasn't truncated, the model isn't

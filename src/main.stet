@@ -125,6 +125,9 @@ fn run(options: Options) -> u8 {
 }
 
 fn main() -> u8 {
+  // No failure of the repair passes for exit code 0 or 1.
+  claim result >= 2 or cli.read<Options> failed _ or any run(_) returned code { code == result }
+
   // Once the options are accepted, it exits with 0 only if it saved a model that isn't empty and
   // has no bad edge.
   claim result != 0 or cli.read<Options> failed _ or any io.save(_, bytes, _) returned _ {
