@@ -1,6 +1,8 @@
 import vectors { vec3 }
 import ./inspection
-import ./samples { ball, band, block, circle, cube, inside_out, point, tube }
+import ./samples {
+  ball, band, block, circle, cube, inside_out, lathe, point, split_at_height, tube,
+}
 import ./surfaces { find_and_align }
 import ./triangles { Triangle }
 
@@ -104,4 +106,11 @@ test "holes that face each other across a thin wall, or only overlap, aren't a r
 
   beside = block(vec3(1.0, 1.0, 0.5), vec3(2.5, 2.5, 2.0))
   expect filled(cube(0.0, 2.0)[2..] + beside[2..]).is_closed
+}
+
+test "a pocket that isn't joined to its block isn't sealed" {
+  body = lathe([(0.0, 0.0), (8.0, 0.0), (8.0, 10.0), (2.0, 10.0)], 4)
+  pocket = split_at_height(lathe([(2.0, 10.0), (2.0, 4.0), (0.0, 4.0)], 4), 10.0, 2)
+  expect filled(body + pocket)
+    == Filled { triangles: body + pocket, outcomes: [:ring, :ring], is_closed: false }
 }

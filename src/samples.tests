@@ -83,3 +83,26 @@ pub fn ball(radius: F64, bands: Size) -> List<Triangle> {
     .flat_map(i => band(circles[i], circles[i + 1]))
     .filter(t => t.a != t.b and t.b != t.c)
 }
+
+// Spins a path of radii and heights around the z axis. Where the path rises, it faces outward.
+pub fn lathe(path: [(F64, F64)], corners: Size) -> List<Triangle> {
+  circles = path.map(((radius, z)) => circle(radius, z, corners))
+  List
+    .filled_by(path.size - 1, i => i)
+    .flat_map(i => band(circles[i], circles[i + 1]))
+    .filter(t => t.a != t.b and t.b != t.c)
+}
+
+// Cuts each edge that lies at this height into equal parts, and its triangle with it.
+pub fn split_at_height(triangles: [Triangle], z: F64, parts: Size) -> List<Triangle> {
+  triangles.flat_map(t => {
+    (a, b, c) = [(t.a, t.b, t.c), (t.b, t.c, t.a), (t.c, t.a, t.b)].first_where(((from, to, _)) => {
+      from.position().z == z and to.position().z == z
+    }) else return [t]
+
+    steps =
+      List.filled_by(parts, i => Point.near(a.position().mix(b.position(), F64(i) / F64(parts))))
+    path = steps + [b]
+    List.filled_by(parts, i => Triangle { a: path[i], b: path[i + 1], c })
+  })
+}
