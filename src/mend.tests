@@ -2,9 +2,10 @@
 import math
 import random
 import tasks
+import vectors { vec3 }
 import ./drawn
 import ./report
-import ./samples { ball, band, cube, file_of, inside_out, point, turned }
+import ./samples { ball, band, cube, file_of, inside_out, lathe, point, split_at_height, turned }
 import ./stl
 import ./triangles { Point }
 
@@ -90,6 +91,28 @@ test "a slot is judged by its whole length, though small triangles could fill it
   expect left_open.holes.map(hole => (hole.rim.size, hole.outcome))
     == List.filled(2, (bottom.size, holes.Outcome.too_large))
   expect mend(given, 0.0, holes.Limits { ..limits, max_size: size * 1.001 }).is_printable()
+}
+
+test "a pocket is never sealed, however its mouth fails to match its block's" (seed: u64) {
+  var rng = random.new(seed)
+  (corners, radius) = (3 + rng.below(20), drawn.between(edit rng, 1.0, 2.4))
+  body = lathe([(0.0, 0.0), (8.0, 0.0), (8.0, 10.0), (radius, 10.0)], corners)
+  outline = [(radius, 10.0), (radius, drawn.between(edit rng, 1.0, 9.0)), (0.0, 0.5)]
+  shift = drawn.vector(edit rng, 0.005)
+  angle = drawn.between(edit rng, 0.01, 0.2)
+  pocket = match rng.below(4) {
+    0 => split_at_height(lathe(outline, corners), 10.0, 2 + rng.below(3))
+    1 => lathe(outline, corners + 1 + rng.below(20))
+    2 => drawn.moved(lathe(outline, corners), position => position + shift)
+    else => drawn.moved(lathe(outline, corners), at => {
+      vec3(at.x * angle.cos() - at.y * angle.sin(), at.x * angle.sin() + at.y * angle.cos(), at.z)
+    })
+  }
+
+  var given = copy drawn.tumbled(edit rng, [body + pocket])[0]
+  rng.shuffle(edit given)
+  mended = mend(given, 0.0, holes.Limits { max_size: 1e6, max_warp: 0.1 })
+  expect mended.triangles.size == given.size and not mended.is_printable()
 }
 
 // The surfaces as lists of indexes, found by spreading over each edge that has just two triangles.
