@@ -1,13 +1,18 @@
 // Finds the rims that lie one inside another in the same plane, as at the missing end of a pipe.
 // The gap is then the ring between them, and a patch across either would cover the pipe's bore.
+// The ring may have no width, as where a bore's wall isn't quite joined to the face around it.
 import extra/space { Bounds }
 import extra/space/bvh
 import ./polygon
 import ./rims { Rim }
+import ./triangles { Vector }
 
 // Two rims that are flat but for rounding may be this far apart, as a share of the outer one's
 // size.
 const plane_tolerance = 0.001
+
+// Rims that were meant to match may miss each other by this share of their width.
+const seam_tolerance = 0.02
 
 // The cosine of the greatest angle between the two rims' planes, which is about 25 degrees.
 const min_alignment = 0.9
@@ -21,9 +26,9 @@ pub fn find(rims: [Rim], may_be_outer: fn(Rim) -> Bool) -> List<Bool> {
   for outer, rim in rims {
     if rim.is_crack() or not may_be_outer(rim) { continue }
     thickness = 2.0 * rim.warp() + plane_tolerance * rim.size
-    by_place.query_box(boxes[outer].expand(thickness), edit nearby)
+    by_place.query_box(boxes[outer].expand(thickness + seam_tolerance * rim.size), edit nearby)
     for inner in nearby {
-      if goes_around(rim, thickness, rims[inner]) {
+      if inner != outer and goes_around(rim, thickness, rims[inner]) {
         is_in_ring[outer] = true
         is_in_ring[inner] = true
       }
@@ -34,15 +39,22 @@ pub fn find(rims: [Rim], may_be_outer: fn(Rim) -> Bool) -> List<Bool> {
 }
 
 fn goes_around(outer: Rim, thickness: F64, inner: Rim) -> Bool {
-  if inner.area.length() >= outer.area.length() or inner.is_crack() { return false }
+  // Of two rims that nearly match, either may be the larger.
+  if inner.area.length() > 1.1 * outer.area.length() or inner.is_crack() { return false }
   alignment = outer.area.normalize_or_zero().dot(inner.area.normalize_or_zero()).abs()
   if alignment < min_alignment { return false }
-  if inner.corners.any(corner => outer.height_of(corner) > thickness) { return false }
+  seam = seam_tolerance * inner.area.length() / inner.size
+  if inner.corners.any(corner => outer.height_of(corner) > thickness + seam) { return false }
 
-  // The rims may share corners, so this tests the middle of each edge.
+  // The rims may share corners or run along each other, so this tests points off the inner one.
   outline = outer.flatten(outer.corners)
-  flat = outer.flatten(inner.corners)
-  List
-    .filled_by(flat.size, i => flat[i].mix(flat[(i + 1) % flat.size], 0.5))
-    .all(point => polygon.contains(outline, point))
+  outer.flatten(points_just_inside(inner, seam)).all(point => polygon.contains(outline, point))
+}
+
+// There's one beside the middle of each edge.
+fn points_just_inside(rim: Rim, distance: F64) -> List<Vector> {
+  List.filled_by(rim.corners.size, i => {
+    (from, to) = (rim.corners[i], rim.corners[(i + 1) % rim.corners.size])
+    from.mix(to, 0.5) + rim.area.cross(to - from).normalize_or_zero().scale(distance)
+  })
 }
