@@ -1,3 +1,4 @@
+import random
 import vectors { vec3 }
 import ./inspection
 import ./samples {
@@ -113,4 +114,13 @@ test "a pocket that isn't joined to its block isn't sealed" {
   pocket = split_at_height(lathe([(2.0, 10.0), (2.0, 4.0), (0.0, 4.0)], 4), 10.0, 2)
   expect filled(body + pocket)
     == Filled { triangles: body + pocket, outcomes: [:ring, :ring], is_closed: false }
+}
+
+test "long holes that touch all the way around a bar get no wall across the bar" {
+  hoop = lathe([(20.0, 0.0), (22.0, 0.0), (22.0, 2.0), (20.0, 0.0)], 8)
+  var given = hoop[..1] + hoop[2..17] + hoop[18..33] + hoop[34..]
+  var rng = random.new(u64(each(0..100)))
+  rng.shuffle(edit given)
+  expect filled(given)
+    == Filled { triangles: given, outcomes: [:too_large, :too_large, :too_large], is_closed: false }
 }
