@@ -132,6 +132,50 @@ fn connected_groups(triangles: [Triangle]) -> List<List<Size>> {
   List.filled_by(triangles.size, at => Size(at)).group_by(at => groups[at]).values()
 }
 
+// Loses triangles that may share corners but no edges, and leaves the rest connected.
+fn punctured(edit rng: random.Rng, sound: [Triangle]) -> List<Triangle> {
+  loop {
+    var shuffled = copy sound, kept = List<Triangle>(), open_edges = Set<(Point, Point)>()
+    rng.shuffle(edit shuffled)
+    for triangle in shuffled {
+      edges = edges_of([triangle])
+      if rng.below(3) == 0 and not edges.any(((from, to)) => open_edges.has((to, from))) {
+        open_edges.extend(edges)
+      } else {
+        kept.push(triangle)
+      }
+    }
+
+    if connected_groups(kept).size == 1 { return kept }
+  }
+}
+
+test "each lost triangle is a hole of its own, however the holes touch" (seed: u64) {
+  var rng = random.new(seed)
+  corners = 3 + rng.below(4)
+  hoop = lathe([(20.0, 0.0), (22.0, 0.0), (22.0, 2.0), (20.0, 0.0)], corners)
+  sound = drawn.tumbled(edit rng, [hoop])[0]
+  given = punctured(edit rng, sound)
+  mended = mend(given, 0.0, holes.Limits { max_size: 1e6, max_warp: 0.1 })
+  expect mended.holes.map(hole => hole.rim.size) == List.filled(sound.size - given.size, 3)
+  expect Set.of(edges_of(mended.triangles)) == Set.of(edges_of(sound))
+}
+
+test "cracks all around the mouth of a bore are closed, and the bore stays open" (seed: u64) {
+  var rng = random.new(seed)
+  corners = 3 + rng.below(10)
+  body = lathe([(2.0, 0.0), (8.0, 0.0), (8.0, 10.0), (2.0, 10.0)], corners)
+  bore = lathe([(2.0, 10.0), (2.0, 0.0)], corners)
+  cracked = split_at_height(bore, 10.0, 2 + rng.below(3))
+  [sound, damaged] = drawn.tumbled(edit rng, [body + bore, body + cracked]) else panic("two parts")
+
+  var given = copy damaged
+  rng.shuffle(edit given)
+  mended = mend(given, 0.0, holes.Limits { max_size: 1e6, max_warp: 0.1 })
+  expect mended.is_printable() and mended.holes.size == corners
+  expect (volume(mended.triangles) / volume(sound)).is_near(1.0, 1e-4)
+}
+
 // With so few places, triangles often share corners and edges, repeat, cross or collapse.
 type Spot = Int where 0 <= it < 12
 
