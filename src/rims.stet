@@ -2,6 +2,7 @@
 import math
 import vectors { vec2, vec3 }
 import extra/space { Bounds }
+import ./fans { Fans }
 import ./mesh { Mesh, Side, VertexId }
 import ./polygon { Corner }
 import ./surfaces { Surface, sides_by_surface }
@@ -35,15 +36,31 @@ pub fn find(mesh: Mesh, surfaces: [Surface]) -> List<Rim> {
 
   var rims = List<Rim>()
   for surface, open_sides in sides_by_surface(mesh, surfaces, face_count => face_count == 1) {
-    for vertices in trace_loops(open_sides) { rims.push(Rim(mesh, surface, vertices)) }
+    fans = Fans(mesh, surfaces[surface], open_sides)
+    loops = trace_loops(open_sides, (last, here, ways) => way_on(mesh, fans, last, here, ways))
+    for vertices in loops { rims.push(Rim(mesh, surface, vertices)) }
   }
 
   rims
 }
 
+// Where holes touch, the one that's being traced goes on along another fan. Staying with the same
+// fan would lead into the next hole. If there are several others, this takes the sharpest turn.
+fn way_on(mesh: Mesh, fans: Fans, last: VertexId, here: VertexId, ways: [VertexId]) -> Size {
+  back = mesh.position(last) - mesh.position(here)
+  ways.find_min_by(next => {
+    onward = (mesh.position(next) - mesh.position(here)).normalize_or_zero()
+    (fans.is_same(here, last, next), -back.dot(onward))
+  }) else panic("there are several ways")
+}
+
 // Walks backward along the sides, and cuts off a loop whenever it meets its own path. So holes that
-// touch at a corner come out separately. Sides that lead to a dead end are in no loop.
-fn trace_loops(sides: [Side]) -> List<List<VertexId>> {
+// touch at a corner come out separately. Sides that lead to a dead end are in no loop. At a fork,
+// `choose` gets the last two vertices and those that could come next, and returns the index of one.
+fn trace_loops(
+  sides: [Side],
+  choose: fn(VertexId, VertexId, [VertexId]) -> Size,
+) -> List<List<VertexId>> {
   var unwalked = Map<VertexId, List<VertexId>>()
   for side in sides { unwalked.get_or_insert(side.to, []).push(side.from) }
 
@@ -53,12 +70,17 @@ fn trace_loops(sides: [Side]) -> List<List<VertexId>> {
     while path.last() is some(last) {
       here = last
       place_in_path[here] = path.size - 1
-      next = unwalked.get_or_insert(here, []).pop() else {
+      edit ways = unwalked.get_or_insert(here, [])
+      if ways.is_empty() {
         _ = place_in_path.swap_remove(here)
         _ = path.pop()
         continue
       }
 
+      is_fork = ways.size > 1 and path.size > 1
+      next = ways.swap_remove(
+        if is_fork { choose(path[path.size - 2], here, ways) } else { ways.size - 1 }
+      )
       if place_in_path.get(next) is some(start) {
         found = path.split_off(start)
         for vertex in found { _ = place_in_path.swap_remove(vertex) }

@@ -20,7 +20,8 @@ test "a tube has two rims" {
 }
 
 fn loop_sizes(pairs: [(Size, Size)]) -> List<Int> {
-  trace_loops(pairs.map(((from, to)) => Side { from, to, face: 0 })).map(it => it.size).sorted()
+  sides = pairs.map(((from, to)) => Side { from, to, face: 0 })
+  trace_loops(sides, (_, _, ways) => ways.size - 1).map(it => it.size).sorted()
 }
 
 test "holes that touch at a corner are separate, and dead ends are left out" {
