@@ -1,5 +1,6 @@
 import random
 import vectors { vec3 }
+import ./drawn
 import ./inspection
 import ./samples {
   ball, band, block, circle, cube, inside_out, lathe, point, split_at_height, tube,
@@ -69,6 +70,17 @@ test "a crack where one edge meets several is closed" {
   path = [top.a, point(1.0, 0.0, 3.0), point(2.0, 0.0, 3.0), top.b]
   split = List.filled_by(3, i => Triangle { a: path[i], b: path[i + 1], c: top.c })
   result = filled(sound[1..] + split)
+  expect result.outcomes == [:filled] and result.is_closed
+}
+
+test "a slanting crack where one edge meets a hundred is closed" {
+  sound = cube(0.0, 3.0)
+  split = split_at_height([sound[0]], 3.0, 100)
+  slanting = drawn.moved(
+    sound[1..] + split,
+    position => position + vec3(0.0, 20.0, 30.0) + vec3(0.0, 0.37, 0.61).scale(position.x),
+  )
+  result = filled(slanting)
   expect result.outcomes == [:filled] and result.is_closed
 }
 
