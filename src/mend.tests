@@ -176,6 +176,19 @@ test "cracks all around the mouth of a bore are closed, and the bore stays open"
   expect (volume(mended.triangles) / volume(sound)).is_near(1.0, 1e-4)
 }
 
+test "a crack is closed however many edges meet along it, and however it's rotated" (seed: u64) {
+  var rng = random.new(seed)
+  box = cube(0.0, 3.0)
+  top = split_at_height([box[0]], 3.0, 1 + rng.below(300))
+  front = split_at_height([box[5]], 3.0, [1, 1 + rng.below(300)][rng.below(2)])
+  [sound, cracked] =
+    drawn.tumbled(edit rng, [box, box[1..5] + box[6..] + top + front]) else panic("two parts")
+
+  mended = mend(cracked, 0.0, holes.Limits { max_size: 1e6, max_warp: 0.0 })
+  expect mended.is_printable()
+  expect (volume(mended.triangles) / volume(sound)).is_near(1.0, 1e-3)
+}
+
 // With so few places, triangles often share corners and edges, repeat, cross or collapse.
 type Spot = Int where 0 <= it < 12
 
