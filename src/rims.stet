@@ -1,5 +1,4 @@
 // Traces the loops of open edges, and measures them.
-import math
 import vectors { vec2, vec3 }
 import extra/space { Bounds }
 import ./fans { Fans }
@@ -122,11 +121,14 @@ fn diameter(corners: [Vector]) -> F64 {
 
 // Whether the rim has no width, as where one face's edge meets the edges of two smaller faces.
 pub fn Rim.is_crack(self) -> Bool {
-  swept_area = math.sum_of_pairs(@corners[..@corners.size - 1], @corners[1..], (a, b) => {
-    area_vector(@corners[0], a, b).length()
-  })
+  start = farthest_from(@corners[0], @corners)
+  along = (farthest_from(start, @corners) - start).normalize_or_zero()
+  margin = 8.0 * rounding_error(Bounds.from_points(@corners))
+  @corners.all(corner => (corner - start).cross(along).length() <= margin)
+}
 
-  swept_area <= 4.0 * @size * rounding_error(Bounds.from_points(@corners))
+fn farthest_from(point: Vector, corners: [Vector]) -> Vector {
+  corners.max_by(corner => (corner - point).length_squared()) else panic("a rim has corners")
 }
 
 // How far a point is from the rim's plane.
