@@ -3,7 +3,7 @@ import vectors { vec3 }
 import ./drawn
 import ./inspection
 import ./samples {
-  ball, band, block, circle, cube, inside_out, lathe, point, split_at_height, tube,
+  ball, band, block, circle, cube, inside_out, landscape, lathe, point, split_at_height, tube,
 }
 import ./surfaces { find_and_align }
 import ./triangles { Triangle }
@@ -135,4 +135,10 @@ test "long holes that touch all the way around a bar get no wall across the bar"
   rng.shuffle(edit given)
   expect filled(given)
     == Filled { triangles: given, outcomes: [:too_large, :too_large, :too_large], is_closed: false }
+}
+
+test "a small hole in a mask that has no back is filled" {
+  mask = landscape(20, (x, y) => -((x - 10.0).powi(2) + (y - 10.0).powi(2)) / 30.0)
+  expect filled(mask[..292] + mask[293..]).outcomes.sorted_by(it => Int(it))
+    == [:filled, :too_large]
 }

@@ -106,3 +106,14 @@ pub fn split_at_height(triangles: [Triangle], z: F64, parts: Size) -> List<Trian
     List.filled_by(parts, i => Triangle { a: path[i], b: path[i + 1], c })
   })
 }
+
+// A square sheet that faces up, with two triangles in each cell of a grid, row by row.
+pub fn landscape(cells: Size, height: fn(F64, F64) -> F64) -> List<Triangle> {
+  rows = List.filled_by(cells + 1, y => {
+    List.filled_by(cells + 1, x => point(F64(x), F64(y), height(F64(x), F64(y))).with_plain_zeros())
+  })
+
+  List.filled_by(cells * cells, i => (i % cells, i / cells)).flat_map(((x, y)) => {
+    quad(rows[y][x], rows[y][x + 1], rows[y + 1][x + 1], rows[y + 1][x])
+  })
+}
