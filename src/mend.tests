@@ -5,7 +5,9 @@ import tasks
 import vectors { vec3 }
 import ./drawn
 import ./report
-import ./samples { ball, band, cube, file_of, inside_out, lathe, point, split_at_height, turned }
+import ./samples {
+  ball, band, cube, file_of, inside_out, landscape, lathe, point, split_at_height, turned,
+}
 import ./stl
 import ./triangles { Point }
 
@@ -187,6 +189,42 @@ test "a crack is closed however many edges meet along it, and however it's rotat
   mended = mend(cracked, 0.0, holes.Limits { max_size: 1e6, max_warp: 0.0 })
   expect mended.is_printable()
   expect (volume(mended.triangles) / volume(sound)).is_near(1.0, 1e-3)
+}
+
+test "every small hole in an open relief is filled, whatever its hills are like" (seed: u64) {
+  var rng = random.new(seed)
+  (waves, height) = (drawn.vector(edit rng, 0.6), drawn.between(edit rng, 0.5, 2.0))
+  is_on_a_plain = rng.below(2) == 0
+  relief = landscape(16, (x, y) => {
+    hills = height * (waves.x * x + waves.z).sin() * (waves.y * y).cos()
+    if is_on_a_plain {
+      max(0.0, 4.0 - vec3(x - 8.0, y - 8.0, 0.0).length()) * height / 2.0
+    } else {
+      hills
+    }
+  })
+
+  lost = List.filled_by(16, i => 2 * (16 * (1 + i / 4 * 4) + 1 + i % 4 * 4) + rng.below(4))
+  kept = List.filled_by(relief.size, at => at).filter(at => not lost.has(at)).map(at => relief[at])
+  [sound, given] = drawn.tumbled(edit rng, [relief, kept]) else panic("two parts")
+
+  cell = (sound[0].a.position() - sound[0].b.position()).length()
+  mended = mend(given, 0.0, holes.Limits { max_size: 5.0 * cell, max_warp: 0.1 })
+  expect Set.of(edges_of(mended.triangles)) == Set.of(edges_of(sound))
+}
+
+test "a pipe's bore is never capped, even if the end that it lost was uneven" (seed: u64) {
+  var rng = random.new(seed)
+  (bore, warp) = (drawn.between(edit rng, 1.0, 1.9), drawn.between(edit rng, 0.0, 0.05))
+  taper = drawn.between(edit rng, 0.5, 2.0)
+  path = [(bore, 9.0), (bore * taper, 0.0), (2.0 * taper, 0.0), (2.0, 9.0)]
+  pipe = drawn.moved(lathe(path, 4 * (2 + rng.below(6))), at => {
+    vec3(at.x, at.y, at.z + warp * (at.x * at.x - at.y * at.y))
+  })
+
+  given = drawn.tumbled(edit rng, [pipe])[0]
+  mended = mend(given, 0.0, holes.Limits { max_size: 1e6, max_warp: 0.1 })
+  expect mended.holes.map(hole => hole.outcome) == [:ring, :ring]
 }
 
 // With so few places, triangles often share corners and edges, repeat, cross or collapse.
