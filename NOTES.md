@@ -54,5 +54,6 @@
 - Two rims that lie one inside the other in one plane, as at the missing end of a pipe, both stay
   open, since a patch would cover the bore. So does a hole with a loose scrap lying in it. So do two
   rims that match to within some 2% of their width, as where a pocket isn't joined to its block.
+  But a hole in the face of a mask or a terrain makes no ring with that surface's open border.
 - A corner that's joined by the tolerance moves to the one that comes first in the file.
 - A file that ends within its first 84 bytes is refused as truncated, and nothing is written.

@@ -99,7 +99,8 @@ test "a pocket is never sealed, however its mouth fails to match its block's" (s
   var rng = random.new(seed)
   (corners, radius) = (3 + rng.below(20), drawn.between(edit rng, 1.0, 2.4))
   body = lathe([(0.0, 0.0), (8.0, 0.0), (8.0, 10.0), (radius, 10.0)], corners)
-  outline = [(radius, 10.0), (radius, drawn.between(edit rng, 1.0, 9.0)), (0.0, 0.5)]
+  floor_radius = radius * [1.0, 0.2][rng.below(2)]
+  outline = [(radius, 10.0), (floor_radius, drawn.between(edit rng, 1.0, 9.5)), (0.0, 0.5)]
   shift = drawn.vector(edit rng, 0.005)
   angle = drawn.between(edit rng, 0.01, 0.2)
   pocket = match rng.below(4) {
@@ -111,7 +112,9 @@ test "a pocket is never sealed, however its mouth fails to match its block's" (s
     })
   }
 
-  var given = copy drawn.tumbled(edit rng, [body + pocket])[0]
+  curve = [0.0, 0.02][rng.below(2)]
+  bent = drawn.moved(body + pocket, at => vec3(at.x, at.y, at.z - curve * at.x * at.x))
+  var given = copy drawn.tumbled(edit rng, [bent])[0]
   rng.shuffle(edit given)
   mended = mend(given, 0.0, holes.Limits { max_size: 1e6, max_warp: 0.1 })
   expect mended.triangles.size == given.size and not mended.is_printable()

@@ -2,7 +2,7 @@
 import vectors { vec2, vec3 }
 import extra/space { Bounds }
 import ./fans { Fans }
-import ./mesh { Mesh, Side, VertexId }
+import ./mesh { FaceId, Mesh, Side, VertexId }
 import ./polygon { Corner }
 import ./surfaces { Surface, sides_by_surface }
 import ./triangles { Point, Vector, area_vector, rounding_error }
@@ -15,6 +15,9 @@ pub type Rim {
   pub readonly center: Vector,
   pub readonly area: Vector,  // the area vector that a patch would have
   pub readonly size: F64,
+  // How the faces along the rim point, compared with a patch. It's near 1 around a gap in a smooth
+  // wall, 0 at the mouth of a tube, and -1 along the border of a sheet.
+  pub readonly lean: F64,
 }
   claim not is_wider_than(@corners, @size)
 
@@ -37,7 +40,8 @@ pub fn find(mesh: Mesh, surfaces: [Surface]) -> List<Rim> {
   for surface, open_sides in sides_by_surface(mesh, surfaces, face_count => face_count == 1) {
     fans = Fans(mesh, surfaces[surface], open_sides)
     loops = trace_loops(open_sides, (last, here, ways) => way_on(mesh, fans, last, here, ways))
-    for vertices in loops { rims.push(Rim(mesh, surface, vertices)) }
+    owners = Map.of(open_sides, side => ((side.from, side.to), side.face))
+    for vertices in loops { rims.push(Rim(mesh, surface, vertices, owners)) }
   }
 
   rims
@@ -93,13 +97,38 @@ fn trace_loops(
   loops
 }
 
-fn Rim.new(mesh: Mesh, surface: Size, vertices: [VertexId]) -> Rim {
+// The face that runs along each open edge.
+type Owners = Map<(VertexId, VertexId), FaceId>
+
+fn Rim.new(mesh: Mesh, surface: Size, vertices: [VertexId], owners: Owners) -> Rim {
   claim result.is_on(mesh.points)
 
   corners = vertices.map(vertex => mesh.position(vertex))
   var area = Vector.zero()
   for i in 2..corners.size { area += area_vector(corners[0], corners[i - 1], corners[i]) }
-  Rim { surface, vertices, corners, center: mesh.center(vertices), area, size: diameter(corners) }
+  lean = mean_normal(mesh, vertices, owners).dot(area.normalize_or_zero())
+  Rim {
+    surface,
+    vertices,
+    corners,
+    center: mesh.center(vertices),
+    area,
+    size: diameter(corners),
+    lean,
+  }
+}
+
+// Each face along the rim counts by the length of its edge.
+fn mean_normal(mesh: Mesh, vertices: [VertexId], owners: Owners) -> Vector {
+  var total = Vector.zero(), perimeter = 0.0
+  for i, to in vertices {
+    from = vertices[(i + 1) % vertices.size]
+    length = (mesh.position(to) - mesh.position(from)).length()
+    total += mesh.area_vector(owners[(from, to)]).normalize_or_zero().scale(length)
+    perimeter += length
+  }
+
+  total.scale(1.0 / perimeter)
 }
 
 fn diameter(corners: [Vector]) -> F64 {

@@ -17,6 +17,9 @@ const seam_tolerance = 0.02
 // The cosine of the greatest angle between the two rims' planes, which is about 25 degrees.
 const min_alignment = 0.9
 
+// Faces that lean further than this, one way or the other, lie within 60 degrees of a rim's plane.
+const min_lean = 0.5
+
 // Returns a flag for each rim. Only a rim that passes `may_be_outer` counts as going around
 // another.
 pub fn find(rims: [Rim], may_be_outer: fn(Rim) -> Bool) -> List<Bool> {
@@ -25,10 +28,16 @@ pub fn find(rims: [Rim], may_be_outer: fn(Rim) -> Bool) -> List<Bool> {
   var is_in_ring = List.filled(rims.size, false), nearby = List<Int>()
   for outer, rim in rims {
     if rim.is_crack() or not may_be_outer(rim) { continue }
-    thickness = 2.0 * rim.warp() + plane_tolerance * rim.size
+    warp = rim.warp()
+    thickness = 2.0 * warp + plane_tolerance * rim.size
+
+    // The border of a sheet, or an uneven rim, has whole hills near its plane. A hole in one of
+    // those has the surface around it, and not a gap.
+    may_hold_hills = rim.lean < -min_lean or warp > plane_tolerance * rim.size
     by_place.query_box(boxes[outer].expand(thickness + seam_tolerance * rim.size), edit nearby)
     for inner in nearby {
-      if inner != outer and goes_around(rim, thickness, rims[inner]) {
+      if inner == outer or (may_hold_hills and is_puncture(rims[inner], rim)) { continue }
+      if goes_around(rim, thickness, rims[inner]) {
         is_in_ring[outer] = true
         is_in_ring[inner] = true
       }
@@ -36,6 +45,11 @@ pub fn find(rims: [Rim], may_be_outer: fn(Rim) -> Bool) -> List<Bool> {
   }
 
   is_in_ring
+}
+
+// The surface goes on around it, and it's too small to be the other side of a seam.
+fn is_puncture(inner: Rim, outer: Rim) -> Bool {
+  inner.lean > min_lean and inner.size < outer.size / 2.0
 }
 
 fn goes_around(outer: Rim, thickness: F64, inner: Rim) -> Bool {
