@@ -196,3 +196,9 @@ test "a cavity stays hollow where its solid runs into itself" {
   hollow = drawn.moved(cube(-0.5, 0.5), position => position + center)
   expect_kept([drawn.coil(), inside_out(hollow)], [:solid, :cavity])
 }
+
+test "a ball with scattered holes still has an inside, and its cavity stays hollow" {
+  whole = ball(50.0, 24)
+  holed = List.filled_by(whole.size, at => at).filter(at => at % 31 != 0).map(at => whole[at])
+  expect_kept([holed, inside_out(cube(-10.0, 10.0))], [:solid, :cavity])
+}
