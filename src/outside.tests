@@ -3,7 +3,7 @@ import vectors { vec3 }
 import ./drawn
 import ./samples { ball, block, cube, inside_out, point, quad, tube, turned }
 import ./surfaces as surface_finder
-import ./triangles { Triangle }
+import ./triangles { Point, Triangle }
 
 fn oriented(triangles: [Triangle]) -> (List<Triangle>, List<Role>) {
   var mesh = Mesh.of(triangles)
@@ -201,4 +201,30 @@ test "a ball with scattered holes still has an inside, and its cavity stays holl
   whole = ball(50.0, 24)
   holed = List.filled_by(whole.size, at => at).filter(at => at % 31 != 0).map(at => whole[at])
   expect_kept([holed, inside_out(cube(-10.0, 10.0))], [:solid, :cavity])
+}
+
+// A scrap that stands on one of the triangle's edges, and so makes that edge crowded.
+fn fin_on(triangle: Triangle) -> Triangle {
+  Triangle { ..triangle, c: Point.near(triangle.a.position() + triangle.normal().scale(0.1)) }
+}
+
+test "many small flaws don't change which way a solid and its cavity face" (seed: u64) {
+  var rng = random.new(seed)
+  stretch = vec3(1.0, drawn.between(edit rng, 1.0, 4.0), drawn.between(edit rng, 1.0, 4.0))
+  whole = drawn.moved(ball(50.0, 16), position => position.times(stretch))
+
+  // Flaws that shared a corner could cut a piece off.
+  var outer = List<Triangle>(), fins = List<Triangle>(), flawed = Set<Point>()
+  (share, has_fins) = (drawn.between(edit rng, 0.0, 0.2), rng.below(2) == 0)
+  for triangle in whole {
+    corners = [triangle.a, triangle.b, triangle.c]
+    is_flawed = rng.float() < share and not corners.any(corner => flawed.has(corner))
+    if is_flawed { flawed.extend(corners) }
+    if is_flawed and has_fins { fins.push(fin_on(triangle)) }
+    if not is_flawed or has_fins { outer.push(triangle) }
+  }
+
+  parts = drawn.tumbled(edit rng, [outer + inside_out(cube(-10.0, 10.0)), fins])
+  given = if rng.below(2) == 0 { inside_out(parts[0]) } else { copy parts[0] }
+  expect oriented(given + parts[1]).0 == parts.join([])
 }
