@@ -9,10 +9,15 @@ import ./surfaces { Surface }
 import ./triangles { Vector, area_vector, rounding_error }
 
 // Most models have nothing nested, so a surface's tree of faces is only built when it's needed.
-pub type Probe { mesh: read Mesh, surfaces: [Surface], trees: Map<Size, bvh.Tree> }
+pub type Probe {
+  mesh: read Mesh,
+  surfaces: [Surface],
+  trees: Map<Size, bvh.Tree>,
+  lid_trees: Map<Size, bvh.Tree>,
+}
 
 pub fn Probe.new(mesh: Mesh, surfaces: [Surface]) -> Probe {
-  Probe { mesh, surfaces, trees: Map() }
+  Probe { mesh, surfaces, trees: Map(), lid_trees: Map() }
 }
 
 fn Probe.prepare(edit self, surface: Size) {
@@ -26,14 +31,14 @@ pub fn Probe.encloses(edit self, outer: Shell, inner: Shell) -> Bool {
 
   // If the two don't touch, any point of one is on the same side of the other.
   (a, b, c) = @mesh.corners(@surfaces[inner.surface][0])
-  @surrounds(outer.surface, (a + b + c).scale(1.0 / 3.0)) and not @touches(inner, outer)
+  @surrounds(outer, (a + b + c).scale(1.0 / 3.0)) and not @touches(inner, outer)
 }
 
 // Whether a point is inside the shell, or within `margin` of it.
 pub fn Probe.holds(edit self, shell: Shell, point: Vector, margin: F64) -> Bool {
   box = Bounds.from_points([point]).expand(margin)
   if not shell.bounds.intersects(box) { return false }
-  @surrounds(shell.surface, point)
+  @surrounds(shell, point)
     or @faces_near(shell, box).any(([a, b, c]) => distance_to_face(point, a, b, c) <= margin)
 }
 
@@ -57,24 +62,35 @@ const ray_directions: [Vector; 5] = [
   vec3(-0.277, -0.173, -0.941),
 ]
 
-// A ray from inside leaves a surface more often than it enters, even where the surface runs into
-// itself. One ray could escape by a hole, or hit an edge and count twice, so several of them vote.
-fn Probe.surrounds(edit self, surface: Size, point: Vector) -> Bool {
-  @prepare(surface)
-  var candidates = List<Int>(), votes = 0
+// A ray from inside leaves a shell and its lids more often than it enters, even where the shell
+// runs into itself. One ray could hit an edge and count twice, so several of them vote.
+fn Probe.surrounds(edit self, shell: Shell, point: Vector) -> Bool {
+  @prepare(shell.surface)
+  if not @lid_trees.has(shell.surface) {
+    @lid_trees[shell.surface] = bvh.new(shell.lids.map(corners => Bounds.from_points(corners)))
+  }
+
+  var faces = List<Int>(), lids = List<Int>(), votes = 0
   for direction in ray_directions {
     ray = Ray.new(point, direction) else panic("a mesh's faces are finite")
-    @trees[surface].query_ray(ray, F64.infinity(), edit candidates)
-    net_crossings = candidates.sum(at => {
-      (a, b, c) = @mesh.corners(@surfaces[surface][at])
-      if ray.intersect_triangle(a, b, c) is none { return 0 }
-      if area_vector(a, b, c).dot(direction) > 0.0 { 1 } else { -1 }
+    @trees[shell.surface].query_ray(ray, F64.infinity(), edit faces)
+    @lid_trees[shell.surface].query_ray(ray, F64.infinity(), edit lids)
+    through_faces = faces.sum(at => {
+      (a, b, c) = @mesh.corners(@surfaces[shell.surface][at])
+      crossing(ray, [a, b, c])
     })
 
-    votes += Int(net_crossings != 0)
+    votes += Int(through_faces + lids.sum(at => crossing(ray, shell.lids[at])) != 0)
   }
 
   2 * votes > ray_directions.size
+}
+
+// This is 1 if the ray leaves by the triangle, -1 if it enters, and 0 if it misses.
+fn crossing(ray: Ray, corners: [Vector; 3]) -> Int {
+  [a, b, c] = corners
+  if ray.intersect_triangle(a, b, c) is none { return 0 }
+  if area_vector(a, b, c).dot(ray.direction) > 0.0 { 1 } else { -1 }
 }
 
 // Whether two shells cross or meet anywhere but at a corner that they share. Walls that were flush

@@ -2,6 +2,7 @@
 import math
 import extra/space { Bounds }
 import ./mesh { Mesh, Side }
+import ./openings { Lid, Opening, lid, lid_area }
 import ./surfaces { Surface, sides_by_surface }
 import ./triangles { area_vector, rounding_error }
 
@@ -16,6 +17,7 @@ pub data Shell {
   volume: F64,
   faces_inward: Bool,
   is_open: Bool,
+  lids: Frozen<Lid>,  // those of all its openings
 }
 
 // Leaves out the surfaces that are too open, or too thin, to have an inside.
@@ -32,27 +34,31 @@ pub fn find(mesh: Mesh, surfaces: [Surface]) -> List<Shell> {
 fn measure(mesh: Mesh, index: Size, surface: Surface, border: [Side]) -> Shell? {
   bounds = mesh.bounds(surface)
   area = mesh.area(surface)
+  found = openings.find(border)
+  if missing_area(mesh, found) > max_missing_share * area { return none }
 
-  // The volume is measured as if a fan of triangles joined the border to its own center.
-  apex = if border.is_empty() {
-    bounds.center()
-  } else {
-    mesh.center(border.map(side => side.from))
-  }
-
-  missing_area = math.sum_of(border, side => {
-    area_vector(apex, mesh.position(side.from), mesh.position(side.to)).length()
-  })
-
-  volume = math.sum_of(surface, id => mesh.area_vector(id).dot(mesh.corners(id).0 - apex)) / 3.0
-
-  if missing_area > max_missing_share * area { return none }
+  lids = found.flat_map(opening => lid(mesh, opening))
+  apex = bounds.center()
+  of_faces = math.sum_of(surface, id => mesh.area_vector(id).dot(mesh.corners(id).0 - apex))
+  of_lids = math.sum_of(lids, ([a, b, c]) => area_vector(a, b, c).dot(a - apex))
+  volume = (of_faces + of_lids) / 3.0
   if volume.abs() <= area * rounding_error(bounds) { return none }
+
   Shell {
     surface: index,
     bounds,
     volume: volume.abs(),
     faces_inward: volume < 0.0,
     is_open: not border.is_empty(),
+    lids: Frozen.of(lids),
   }
+}
+
+// The two largest openings share a lid, so a tube lacks as much as 0.5 however long it is.
+fn missing_area(mesh: Mesh, all: [Opening]) -> F64 {
+  if all.is_empty() { return 0.0 }
+  largest_first = all.sorted_by(opening => -lid_area(mesh, opening))
+  ends = largest_first.first_items(2)
+  lid_area(mesh, ends.join([]))
+    + math.sum_of(largest_first[ends.size..], opening => lid_area(mesh, opening))
 }
