@@ -1,7 +1,7 @@
 import random
 import vectors { vec3 }
 import ./drawn
-import ./samples { ball, block, cube, inside_out, point, quad, tube, turned }
+import ./samples { ball, block, cube, inside_out, lathe, point, quad, tube, turned }
 import ./surfaces as surface_finder
 import ./triangles { Point, Triangle }
 
@@ -227,4 +227,20 @@ test "many small flaws don't change which way a solid and its cavity face" (seed
   parts = drawn.tumbled(edit rng, [outer + inside_out(cube(-10.0, 10.0)), fins])
   given = if rng.below(2) == 0 { inside_out(parts[0]) } else { copy parts[0] }
   expect oriented(given + parts[1]).0 == parts.join([])
+}
+
+// It's 100 high, and each band of its walls is 10.
+fn vase(radius: F64, wall: F64) -> List<Triangle> {
+  outer = List.filled_by(11, i => (radius, 10.0 * F64(i)))
+  inner = List.filled_by(10, i => (radius - wall, 100.0 - 10.0 * F64(i)))
+  lathe([(0.0, 0.0)] + outer + inner + [(radius - wall, wall), (0.0, wall)], 24)
+}
+
+fn is_on_outer_wall(triangle: Triangle, radius: F64) -> Bool {
+  [triangle.a, triangle.b, triangle.c].all(it => it.position().xy().length() > radius - 0.01)
+}
+
+test "a thin vase that has lost part of its outer wall isn't turned inside out" {
+  broken = vase(50.0, 2.0).filter(t => not (is_on_outer_wall(t, 50.0) and t.a.position().x > 20.0))
+  expect_kept([broken], [:solid])
 }
