@@ -244,3 +244,19 @@ test "a thin vase that has lost part of its outer wall isn't turned inside out" 
   broken = vase(50.0, 2.0).filter(t => not (is_on_outer_wall(t, 50.0) and t.a.position().x > 20.0))
   expect_kept([broken], [:solid])
 }
+
+test "a broken vase faces outward, however thin it is and wherever the hole is" (seed: u64) {
+  var rng = random.new(seed)
+  (radius, wall) = (drawn.between(edit rng, 20.0, 80.0), drawn.between(edit rng, 0.2, 5.0))
+  (from_x, from_z) =
+    (radius * drawn.between(edit rng, 0.4, 1.0), drawn.between(edit rng, 0.0, 50.0))
+  is_outer = rng.below(3) > 0
+  broken = vase(radius, wall).filter(t => {
+    is_lost =
+      [t.a, t.b, t.c].all(it => it.position().x > from_x and from_z < it.position().z < 95.0)
+    not (is_lost and is_on_outer_wall(t, radius) == is_outer)
+  })
+
+  sound = drawn.tumbled(edit rng, [broken])[0]
+  expect oriented(drawn.some_turned(edit rng, sound)) == (sound, [:solid])
+}
