@@ -3,6 +3,7 @@ import math
 import extra/space { Bounds }
 import ./mesh { Mesh, Side }
 import ./openings { Lid, Opening, lid, lid_area }
+import ./sight
 import ./surfaces { Surface, sides_by_surface }
 import ./triangles { area_vector, rounding_error }
 
@@ -44,11 +45,15 @@ fn measure(mesh: Mesh, index: Size, surface: Surface, border: [Side]) -> Shell? 
   volume = (of_faces + of_lids) / 3.0
   if volume.abs() <= area * rounding_error(bounds) { return none }
 
+  // What's missing may have bulged out from the lids, and held more than a thin wall does.
+  lidded_area = math.sum_of(found, opening => lid_area(mesh, opening))
+  is_in_doubt = volume.abs() < lidded_area.pow(1.5)
+  seen = if is_in_doubt { sight.fronts_less_backs(mesh, surface) } else { 0 }
   Shell {
     surface: index,
     bounds,
     volume: volume.abs(),
-    faces_inward: volume < 0.0,
+    faces_inward: if seen == 0 { volume < 0.0 } else { seen < 0 },
     is_open: not border.is_empty(),
     lids: Frozen.of(lids),
   }
