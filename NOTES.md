@@ -10,7 +10,23 @@
   same, so the file decides, as below. A peg that's the only part to be inside out is left hollow.
 - **What if the file is longer than its count says?** If the count is 0, or the extra bytes are a
   whole number of triangles, the count is taken to be wrong and they're read. Otherwise they're
-  ignored. The report says which happened.
+  ignored. The report says which happened. So the second of two files that were joined end to end
+  is left out, and the first may still be ready to print. The alternative is to exit with 1.
+- **Are two small rims that face each other two holes, or one gap?** Unless they lie in one plane,
+  each is filled, and the model is ready to print. So a thin rod that has lost a band of faces comes
+  out in two pieces, and a thin pipe that has lost a countersunk end gets its bore sealed. Leaving
+  them open would also leave open two holes that face each other across a wall.
+- **Should a seam all the way around a part be stitched?** If its corners don't match, the part is a
+  separate surface, and both rims stay open. So does the hole around one triangle that has lost its
+  three neighbors. The alternative is to join the surfaces with a ring-shaped patch.
+- **Is an insert that exactly fills a cavity a part, or the cavity's back?** If it has the same
+  triangles, they're dropped as repeats, and the model prints hollow there. Keeping them would make
+  it not ready to print, and so too any model where one surface was exported with both sides.
+- **Should a cavity be kept when its solid is broken or too small?** It's turned into a solid if it
+  pokes through the outer wall at all, or if the solid has come apart into halves that have no
+  inside. The alternative is to let the file decide, which would leave some solids inside out.
+- **Is a text STL file with a zero byte in it still text?** It's read as a truncated binary file, so
+  nonsense is written, and the exit code is 1. Refusing it could refuse a real truncated file.
 
 ## Rules that must always hold
 1. A surface is called closed only when every edge belongs to exactly two triangles running in
@@ -33,7 +49,8 @@
 - Only an edge with exactly two triangles connects them. So parts that share just a corner or a
   crowded edge are separate surfaces, and a crowded edge keeps all of them from being closed.
 - An open surface is turned outward only if it mostly surrounds a space, as a box with no lid does.
-  Any other, such as a tube or a sheet, faces the way that most of its area already did.
+  Scattered holes and crowded edges don't prevent that. Any other, such as a tube with two ends or a
+  sheet, faces the way that most of its area already did.
 - An empty model, or one with a closed surface of no thickness, isn't ready to print.
 - A cavity has to lie wholly within solids, which may be several that overlap or abut. A surface
   that pokes out of them, or lies flush with an outer wall, is an overlapping solid, even if the

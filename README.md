@@ -39,10 +39,12 @@ Sizes are in the model's own units, and the defaults suit millimetres.
 
 "Ready to print" means that every surface is closed and has an inside. It doesn't check wall
 thickness, or whether faces or patches cut through each other. A million triangles take about 3
-seconds and 300 MB. NOTES.md has the finer rules.
+seconds and 300 MB. Thousands of long, slanting slivers around a cavity can take half a minute or
+more. NOTES.md has the finer rules.
 
 ## What's proved
-The proofs cover every input, for runs that don't crash.
+The proofs cover every input, for runs that don't crash. Where they speak of distances or finite
+numbers, they take it on trust that a corner's bytes are turned into the right coordinates.
 
 **Closed surfaces and bad edges**
 - Each written triangle is in exactly one surface, and no surface is empty. That the surfaces are
@@ -79,11 +81,14 @@ The proofs cover every input, for runs that don't crash.
 
 ## What's only tested
 - Which way faces point, and which surfaces are cavities. The tests draw rotated, concave and
-  ring-shaped solids and cavities. Cavities that span several solids are compared with a count of
-  cells, for boxes that overlap, abut or leave a gap.
+  ring-shaped solids and cavities, solids with many flaws, and broken thin-walled vases. Cavities
+  that span several solids are compared with a count of cells, for boxes that overlap, abut or leave
+  a gap.
 - That a sound model comes out with just the triangles that it had, on the same drawn models.
 - That corners which should be joined are, that useless triangles are dropped, and that small, flat
-  holes are filled.
+  holes and cracks are filled.
+- That holes which touch are told apart, and that no patch seals a pocket or a bore whose rims lie
+  in one plane.
 - The shape of a patch, and that it adds no corner.
 - Files that are longer than their count says, and the normals that are written.
 - The rest of the report's words, the error messages, and which failures exit with 2 and which with 3.
