@@ -140,6 +140,31 @@ test "a drawn model that's cut anywhere yields its complete triangles" (seed: u6
   })
 }
 
+test "a file whose ignored bytes could hold a triangle isn't ready to print" with scenarios {
+  first = file_of(cube(32.0, 40.0))
+  second = file_of(cube(48.0, 56.0))
+  (ignored, exit_code, verdict) = each(
+    (copy second, u8(1), "Closed, but part of the model may be missing."),
+    (copy second[84..677], u8(1), "Closed, but part of the model may be missing."),
+    (List.filled(49, u8('x')), u8(0), "Ready to print."),
+    (List.filled(340, u8(0)), u8(0), "Ready to print."),
+  )
+  with_input(first + ignored, () => {
+    expect run_command("in.stl out.stl") == CommandResult {
+      exit_code,
+      stdout: """
+        Read 12 triangles, and ignored {ignored.size} bytes more.
+        Surfaces:
+          solid, closed, 12 triangles
+        Wrote 12 triangles. {verdict}
+
+        """,
+    }
+
+    expect read_file_bytes("out.stl") == first
+  })
+}
+
 test "the edges that prevent printing are listed" with scenarios {
   with_input(file_of(cube(0.0, 10.5)[1..]), () => {
     result = run_command("in.stl out.stl")
