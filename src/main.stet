@@ -154,6 +154,13 @@ fn main() -> u8 {
     }
   }
 
+  // Nor does a file of which enough to hold a triangle was ignored, unless that was all zeros.
+  claim every io.read(_, _) returned contents {
+    every stl.read(_) returned model {
+      if stl.has_more_after(contents, model.triangles.size) { result != 0 }
+    }
+  }
+
   options = cli.read<Options>("mesh-mender") catch e { return cli.report(e) }
   run(options) catch failure {
     io.report(failure.exit_code, "mesh-mender: {system.unquoted_line(failure.message)}")

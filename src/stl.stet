@@ -24,6 +24,12 @@ pub spec fn is_truncated(bytes: [u8]) -> Bool {
   bytes.size < 84 + 50 * Int(count) or (count == 0 and (bytes.size - 84) % 50 != 0)
 }
 
+// What follows that many triangles is enough to hold another, and isn't all zeros.
+pub spec fn has_more_after(bytes: [u8], triangle_count: Int) -> Bool {
+  end = 84 + 50 * triangle_count
+  end + 50 <= bytes.size and any at, byte in bytes { at >= end and byte != 0 }
+}
+
 pub fn read(bytes: [u8]) -> Model {
   // Only a file that has no whole header, or that could be text, is refused.
   claim if bytes.size >= 84 and bytes.has(0) { succeeds }
