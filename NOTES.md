@@ -8,10 +8,6 @@
   just like a cavity whose faces are inside out. It's taken for a cavity, and the report says so.
 - **Is a surface that reaches from one solid into another a cavity, or a peg?** Their shapes are the
   same, so the file decides, as below. A peg that's the only part to be inside out is left hollow.
-- **What if the file is longer than its count says?** If the count is 0, or the extra bytes are a
-  whole number of triangles, the count is taken to be wrong and they're read. Otherwise they're
-  ignored. The report says which happened. So the second of two files that were joined end to end
-  is left out, and the first may still be ready to print. The alternative is to exit with 1.
 - **Are two small rims that face each other two holes, or one gap?** Unless they lie in one plane,
   each is filled, and the model is ready to print. So a thin rod that has lost a band of faces comes
   out in two pieces, and a thin pipe that has lost a countersunk end gets its bore sealed. Leaving
@@ -38,6 +34,8 @@
 6. Mending doesn't reshape my model: no corner moves further than the tolerance, and a sound model
    keeps its triangles.
 7. My original file is never changed, and the repaired one is never left half written.
+8. A file is never called ready when enough to hold a triangle was ignored, unless that was all
+   zeros.
 
 ## Other rules
 - Stored normals are ignored, and written afresh from the order of the corners. The header and each
@@ -73,4 +71,7 @@
   rims that match to within some 2% of their width, as where a pocket isn't joined to its block.
   But a hole in the face of a mask or a terrain makes no ring with that surface's open border.
 - A corner that's joined by the tolerance moves to the one that comes first in the file.
+- If a file is longer than its count says, and the count is 0 or the extra bytes are a whole number
+  of triangles, the count is taken to be wrong and they're read. Otherwise they're ignored, as the
+  second of two files that were joined end to end is. The report says which happened.
 - A file that ends within its first 84 bytes is refused as truncated, and nothing is written.

@@ -33,7 +33,7 @@ Sizes are in the model's own units, and the defaults suit millimetres.
 | Exit code | Meaning |
 |-|-|
 | 0 | The repaired file is ready to print. |
-| 1 | It was written, but it isn't ready to print, or the input was truncated. |
+| 1 | It was written, but it isn't ready to print, or part of the input may be missing: it was truncated, or 50 or more bytes were ignored that weren't all zero. |
 | 2 | Nothing was written: a wrong option, an unreadable or text file, or an output that is the input. |
 | 3 | The repaired file or the report couldn't be written. |
 
@@ -55,8 +55,11 @@ numbers, they take it on trust that a corner's bytes are turned into the right c
   for each, whose wording is only tested.
 
 **The verdict**
-- The report ends with "Ready to print." exactly when the input wasn't truncated, the model isn't
-  empty, and every surface is closed and was judged to have an inside. That judgment is only tested.
+- The report ends with "Ready to print." exactly when no part of the input may be missing, the model
+  isn't empty, and every surface is closed and was judged to have an inside. That judgment is only
+  tested.
+- Part of the input may be missing exactly when it's truncated, or when 50 or more bytes follow the
+  triangles that were read, and aren't all zero. Such a file never exits with 0.
 - Once the options are accepted, the exit code is 0 or 1 only if the file was saved and the whole
   report printed. It's then 0 exactly when the report ends that way.
 
@@ -90,7 +93,8 @@ numbers, they take it on trust that a corner's bytes are turned into the right c
 - That holes which touch are told apart, and that no patch seals a pocket or a bore whose rims lie
   in one plane.
 - The shape of a patch, and that it adds no corner.
-- Files that are longer than their count says, and the normals that are written.
+- How many triangles are read from a file that's longer than its count says, and the normals that
+  are written.
 - The rest of the report's words, the error messages, and which failures exit with 2 and which with 3.
 - That a crash leaves the old output or the new one.
 

@@ -107,7 +107,8 @@ fn run(options: Options) -> u8 {
       any mend.mend(_, _, _) returned mended {
         io.save(_, stl.write(model.header, mended.triangles), _) returned _
           and io.printed() == listing(report.lines(model, mended))
-          and result == if mended.is_printable() and model.length is not :truncated { 0 } else { 1 }
+          and result
+            == if mended.is_printable() and not model.length.may_lose_triangles() { 0 } else { 1 }
       }
     }
   }
@@ -120,7 +121,7 @@ fn run(options: Options) -> u8 {
   print_report(lines)
   proof first_line_is_listed(lines, "The file is truncated")
 
-  is_ready = mended.is_printable() and model.length is not :truncated
+  is_ready = mended.is_printable() and not model.length.may_lose_triangles()
   if is_ready { exit_printable } else { exit_needs_attention }
 }
 

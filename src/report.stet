@@ -7,10 +7,10 @@ import ./triangles { Point }
 
 // The verdict comes last, where it's still on the screen after a long list.
 pub fn lines(model: stl.Model, mended: Mended) -> List<Text> {
-  // It ends with "Ready to print." exactly when the model is printable and wasn't truncated.
+  // It ends with "Ready to print." exactly when the model is printable, and all of it was read.
   claim result.last() is some(last)
     and last.ends_with("Ready to print.")
-      == (mended.is_printable() and model.length is not :truncated)
+      == (mended.is_printable() and not model.length.may_lose_triangles())
 
   // A truncated file is reported as such, in the first line.
   claim if model.length is :truncated { result[0].contains("The file is truncated") }
@@ -35,7 +35,8 @@ fn describe_input(model: stl.Model) -> Text {
     :matches => "Read {found}."
     :truncated => "Read {found}. The file is truncated: its count says {count}."
     :count_too_low => "Read {found}, though the file's count says {count}."
-    :trailing_bytes(size) => "Read {found}, and ignored {size.with_noun("byte", "bytes")} more."
+    :padding(size) | :unread_data(size) =>
+      "Read {found}, and ignored {size.with_noun("byte", "bytes")} more."
   }
 }
 
@@ -85,7 +86,7 @@ fn describe_edge(edge: Edge, uses: Uses) -> Text {
 
 fn verdict(model: stl.Model, mended: Mended) -> Text {
   if not mended.is_printable() { return "Not ready to print: {obstacle(mended)}." }
-  if model.length is :truncated { return "Closed, but part of the model may be missing." }
+  if model.length.may_lose_triangles() { return "Closed, but part of the model may be missing." }
   "Ready to print."
 }
 

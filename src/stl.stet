@@ -8,8 +8,15 @@ const record_size = 50
 
 pub type Header = List<u8> where it.size == header_size
 
-// How the file's length compares with its count.
-pub type Length = matches | truncated | count_too_low | trailing_bytes(Int)
+// How the file's length compares with its count. The numbers are of bytes that were ignored.
+pub type Length =
+  | matches
+  | truncated
+  | count_too_low
+  | padding(Int)      // too few for a triangle, or all zeros
+  | unread_data(Int)  // any others, which may be a part of the model
+
+pub fn Length.may_lose_triangles(self) -> Bool { self is :truncated | :unread_data(_) }
 
 pub data Model { header: Header, count: u32, length: Length, triangles: List<Triangle> }
 
@@ -44,6 +51,12 @@ pub fn read(bytes: [u8]) -> Model {
     result.length is :matches and result.triangles.size == bytes.load_le32(80)
   }
 
+  // Part of the model may be missing only if the file is truncated, or has more than was read.
+  claim if succeeds {
+    result.length.may_lose_triangles()
+      == (is_truncated(bytes) or has_more_after(bytes, result.triangles.size))
+  }
+
   claim if succeeds { bytes.size >= 84 and result.header == bytes[..80] }
   claim if succeeds {
     every i, triangle in result.triangles { is_stored_at(bytes, 84 + 50 * i, triangle) }
@@ -51,26 +64,29 @@ pub fn read(bytes: [u8]) -> Model {
 
   if bytes.size < records_start { fail Unreadable.no_header }
   count = bytes.load_le32(header_size)
-  body_size = bytes.size - records_start
-  length = compare_length(count, body_size)
+  length = compare_length(count, bytes[records_start..])
 
   // Many binary headers begin with "solid", as text STL does, so that word tells us nothing. But
   // text has no zero byte, and any count below 16 million has one.
   if length is not :matches and not bytes.has(0) { fail Unreadable.text }
 
-  records = if length is :trailing_bytes(_) { Int(count) } else { body_size / record_size }
+  is_count_trusted = length is :padding(_) | :unread_data(_)
+  records = if is_count_trusted { Int(count) } else { (bytes.size - records_start) / record_size }
   triangles = List.filled_by(records, i => read_triangle(bytes, records_start + record_size * i))
   Model { header: copy bytes[..header_size], count, length, triangles }
 }
 
-fn compare_length(count: u32, body_size: Size) -> Length {
-  extra = body_size - record_size * Int(count)
+fn compare_length(count: u32, body: [u8]) -> Length {
+  extra = body.size - record_size * Int(count)
   if extra == 0 { return :matches }
   if extra < 0 { return :truncated }
   if extra % record_size == 0 { return :count_too_low }
 
   // An exporter that fills in the count last leaves it at 0 if it's interrupted.
-  if count == 0 { :truncated } else { :trailing_bytes(extra) }
+  if count == 0 { return :truncated }
+
+  is_padding = extra < record_size or body[body.size - extra..].all(byte => byte == 0)
+  if is_padding { :padding(extra) } else { :unread_data(extra) }
 }
 
 // The stored normal is skipped, since it's often wrong and the order of the corners says the same.

@@ -42,8 +42,10 @@ test "a wrong count is noticed, and loses no triangle" {
     (u32(0), 0, Length.count_too_low),
     (u32(11), 0, Length.count_too_low),
     (u32(0), 7, Length.truncated),
-    (u32(12), 1, Length.trailing_bytes(1)),
-    (u32(12), 120, Length.trailing_bytes(120)),
+    (u32(12), 1, Length.padding(1)),
+    (u32(12), 49, Length.padding(49)),
+    (u32(12), 51, Length.unread_data(51)),
+    (u32(12), 120, Length.unread_data(120)),
   )
   model = read(cube_file(count, extra_bytes))
   expect model.length == length and model.triangles == cube(0.0, 1.0)
