@@ -5,6 +5,7 @@ import server/scenarios {
 import random
 import ./drawn
 import ./samples { cube, file_of, inside_out, point, quad, turned }
+import ./triangles { Triangle }
 
 // Runs a test's commands on a machine where in.stl holds these bytes.
 fn with_input(bytes: [u8], scene: fn()) {
@@ -162,6 +163,35 @@ test "a file whose ignored bytes could hold a triangle isn't ready to print" wit
     }
 
     expect read_file_bytes("out.stl") == first
+  })
+}
+
+test "a two-sided cube is mended though another part has a fin" with scenarios {
+  two_sided = cube(32.0, 40.0) + inside_out(cube(32.0, 40.0))
+  fin = Triangle {
+    a: point(48.0, 48.0, 48.0),
+    b: point(56.0, 48.0, 48.0),
+    c: point(52.0, 44.0, 44.0),
+  }
+
+  with_input(file_of(two_sided + cube(48.0, 56.0) + [fin]), () => {
+    expect run_command("in.stl out.stl") == CommandResult {
+      exit_code: 1,
+      stdout: """
+        Read 37 triangles.
+        Dropped 12 triangles that repeated another.
+        Surfaces:
+          solid, closed, 12 triangles
+          solid, not closed, 12 triangles
+          surface with no inside, not closed, 1 triangle
+        Edges that prevent printing:
+          (56, 48, 48) to (48, 48, 48): more than two triangles
+          (56, 48, 48) to (52, 44, 44): open
+          (52, 44, 44) to (48, 48, 48): open
+        Wrote 25 triangles. Not ready to print: 3 bad edges.
+
+        """,
+    }
   })
 }
 
