@@ -6,7 +6,7 @@ import vectors { vec3 }
 import ./drawn
 import ./report
 import ./samples {
-  ball, band, cube, file_of, inside_out, landscape, lathe, point, split_at_height, turned,
+  ball, band, block, cube, file_of, inside_out, landscape, lathe, point, split_at_height, turned,
 }
 import ./stl
 import ./triangles { Point }
@@ -267,6 +267,46 @@ test "any jumble is judged rightly, and keeps its shape" (
   for (from, to) in edges_of(added) {
     expect (from.position() - to.position()).length() <= limit
     expect edges.count(it => it == (from, to) or it == (to, from)) == 2
+  }
+}
+
+// One cube or two, perhaps with a fin, a corner that nearly matches, backs and repeats.
+fn flawed_part(edit rng: random.Rng) -> List<Triangle> {
+  var part = cube(0.0, 1.0)
+  if rng.below(4) == 0 { part += block(vec3(0.0, 0.0, 1.0), vec3(1.0, 1.0, 2.0)) }
+  if rng.below(4) == 0 {
+    part.push(Triangle { ..part[rng.below(12)], c: point(0.5, 0.5, 0.5) })
+  }
+
+  if rng.below(4) == 0 { part[11].c = point(0.9995, 0.0, 1.0) }
+
+  (backs, repeats) = (rng.below(3), rng.below(2))
+  part
+    + inside_out(part).filter(_ => rng.below(2) < backs)
+    + part.filter(_ => rng.below(4) < repeats)
+}
+
+// No hole is filled, so each color that's written is that of a triangle which was kept.
+fn colors_kept(triangles: [Triangle]) -> List<u16> {
+  mend_with(triangles, 0.0).triangles.map(triangle => triangle.attribute)
+}
+
+test "a part loses the same repeats alone as beside parts that share no edge with it" (seed: u64) {
+  var rng = random.new(seed), given = List<Triangle>()
+  part_count = 2 + rng.below(3)
+  for index in 0..part_count {
+    // A part that's two cubes high touches the next one at a corner.
+    shift = vec3(1.0, 1.0, 2.0).scale(F64(index))
+    for at, triangle in drawn.moved(flawed_part(edit rng), position => position + shift) {
+      given.push(Triangle { ..triangle, attribute: u16(100 * index + at) })
+    }
+  }
+
+  rng.shuffle(edit given)
+  together = colors_kept(given)
+  for index in 0..part_count {
+    alone = colors_kept(given.filter(triangle => triangle.attribute / 100 == index))
+    expect together.filter(color => color / 100 == index) == alone
   }
 }
 
