@@ -36,14 +36,16 @@
 7. My original file is never changed, and the repaired one is never left half written.
 8. A file is never called ready when enough to hold a triangle was ignored, unless that was all
    zeros.
+9. Which repeats are dropped from a part doesn't depend on parts that share no edge with it.
 
 ## Other rules
 - Stored normals are ignored, and written afresh from the order of the corners. The header and each
   triangle's attribute bytes are kept. A coordinate of -0 is written as 0.
 - A triangle is dropped if it has a coordinate that isn't finite, has two corners in one place, or
   repeats an earlier one. One whose three different corners lie in a line is kept.
-- Of two triangles that lie back to back, the later is dropped, unless the model would still have an
-  edge with more than two triangles. Then all such pairs stay, as they may be walls of touching parts.
+- Of two triangles that lie back to back, the later is dropped, unless their group would still have
+  an edge with more than two triangles. Then all such pairs in that group stay, as they may be walls
+  of touching parts. A group is all the triangles that are linked by shared edges, even crowded ones.
 - Only an edge with exactly two triangles connects them. So parts that share just a corner or a
   crowded edge are separate surfaces, and a crowded edge keeps all of them from being closed.
 - An open surface is turned outward only if it mostly surrounds a space, as a box with no lid does.

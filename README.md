@@ -90,6 +90,7 @@ numbers, they take it on trust that a corner's bytes are turned into the right c
 - That a sound model comes out with just the triangles that it had, on the same drawn models.
 - That corners which should be joined are, that useless triangles are dropped, and that small, flat
   holes and cracks are filled.
+- That the repeats which a part loses don't depend on parts that share no edge with it.
 - That holes which touch are told apart, and that no patch seals a pocket or a bore whose rims lie
   in one plane.
 - The shape of a patch, and that it adds no corner.

@@ -1,6 +1,7 @@
 // Drops the faces that add nothing to a model but bad edges.
+import graph { UnionFind }
 import ./likeness { is_finite }
-import ./mesh { Face, Mesh, VertexId, triangle_of }
+import ./mesh { Face, FaceId, Mesh, VertexId, triangle_of }
 
 pub data Dropped { not_finite: Int = 0, collapsed: Int = 0, repeated: Int = 0 }
 
@@ -62,42 +63,46 @@ fn drop_where(edit faces: List<Face>, should_drop: fn(Face) -> Bool) -> Int {
 
 // Two faces that lie back to back may be one face that was exported with both of its sides. Or they
 // may be the walls of two parts that touch, and each part needs its own. If keeping just one would
-// leave a crowded edge, that's the likelier case, so both stay.
+// leave a crowded edge in their group, that's the likelier case, so both stay.
 fn drop_repeats(edit mesh: Mesh) {
   claim mesh.points == old mesh.points
   claim every face in mesh.faces { (old mesh).faces.has(face) }
   claim every face in old mesh.faces { has_twin(mesh.faces, face) }
 
-  var seen = Set<Corners>()
-  distinct = first_of_each(mesh.faces, edit seen, drops_backs: false)
-  if distinct.any(face => seen.has(corners_in_order(face.turned()))) {
-    one_sided = first_of_each(mesh.faces, edit seen, drops_backs: true)
-    if not has_crowded_edge(Mesh { points: mesh.points, faces: one_sided }) {
-      mesh.faces = one_sided
-      return
+  distinct = first_of_each(mesh.faces)
+  mesh.faces = distinct.map(it => it.face)
+  if distinct.any(it => it.is_back) {
+    is_crowded = in_crowded_groups(mesh, distinct)
+    mesh.faces.clear()
+    for id, it in distinct {
+      invariant every done in distinct[..id] { done.is_back or mesh.faces.has(done.face) }
+
+      if not it.is_back or is_crowded[id] { mesh.faces.push(it.face) }
     }
   }
-
-  mesh.faces = distinct
 }
 
-// Leaves out each face that repeats an earlier one. `seen` ends up with the corners of the rest.
-fn first_of_each(faces: [Face], edit seen: Set<Corners>, drops_backs: Bool) -> List<Face> {
-  claim every face in result { faces.has(face) }
-  claim every face in faces { has_twin(result, face) }
+// Of two faces that lie back to back, the later is the back.
+data Distinct { face: Face, is_back: Bool }
 
-  seen.clear()
-  var kept = List<Face>()
+// Leaves out each face that repeats an earlier one.
+fn first_of_each(faces: [Face]) -> List<Distinct> {
+  claim every it in result { faces.has(it.face) }
+  claim every face in faces { has_front(result, face) }
+
+  var seen = Set<Corners>(), kept = List<Distinct>()
   for face in faces {
-    invariant every corners in seen {
-      any other in kept { corners_in_order(other) == corners }
-    }
+    invariant every (a, b, c) in seen { has_front(kept, Face { a, b, c }) }
 
-    if drops_backs and seen.has(corners_in_order(face.turned())) { continue }
-    if seen.add(corners_in_order(face)) { kept.push(face) }
+    is_back = seen.has(corners_in_order(face.turned()))
+    if seen.add(corners_in_order(face)) { kept.push(Distinct { face, is_back }) }
   }
 
   kept
+}
+
+spec fn has_front(distinct: [Distinct], face: Face) -> Bool {
+  any it in distinct { not it.is_back and is_twin(it.face, face) }
 }
 
 type Corners = (VertexId, VertexId, VertexId)
@@ -108,8 +113,16 @@ fn corners_in_order(face: Face) -> Corners {
   if a < b and a < c { (a, b, c) } else if b < c { (b, c, a) } else { (c, a, b) }
 }
 
-fn has_crowded_edge(mesh: Mesh) -> Bool {
-  var found = false
-  mesh.each_edge(sides => if sides.size > 2 { found = true })
-  found
+// For each face, whether its group would have a crowded edge even without the backs. A group is all
+// the faces that are linked by shared edges, crowded ones included.
+fn in_crowded_groups(mesh: Mesh, distinct: [Distinct]) -> List<Bool> {
+  var linked = UnionFind.new(), crowded = List<FaceId>()
+  mesh.each_edge(sides => {
+    for side in sides[1..] { _ = linked.union(sides[0].face, side.face) }
+    if sides.count(side => not distinct[side.face].is_back) > 2 { crowded.push(sides[0].face) }
+  })
+
+  groups = linked.labels(mesh.faces.size)
+  crowded_groups = Set.of(crowded.map(id => groups[id]))
+  groups.map(group => crowded_groups.has(group))
 }
