@@ -4,8 +4,8 @@ import server/scenarios {
 }
 import random
 import ./drawn
-import ./samples { cube, file_of, inside_out, point, quad, turned }
-import ./triangles { Triangle }
+import ./samples { band, cube, file_of, inside_out, point, quad, turned }
+import ./triangles { Point, Triangle }
 
 // Runs a test's commands on a machine where in.stl holds these bytes.
 fn with_input(bytes: [u8], scene: fn()) {
@@ -192,6 +192,48 @@ test "a two-sided cube is mended though another part has a fin" with scenarios {
 
         """,
     }
+  })
+}
+
+fn diamond(radius: F64, z: F64) -> List<Point> {
+  [(0.0, -radius), (radius, 0.0), (0.0, radius), (-radius, 0.0)].map(((x, y)) => {
+    point(42.0 + x, 42.0 + y, z)
+  })
+}
+
+// An octahedron around (42, 42, 42) that has lost this much of its tip.
+fn octahedron(radius: F64, lost: F64 = 0.0) -> List<Triangle> {
+  (waist, bottom) = (diamond(radius, 42.0), point(42.0, 42.0, 42.0 - radius))
+  lower = List.filled_by(4, i => Triangle { a: bottom, b: waist[(i + 1) % 4], c: waist[i] })
+  lower + band(waist, diamond(lost, 42.0 + radius - lost)).filter(t => t.b != t.c)
+}
+
+fn hollow_with_open_hole(reason: Str) -> CommandResult {
+  CommandResult {
+    exit_code: 1,
+    stdout: """
+      Read 20 triangles.
+      Holes:
+        4 wide at (42, 42, 50), 4 edges: left open, {reason}
+      Surfaces:
+        solid, not closed, 12 triangles
+        cavity, closed, 8 triangles
+      Edges that prevent printing:
+        (44, 42, 50) to (42, 40, 50): open
+        (42, 44, 50) to (44, 42, 50): open
+        (40, 42, 50) to (42, 44, 50): open
+        (42, 40, 50) to (40, 42, 50): open
+      Wrote 20 triangles. Not ready to print: 4 bad edges.
+
+      """,
+  }
+}
+
+test "a cavity that bulges through a hole in its solid stays hollow" with scenarios {
+  bytes = file_of(octahedron(10.0, lost: 2.0) + inside_out(octahedron(8.5)))
+  with_input(bytes, () => {
+    expect run_command("in.stl out.stl --max-hole 3") == hollow_with_open_hole("too large")
+    expect read_file_bytes("out.stl") == bytes
   })
 }
 
