@@ -126,6 +126,14 @@ pub fn sound_model(edit rng: Rng) -> List<Triangle> {
   triangles
 }
 
+// The walls of a hollow ball of radius 30, whose outer one has lost its bottom cap. The wall may be
+// so thin that the cavity is larger than what's left of the solid.
+pub fn hollow_without_cap(edit rng: Rng) -> (Part, Part) {
+  lost_bands = 1 + rng.below(3)
+  wall = (10.0).pow(between(edit rng, -1.5, 1.2))
+  (copy ball(30.0, 12)[48 * lost_bands - 24..], inside_out(ball(30.0 - wall, 12)))
+}
+
 // Turns anything from none to all of the triangles around.
 pub fn some_turned(edit rng: Rng, triangles: [Triangle]) -> List<Triangle> {
   quarters = rng.below(5)

@@ -260,3 +260,39 @@ test "a broken vase faces outward, however thin it is and wherever the hole is" 
   sound = drawn.tumbled(edit rng, [broken])[0]
   expect oriented(drawn.some_turned(edit rng, sound)) == (sound, [:solid])
 }
+
+test "a cavity stays hollow however far it bulges through a hole in its solid" (seed: u64) {
+  var rng = random.new(seed)
+  (solid, cavity) = drawn.hollow_without_cap(edit rng)
+  var parts: List<drawn.Part> = [solid, cavity]
+  if rng.below(2) == 0 { parts += [cube(-5.0, 5.0), inside_out(cube(-2.0, 2.0))] }
+  if rng.below(2) == 0 { parts += [cube(-50.0, 50.0), inside_out(cube(-40.0, 40.0))] }
+
+  var sound = drawn.tumbled(edit rng, parts).join([])
+  rng.shuffle(edit sound)
+  expect oriented(if rng.below(2) == 0 { inside_out(sound) } else { copy sound }).0 == sound
+}
+
+test "the file decides about a rod in a hole, if most of it is inside and it crosses no face" (
+  seed: u64,
+) {
+  var rng = random.new(seed)
+
+  // The rod is 8 long, and has just half of its area inside if 4 of that is.
+  depth = 4.0 + [-1.0, 1.0][rng.below(2)] * drawn.between(edit rng, 0.05, 3.9)
+  left = [2.0, 2.0, -1.0][rng.below(3)]
+  rod = block(
+    vec3(left, 2.0, 10.0 - depth),
+    vec3(drawn.between(edit rng, 3.0, 9.0), 4.0, 18.0 - depth),
+  )
+  [lidless, outward] =
+    drawn.tumbled(edit rng, [copy cube(0.0, 10.0)[2..], rod]) else panic("two parts")
+
+  faces_inward = rng.below(3) > 0
+  given = lidless + if faces_inward { inside_out(outward) } else { copy outward }
+  if faces_inward and depth > 4.0 and left > 0.0 {
+    expect oriented(given) == (given, [:solid, :cavity])
+  } else {
+    expect oriented(given) == (lidless + outward, [:solid, :solid])
+  }
+}
