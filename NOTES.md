@@ -56,6 +56,9 @@
   that pokes out of them, or lies flush with an outer wall, is an overlapping solid, even if the
   file had it facing inward. Walls count as flush if they're no further apart than a few times the
   rounding of the file's numbers.
+- A closed surface also counts as enclosed if most of its area is inside a solid, and it leaves only
+  through that solid's holes, crossing none of its faces. A hole is taken to have a lid from its rim
+  to its center. The area is measured to within some 0.5%, and just half isn't most.
 - The file decides whether a surface within solids is a cavity if it touches another, or its
   container isn't closed, or it lies where a solid and a cavity overlap. It then keeps the direction
   that it had, unless all of those around it were inside out. A surface with no inside contains

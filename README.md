@@ -84,9 +84,9 @@ numbers, they take it on trust that a corner's bytes are turned into the right c
 
 ## What's only tested
 - Which way faces point, and which surfaces are cavities. The tests draw rotated, concave and
-  ring-shaped solids and cavities, solids with many flaws, and broken thin-walled vases. Cavities
-  that span several solids are compared with a count of cells, for boxes that overlap, abut or leave
-  a gap.
+  ring-shaped solids and cavities, solids with many flaws, broken thin-walled vases, and cavities
+  that bulge through a hole. Cavities that span several solids are compared with a count of cells,
+  for boxes that overlap, abut or leave a gap.
 - That a sound model comes out with just the triangles that it had, on the same drawn models.
 - That corners which should be joined are, that useless triangles are dropped, and that small, flat
   holes and cracks are filled.

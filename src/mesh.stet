@@ -113,6 +113,11 @@ pub fn Mesh.corners(self, id: FaceId) -> (Vector, Vector, Vector) {
   (@position(face.a), @position(face.b), @position(face.c))
 }
 
+pub fn Mesh.outline(self, id: FaceId) -> [Vector; 3] {
+  (a, b, c) = @corners(id)
+  [a, b, c]
+}
+
 pub fn Mesh.area_vector(self, id: FaceId) -> Vector {
   (a, b, c) = @corners(id)
   area_vector(a, b, c)

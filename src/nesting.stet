@@ -8,17 +8,44 @@ import ./surfaces { Surface }
 
 // What lies around a shell. The numbers are indexes of other shells.
 pub data Place {
-  // The innermost ones that each wholly surround it. There are several only if they overlap.
+  // The innermost ones that each enclose it. There are several only if they overlap.
   containers: List<Size>,
   touches_another: Bool,  // only worked out if it has a container
   // Its other neighbors, if they wholly surround it between them. Otherwise this is empty.
   covers: List<Size>,
 }
 
-// The shells have to be sorted largest first, so each container comes before what it holds.
-pub fn find_places(mesh: Mesh, surfaces: [Surface], shells: [Shell]) -> List<Place> {
+// Sorts the shells largest first. But a closed shell may be larger than the one whose holes it
+// bulges through, and that one then comes just before it.
+pub fn containers_first(edit probe: Probe, shells: [Shell]) -> List<Shell> {
   by_place = bvh.new(shells.map(shell => shell.bounds))
-  var probe = Probe(mesh, surfaces), places = List<Place>(), nearby = List<Int>()
+  var nearby = List<Int>(), held = Map<Size, F64>()
+  for shell in shells {
+    if not shell.is_open { continue }
+    by_place.query_box(shell.bounds, edit nearby)
+    for at in nearby {
+      other = shells[at]
+      is_larger = other.volume >= (held.get(shell.surface) else shell.volume)
+      if is_larger and not other.is_open and probe.encloses(shell, other) {
+        held[shell.surface] = other.volume
+      }
+    }
+  }
+
+  shells.sorted_by(shell => {
+    (-(held.get(shell.surface) else shell.volume), not held.has(shell.surface), -shell.volume)
+  })
+}
+
+// Each container has to come before what it holds.
+pub fn find_places(
+  edit probe: Probe,
+  mesh: Mesh,
+  surfaces: [Surface],
+  shells: [Shell],
+) -> List<Place> {
+  by_place = bvh.new(shells.map(shell => shell.bounds))
+  var places = List<Place>(), nearby = List<Int>()
   for index, shell in shells {
     by_place.query_box(shell.bounds, edit nearby)
     var containers = List<Size>(), around_containers = Set<Size>(), neighbors = List<Size>()

@@ -1,6 +1,7 @@
 // Decides which side of each surface is its outside, and turns it that way.
 import ./mesh { Mesh, is_only_turned }
 import ./nesting { Place }
+import ./probe { Probe }
 import ./shells { Shell }
 import ./surfaces { Surface }
 
@@ -17,13 +18,14 @@ data Decision { is_cavity: Bool, is_turned: Bool }
 pub fn turn_outward(edit mesh: Mesh, surfaces: [Surface]) -> List<Role> {
   claim is_only_turned(old mesh, mesh)
 
-  largest_first = shells.find(mesh, surfaces).sorted_by(shell => -shell.volume)
-  places = nesting.find_places(mesh, surfaces, largest_first)
+  var probe = Probe(mesh, surfaces)
+  sorted = nesting.containers_first(edit probe, shells.find(mesh, surfaces))
+  places = nesting.find_places(edit probe, mesh, surfaces, sorted)
   var roles = List.filled(surfaces.size, Role.sheet)
   var decisions = List<Decision?>.filled(places.size, none)
-  for index in from_outside_in(largest_first, places) {
-    shell = largest_first[index]
-    is_cavity = is_hollow(shell, places[index], largest_first, decisions)
+  for index in from_outside_in(sorted, places) {
+    shell = sorted[index]
+    is_cavity = is_hollow(shell, places[index], sorted, decisions)
     is_turned = shell.faces_inward != is_cavity
     decisions[index] = Decision { is_cavity, is_turned }
     roles[shell.surface] = if is_cavity { :cavity } else { :solid }
@@ -35,10 +37,18 @@ pub fn turn_outward(edit mesh: Mesh, surfaces: [Surface]) -> List<Role> {
 
 // The shells that have nothing around them come first, and then the rest from left to right. So
 // each comes after its containers, and after at least one of its covers, which may all be smaller.
-fn from_outside_in(largest_first: [Shell], places: [Place]) -> List<Size> {
+fn from_outside_in(sorted: [Shell], places: [Place]) -> List<Size> {
+  // What bulges out to the left of its containers doesn't count.
+  var lefts = List<F64>()
+  for index, place in places {
+    var left = sorted[index].bounds.low.x
+    for container in place.containers { left = max(left, lefts[container]) }
+    lefts.push(left)
+  }
+
   List.filled_by(places.size, index => Size(index)).sorted_by(index => {
     is_enclosed = not places[index].containers.is_empty() or not places[index].covers.is_empty()
-    (is_enclosed, largest_first[index].bounds.low.x)
+    (is_enclosed, lefts[index])
   })
 }
 

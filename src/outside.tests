@@ -296,3 +296,10 @@ test "the file decides about a rod in a hole, if most of it is inside and it cro
     expect oriented(given) == (lidless + outward, [:solid, :solid])
   }
 }
+
+test "a ribbed cup isn't enclosed by a cavity in its wall that has lost its inner side" {
+  ribs = List.filled_by(19, i => (if i % 2 == 0 { 17.0 } else { 10.0 }, 40.0 - 2.0 * F64(i)))
+  cup = lathe([(0.0, 0.0), (20.0, 0.0), (20.0, 40.0)] + ribs + [(0.0, 4.0)], 12)
+  outer_side = inside_out(lathe([(0.0, 1.0), (19.0, 1.0), (19.0, 39.0)], 12))
+  expect oriented(cup + outer_side).0[..cup.size] == cup
+}

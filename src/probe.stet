@@ -3,7 +3,8 @@ import vectors { vec3 }
 import extra/space { Bounds }
 import extra/space/bvh
 import extra/space/shapes { Ray, closest_point_on_triangle }
-import ./mesh { FaceId, Mesh }
+import ./majority { is_true_of_most }
+import ./mesh { Mesh }
 import ./shells { Shell }
 import ./surfaces { Surface }
 import ./triangles { Vector, area_vector, rounding_error }
@@ -26,12 +27,45 @@ fn Probe.prepare(edit self, surface: Size) {
   }
 }
 
+fn Probe.prepare_lids(edit self, shell: Shell) {
+  if not @lid_trees.has(shell.surface) {
+    @lid_trees[shell.surface] = bvh.new(shell.lids.map(corners => Bounds.from_points(corners)))
+  }
+}
+
+// A closed shell may bulge through the outer one's holes, so long as most of its area is inside.
 pub fn Probe.encloses(edit self, outer: Shell, inner: Shell) -> Bool {
-  if not outer.bounds.contains_bounds(inner.bounds) { return false }
+  is_within_bounds = outer.bounds.contains_bounds(inner.bounds)
+  if inner.is_open and not is_within_bounds { return false }
 
   // If the two don't touch, any point of one is on the same side of the other.
-  (a, b, c) = @mesh.corners(@surfaces[inner.surface][0])
-  @surrounds(outer, (a + b + c).scale(1.0 / 3.0)) and not @touches(inner, outer)
+  if not @meets_lid(inner, outer) {
+    return is_within_bounds and @surrounds(outer, @point_on(inner)) and not @touches(inner, outer)
+  }
+
+  // A cup may be mostly inside an open surface that's buried in the cup's own wall.
+  is_other_way_round = inner.lids.is_empty() and @surrounds(inner, @point_on(outer))
+  not is_other_way_round
+    and not @touches(inner, outer)
+    and is_true_of_most(@mesh, @surfaces[inner.surface], point => @surrounds(outer, point))
+}
+
+fn Probe.point_on(self, shell: Shell) -> Vector {
+  (a, b, c) = @mesh.corners(@surfaces[shell.surface][0])
+  (a + b + c).scale(1.0 / 3.0)
+}
+
+fn Probe.meets_lid(edit self, shell: Shell, lidded: Shell) -> Bool {
+  if lidded.lids.is_empty() { return false }
+
+  @prepare_lids(lidded)
+  margin = rounding_error(shell.bounds) + rounding_error(lidded.bounds)
+  var nearby = List<Int>()
+  @lid_trees[lidded.surface].query_box(shell.bounds.expand(margin), edit nearby)
+  nearby.any(at => {
+    lid = lidded.lids[at]
+    @faces_near(shell, Bounds.from_points(lid).expand(margin)).any(face => meet(face, lid, margin))
+  })
 }
 
 // Whether a point is inside the shell, or within `margin` of it.
@@ -47,10 +81,7 @@ pub fn Probe.faces_near(edit self, shell: Shell, box: Bounds<F64>) -> List<[Vect
   @prepare(shell.surface)
   var found = List<Int>()
   @trees[shell.surface].query_box(box, edit found)
-  found.map(at => {
-    (a, b, c) = @mesh.corners(@surfaces[shell.surface][at])
-    [a, b, c]
-  })
+  found.map(at => @mesh.outline(@surfaces[shell.surface][at]))
 }
 
 // These are spread out, and follow no axis or diagonal that a model is likely to have.
@@ -66,20 +97,14 @@ const ray_directions: [Vector; 5] = [
 // runs into itself. One ray could hit an edge and count twice, so several of them vote.
 fn Probe.surrounds(edit self, shell: Shell, point: Vector) -> Bool {
   @prepare(shell.surface)
-  if not @lid_trees.has(shell.surface) {
-    @lid_trees[shell.surface] = bvh.new(shell.lids.map(corners => Bounds.from_points(corners)))
-  }
+  @prepare_lids(shell)
 
   var faces = List<Int>(), lids = List<Int>(), votes = 0
   for direction in ray_directions {
     ray = Ray.new(point, direction) else panic("a mesh's faces are finite")
     @trees[shell.surface].query_ray(ray, F64.infinity(), edit faces)
     @lid_trees[shell.surface].query_ray(ray, F64.infinity(), edit lids)
-    through_faces = faces.sum(at => {
-      (a, b, c) = @mesh.corners(@surfaces[shell.surface][at])
-      crossing(ray, [a, b, c])
-    })
-
+    through_faces = faces.sum(at => crossing(ray, @mesh.outline(@surfaces[shell.surface][at])))
     votes += Int(through_faces + lids.sum(at => crossing(ray, shell.lids[at])) != 0)
   }
 
@@ -107,28 +132,28 @@ pub fn Probe.touches(edit self, one: Shell, other: Shell) -> Bool {
   var candidates = List<Int>()
   for face in @surfaces[small] {
     @trees[large].query_box(@mesh.bounds([face]).expand(margin), edit candidates)
+    outline = @mesh.outline(face)
     for at in candidates {
-      nearby = @surfaces[large][at]
-      if reaches(@mesh, face, nearby, margin) or reaches(@mesh, nearby, face, margin) {
-        return true
-      }
+      if meet(outline, @mesh.outline(@surfaces[large][at]), margin) { return true }
     }
   }
 
   false
 }
 
-// Whether an edge of one face comes within `margin` of the other face, from outside its plane.
-fn reaches(mesh: Mesh, one: FaceId, other: FaceId, margin: F64) -> Bool {
-  target = mesh.faces[other]
-  (a, b, c) = mesh.corners(other)
-  normal = area_vector(a, b, c).normalize_or_zero()
-  mesh.sides(one).any(side => {
-    if [target.a, target.b, target.c].any(it => it == side.from or it == side.to) { return false }
+// Whether two faces come within `margin` of each other, other than at a corner that they share.
+pub fn meet(one: [Vector; 3], other: [Vector; 3], margin: F64) -> Bool {
+  reaches(one, other, margin) or reaches(other, one, margin)
+}
 
-    (from, to) = (mesh.position(side.from), mesh.position(side.to))
+// Whether an edge of one face comes within `margin` of the other face, from outside its plane.
+fn reaches(one: [Vector; 3], other: [Vector; 3], margin: F64) -> Bool {
+  [a, b, c] = other
+  normal = area_vector(a, b, c).normalize_or_zero()
+  [(one[0], one[1]), (one[1], one[2]), (one[2], one[0])].any(((from, to)) => {
     (start, end) = (normal.dot(from - a), normal.dot(to - a))
     if start == end or min(start, end) > margin or max(start, end) < -margin { return false }
+    if other.has(from) or other.has(to) { return false }
 
     nearest_to_plane = from.mix(to, (start / (start - end)).clamp(0.0, 1.0))
     distance_to_face(nearest_to_plane, a, b, c) <= margin
