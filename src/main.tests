@@ -237,6 +237,32 @@ test "a cavity that bulges through a hole in its solid stays hollow" with scenar
   })
 }
 
+test "a hole stays open if its patch would cut through a cavity" with scenarios {
+  bytes = file_of(octahedron(10.0, lost: 2.0) + inside_out(octahedron(8.5)))
+  with_input(bytes, () => {
+    expect run_command("in.stl out.stl") == hollow_with_open_hole("a patch would breach a cavity")
+    expect read_file_bytes("out.stl") == bytes
+  })
+}
+
+test "a patch is made if it's clear of the cavity, or crosses only another solid" with scenarios {
+  (inner, role) = each((inside_out(octahedron(7.5)), "cavity"), (octahedron(8.5), "solid"))
+  with_input(file_of(octahedron(10.0, lost: 2.0) + inner), () => {
+    expect run_command("in.stl out.stl") == CommandResult {
+      stdout: """
+        Read 20 triangles.
+        Holes:
+          4 wide at (42, 42, 50), 4 edges: filled
+        Surfaces:
+          solid, closed, 14 triangles
+          {role}, closed, 8 triangles
+        Wrote 22 triangles. Ready to print.
+
+        """,
+    }
+  })
+}
+
 test "the edges that prevent printing are listed" with scenarios {
   with_input(file_of(cube(0.0, 10.5)[1..]), () => {
     result = run_command("in.stl out.stl")
