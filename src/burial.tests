@@ -5,7 +5,7 @@ import ./drawn { Part }
 import ./holes { Limits }
 import ./mend { mend }
 import ./samples { block, inside_out }
-import ./triangles { Vector }
+import ./triangles { Triangle, Vector }
 
 type Cell = [Int; 3]
 
@@ -111,4 +111,30 @@ test "the scenes include many of each kind" {
   exposed = scenes.count(((solids, hollow)) => not is_enclosed(hollow, solids))
   in_one = scenes.count(((solids, hollow)) => solids.any(solid => is_enclosed(hollow, [solid])))
   expect exposed >= 30 and scenes.size - exposed - in_one >= 30
+}
+
+fn is_left_hollow(given: [Triangle], max_size: F64) -> Bool {
+  surfaces = mend(given, 0.0, Limits { max_size, max_warp: 0.1 }).surfaces
+  surfaces[surfaces.size - 1].role is :cavity
+}
+
+test "filling the holes in the boxes never turns a cavity into a solid" (seed: u64) {
+  var rng = random.new(seed)
+  (solids, hollow) = draw_scene(edit rng)
+  var parts = solids.map(solid => solid.part()) + [inside_out(hollow.part())]
+  for edit part in parts {
+    (first, lost) = (2 * rng.below(6), rng.below(3))
+    part.remove_range(first, first + lost)
+  }
+
+  given = drawn.tumbled(edit rng, parts).join([])
+  if is_left_hollow(given, 0.0) { expect is_left_hollow(given, 1e6) }
+}
+
+test "a patch that's buried in another solid may cross a cavity that spans the two" {
+  lower = block(vec3(0.0, 0.0, 0.0), vec3(10.0, 10.0, 6.0))[2..]
+  upper = block(vec3(-1.0, -1.0, 4.0), vec3(11.0, 11.0, 20.0))
+  given = lower + upper + inside_out(block(vec3(3.0, 3.0, 2.0), vec3(7.0, 7.0, 18.0)))
+  mended = mend(given, 0.0, Limits { max_size: 1e6, max_warp: 0.1 })
+  expect mended.triangles[..given.size] == given and mended.is_printable()
 }
