@@ -17,7 +17,21 @@ pub table Outcome | label: Str {
   tangled         | "left open, its rim is tangled"
 }
 
-pub data Hole { rim: List<Point>, center: Vector, size: F64, outcome: Outcome }
+pub type Patch = List<(VertexId, VertexId, VertexId)>
+
+pub data Hole {
+  rim: List<Point>,
+  center: Vector,
+  size: F64,
+  outcome: Outcome,
+  surface: Size,  // its index among all the surfaces
+  patch: Patch,   // only made if the outcome is `filled`
+}
+
+// The patch has only corners of the rim.
+pub spec fn Hole.is_planned_on(self, points: [Point]) -> Bool {
+  every (a, b, c) in @patch { spans(@rim, triangle_of(points, Face { a, b, c })) }
+}
 
 // No two corners of the hole's rim are further apart than the limit.
 pub spec fn Hole.is_within(self, limit: F64) -> Bool {
@@ -36,16 +50,9 @@ spec fn spans(rim: [Point], triangle: Triangle) -> Bool {
 // Each edge's lower vertex comes first.
 type EdgeSet = Set<(VertexId, VertexId)>
 
-// Adds each patch to the mesh and to its surface. The faces of each surface have to agree already.
-pub fn fill(edit mesh: Mesh, edit surfaces: [Surface], limits: Limits) -> List<Hole> {
-  proved require is_partition(surfaces, mesh.faces.size)
-
-  claim is_partition(surfaces, mesh.faces.size)
-  claim mesh.points == old mesh.points and (old mesh).faces.is_prefix_of(mesh.faces)
-  claim every id in (old mesh.faces.size)..mesh.faces.size {
-    is_patch(result, triangle_of(mesh.points, mesh.faces[id]))
-  }
-
+// Finds the holes, and plans their patches. The faces of each surface have to agree already.
+pub fn plan(mesh: Mesh, surfaces: [Surface], limits: Limits) -> List<Hole> {
+  claim every hole in result { hole.is_planned_on(mesh.points) }
   claim every hole in result {
     hole.is_within(limits.max_size) or hole.outcome is :too_large
   }
@@ -58,33 +65,50 @@ pub fn fill(edit mesh: Mesh, edit surfaces: [Surface], limits: Limits) -> List<H
 
   var taken = edges_between_rims(mesh, found), holes = List<Hole>()
   for index, rim in found {
-    invariant every id in (old mesh.faces.size)..mesh.faces.size {
-      is_patch(holes, triangle_of(mesh.points, mesh.faces[id]))
-    }
-
     if is_outline(rim, sheet_areas[rim.surface]) { continue }
     (outcome, patch) = plan_patch(rim, is_in_ring[index], limits, taken)
+    for (a, b, c) in patch { taken.extend([edge(a, b), edge(b, c), edge(c, a)]) }
+
     corners = rim.vertices.map(vertex => mesh.points[vertex])
     prove identical(corners.map(corner => corner.position()), rim.corners)
-    holes.push(Hole { rim: corners, center: rim.center, size: rim.size, outcome })
-
-    attribute = mesh.faces[surfaces[rim.surface][0]].attribute
-    for (a, b, c) in patch {
-      invariant is_partition(surfaces, mesh.faces.size)
-      invariant every id in (old mesh.faces.size)..mesh.faces.size {
-        is_patch(holes, triangle_of(mesh.points, mesh.faces[id]))
-      }
-
-      taken.extend([edge(a, b), edge(b, c), edge(c, a)])
-      surfaces[rim.surface].push(mesh.faces.size)
-      mesh.faces.push(Face { a, b, c, attribute, is_patch: true })
-    }
+    holes.push(Hole {
+      rim: corners,
+      center: rim.center,
+      size: rim.size,
+      outcome,
+      surface: rim.surface,
+      patch,
+    })
   }
 
   holes
 }
 
-type Patch = List<(VertexId, VertexId, VertexId)>
+// Adds the patch of each hole that's to be filled to the mesh, and to its surface.
+pub fn fill(edit mesh: Mesh, edit surfaces: [Surface], holes: [Hole]) {
+  proved require is_partition(surfaces, mesh.faces.size)
+  proved require every hole in holes { hole.is_planned_on(mesh.points) }
+
+  claim is_partition(surfaces, mesh.faces.size)
+  claim mesh.points == old mesh.points and (old mesh).faces.is_prefix_of(mesh.faces)
+  claim every id in (old mesh.faces.size)..mesh.faces.size {
+    is_patch(holes, triangle_of(mesh.points, mesh.faces[id]))
+  }
+
+  for hole in holes {
+    if hole.outcome is not :filled { continue }
+    attribute = mesh.faces[surfaces[hole.surface][0]].attribute
+    for (a, b, c) in hole.patch {
+      invariant is_partition(surfaces, mesh.faces.size)
+      invariant every id in (old mesh.faces.size)..mesh.faces.size {
+        is_patch(holes, triangle_of(mesh.points, mesh.faces[id]))
+      }
+
+      surfaces[hole.surface].push(mesh.faces.size)
+      mesh.faces.push(Face { a, b, c, attribute, is_patch: true })
+    }
+  }
+}
 
 // A patch can't use an edge that's `taken`, since that would then have more than two faces.
 fn plan_patch(rim: Rim, is_in_ring: Bool, limits: Limits, taken: EdgeSet) -> (Outcome, Patch) {

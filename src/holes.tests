@@ -13,7 +13,8 @@ data Filled { triangles: List<Triangle>, outcomes: List<Outcome>, is_closed: Boo
 fn filled(given: [Triangle], max_size: F64 = 5.0, max_warp: F64 = 0.1) -> Filled {
   var mesh = Mesh.of(given)
   var found = find_and_align(edit mesh)
-  holes = fill(edit mesh, edit found, Limits { max_size, max_warp })
+  holes = plan(mesh, found, Limits { max_size, max_warp })
+  fill(edit mesh, edit found, holes)
   triangles = mesh.triangles()
   expect triangles[..given.size] == given and found.sum(it => it.size) == triangles.size
   Filled {

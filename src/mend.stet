@@ -54,7 +54,8 @@ pub fn mend(original: [Triangle], tolerance: F64, hole_limits: holes.Limits) -> 
   var found = surfaces.find_and_align(edit mesh)
 
   // Holes come first, since it's easier to tell what a surface encloses once it's closed.
-  found_holes = holes.fill(edit mesh, edit found, hole_limits)
+  found_holes = holes.plan(mesh, found, hole_limits)
+  holes.fill(edit mesh, edit found, found_holes)
   roles = outside.turn_outward(edit mesh, found)
 
   triangles = mesh.triangles()
