@@ -1,6 +1,13 @@
 # Notes
 
 ## Open questions about the spec
+- **Does rule 10 cover a surface that only seemed a cavity while a solid was open?** Take three
+  nested surfaces that all face outward, with a hole in the outermost. While it's open, the file
+  decides, so they're solid, solid and cavity. Once it's filled, they're solid, cavity and solid, as
+  in any sound model. That's kept, since rule 5 needs it for a cavity that's inside out.
+- **Should a cavity whose own hole stays open be enclosed when it bulges through its solid's?** The
+  rule is for closed surfaces. So this one still becomes a solid if it reaches out of the solid's
+  bounding box, which depends on how the model is rotated.
 - **How small is "small", and how flat is "nearly flat"?** A hole's size is the greatest distance
   between two corners of its rim, and the default limit is 5. STL has no units, so that's 5 mm for a
   model in millimetres. The rim may stray from its plane by a tenth of that size. Both are options.
@@ -37,6 +44,7 @@
 8. A file is never called ready when enough to hold a triangle was ignored, unless that was all
    zeros.
 9. Which repeats are dropped from a part doesn't depend on parts that share no edge with it.
+10. Filling a hole never turns a cavity into a solid.
 
 ## Other rules
 - Stored normals are ignored, and written afresh from the order of the corners. The header and each
@@ -58,7 +66,8 @@
   rounding of the file's numbers.
 - A closed surface also counts as enclosed if most of its area is inside a solid, and it leaves only
   through that solid's holes, crossing none of its faces. A hole is taken to have a lid from its rim
-  to its center. The area is measured to within some 0.5%, and just half isn't most.
+  to its center. The area leaves out patches, is measured to within some 0.5%, and just half isn't
+  most. A surface that stays open itself has also to lie within the solid's bounding box.
 - The file decides whether a surface within solids is a cavity if it touches another, or its
   container isn't closed, or it lies where a solid and a cavity overlap. It then keeps the direction
   that it had, unless all of those around it were inside out. A surface with no inside contains
@@ -68,6 +77,12 @@
 - A patch adds no corner, and uses no existing edge but its rim's. If that can't be done, or the rim
   crosses itself, the hole is reported as tangled. It takes the attribute bytes of its surface's
   first triangle.
+- A hole stays open if its patch would make a cavity cross or touch the solid around it, whichever
+  of the two has the hole. Its line ends "left open, a patch would breach a cavity", unless it stays
+  open for another reason. If two patches would cross only each other, the first is made.
+- What's a cavity is judged for that with only those patches in place that meet no other surface. A
+  patch that crosses another solid is made, and a cavity that it crosses stays one. A patch may also
+  cross a cavity that spans several solids, if that stays buried.
 - A crack with no width, where one edge meets several shorter ones, is a hole as long as the crack.
   It's closed with triangles that have no area.
 - The outline of a flat scrap isn't a hole. Nor is a gap whose rim runs along a crowded edge.

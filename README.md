@@ -38,9 +38,10 @@ Sizes are in the model's own units, and the defaults suit millimetres.
 | 3 | The repaired file or the report couldn't be written. |
 
 "Ready to print" means that every surface is closed and has an inside. It doesn't check wall
-thickness, or whether faces or patches cut through each other. A million triangles take about 3
-seconds and 300 MB. Thousands of long, slanting slivers around a cavity can take half a minute or
-more. NOTES.md has the finer rules.
+thickness, or whether faces cut through each other, though a hole stays open if its patch would
+breach a cavity. A million triangles take about 3 seconds and 300 MB. Thousands of long, slanting
+slivers around a cavity, or of bubbles across a hole, can take half a minute or more. NOTES.md has
+the finer rules.
 
 ## What's proved
 The proofs cover every input, for runs that don't crash. Where they speak of distances or finite
@@ -90,6 +91,8 @@ numbers, they take it on trust that a corner's bytes are turned into the right c
 - That a sound model comes out with just the triangles that it had, on the same drawn models.
 - That corners which should be joined are, that useless triangles are dropped, and that small, flat
   holes and cracks are filled.
+- That filling a hole never turns a cavity into a solid, and that only the holes whose patches would
+  breach a cavity stay open for that reason.
 - That the repeats which a part loses don't depend on parts that share no edge with it.
 - That holes which touch are told apart, and that no patch seals a pocket or a bore whose rims lie
   in one plane.

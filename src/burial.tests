@@ -118,7 +118,7 @@ fn is_left_hollow(given: [Triangle], max_size: F64) -> Bool {
   surfaces[surfaces.size - 1].role is :cavity
 }
 
-test "filling the holes in the boxes never turns a cavity into a solid" (seed: u64) {
+fn expect_no_cavity_lost(seed: u64) {
   var rng = random.new(seed)
   (solids, hollow) = draw_scene(edit rng)
   var parts = solids.map(solid => solid.part()) + [inside_out(hollow.part())]
@@ -131,10 +131,28 @@ test "filling the holes in the boxes never turns a cavity into a solid" (seed: u
   if is_left_hollow(given, 0.0) { expect is_left_hollow(given, 1e6) }
 }
 
+test "filling the holes in the boxes never turns a cavity into a solid" (seed: u64) {
+  expect_no_cavity_lost(seed)
+}
+
+test "nor does it in rare scenes, where the cavity reaches through a hole and is barely enclosed" {
+  expect_no_cavity_lost(each(83_788, 95_932, 183_006, 216_415, 225_643, 326_872))
+}
+
 test "a patch that's buried in another solid may cross a cavity that spans the two" {
   lower = block(vec3(0.0, 0.0, 0.0), vec3(10.0, 10.0, 6.0))[2..]
   upper = block(vec3(-1.0, -1.0, 4.0), vec3(11.0, 11.0, 20.0))
   given = lower + upper + inside_out(block(vec3(3.0, 3.0, 2.0), vec3(7.0, 7.0, 18.0)))
   mended = mend(given, 0.0, Limits { max_size: 1e6, max_warp: 0.1 })
   expect mended.triangles[..given.size] == given and mended.is_printable()
+}
+
+test "a patch isn't laid flush with an outer wall of the solids that a cavity spans" {
+  var rng = random.new(u64(each(0..100)))
+  first = Box { low: [0, 0, -3], high: [5, 11, 9] }.part()
+  second = Box { low: [1, -1, -1], high: [7, 8, 10] }.part()
+  hollow = inside_out(Box { low: [0, 2, 1], high: [6, 6, 8] }.part())
+  parts = [first[..8] + first[9..], second, hollow[..8] + hollow[10..]]
+  given = drawn.tumbled(edit rng, parts).join([])
+  expect is_left_hollow(given, 0.0) and is_left_hollow(given, 1e6)
 }

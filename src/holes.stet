@@ -15,6 +15,7 @@ pub table Outcome | label: Str {
   not_flat        | "left open, not flat enough"
   ring            | "left open, part of a ring-shaped gap"
   tangled         | "left open, its rim is tangled"
+  breach          | "left open, a patch would breach a cavity"
 }
 
 pub type Patch = List<(VertexId, VertexId, VertexId)>
@@ -82,6 +83,14 @@ pub fn plan(mesh: Mesh, surfaces: [Surface], limits: Limits) -> List<Hole> {
   }
 
   holes
+}
+
+// The same holes, but those at the given indexes stay open for a cavity's sake, if not already.
+pub fn sparing(holes: [Hole], indexes: Set<Size>) -> List<Hole> {
+  List.filled_by(holes.size, at => {
+    is_spared = indexes.has(at) and holes[at].outcome is :filled
+    Hole { ..holes[at], outcome: if is_spared { :breach } else { holes[at].outcome } }
+  })
 }
 
 // Adds the patch of each hole that's to be filled to the mesh, and to its surface.

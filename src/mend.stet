@@ -1,6 +1,7 @@
 // Runs the repairs in order, and has the result inspected.
 part proofs/mend
 
+import ./breaches
 import ./cleanup { Dropped }
 import ./holes { Hole }
 import ./inspection { BadEdges }
@@ -54,9 +55,11 @@ pub fn mend(original: [Triangle], tolerance: F64, hole_limits: holes.Limits) -> 
   var found = surfaces.find_and_align(edit mesh)
 
   // Holes come first, since it's easier to tell what a surface encloses once it's closed.
-  found_holes = holes.plan(mesh, found, hole_limits)
+  planned = holes.plan(mesh, found, hole_limits)
+  breaching = breaches.find(mesh, found, planned)
+  found_holes = holes.sparing(planned, breaching.holes)
   holes.fill(edit mesh, edit found, found_holes)
-  roles = outside.turn_outward(edit mesh, found)
+  roles = outside.turn_outward(edit mesh, found, breaching.settled)
 
   triangles = mesh.triangles()
   inspected = inspection.inspect(triangles, found)

@@ -15,20 +15,18 @@ pub data Place {
   covers: List<Size>,
 }
 
-// Sorts the shells largest first. But a closed shell may be larger than the one whose holes it
-// bulges through, and that one then comes just before it.
+// Sorts the shells largest first. But where either has a hole, a shell may measure more than its
+// container does, and that one then comes just before it.
 pub fn containers_first(edit probe: Probe, shells: [Shell]) -> List<Shell> {
   by_place = bvh.new(shells.map(shell => shell.bounds))
   var nearby = List<Int>(), held = Map<Size, F64>()
   for shell in shells {
-    if not shell.is_open { continue }
     by_place.query_box(shell.bounds, edit nearby)
     for at in nearby {
       other = shells[at]
+      if other.surface == shell.surface or not (shell.is_open or other.is_open) { continue }
       is_larger = other.volume >= (held.get(shell.surface) else shell.volume)
-      if is_larger and not other.is_open and probe.encloses(shell, other) {
-        held[shell.surface] = other.volume
-      }
+      if is_larger and probe.encloses(shell, other) { held[shell.surface] = other.volume }
     }
   }
 

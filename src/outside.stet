@@ -12,27 +12,53 @@ pub table Role | label: Str {
   sheet        | "surface with no inside"
 }
 
+// What a surface is, and what lies around it. The numbers are indexes of other surfaces.
+pub data Standing {
+  role: Role = :sheet,
+  is_turned: Bool = false,
+  containers: List<Size> = [],
+  covers: List<Size> = [],
+}
+
+pub fn Standing.is_enclosed(self) -> Bool { not @containers.is_empty() or not @covers.is_empty() }
+
+// The role that each enclosed surface had before any patch met another surface.
+pub type Settled = Map<Size, Role>
+
 data Decision { is_cavity: Bool, is_turned: Bool }
 
 // Returns each surface's role. A sheet keeps facing the way that it did.
-pub fn turn_outward(edit mesh: Mesh, surfaces: [Surface]) -> List<Role> {
+pub fn turn_outward(edit mesh: Mesh, surfaces: [Surface], settled: Settled) -> List<Role> {
   claim is_only_turned(old mesh, mesh)
 
+  standings = judge(mesh, surfaces, shells.find(mesh, surfaces), settled)
+  for index, standing in standings {
+    if standing.is_turned { mesh.turn(surfaces[index]) }
+  }
+
+  standings.map(standing => standing.role)
+}
+
+pub fn judge(mesh: Mesh, surfaces: [Surface], found: [Shell], settled: Settled) -> List<Standing> {
   var probe = Probe(mesh, surfaces)
-  sorted = nesting.containers_first(edit probe, shells.find(mesh, surfaces))
+  sorted = nesting.containers_first(edit probe, found)
   places = nesting.find_places(edit probe, mesh, surfaces, sorted)
-  var roles = List.filled(surfaces.size, Role.sheet)
+  var standings = List.filled(surfaces.size, Standing {})
   var decisions = List<Decision?>.filled(places.size, none)
   for index in from_outside_in(sorted, places) {
     shell = sorted[index]
-    is_cavity = is_hollow(shell, places[index], sorted, decisions)
+    is_cavity = is_hollow(shell, places[index], sorted, decisions, settled.get(shell.surface))
     is_turned = shell.faces_inward != is_cavity
     decisions[index] = Decision { is_cavity, is_turned }
-    roles[shell.surface] = if is_cavity { :cavity } else { :solid }
-    if is_turned { mesh.turn(surfaces[shell.surface]) }
+    standings[shell.surface] = Standing {
+      role: if is_cavity { :cavity } else { :solid },
+      is_turned,
+      containers: places[index].containers.map(it => sorted[it].surface),
+      covers: places[index].covers.map(it => sorted[it].surface),
+    }
   }
 
-  roles
+  standings
 }
 
 // The shells that have nothing around them come first, and then the rest from left to right. So
@@ -55,7 +81,16 @@ fn from_outside_in(sorted: [Shell], places: [Place]) -> List<Size> {
 // A shell within a solid is a cavity, unless there's a doubt. A container may be open, or two
 // shells may cross, as a pillar does the wall of a room, and their shapes don't say which is which.
 // Nor do they tell a cavity that reaches from one solid into another from a peg that joins the two.
-fn is_hollow(shell: Shell, place: Place, all_shells: [Shell], decisions: [Decision?]) -> Bool {
+// But a doubt that only a patch has raised doesn't change what's settled.
+fn is_hollow(
+  shell: Shell,
+  place: Place,
+  all_shells: [Shell],
+  decisions: [Decision?],
+  settled: Role?,
+) -> Bool {
+  if place.containers.is_empty() and settled == :cavity { return true }
+
   containers = place.containers.map(it => decisions[it] else panic("containers come first"))
   if containers.all(container => container.is_cavity) {
     covers = place.covers.filter_map(cover => decisions[cover])
@@ -65,7 +100,8 @@ fn is_hollow(shell: Shell, place: Place, all_shells: [Shell], decisions: [Decisi
   is_in_doubt = place.touches_another
     or containers.any(container => container.is_cavity)
     or place.containers.any(container => all_shells[container].is_open)
-  not is_in_doubt or is_hollow_in_file(shell, containers)
+  if not is_in_doubt { return true }
+  if settled is some(role) { role is :cavity } else { is_hollow_in_file(shell, containers) }
 }
 
 // In doubt, the file decides: a shell is turned only if all of those around it were.

@@ -8,7 +8,7 @@ import ./triangles { Point, Triangle }
 fn oriented(triangles: [Triangle]) -> (List<Triangle>, List<Role>) {
   var mesh = Mesh.of(triangles)
   found = surface_finder.find_and_align(edit mesh)
-  roles = turn_outward(edit mesh, found)
+  roles = turn_outward(edit mesh, found, Map())
   (mesh.triangles(), roles)
 }
 

@@ -36,7 +36,7 @@ fn Probe.prepare_lids(edit self, shell: Shell) {
 // A closed shell may bulge through the outer one's holes, so long as most of its area is inside.
 pub fn Probe.encloses(edit self, outer: Shell, inner: Shell) -> Bool {
   is_within_bounds = outer.bounds.contains_bounds(inner.bounds)
-  if inner.is_open and not is_within_bounds { return false }
+  if not inner.may_bulge and not is_within_bounds { return false }
 
   // If the two don't touch, any point of one is on the same side of the other.
   if not @meets_lid(inner, outer) {
@@ -45,9 +45,11 @@ pub fn Probe.encloses(edit self, outer: Shell, inner: Shell) -> Bool {
 
   // A cup may be mostly inside an open surface that's buried in the cup's own wall.
   is_other_way_round = inner.lids.is_empty() and @surrounds(inner, @point_on(outer))
-  not is_other_way_round
-    and not @touches(inner, outer)
-    and is_true_of_most(@mesh, @surfaces[inner.surface], point => @surrounds(outer, point))
+  if is_other_way_round or @touches(inner, outer) { return false }
+
+  // Patches don't count, so that filling a hole can't tip the balance.
+  own_faces = @surfaces[inner.surface].filter(id => not @mesh.faces[id].is_patch)
+  is_true_of_most(@mesh, own_faces, point => @surrounds(outer, point))
 }
 
 fn Probe.point_on(self, shell: Shell) -> Vector {

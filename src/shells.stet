@@ -18,6 +18,7 @@ pub data Shell {
   volume: F64,
   faces_inward: Bool,
   is_open: Bool,
+  may_bulge: Bool,    // through a hole in its container, as only a closed one may
   lids: Frozen<Lid>,  // those of all its openings
 }
 
@@ -55,6 +56,7 @@ fn measure(mesh: Mesh, index: Size, surface: Surface, border: [Side]) -> Shell? 
     volume: volume.abs(),
     faces_inward: if seen == 0 { volume < 0.0 } else { seen < 0 },
     is_open: not border.is_empty(),
+    may_bulge: border.is_empty(),
     lids: Frozen.of(lids),
   }
 }

@@ -68,6 +68,14 @@ def torus(x, girth, count):
     return [triangle for i in range(count) for triangle in band(loops[i - 1], loops[i])]
 
 
+def ball(radius, bands, lost_width=0):
+    """A sphere around the origin, which lacks a cap of this width."""
+    start = math.asin(lost_width / 2 / radius)
+    angles = (start + (math.pi - start) * i / bands for i in range(bands + 1))
+    loops = [circle(round(radius * math.sin(a), 9), -radius * math.cos(a), 2 * bands) for a in angles]
+    return [t for low, high in zip(loops, loops[1:]) for t in band(low, high) if len(set(t)) == 3]
+
+
 def inside_out(triangles):
     return [(a, c, b) for a, b, c in triangles]
 
@@ -96,6 +104,13 @@ def test_a_cavity_between_two_rings():
         assert len(mended) == len(sound) and "Turned" not in report
 
 
+def test_a_hollow_ball_without_a_cap():
+    given = ball(30, 350, lost_width=24) + inside_out(ball(28, 350))
+    code, report, mended = mend(f"a hollow ball of {len(given)} triangles", given, "--max-hole", "30")
+    assert code == 1 and "700 edges: left open, a patch would breach a cavity" in report, report[:1000]
+    assert "cavity, closed" in report and "Turned" not in report and len(mended) == len(given)
+
+
 def test_a_heap_of_overlapping_parts():
     parts = [octahedron(*(random.uniform(0, 10) for _ in range(3)), 4) for _ in range(1000)]
     heap = [t for part in parts for t in (inside_out(part) if random.random() < 0.5 else part)]
@@ -118,6 +133,7 @@ def test_a_file_that_is_not_stl():
 random.seed(1)
 test_a_million_triangles()
 test_a_cavity_between_two_rings()
+test_a_hollow_ball_without_a_cap()
 test_a_heap_of_overlapping_parts()
 test_long_rims()
 test_a_file_that_is_not_stl()

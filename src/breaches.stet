@@ -1,0 +1,73 @@
+// Keeps a hole open if its patch would make a cavity cross the solid around it.
+import ./contacts
+import ./holes { Hole }
+import ./mesh { Mesh }
+import ./outside { Role, Settled, Standing }
+import ./shells { Shell }
+import ./surfaces { Surface, is_partition }
+
+// `holes` are the indexes of those that have to stay open.
+pub data Breaches { holes: Set<Size> = Set(), settled: Settled = Map() }
+
+// A patch that meets another surface hides what that surface was. So this judges the model with
+// just the other patches in place.
+pub fn find(mesh: Mesh, surfaces: [Surface], planned: [Hole]) -> Breaches {
+  proved require is_partition(surfaces, mesh.faces.size)
+  proved require every hole in planned { hole.is_planned_on(mesh.points) }
+
+  found = contacts.find(mesh, surfaces, planned)
+  if found.is_empty() { return Breaches {} }
+
+  whole = Trial(mesh, surfaces, planned)
+  var cautious = Trial(mesh, surfaces, holes.sparing(planned, Set.of(found.map(it => it.hole))))
+
+  // A cavity counts as closed if it only lacks a patch that was held back.
+  closed = Set.of(whole.shells.filter(shell => not shell.is_open).map(shell => shell.surface))
+  for edit shell in cautious.shells { shell.may_bulge = closed.has(shell.surface) }
+  var before = cautious.judge()
+
+  // Even a patch that meets nothing can expose a cavity, if it lies beyond a hole in the solid. One
+  // of the two would then be turned.
+  if before.any(it => it.is_turned) {
+    for surface, bare in Trial(mesh, surfaces, []).judge() {
+      if bare.role is :cavity and not before[surface].is_enclosed() { before[surface] = bare }
+    }
+  }
+
+  after = if before.any(it => not it.covers.is_empty()) { whole.judge() } else { copy before }
+  var breaches = Breaches {}
+  for contact in found {
+    (one, other) = (planned[contact.hole].surface, contact.surface)
+    if is_breach(one, other, before, after) or is_breach(other, one, before, after) {
+      _ = breaches.holes.add(contact.hole)
+    }
+  }
+
+  for surface, standing in before {
+    if standing.is_enclosed() { breaches.settled[surface] = standing.role }
+  }
+
+  breaches
+}
+
+// Whether it does harm for these two surfaces to cross. A cavity that spans several solids crosses
+// their walls already, and is only harmed if it's no longer buried.
+fn is_breach(cavity: Size, solid: Size, before: [Standing], after: [Standing]) -> Bool {
+  before[cavity].role is :cavity
+    and before[solid].role is :solid
+    and (before[cavity].containers.has(solid)
+      or (before[cavity].covers.has(solid) and after[cavity].role is not :cavity))
+}
+
+// A copy of the model with some of its holes filled.
+data Trial { mesh: Mesh, surfaces: List<Surface>, shells: List<Shell> }
+
+fn Trial.new(take mesh: Mesh, take surfaces: List<Surface>, planned: [Hole]) -> Trial {
+  proved require is_partition(surfaces, mesh.faces.size)
+  proved require every hole in planned { hole.is_planned_on(mesh.points) }
+
+  holes.fill(edit mesh, edit surfaces, planned)
+  Trial { shells: shells.find(mesh, surfaces), mesh, surfaces }
+}
+
+fn Trial.judge(self) -> List<Standing> { outside.judge(@mesh, @surfaces, @shells, Map()) }
