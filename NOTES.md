@@ -8,28 +8,6 @@
 - **Should a cavity whose own hole stays open be enclosed when it bulges through its solid's?** The
   rule is for closed surfaces. So this one still becomes a solid if it reaches out of the solid's
   bounding box, which depends on how the model is rotated.
-- **How small is "small", and how flat is "nearly flat"?** A hole's size is the greatest distance
-  between two corners of its rim, and the default limit is 5. STL has no units, so that's 5 mm for a
-  model in millimetres. The rim may stray from its plane by a tenth of that size. Both are options.
-- **Is every enclosed surface a cavity?** A part that a student buried wholly inside another looks
-  just like a cavity whose faces are inside out. It's taken for a cavity, and the report says so.
-- **Is a surface that reaches from one solid into another a cavity, or a peg?** Their shapes are the
-  same, so the file decides, as below. A peg that's the only part to be inside out is left hollow.
-- **Are two small rims that face each other two holes, or one gap?** Unless they lie in one plane,
-  each is filled, and the model is ready to print. So a thin rod that has lost a band of faces comes
-  out in two pieces, and a thin pipe that has lost a countersunk end gets its bore sealed. Leaving
-  them open would also leave open two holes that face each other across a wall.
-- **Should a seam all the way around a part be stitched?** If its corners don't match, the part is a
-  separate surface, and both rims stay open. So does the hole around one triangle that has lost its
-  three neighbors. The alternative is to join the surfaces with a ring-shaped patch.
-- **Is an insert that exactly fills a cavity a part, or the cavity's back?** If it has the same
-  triangles, they're dropped as repeats, and the model prints hollow there. Keeping them would make
-  it not ready to print, and so too any model where one surface was exported with both sides.
-- **Should a cavity be kept when its solid is broken or too small?** It's turned into a solid if it
-  pokes through the outer wall at all, or if the solid has come apart into halves that have no
-  inside. The alternative is to let the file decide, which would leave some solids inside out.
-- **Is a text STL file with a zero byte in it still text?** It's read as a truncated binary file, so
-  nonsense is written, and the exit code is 1. Refusing it could refuse a real truncated file.
 
 ## Rules that must always hold
 1. A surface is called closed only when every edge belongs to exactly two triangles running in
@@ -47,6 +25,8 @@
 10. Filling a hole never turns a cavity into a solid.
 
 ## Other rules
+- A hole's size is the greatest distance between two corners of its rim. STL has no units, so the
+  default limits are the same numbers whatever the model's units are.
 - Stored normals are ignored, and written afresh from the order of the corners. The header and each
   triangle's attribute bytes are kept. A coordinate of -0 is written as 0.
 - A triangle is dropped if it has a coordinate that isn't finite, has two corners in one place, or
@@ -60,6 +40,9 @@
   Scattered holes and crowded edges don't prevent that. Any other, such as a tube with two ends or a
   sheet, faces the way that most of its area already did.
 - An empty model, or one with a closed surface of no thickness, isn't ready to print.
+- A part that's buried wholly inside another is taken for a cavity whose faces were inside out, and
+  the report says so.
+- An insert that has the same triangles as the cavity that it fills is dropped as repeats.
 - A cavity has to lie wholly within solids, which may be several that overlap or abut. A surface
   that pokes out of them, or lies flush with an outer wall, is an overlapping solid, even if the
   file had it facing inward. Walls count as flush if they're no further apart than a few times the
@@ -70,8 +53,10 @@
   most. A surface that stays open itself has also to lie within the solid's bounding box.
 - The file decides whether a surface within solids is a cavity if it touches another, or its
   container isn't closed, or it lies where a solid and a cavity overlap. It then keeps the direction
-  that it had, unless all of those around it were inside out. A surface with no inside contains
-  nothing.
+  that it had, unless all of those around it were inside out. It also decides between a cavity that
+  reaches from one solid into another and a peg, so a peg that alone is inside out is left hollow.
+- A surface with no inside contains nothing. So a cavity becomes a solid if its solid has come apart
+  into halves, or has lost both ends and the cavity bulges through both.
 - Solids that overlap aren't merged, and a cavity isn't cut out of each one. What's printed where
   they overlap is up to the slicer.
 - A patch adds no corner, and uses no existing edge but its rim's. If that can't be done, or the rim
@@ -90,8 +75,14 @@
   open, since a patch would cover the bore. So does a hole with a loose scrap lying in it. So do two
   rims that match to within some 2% of their width, as where a pocket isn't joined to its block.
   But a hole in the face of a mask or a terrain makes no ring with that surface's open border.
+- Two small rims that face each other, and aren't in one plane, are filled separately.
+- A seam all the way around a part isn't stitched. If its corners don't match, the part is a
+  separate surface, and both rims stay open. So does the hole around one triangle that has lost its
+  three neighbors.
 - A corner that's joined by the tolerance moves to the one that comes first in the file.
 - If a file is longer than its count says, and the count is 0 or the extra bytes are a whole number
   of triangles, the count is taken to be wrong and they're read. Otherwise they're ignored, as the
   second of two files that were joined end to end is. The report says which happened.
+- Text after the last triangle is read as triangles if its length fits that rule. A text STL file
+  with a zero byte in it is read as a truncated binary file.
 - A file that ends within its first 84 bytes is refused as truncated, and nothing is written.

@@ -28,7 +28,7 @@ For a box with one large hole, the first run prints:
 | `--max-warp SHARE` | 0.1 | Fill it only if the rim strays from its plane by at most this share of its size. |
 | `--tolerance DISTANCE` | 0.001 | Join corners on open edges that are this close, before looking for holes. 0 joins only exact matches. |
 
-Sizes are in the model's own units, and the defaults suit millimetres.
+Sizes are in the model's own units.
 
 | Exit code | Meaning |
 |-|-|
@@ -42,6 +42,16 @@ thickness, or whether faces cut through each other, though a hole stays open if 
 breach a cavity. A million triangles take about 3 seconds and 300 MB. Thousands of long, slanting
 slivers around a cavity, or of bubbles across a hole, can take half a minute or more. NOTES.md has
 the finer rules.
+
+## Limits
+- The defaults are for millimetres. A model in metres can lose its detail.
+- A part that's buried in another becomes a cavity. An insert that exactly fills a cavity is dropped.
+- A peg across two solids is left hollow if it alone is inside out.
+- A cavity that crosses its solid's faces, or whose solid is too broken to have an inside, becomes a
+  solid.
+- Two small rims that face each other are filled separately, which can part a rod or seal a bore.
+- A seam all around a part isn't stitched.
+- Trailing text can be read as triangles, and so can a text STL file that has a zero byte.
 
 ## What's proved
 The proofs cover every input, for runs that don't crash. Where they speak of distances or finite
