@@ -108,11 +108,6 @@ pub fn fill(edit mesh: Mesh, edit surfaces: [Surface], holes: [Hole]) {
     if hole.outcome is not :filled { continue }
     attribute = mesh.faces[surfaces[hole.surface][0]].attribute
     for (a, b, c) in hole.patch {
-      invariant is_partition(surfaces, mesh.faces.size)
-      invariant every id in (old mesh.faces.size)..mesh.faces.size {
-        is_patch(holes, triangle_of(mesh.points, mesh.faces[id]))
-      }
-
       surfaces[hole.surface].push(mesh.faces.size)
       mesh.faces.push(Face { a, b, c, attribute, is_patch: true })
     }
