@@ -133,3 +133,12 @@ test "a patch that would breach a cavity doesn't hide an earlier reason to stay 
   mended = mend(given, 0.0, Limits { max_size, max_warp })
   expect mended.triangles == given and mended.holes.map(hole => hole.outcome.label) == [label]
 }
+
+test "a cavity that's too shallow to have an inside without its patch isn't breached either" {
+  solid = lathe([(0.0, 8.0), (5.0, 0.0), (20.0, 0.0), (20.0, 10.0), (0.0, 10.0)], 8)
+  dish = lathe([(18.0, 6.0), (18.0, 9.0), (0.0, 9.0)], 8)
+  (inner, outcome) = each((inside_out(dish), breach), (copy dish, filled))
+  mended = mend_with(solid + inner, 1e6)
+  expect mended.triangles[..solid.size + inner.size] == solid + inner
+  expect mended.holes.map(hole => "{hole.outcome.label}") == [outcome]
+}
