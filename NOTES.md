@@ -56,7 +56,7 @@
   that it had, unless all of those around it were inside out. It also decides between a cavity that
   reaches from one solid into another and a peg, so a peg that alone is inside out is left hollow.
 - A surface with no inside contains nothing. So a cavity becomes a solid if its solid has come apart
-  into halves, or has lost both ends and the cavity bulges through both.
+  into halves, or is a tube whose patches would both cross the cavity. Those are made.
 - Solids that overlap aren't merged, and a cavity isn't cut out of each one. What's printed where
   they overlap is up to the slicer.
 - A patch adds no corner, and uses no existing edge but its rim's. If that can't be done, or the rim
@@ -67,7 +67,8 @@
   open for another reason. If two patches would cross only each other, the first is made.
 - What's a cavity is judged for that with only those patches in place that meet no other surface. A
   patch that crosses another solid is made, and a cavity that it crosses stays one. A patch may also
-  cross a cavity that spans several solids, if that stays buried.
+  cross a cavity that spans several solids, if that stays buried. A surface that has no inside
+  without its patch counts as a cavity if it lies in the solid, and faces the other way.
 - A crack with no width, where one edge meets several shorter ones, is a hole as long as the crack.
   It's closed with triangles that have no area.
 - The outline of a flat scrap isn't a hole. Nor is a gap whose rim runs along a crowded edge.

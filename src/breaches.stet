@@ -1,8 +1,9 @@
 // Keeps a hole open if its patch would make a cavity cross the solid around it.
-import ./contacts
+import ./contacts { Contact }
 import ./holes { Hole }
 import ./mesh { Mesh }
-import ./outside { Role, Settled, Standing }
+import ./outside { Settled, Standing }
+import ./probe { Probe }
 import ./shells { Shell }
 import ./surfaces { Surface, is_partition }
 
@@ -35,7 +36,7 @@ pub fn find(mesh: Mesh, surfaces: [Surface], planned: [Hole]) -> Breaches {
   }
 
   after = if before.any(it => not it.covers.is_empty()) { whole.judge() } else { copy before }
-  var breaches = Breaches {}
+  var breaches = Breaches { holes: over_shallow_cavities(found, planned, cautious, whole, before) }
   for contact in found {
     (one, other) = (planned[contact.hole].surface, contact.surface)
     if is_breach(one, other, before, after) or is_breach(other, one, before, after) {
@@ -59,6 +60,30 @@ fn is_breach(cavity: Size, solid: Size, before: [Standing], after: [Standing]) -
       or (before[cavity].covers.has(solid) and after[cavity].role is not :cavity))
 }
 
+// A cavity may have no inside until it's patched. It's known by lying in the solid that its patch
+// meets, and facing the other way.
+fn over_shallow_cavities(
+  found: [Contact],
+  planned: [Hole],
+  cautious: Trial,
+  whole: Trial,
+  before: [Standing],
+) -> Set<Size> {
+  (outers, inners) = (cautious.shells_by_surface(), whole.shells_by_surface())
+  var probe = Probe(cautious.mesh, cautious.surfaces), breaching = Set<Size>()
+  for contact in found {
+    own = planned[contact.hole].surface
+    if before[own].role is not :sheet or before[contact.surface].role is not :solid { continue }
+    outer = outers.get(contact.surface) else continue
+    inner = inners.get(own) else continue
+    if inner.faces_inward != outer.faces_inward and probe.encloses(outer, inner) {
+      _ = breaching.add(contact.hole)
+    }
+  }
+
+  breaching
+}
+
 // A copy of the model with some of its holes filled.
 data Trial { mesh: Mesh, surfaces: List<Surface>, shells: List<Shell> }
 
@@ -71,3 +96,5 @@ fn Trial.new(take mesh: Mesh, take surfaces: List<Surface>, planned: [Hole]) -> 
 }
 
 fn Trial.judge(self) -> List<Standing> { outside.judge(@mesh, @surfaces, @shells, Map()) }
+
+fn Trial.shells_by_surface(self) -> Map<Size, Shell> { Map.of(@shells, it => (it.surface, it)) }
