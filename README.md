@@ -39,7 +39,7 @@ Sizes are in the model's own units.
 
 "Ready to print" means that every surface is closed and has an inside. It doesn't check wall
 thickness, or whether faces cut through each other, though a hole stays open if its patch would
-breach a cavity. A million triangles take about 3 seconds and 300 MB. Thousands of long, slanting
+breach a cavity. A million triangles take about 3 seconds and 350 MB. Thousands of long, slanting
 slivers around a cavity, or of bubbles across a hole, can take half a minute or more. NOTES.md has
 the finer rules.
 
