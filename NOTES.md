@@ -1,13 +1,13 @@
 # Notes
 
 ## Open questions about the spec
-- **Does rule 10 cover a surface that only seemed a cavity while a solid was open?** Take three
-  nested surfaces that all face outward, with a hole in the outermost. While it's open, the file
-  decides, so they're solid, solid and cavity. Once it's filled, they're solid, cavity and solid, as
-  in any sound model. That's kept, since rule 5 needs it for a cavity that's inside out.
-- **Should a cavity whose own hole stays open be enclosed when it bulges through its solid's?** The
-  rule is for closed surfaces. So this one still becomes a solid if it reaches out of the solid's
-  bounding box, which depends on how the model is rotated.
+- **Is a block's wall a scrap if it has a hole that stays open?** Crowded edges can cut it off as a
+  surface with no inside, so the ticket's definition says yes, and rule 11 says no. Rule 11 wins: it's
+  listed and kept, as "it may be the wall of a solid". But a block that has lost its whole top can't
+  be told from a fence on the block below, and is dropped if it's no wider than SIZE.
+- **Is a layer that repeats the other exactly half of a double wall?** It's taken for a repeat, as it
+  is without `--trim`, since a model that was exported twice would otherwise have its cavities
+  filled. So an inside-out block is left hollow if others with the same cuts are all around it.
 
 ## Rules that must always hold
 1. A surface is called closed only when every edge belongs to exactly two triangles running in
@@ -23,6 +23,10 @@
    zeros.
 9. Which repeats are dropped from a part doesn't depend on parts that share no edge with it.
 10. Filling a hole never turns a cavity into a solid.
+11. Trimming never drops a face that parts solid from air, so it opens no hole and fills no cavity.
+12. Nothing wider than SIZE is trimmed but inner walls, and the report counts every triangle that's
+    dropped.
+13. A model that's ready to print without `--trim` comes out exactly the same with it.
 
 ## Other rules
 - A hole's size is the greatest distance between two corners of its rim. STL has no units, so the
@@ -50,7 +54,11 @@
 - A closed surface also counts as enclosed if most of its area is inside a solid, and it leaves only
   through that solid's holes, crossing none of its faces. A hole is taken to have a lid from its rim
   to its center. The area leaves out patches, is measured to within some 0.5%, and just half isn't
-  most. A surface that stays open itself has also to lie within the solid's bounding box.
+  most. A surface that stays open itself has also to lie within the solid's bounding box, or it
+  becomes a solid.
+- Rule 10 doesn't cover a surface that only seemed a cavity while a solid was open. Three nested
+  surfaces that all face outward are solid, solid and cavity while the outermost has a hole. Once
+  that's filled they're solid, cavity and solid, as in any sound model.
 - The file decides whether a surface within solids is a cavity if it touches another, or its
   container isn't closed, or it lies where a solid and a cavity overlap. It then keeps the direction
   that it had, unless all of those around it were inside out. It also decides between a cavity that
@@ -87,3 +95,32 @@
 - Text after the last triangle is read as triangles if its length fits that rule. A text STL file
   with a zero byte in it is read as a truncated binary file.
 - A file that ends within its first 84 bytes is refused as truncated, and nothing is written.
+
+### With `--trim`
+- A group in which every triangle has another back to back with it first loses the later ones, as
+  repeats. Any other group keeps its back-to-back pairs, even once its scraps are gone.
+- A scrap is a surface with no inside that still has an open edge once small holes are filled, or has
+  air on both sides. Scraps that share an edge count as one. One is dropped if no two of its corners
+  are further apart than SIZE, and a hole that it kept open is then filled by the usual rules.
+- Whether a surface has air on both sides is judged as if the other scraps were gone, even those that
+  are kept. A surface that they'd leave with an open edge is a scrap too, if it has no inside.
+- A scrap is kept, however small, if other surfaces end against clearly more of its border than is
+  open, or if its patch would breach a cavity. Its line ends "kept, it may be the wall of a solid",
+  unless it's too large. That's decided once the scraps around it are gone.
+- A room is a space that one group closes off. Inner walls are dropped only from a group that has no
+  open edge left once scraps are dropped and holes are filled.
+- Around a group is air, unless it's buried in another solid. That's decided as it is for a cavity.
+- A room is solid if it borders that air, or lies behind a double wall from a solid room of its
+  group. Any other room that borders solid is a cavity, and within it these rules start again.
+- A double wall is two flush layers with the same outline, however each is cut into triangles, and
+  whichever way each faces. Outlines are the same only if they have the same corners.
+- A wall with a solid room on each side is dropped, whatever its size, with both layers if it's
+  double. A double wall between solid and air keeps both.
+- Parts that overlap, share only an edge, or touch by faces with different outlines aren't merged.
+  Where overlapping parts share a wall's edges, the blocks that they're joined to may stay unmerged.
+- The counts of dropped triangles are of the file's own. A hole in a dropped wall or scrap isn't
+  listed, and "Turned" counts only triangles that are written.
+- Scraps are listed in the order of their first triangles in the file, each at the middle of its
+  bounding box.
+- If part of the model may be missing, the run is as without `--trim`, but for a second line that
+  says so.
