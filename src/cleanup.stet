@@ -18,7 +18,7 @@ pub fn drop_not_finite(edit mesh: Mesh, edit dropped: Dropped) {
   })
 }
 
-pub fn drop_useless_faces(edit mesh: Mesh, edit dropped: Dropped) {
+pub fn drop_useless_faces(edit mesh: Mesh, edit dropped: Dropped, is_trimming: Bool = false) {
   claim mesh.points == old mesh.points
   claim every face in mesh.faces { (old mesh).faces.has(face) }
   claim every face in old mesh.faces { is_needless_or_kept(face, mesh.faces) }
@@ -29,7 +29,7 @@ pub fn drop_useless_faces(edit mesh: Mesh, edit dropped: Dropped) {
   })
 
   with_repeats = mesh.faces.size
-  drop_repeats(edit mesh)
+  drop_repeats(edit mesh, is_trimming)
   dropped.repeated += with_repeats - mesh.faces.size
 }
 
@@ -63,8 +63,9 @@ fn drop_where(edit faces: List<Face>, should_drop: fn(Face) -> Bool) -> Int {
 
 // Two faces that lie back to back may be one face that was exported with both of its sides. Or they
 // may be the walls of two parts that touch, and each part needs its own. If keeping just one would
-// leave a crowded edge in their group, that's the likelier case, so both stay.
-fn drop_repeats(edit mesh: Mesh) {
+// leave a crowded edge in their group, that's the likelier case, so both stay. But when trimming,
+// a group in which every face has a back is taken to have been exported with both sides.
+fn drop_repeats(edit mesh: Mesh, is_trimming: Bool) {
   claim mesh.points == old mesh.points
   claim every face in mesh.faces { (old mesh).faces.has(face) }
   claim every face in old mesh.faces { has_twin(mesh.faces, face) }
@@ -72,12 +73,12 @@ fn drop_repeats(edit mesh: Mesh) {
   distinct = first_of_each(mesh.faces)
   mesh.faces = distinct.map(it => it.face)
   if distinct.any(it => it.is_back) {
-    is_crowded = in_crowded_groups(mesh, distinct)
+    keeps_backs = in_groups_that_keep_backs(mesh, distinct, is_trimming)
     mesh.faces.clear()
     for id, it in distinct {
       invariant every done in distinct[..id] { done.is_back or mesh.faces.has(done.face) }
 
-      if not it.is_back or is_crowded[id] { mesh.faces.push(it.face) }
+      if not it.is_back or keeps_backs[id] { mesh.faces.push(it.face) }
     }
   }
 }
@@ -113,9 +114,8 @@ fn corners_in_order(face: Face) -> Corners {
   if a < b and a < c { (a, b, c) } else if b < c { (b, c, a) } else { (c, a, b) }
 }
 
-// For each face, whether its group would have a crowded edge even without the backs. A group is all
-// the faces that are linked by shared edges, crowded ones included.
-fn in_crowded_groups(mesh: Mesh, distinct: [Distinct]) -> List<Bool> {
+// A group is all the faces that are linked by shared edges, crowded ones included.
+fn in_groups_that_keep_backs(mesh: Mesh, distinct: [Distinct], is_trimming: Bool) -> List<Bool> {
   var linked = UnionFind.new(), crowded = List<FaceId>()
   mesh.each_edge(sides => {
     for side in sides[1..] { _ = linked.union(sides[0].face, side.face) }
@@ -124,5 +124,12 @@ fn in_crowded_groups(mesh: Mesh, distinct: [Distinct]) -> List<Bool> {
 
   groups = linked.labels(mesh.faces.size)
   crowded_groups = Set.of(crowded.map(id => groups[id]))
-  groups.map(group => crowded_groups.has(group))
+  var fronts_without_backs = List.filled(mesh.faces.size, 0)
+  for id, it in distinct {
+    fronts_without_backs[groups[id]] += if it.is_back { -1 } else { 1 }
+  }
+
+  groups.map(group => {
+    crowded_groups.has(group) and not (is_trimming and fronts_without_backs[group] == 0)
+  })
 }

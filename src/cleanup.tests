@@ -2,10 +2,10 @@ import vectors { vec3 }
 import ./samples { block, cube, point, turned }
 import ./triangles { Triangle }
 
-fn cleaned(triangles: [Triangle]) -> (List<Triangle>, Dropped) {
+fn cleaned(triangles: [Triangle], is_trimming: Bool = false) -> (List<Triangle>, Dropped) {
   var mesh = Mesh.of(triangles), dropped = Dropped {}
   drop_not_finite(edit mesh, edit dropped)
-  drop_useless_faces(edit mesh, edit dropped)
+  drop_useless_faces(edit mesh, edit dropped, is_trimming)
   (mesh.triangles(), dropped)
 }
 
@@ -33,4 +33,13 @@ test "a model that was exported with both sides keeps one" {
 test "two parts that touch each keep their own wall" {
   stacked = cube(0.0, 1.0) + block(vec3(0.0, 0.0, 1.0), vec3(1.0, 1.0, 2.0))
   expect cleaned(stacked) == (stacked, Dropped {})
+}
+
+test "when trimming, a crowded group loses its backs only if every face has one" {
+  finned = cube(0.0, 1.0) + [Triangle { ..cube(0.0, 1.0)[0], c: point(0.5, -1.0, 2.0) }]
+  two_sided = finned + finned.map(turned)
+  stacked = cube(5.0, 6.0) + block(vec3(5.0, 5.0, 6.0), vec3(6.0, 6.0, 7.0))
+  expect cleaned(two_sided + stacked, true) == (finned + stacked, Dropped { repeated: 13 })
+  expect cleaned(two_sided[1..], true) == (copy two_sided[1..], Dropped {})
+  expect cleaned(two_sided) == (two_sided, Dropped {})
 }

@@ -34,7 +34,8 @@ claim before io.save(_, bytes, _) {
 spec fn repaired(contents: [u8], options: Options) -> [u8] {
   model = stl.read(contents) catch _ { return [] }
   limits = holes.Limits { max_size: options.max_hole, max_warp: options.max_warp }
-  stl.write(model.header, mend.mend(model.triangles, options.tolerance, limits).triangles)
+  trim = if model.length.may_lose_triangles() { none } else { options.trim }
+  stl.write(model.header, mend.mend(model.triangles, options.tolerance, limits, trim).triangles)
 }
 
 // Repairs a binary STL file for 3D printing, and reports any edges that still prevent it.
@@ -44,6 +45,7 @@ data Options {
   max_hole: Amount = 5.0,     // fill holes up to this wide, in the model's units
   max_warp: Amount = 0.1,     // how far a hole's rim may stray from flat, as a share of its width
   tolerance: Amount = 0.001,  // join corners on open edges that are at most this far apart
+  trim: Amount?,              // drop inner walls, and fins and scraps up to this wide
 }
 
 type Amount = F64 where it >= 0.0, "has to be 0 or more"
@@ -53,7 +55,8 @@ Options is cli.Cli {
   output as "OUTPUT",
   max_hole as "--max-hole SIZE",
   max_warp as "--max-warp SHARE",
-  tolerance as "--tolerance DISTANCE"
+  tolerance as "--tolerance DISTANCE",
+  trim as "--trim SIZE"
 }
 
 const exit_printable: u8 = 0
@@ -104,9 +107,9 @@ fn run(options: Options) -> u8 {
   // It ends with 0 or 1 only once it has saved the repaired model and printed the whole report.
   claim if succeeds {
     any stl.read(_) returned model {
-      any mend.mend(_, _, _) returned mended {
+      any mend.mend(_, _, _, _) returned mended {
         io.save(_, stl.write(model.header, mended.triangles), _) returned _
-          and io.printed() == listing(report.lines(model, mended))
+          and io.printed() == listing(report.lines(model, mended, options.trim is not none))
           and result
             == if mended.is_printable() and not model.length.may_lose_triangles() { 0 } else { 1 }
       }
@@ -115,9 +118,12 @@ fn run(options: Options) -> u8 {
 
   model = read_model(options)
   hole_limits = holes.Limits { max_size: options.max_hole, max_warp: options.max_warp }
-  mended = mend.mend(model.triangles, options.tolerance, hole_limits)
+
+  // If part of the model may be missing, a scrap may be all that's left of a part.
+  trim = if model.length.may_lose_triangles() { none } else { options.trim }
+  mended = mend.mend(model.triangles, options.tolerance, hole_limits, trim)
   save(options, stl.write(model.header, mended.triangles))
-  lines = report.lines(model, mended)
+  lines = report.lines(model, mended, options.trim is not none)
   print_report(lines)
   proof first_line_is_listed(lines, "The file is truncated")
 

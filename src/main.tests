@@ -3,8 +3,9 @@ import server/scenarios {
   CommandResult, check_all_or_nothing, check_concurrent, read_file_bytes, run_command, write_file,
 }
 import random
+import vectors { vec3 }
 import ./drawn
-import ./samples { band, cube, file_of, inside_out, point, quad, turned }
+import ./samples { band, block, cube, file_of, inside_out, point, quad, turned }
 import ./triangles { Point, Triangle }
 
 // Runs a test's commands on a machine where in.stl holds these bytes.
@@ -106,7 +107,7 @@ test "a corner that nearly matches is joined, unless --tolerance is 0" with scen
 
 test "a limit has to be a number that isn't negative" with scenarios {
   with_input(file_of(cube(0.0, 1.0)), () => {
-    for option in ["--max-hole", "--max-warp", "--tolerance"] {
+    for option in ["--max-hole", "--max-warp", "--tolerance", "--trim"] {
       for value in ["-1", "nan", "inf", "wide"] {
         expect run_command("in.stl out.stl {option}={value}").exit_code == 2
       }
@@ -287,6 +288,52 @@ test "a model with no usable triangle isn't ready to print" with scenarios {
 
         """,
     }
+  })
+}
+
+// Runs the command with `--trim`, and returns the triangles that it wrote.
+fn expect_trim(bytes: [u8], size: Int, exit_code: u8, report: Str) -> List<Triangle> {
+  var written = List<Triangle>()
+  with_input(bytes, () => {
+    expect run_command("in.stl out.stl --trim {size}")
+      == CommandResult { exit_code, stdout: "{report}\n" }
+    written = stl.read(read_file_bytes("out.stl") else panic("nothing was written")).triangles
+  })
+
+  written
+}
+
+test "a truncated file isn't trimmed" with scenarios {
+  whole = cube(40.0, 44.0) + cube(50.0, 52.0)
+  written = expect_trim(file_of(whole)[..84 + 50 * 13 + 20], 5, 1, """
+    Read 13 triangles. The file is truncated: its count says 24.
+    Trimmed nothing, since part of the model may be missing.
+    Surfaces:
+      solid, closed, 12 triangles
+      surface with no inside, not closed, 1 triangle
+    Edges that prevent printing:
+      (50, 50, 52) to (52, 50, 52): open
+      (52, 50, 52) to (52, 52, 52): open
+      (52, 52, 52) to (50, 50, 52): open
+    Wrote 13 triangles. Not ready to print: 3 bad edges.
+    """)
+  expect written == whole[..13]
+}
+
+test "--trim only adds a line if the ignored bytes could hold a triangle" with scenarios {
+  stacked = cube(0.0, 1.0) + block(vec3(0.0, 0.0, 1.0), vec3(1.0, 1.0, 2.0))
+  (ignored, is_trimmed) = each(
+    (List.filled(51, u8('x')), false),
+    (List.filled(49, u8('x')), true),
+    (List.filled(340, u8(0)), true),
+  )
+  with_input(file_of(stacked + inside_out(stacked)) + ignored, () => {
+    var lines = run_command("in.stl plain.stl").stdout.lines().map(line => "{line}\n")
+    lines.insert(1, "Trimmed nothing, since part of the model may be missing.\n")
+    report = run_command("in.stl out.stl --trim 5").stdout
+    expect report.contains("Trimmed nothing") != is_trimmed
+    expect (report == lines.join("")) != is_trimmed
+    expect (read_file_bytes("out.stl") == read_file_bytes("plain.stl")) != is_trimmed
   })
 }
 

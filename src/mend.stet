@@ -35,7 +35,13 @@ pub type Mended {
   // Each of those triangles is in exactly one surface, and no surface is empty.
   claim surfaces.is_partition(@surfaces.map(summary => summary.triangles), @triangles.size)
 
-pub fn mend(original: [Triangle], tolerance: F64, hole_limits: holes.Limits) -> Mended {
+// `trim` is the size of the widest scrap to drop, or none to trim nothing.
+pub fn mend(
+  original: [Triangle],
+  tolerance: F64,
+  hole_limits: holes.Limits,
+  trim: F64? = none,
+) -> Mended {
   // Each triangle is either one of the file's, with no corner moved further than the tolerance, or
   // part of the patch of a hole that's reported as filled.
   claim every triangle in result.triangles {
@@ -50,8 +56,14 @@ pub fn mend(original: [Triangle], tolerance: F64, hole_limits: holes.Limits) -> 
     hole.is_within(hole_limits.max_size) or hole.outcome is :too_large
   }
 
+  untrimmed = repair(original, tolerance, hole_limits, none)
+  if trim is none or untrimmed.is_printable() { return untrimmed }
+  repair(original, tolerance, hole_limits, trim)
+}
+
+fn repair(original: [Triangle], tolerance: F64, hole_limits: holes.Limits, trim: F64?) -> Mended {
   var dropped = Dropped {}, joined = 0
-  var mesh = connect(original, tolerance, edit dropped, edit joined)
+  var mesh = connect(original, tolerance, trim is not none, edit dropped, edit joined)
   var found = surfaces.find_and_align(edit mesh)
 
   // Holes come first, since it's easier to tell what a surface encloses once it's closed.
@@ -78,7 +90,13 @@ pub fn mend(original: [Triangle], tolerance: F64, hole_limits: holes.Limits) -> 
   }
 }
 
-fn connect(original: [Triangle], tolerance: F64, edit dropped: Dropped, edit joined: Int) -> Mesh {
+fn connect(
+  original: [Triangle],
+  tolerance: F64,
+  is_trimming: Bool,
+  edit dropped: Dropped,
+  edit joined: Int,
+) -> Mesh {
   claim every face in result.faces {
     is_from(original, triangle_of(result.points, face), tolerance)
   }
@@ -90,7 +108,7 @@ fn connect(original: [Triangle], tolerance: F64, edit dropped: Dropped, edit joi
   var mesh = Mesh.of(original)
   spec made = mesh.faces
   cleanup.drop_not_finite(edit mesh, edit dropped)
-  cleanup.drop_useless_faces(edit mesh, edit dropped)
+  cleanup.drop_useless_faces(edit mesh, edit dropped, is_trimming)
   spec cleaned = mesh.faces
   joined = seams.join_near_corners(edit mesh, tolerance)
   spec nudged = mesh.faces
@@ -102,7 +120,7 @@ fn connect(original: [Triangle], tolerance: F64, edit dropped: Dropped, edit joi
   }
 
   if joined > 0 {
-    cleanup.drop_useless_faces(edit mesh, edit dropped)
+    cleanup.drop_useless_faces(edit mesh, edit dropped, is_trimming)
     prove every given in original {
       is_accounted_for(given, triangles_of(mesh.points, mesh.faces), tolerance)
     } by {

@@ -6,7 +6,7 @@ import ./stl
 import ./triangles { Point }
 
 // The verdict comes last, where it's still on the screen after a long list.
-pub fn lines(model: stl.Model, mended: Mended) -> List<Text> {
+pub fn lines(model: stl.Model, mended: Mended, wants_trim: Bool = false) -> List<Text> {
   // It ends with "Ready to print." exactly when the model is printable, and all of it was read.
   claim result.last() is some(last)
     and last.ends_with("Ready to print.")
@@ -20,6 +20,10 @@ pub fn lines(model: stl.Model, mended: Mended) -> List<Text> {
   claim every surface in mended.surfaces { result.has(indented(describe_surface(surface))) }
 
   var all: List<Text> = [describe_input(model)]
+  if wants_trim and model.length.may_lose_triangles() {
+    all.push("Trimmed nothing, since part of the model may be missing.")
+  }
+
   all += describe_repairs(mended)
   all += section("Holes:", mended.holes.map(describe_hole))
   all += section("Surfaces:", mended.surfaces.map(describe_surface))
