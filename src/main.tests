@@ -5,7 +5,7 @@ import server/scenarios {
 import random
 import vectors { vec3 }
 import ./drawn
-import ./samples { band, block, cube, file_of, inside_out, point, quad, turned }
+import ./samples { band, block, cube, file_of, fin, inside_out, point, quad, turned }
 import ./triangles { Point, Triangle }
 
 // Runs a test's commands on a machine where in.stl holds these bytes.
@@ -301,6 +301,50 @@ fn expect_trim(bytes: [u8], size: Int, exit_code: u8, report: Str) -> List<Trian
   })
 
   written
+}
+
+test "a fin is dropped, and a sheet that's too large is kept" with scenarios {
+  spare = fin(point(40.0, 40.0, 40.0), point(44.0, 40.0, 40.0), point(40.0, 36.0, 38.0))
+  sheet = quad(
+    point(50.0, 50.0, 50.0),
+    point(56.0, 50.0, 50.0),
+    point(56.0, 58.0, 50.0),
+    point(50.0, 58.0, 50.0),
+  )
+  written = expect_trim(file_of(cube(40.0, 44.0) + spare + sheet), 6, 1, """
+    Read 15 triangles.
+    Scraps:
+      6 wide at (42, 38, 39), 1 triangle: dropped
+      10 wide at (53, 54, 50), 2 triangles: kept, too large
+    Surfaces:
+      solid, closed, 12 triangles
+      surface with no inside, not closed, 2 triangles
+    Edges that prevent printing:
+      (50, 50, 50) to (56, 50, 50): open
+      (56, 50, 50) to (56, 58, 50): open
+      (56, 58, 50) to (50, 58, 50): open
+      (50, 58, 50) to (50, 50, 50): open
+    Wrote 14 triangles. Not ready to print: 4 bad edges.
+    """)
+  expect written == cube(40.0, 44.0) + sheet
+}
+
+test "a hole that a scrap kept open is filled" with scenarios {
+  rim = [(44.0, 42.0), (43.0, 43.5), (41.0, 43.5), (40.0, 42.0), (41.0, 40.5), (43.0, 40.5)].map(
+    ((x, y)) => point(x, y, 50.0)
+  )
+  cone = List.filled_by(6, i => fin(rim[i], rim[(i + 5) % 6], point(42.0, 42.0, 40.0))[0])
+  written = expect_trim(file_of(cone + fin(rim[0], rim[2], rim[4])), 5, 0, """
+    Read 7 triangles.
+    Scraps:
+      3.355 wide at (42.5, 42, 50), 1 triangle: dropped
+    Holes:
+      4 wide at (42, 42, 50), 6 edges: filled
+    Surfaces:
+      solid, closed, 10 triangles
+    Wrote 10 triangles. Ready to print.
+    """)
+  expect written[..6] == cone
 }
 
 test "a truncated file isn't trimmed" with scenarios {

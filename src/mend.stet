@@ -11,6 +11,7 @@ import ./outside { Role }
 import ./seams
 import ./surfaces
 import ./triangles { Triangle }
+import ./trim { Trimmed }
 
 // `triangles` are indexes into those of the whole model.
 pub data SurfaceSummary { triangles: List<Size>, is_closed: Bool, role: Role }
@@ -18,6 +19,7 @@ pub data SurfaceSummary { triangles: List<Size>, is_closed: Bool, role: Role }
 pub type Mended {
   pub readonly triangles: List<Triangle>,
   pub readonly dropped: Dropped,
+  pub readonly trimmed: Trimmed,
   pub readonly joined: Int,
   pub readonly turned: Int,
   pub readonly holes: List<Hole>,
@@ -35,12 +37,12 @@ pub type Mended {
   // Each of those triangles is in exactly one surface, and no surface is empty.
   claim surfaces.is_partition(@surfaces.map(summary => summary.triangles), @triangles.size)
 
-// `trim` is the size of the widest scrap to drop, or none to trim nothing.
+// `trim_size` is the size of the widest scrap to drop, or none to trim nothing.
 pub fn mend(
   original: [Triangle],
   tolerance: F64,
   hole_limits: holes.Limits,
-  trim: F64? = none,
+  trim_size: F64? = none,
 ) -> Mended {
   // Each triangle is either one of the file's, with no corner moved further than the tolerance, or
   // part of the patch of a hole that's reported as filled.
@@ -57,13 +59,24 @@ pub fn mend(
   }
 
   untrimmed = repair(original, tolerance, hole_limits, none)
-  if trim is none or untrimmed.is_printable() { return untrimmed }
-  repair(original, tolerance, hole_limits, trim)
+  if trim_size is none or untrimmed.is_printable() { return untrimmed }
+  repair(original, tolerance, hole_limits, trim_size)
 }
 
-fn repair(original: [Triangle], tolerance: F64, hole_limits: holes.Limits, trim: F64?) -> Mended {
+fn repair(
+  original: [Triangle],
+  tolerance: F64,
+  hole_limits: holes.Limits,
+  trim_size: F64?,
+) -> Mended {
   var dropped = Dropped {}, joined = 0
-  var mesh = connect(original, tolerance, trim is not none, edit dropped, edit joined)
+  var mesh = connect(original, tolerance, trim_size is not none, edit dropped, edit joined)
+  trimmed = if trim_size is some(size) {
+    trim.trim(edit mesh, hole_limits, size)
+  } else {
+    Trimmed {}
+  }
+
   var found = surfaces.find_and_align(edit mesh)
 
   // Holes come first, since it's easier to tell what a surface encloses once it's closed.
@@ -78,6 +91,7 @@ fn repair(original: [Triangle], tolerance: F64, hole_limits: holes.Limits, trim:
   Mended {
     triangles,
     dropped,
+    trimmed,
     joined,
     turned: mesh.faces.count(face => face.is_turned and not face.is_patch),
     holes: found_holes,

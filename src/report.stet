@@ -2,8 +2,9 @@
 import ./holes { Hole }
 import ./inspection { Edge, Uses }
 import ./mend { Mended, SurfaceSummary }
+import ./scraps { Scrap }
 import ./stl
-import ./triangles { Point }
+import ./triangles { Point, Vector }
 
 // The verdict comes last, where it's still on the screen after a long list.
 pub fn lines(model: stl.Model, mended: Mended, wants_trim: Bool = false) -> List<Text> {
@@ -25,6 +26,7 @@ pub fn lines(model: stl.Model, mended: Mended, wants_trim: Bool = false) -> List
   }
 
   all += describe_repairs(mended)
+  all += section("Scraps:", mended.trimmed.scraps.map(describe_scrap))
   all += section("Holes:", mended.holes.map(describe_hole))
   all += section("Surfaces:", mended.surfaces.map(describe_surface))
   all += section("Edges that prevent printing:", mended.bad_edges.map(describe_edge))
@@ -65,12 +67,18 @@ fn describe_repairs(mended: Mended) -> List<Text> {
   repairs
 }
 
-fn describe_hole(hole: Hole) -> Text {
-  place = "({rounded(hole.center.x)}, {rounded(hole.center.y)}, {rounded(hole.center.z)})"
+fn describe_scrap(scrap: Scrap) -> Text {
+  "{extent(scrap.size, scrap.center)}, {triangle_count(scrap.faces.size)}: {scrap.outcome.label}"
+}
 
-  // The size is rounded up, so that giving it as --max-hole admits the hole.
-  size = (hole.size * 1000.0).ceil() / 1000.0
-  "{size} wide at {place}, {hole.rim.size.with_commas()} edges: {hole.outcome.label}"
+fn describe_hole(hole: Hole) -> Text {
+  "{extent(hole.size, hole.center)}, {hole.rim.size.with_commas()} edges: {hole.outcome.label}"
+}
+
+// The size is rounded up, so that giving it as --max-hole or --trim admits the hole or the scrap.
+fn extent(size: F64, center: Vector) -> Text {
+  place = "({rounded(center.x)}, {rounded(center.y)}, {rounded(center.z)})"
+  "{(size * 1000.0).ceil() / 1000.0} wide at {place}"
 }
 
 // Adding 0 turns -0 into 0.

@@ -10,6 +10,8 @@ pub fn quad(a: Point, b: Point, c: Point, d: Point) -> List<Triangle> {
   [Triangle { a, b, c }, Triangle { a, b: c, c: d }]
 }
 
+pub fn fin(a: Point, b: Point, c: Point) -> List<Triangle> { [Triangle { a, b, c }] }
+
 // Faces outward. There are two triangles each for the top, bottom, front, back, left and right.
 pub fn block(low: Vector, high: Vector) -> List<Triangle> {
   p = List.filled_by(

@@ -98,15 +98,21 @@ pub fn sides_by_surface(
   surfaces: [Surface],
   is_wanted: fn(Int) -> Bool,
 ) -> List<List<Side>> {
-  var owners = List.filled(mesh.faces.size, 0)
-  for index, surface in surfaces {
-    for id in surface { owners[id] = index }
-  }
-
+  owners = owners_of(mesh, surfaces)
   var found = List.filled(surfaces.size, List<Side>())
   mesh.each_edge(sides => if is_wanted(sides.size) {
     for side in sides { found[owners[side.face]].push(side) }
   })
 
   found
+}
+
+// For each face, the index of its surface.
+pub fn owners_of(mesh: Mesh, surfaces: [Surface]) -> List<Size> {
+  var owners = List<Size>.filled(mesh.faces.size, 0)
+  for index, surface in surfaces {
+    for id in surface { owners[id] = index }
+  }
+
+  owners
 }

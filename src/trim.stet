@@ -1,0 +1,52 @@
+// Takes the scraps out of a model.
+import ./holes
+import ./mesh { Face, FaceId, Mesh }
+import ./scraps { Scrap }
+import ./survey { Survey }
+
+// The faces are numbered as they were before any was taken out.
+pub data Trimmed { scraps: List<Scrap> = [] }
+
+pub fn trim(edit mesh: Mesh, hole_limits: holes.Limits, max_size: F64) -> Trimmed {
+  trimmed = plan(mesh, hole_limits, max_size)
+  remove(edit mesh.faces, dropped_faces(trimmed.scraps))
+  trimmed
+}
+
+fn plan(mesh: Mesh, hole_limits: holes.Limits, max_size: F64) -> Trimmed {
+  // One scrap can hide another, so they're set aside until no more turn up.
+  var aside = List<FaceId>()
+  loop {
+    survey = Survey(mesh, marks(mesh.faces.size, aside), hole_limits)
+    found = scraps.open_sheets(survey)
+    if found.is_empty() {
+      return Trimmed { scraps: scraps.gather(mesh, aside, max_size) }
+    }
+
+    aside += survey.sources_of(found)
+  }
+}
+
+fn dropped_faces(all: [Scrap]) -> List<FaceId> {
+  all.flat_map(scrap => if scrap.outcome is :dropped { scrap.faces } else { [] })
+}
+
+fn marks(count: Size, ids: [FaceId]) -> List<Bool> {
+  var is_marked = List.filled(count, false)
+  for id in ids {
+    if is_marked[id] { panic("no face is listed twice") }
+    is_marked[id] = true
+  }
+
+  is_marked
+}
+
+fn remove(edit faces: List<Face>, ids: [FaceId]) {
+  is_dropped = marks(faces.size, ids)
+  var kept = List<Face>()
+  for id, face in faces {
+    if not is_dropped[id] { kept.push(face) }
+  }
+
+  faces = kept
+}

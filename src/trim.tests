@@ -1,0 +1,81 @@
+import random
+import vectors { vec3 }
+import ./drawn
+import ./mend { Mended }
+import ./samples { band, cube, fin, point, tube }
+import ./triangles { Point, Triangle }
+
+fn trimmed(triangles: [Triangle], size: F64, max_hole: F64 = 0.0) -> Mended {
+  mend.mend(triangles, 0.001, holes.Limits { max_size: max_hole, max_warp: 0.1 }, size)
+}
+
+// Each scrap's number of triangles, and what became of it.
+fn Mended.fates(self) -> List<(Int, scraps.Outcome)> {
+  @trimmed.scraps.map(scrap => (Int(scrap.faces.size), scrap.outcome))
+}
+
+const origin = point(0.0, 0.0, 0.0)
+
+test "scraps that share an edge are measured as one, and those that share a corner aren't" {
+  (top, below) = (point(0.0, 0.0, 1.0), point(0.0, -3.0, 0.0))
+  left = fin(origin, top, point(-3.0, 0.0, 0.0))
+  on_one_edge = trimmed(cube(0.0, 1.0) + left + fin(origin, top, below), 4.0)
+  expect on_one_edge.fates() == [(2, :too_large)] and on_one_edge.triangles.size == 14
+
+  at_one_corner = trimmed(cube(0.0, 1.0) + left + fin(origin, point(1.0, 0.0, 0.0), below), 4.0)
+  expect at_one_corner.fates() == [(1, :dropped), (1, :dropped)]
+  expect at_one_corner.triangles == cube(0.0, 1.0)
+}
+
+test "a triangle with fins on all its edges is part of their scrap" {
+  (b, c) = (point(1.0, 0.0, 0.0), point(0.0, 1.0, 0.0))
+  fins = [(origin, b), (b, c), (c, origin)].flat_map(((from, to)) => {
+    [1.0, -1.0].flat_map(z => fin(from, to, Point.near(from.position() + vec3(0.0, 0.0, z))))
+  })
+
+  mended = trimmed(fin(origin, b, c) + fins + cube(5.0, 6.0), 9.0)
+  expect mended.fates() == [(7, :dropped)] and mended.triangles == cube(5.0, 6.0)
+}
+
+test "a face isn't a scrap for being cut off by fins, even if it has a small hole" {
+  rim = [(0.0, 0.0), (9.0, 0.0), (9.0, 9.0), (0.0, 9.0)].map(((x, y)) => point(x, y, 9.0))
+  hole = [(4.0, 4.0), (5.0, 4.0), (5.0, 5.0), (4.0, 5.0)].map(((x, y)) => point(x, y, 9.0))
+  fins = List.filled_by(4, i => {
+    fin(rim[i], rim[(i + 1) % 4], Point.near(rim[i].position() + vec3(0.0, 0.0, 2.0)))
+  })
+
+  mended = trimmed(band(rim, hole) + cube(0.0, 9.0)[2..] + fins.join([]), 99.0, max_hole: 2.0)
+  expect mended.fates() == List.filled(4, (1, scraps.Outcome.dropped))
+  expect mended.is_printable() and mended.triangles.size == 20
+}
+
+test "a hole is filled once the fins along its rim are gone" {
+  box = cube(0.0, 1.0)
+  fins = [point(0.5, 0.0, 2.0), point(0.5, -1.0, 1.0)].flat_map(tip => fin(box[0].a, box[0].b, tip))
+  mended = trimmed(box[1..] + fins, 5.0, max_hole: 5.0)
+  expect mended.fates() == [(2, :dropped)] and mended.is_printable()
+}
+
+test "an open surface that has an inside is no scrap, and nor is a tube that gets patched" {
+  expect trimmed(cube(0.0, 1.0)[2..], 99.0).fates() == []
+
+  pipe = tube(1.0, 3.0, 8)
+  expect trimmed(pipe + cube(5.0, 6.0)[2..], 99.0).fates() == [(16, :dropped)]
+  expect trimmed(pipe + cube(5.0, 9.0)[2..], 99.0, max_hole: 3.0).fates() == []
+}
+
+test "a sound model with fins on it comes out as it was" (seed: u64) {
+  var rng = random.new(seed)
+  sound = drawn.sound_model(edit rng)
+  var given = copy sound
+  for _ in 0..=rng.below(40) {
+    Triangle { a, b, .. } = sound[rng.below(sound.size)]
+    length = (a.position() - b.position()).length()
+    tip = Point.near(a.position() + drawn.vector(edit rng, length))
+    given.insert(rng.below(given.size + 1), fin(a, b, tip)[0])
+  }
+
+  mended = mend.mend(given, 0.0, holes.Limits { max_size: 0.0, max_warp: 0.1 }, 1e6)
+  expect mended.triangles == sound
+  expect mended.trimmed.scraps.map(scrap => scrap.faces[0]).is_sorted()
+}
