@@ -104,9 +104,10 @@
   are further apart than SIZE, and a hole that it kept open is then filled by the usual rules.
 - Whether a surface has air on both sides is judged as if the other scraps were gone, even those that
   are kept. A surface that they'd leave with an open edge is a scrap too, if it has no inside.
-- A scrap is kept, however small, if other surfaces end against clearly more of its border than is
-  open, or if its patch would breach a cavity. Its line ends "kept, it may be the wall of a solid",
-  unless it's too large. That's decided once the scraps around it are gone.
+- A scrap's line ends "kept, it may be the wall of a solid" if it's small enough, but other surfaces
+  end against clearly more of its border than is open, or it's attached, bent and lacks less than a
+  fifth of its area, or its patch would breach a cavity. That's decided once the scraps around it
+  are gone.
 - A room is a space that one group closes off. Inner walls are dropped only from a group that has no
   open edge left once scraps are dropped and holes are filled.
 - Around a group is air, unless it's buried in another solid. That's decided as it is for a cavity.

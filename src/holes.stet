@@ -148,7 +148,7 @@ fn is_flat(rim: Rim, limits: Limits) -> Bool {
 }
 
 // The sum of a surface's area vectors, if they all point within some 10 degrees of one way.
-fn area_if_flat(mesh: Mesh, surface: Surface) -> Vector? {
+pub fn area_if_flat(mesh: Mesh, surface: Surface) -> Vector? {
   var total = Vector.zero()
   for id in surface { total += mesh.area_vector(id) }
   if total.length() >= 0.985 * mesh.area(surface) { total } else { none }

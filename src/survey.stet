@@ -53,3 +53,10 @@ pub fn Survey.new(whole: Mesh, is_left_out: [Bool], limits: holes.Limits) -> Sur
 pub fn Survey.sources_of(self, indexes: [Size]) -> List<FaceId> {
   indexes.flat_map(index => @surfaces[index].filter_map(id => @sources.get(id)))
 }
+
+// The surfaces that end at a junction. Any other there passes through, and needs nothing to join.
+pub fn Survey.loose_ends(self, junction: Junction) -> List<Size> {
+  junction.chunks_by(side => @owners[side.face]).filter_map(sides => {
+    if sides.size % 2 == 1 { @owners[sides[0].face] } else { none }
+  })
+}

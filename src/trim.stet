@@ -18,12 +18,14 @@ fn plan(mesh: Mesh, hole_limits: holes.Limits, max_size: F64) -> Trimmed {
   var aside = List<FaceId>()
   loop {
     survey = Survey(mesh, marks(mesh.faces.size, aside), hole_limits)
-    found = scraps.open_sheets(survey)
-    if found.is_empty() {
-      return Trimmed { scraps: scraps.gather(mesh, aside, max_size) }
+    sheets = scraps.open_sheets(survey)
+    if sheets.loose.is_empty() {
+      return Trimmed {
+        scraps: scraps.gather(mesh, aside, survey.sources_of(sheets.walls), max_size),
+      }
     }
 
-    aside += survey.sources_of(found)
+    aside += survey.sources_of(sheets.loose)
   }
 }
 

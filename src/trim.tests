@@ -2,7 +2,7 @@ import random
 import vectors { vec3 }
 import ./drawn
 import ./mend { Mended }
-import ./samples { band, cube, fin, point, tube }
+import ./samples { band, block, circle, cube, fin, inside_out, lathe, point, tube }
 import ./triangles { Point, Triangle }
 
 fn trimmed(triangles: [Triangle], size: F64, max_hole: F64 = 0.0) -> Mended {
@@ -62,6 +62,54 @@ test "an open surface that has an inside is no scrap, and nor is a tube that get
   pipe = tube(1.0, 3.0, 8)
   expect trimmed(pipe + cube(5.0, 6.0)[2..], 99.0).fates() == [(16, :dropped)]
   expect trimmed(pipe + cube(5.0, 9.0)[2..], 99.0, max_hole: 3.0).fates() == []
+}
+
+// Three blocks on top of each other, whose walls are single.
+fn tower(height: F64) -> List<Triangle> {
+  List
+    .filled_by(3, level => {
+      whole = block(vec3(0.0, 0.0, height * F64(level)), vec3(1.0, 1.0, height * F64(level + 1)))
+      if level == 0 { whole } else { whole[..2] + whole[4..] }
+    })
+    .join([])
+}
+
+test "a block isn't dropped for having lost a triangle, however flat or tall it is" {
+  var given = tower(each(0.1, 1.0, 1.5, 8.0))
+  given.remove(each(4, 14, 24) + each(0..8))
+  mended = trimmed(given, 99.0)
+  expect mended.fates().all(((_, outcome)) => outcome is :wall)
+  expect mended.triangles.size == given.size
+}
+
+test "a wall with a large hole is listed as a scrap, and kept" {
+  given = tower(1.0)[..14] + tower(1.0)[15..]
+  expect trimmed(given, 1.0).fates() == [(7, :too_large)]
+  expect trimmed(given, 2.0).fates() == [(7, :wall)]
+}
+
+test "a face with a large hole stays when the fins that cut it off go" {
+  box = cube(0.0, 1.0)[..1] + cube(0.0, 1.0)[2..]
+  fins =
+    fin(box[0].a, box[0].b, point(0.5, -1.0, 2.0)) + fin(box[0].b, box[0].c, point(2.0, 0.5, 2.0))
+  mended = trimmed(box + fins, 99.0)
+  expect mended.fates() == [(1, :dropped), (1, :dropped)] and mended.triangles == box
+}
+
+test "a fence on a block, and a web in a corner, are dropped" {
+  fence = block(vec3(0.0, 0.0, 1.0), vec3(1.0, 1.0, 2.0))[4..]
+  expect trimmed(cube(0.0, 1.0) + fence, 99.0).triangles == cube(0.0, 1.0)
+
+  cup = lathe([(0.0, 0.0), (8.0, 0.0), (8.0, 4.0), (2.0, 4.0), (2.0, 1.0), (0.0, 1.0)], 4)
+  web = fin(circle(2.0, 4.0, 4)[0], circle(2.0, 1.0, 4)[0], point(0.0, 0.0, 1.0))
+  expect trimmed(cup + web, 99.0).triangles == cup
+}
+
+test "a shallow cavity whose hole stays open for its own sake isn't dropped" {
+  solid = lathe([(0.0, 8.0), (5.0, 0.0), (20.0, 0.0), (20.0, 10.0), (0.0, 10.0)], 8)
+  given = solid + inside_out(lathe([(18.0, 6.0), (18.0, 9.0), (0.0, 9.0)], 8))
+  mended = trimmed(given, 99.0, max_hole: 99.0)
+  expect mended.fates() == [(24, :wall)] and mended.triangles == given
 }
 
 test "a sound model with fins on it comes out as it was" (seed: u64) {
