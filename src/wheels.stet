@@ -1,0 +1,48 @@
+// Puts the faces that meet at an edge in the order in which they stand around it.
+import math { tau }
+import ./mesh { Mesh, Side }
+
+// A face whose angle is less sure than this, in radians, is too thin to be placed.
+const max_slack = 0.5
+
+// `is_flush` says that the next face lies flat on this one, so their shapes don't give their order.
+pub data Spoke { side: Side, is_flush: Bool = false }
+
+// Going around a wheel leaves by the front of each face that runs as the first of `sides` does.
+pub type Wheel = List<Spoke>
+
+// `slack` is how much of the angle may be rounding.
+data Bearing { side: Side, angle: F64, slack: F64 }
+
+// `margin` is how far rounding may have moved a corner. The last spoke is never flush.
+pub fn around(mesh: Mesh, sides: [Side], margin: F64) -> Wheel? {
+  if sides.size <= 2 { return sides.map(side => Spoke { side }) }
+
+  bearings = sides.map(side => bearing(mesh, sides[0], side, margin)).sorted_by(it => it.angle)
+  if bearings.any(it => not (it.slack < max_slack)) { return none }
+
+  var wheel = List.filled_by(bearings.size, at => {
+    (this, next) = (bearings[at], bearings[(at + 1) % bearings.size])
+    gap = next.angle - this.angle + if at + 1 == bearings.size { tau } else { 0.0 }
+    Spoke { side: this.side, is_flush: gap <= this.slack + next.slack }
+  })
+
+  last = try wheel.find_last_where(spoke => not spoke.is_flush)
+  wheel.rotate_left(last + 1)
+  wheel
+}
+
+fn bearing(mesh: Mesh, edge: Side, side: Side, margin: F64) -> Bearing {
+  start = mesh.position(edge.from)
+  along = mesh.position(edge.to) - start
+  axis = along.normalize_or_zero()
+  right = axis.unit_perpendicular() else panic("an edge's corners are different")
+
+  onward = mesh.sides(side.face).first_where(it => it.from == side.to) else panic("it's a side")
+  tip = mesh.position(onward.to) - start
+  (x, y) = (tip.dot(right), tip.dot(axis.cross(right)))
+
+  // The edge's own rounding counts for more, the further the tip lies beyond its ends.
+  leverage = 1.0 + (tip.dot(axis) / along.length() - 0.5).abs()
+  Bearing { side, angle: y.atan2(x), slack: margin * leverage / x.hypot(y) }
+}
