@@ -119,3 +119,14 @@ pub fn landscape(cells: Size, height: fn(F64, F64) -> F64) -> List<Triangle> {
     quad(rows[y][x], rows[y][x + 1], rows[y + 1][x + 1], rows[y + 1][x])
   })
 }
+
+// The unit cube at this place in a grid.
+pub fn cell(x: Int, y: Int, z: Int) -> List<Triangle> {
+  low = vec3(F64(x), F64(y), F64(z))
+  block(low, low + vec3(1.0, 1.0, 1.0))
+}
+
+// Cuts each quad along its other diagonal.
+pub fn recut(quads: [Triangle]) -> List<Triangle> {
+  quads.chunks(2).map(pair => quad(pair[0].b, pair[0].c, pair[1].c, pair[0].a)).join([])
+}

@@ -5,26 +5,28 @@ import ./mesh { Mesh, Side }
 // A face whose angle is less sure than this, in radians, is too thin to be placed.
 const max_slack = 0.5
 
-// `is_flush` says that the next face lies flat on this one, so their shapes don't give their order.
-pub data Spoke { side: Side, is_flush: Bool = false }
+// `index` is that of the face's side. `is_flush` says that the next face lies flat on this one, so
+// their shapes don't give their order.
+pub data Spoke { index: Size, is_flush: Bool = false }
 
 // Going around a wheel leaves by the front of each face that runs as the first of `sides` does.
 pub type Wheel = List<Spoke>
 
 // `slack` is how much of the angle may be rounding.
-data Bearing { side: Side, angle: F64, slack: F64 }
+data Bearing { index: Size, angle: F64, slack: F64 }
 
 // `margin` is how far rounding may have moved a corner. The last spoke is never flush.
 pub fn around(mesh: Mesh, sides: [Side], margin: F64) -> Wheel? {
-  if sides.size <= 2 { return sides.map(side => Spoke { side }) }
+  if sides.size <= 2 { return List.filled_by(sides.size, index => Spoke { index }) }
 
-  bearings = sides.map(side => bearing(mesh, sides[0], side, margin)).sorted_by(it => it.angle)
+  bearings =
+    List.filled_by(sides.size, at => bearing(mesh, sides, at, margin)).sorted_by(it => it.angle)
   if bearings.any(it => not (it.slack < max_slack)) { return none }
 
   var wheel = List.filled_by(bearings.size, at => {
     (this, next) = (bearings[at], bearings[(at + 1) % bearings.size])
     gap = next.angle - this.angle + if at + 1 == bearings.size { tau } else { 0.0 }
-    Spoke { side: this.side, is_flush: gap <= this.slack + next.slack }
+    Spoke { index: this.index, is_flush: gap <= this.slack + next.slack }
   })
 
   last = try wheel.find_last_where(spoke => not spoke.is_flush)
@@ -32,7 +34,8 @@ pub fn around(mesh: Mesh, sides: [Side], margin: F64) -> Wheel? {
   wheel
 }
 
-fn bearing(mesh: Mesh, edge: Side, side: Side, margin: F64) -> Bearing {
+fn bearing(mesh: Mesh, sides: [Side], index: Size, margin: F64) -> Bearing {
+  (edge, side) = (sides[0], sides[index])
   start = mesh.position(edge.from)
   along = mesh.position(edge.to) - start
   axis = along.normalize_or_zero()
@@ -44,5 +47,5 @@ fn bearing(mesh: Mesh, edge: Side, side: Side, margin: F64) -> Bearing {
 
   // The edge's own rounding counts for more, the further the tip lies beyond its ends.
   leverage = 1.0 + (tip.dot(axis) / along.length() - 0.5).abs()
-  Bearing { side, angle: y.atan2(x), slack: margin * leverage / x.hypot(y) }
+  Bearing { index, angle: y.atan2(x), slack: margin * leverage / x.hypot(y) }
 }

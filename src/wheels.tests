@@ -29,7 +29,7 @@ test "faces come in the order of their angles, and those with the same angle are
 
   wheel = wheel_of(drawn.tumbled(edit rng, [blades])[0]) else panic("no face is thin")
   steps = List.filled_by(wheel.size, at => {
-    (angles[wheel[(at + 1) % wheel.size].side.face] - angles[wheel[at].side.face]).floor_mod(12)
+    (angles[wheel[(at + 1) % wheel.size].index] - angles[wheel[at].index]).floor_mod(12)
   })
 
   expect steps.sum() == if Set.of(angles).size == 1 { 0 } else { 12 }
