@@ -1,21 +1,14 @@
-import math
 import ./holes
 import ./mesh { Mesh }
 import ./samples { cell, fin, inside_out, lathe, point, recut }
-import ./triangles { Triangle }
+import ./triangles { Triangle, Vector }
 
 // For each closed part, how many spaces it makes, counting the one around it.
 fn spaces_of(triangles: [Triangle]) -> List<Int?> {
   limits = holes.Limits { max_size: 0.0, max_warp: 0.0 }
   seen = Survey(Mesh.of(triangles), List.filled(triangles.size, false), limits)
   parts.find_closed(seen).map(part => {
-    volumes = part.surfaces.map(index => {
-      math.sum_of(
-        seen.surfaces[index],
-        id => seen.mesh.area_vector(id).dot(seen.mesh.corners(id).0),
-      )
-    })
-
+    volumes = part.surfaces.map(index => seen.mesh.volume(seen.surfaces[index], Vector.zero()))
     join(seen, part, volumes, 1e-6).map(it => Int(Set.of(it.labels).size))
   })
 }

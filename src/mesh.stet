@@ -125,6 +125,11 @@ pub fn Mesh.area_vector(self, id: FaceId) -> Vector {
 
 pub fn Mesh.area(self, ids: [FaceId]) -> F64 { math.sum_of(ids, id => @area_vector(id).length()) }
 
+// What the faces span with the apex. If they're closed, it's what they enclose, wherever that is.
+pub fn Mesh.volume(self, ids: [FaceId], apex: Vector) -> F64 {
+  math.sum_of(ids, id => @area_vector(id).dot(@corners(id).0 - apex)) / 3.0
+}
+
 pub fn Mesh.bounds(self, ids: [FaceId]) -> Bounds<F64> {
   var bounds = Bounds.empty<F64>()
   for id in ids {

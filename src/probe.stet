@@ -162,6 +162,6 @@ fn reaches(one: [Vector; 3], other: [Vector; 3], margin: F64) -> Bool {
   })
 }
 
-fn distance_to_face(point: Vector, a: Vector, b: Vector, c: Vector) -> F64 {
+pub fn distance_to_face(point: Vector, a: Vector, b: Vector, c: Vector) -> F64 {
   (closest_point_on_triangle(point, a, b, c) - point).length()
 }
