@@ -5,7 +5,7 @@ import server/scenarios {
 import random
 import vectors { vec3 }
 import ./drawn
-import ./samples { band, block, cube, file_of, fin, inside_out, point, quad, turned }
+import ./samples { band, block, cube, file_of, fin, inside_out, point, quad, recut, turned }
 import ./triangles { Point, Triangle }
 
 // Runs a test's commands on a machine where in.stl holds these bytes.
@@ -303,6 +303,71 @@ fn expect_trim(bytes: [u8], size: Int, exit_code: u8, report: Str) -> List<Trian
   written
 }
 
+// A cube of this size, on top of others that start at (40, 40, bottom).
+fn stacked(size: F64, bottom: F64, level: Int) -> List<Triangle> {
+  low = vec3(40.0, 40.0, bottom + size * F64(level))
+  block(low, low + vec3(size, size, size))
+}
+
+test "stacked blocks become one box, however their walls are cut and face" with scenarios {
+  (lower, middle, upper) =
+    (stacked(6.0, 36.0, 0), stacked(6.0, 36.0, 1), recut(stacked(6.0, 36.0, 2)))
+  written = expect_trim(file_of(lower + middle + inside_out(upper)), 0, 0, """
+    Read 36 triangles.
+    Dropped 8 triangles of inner walls.
+    Turned 10 triangles around.
+    Surfaces:
+      solid, closed, 28 triangles
+    Wrote 28 triangles. Ready to print.
+    """)
+  expect written == lower[2..] + middle[4..] + upper[..2] + upper[4..]
+}
+
+test "a single wall is dropped once a fin is gone and a hole is filled" with scenarios {
+  (lower, upper) = (stacked(3.0, 40.0, 0), stacked(3.0, 40.0, 1))
+  spare = fin(point(40.0, 40.0, 43.0), point(43.0, 40.0, 43.0), point(41.0, 38.0, 44.0))
+  written = expect_trim(file_of(lower + upper[1..2] + upper[4..] + spare), 5, 0, """
+    Read 22 triangles.
+    Dropped 2 triangles of inner walls.
+    Scraps:
+      3 wide at (41.5, 39, 43.5), 1 triangle: dropped
+    Holes:
+      4.243 wide at (42, 41, 46), 3 edges: filled
+    Surfaces:
+      solid, closed, 20 triangles
+    Wrote 20 triangles. Ready to print.
+    """)
+  expect written[..19] == lower[2..] + upper[1..2] + upper[4..]
+}
+
+test "two halves of a hollow model become a solid around a cavity" with scenarios {
+  skin = octahedron(12.0) + inside_out(octahedron(8.0))
+  ring = band(diamond(12.0, 42.0), diamond(8.0, 42.0))
+  written = expect_trim(file_of(skin + ring + inside_out(ring)), 30, 0, """
+    Read 32 triangles.
+    Dropped 16 triangles of inner walls.
+    Surfaces:
+      solid, closed, 8 triangles
+      cavity, closed, 8 triangles
+    Wrote 16 triangles. Ready to print.
+    """)
+  expect written == skin
+}
+
+test "blocks that touch by faces with different outlines aren't merged" with scenarios {
+  given = cube(40.0, 44.0) + block(vec3(40.0, 40.0, 44.0), vec3(44.0, 42.0, 46.0))
+  written = expect_trim(file_of(given), 10, 1, """
+    Read 24 triangles.
+    Surfaces:
+      solid, not closed, 12 triangles
+      solid, not closed, 12 triangles
+    Edges that prevent printing:
+      (40, 40, 44) to (44, 40, 44): more than two triangles
+    Wrote 24 triangles. Not ready to print: 1 bad edge.
+    """)
+  expect written == given
+}
+
 test "a fin is dropped, and a sheet that's too large is kept" with scenarios {
   spare = fin(point(40.0, 40.0, 40.0), point(44.0, 40.0, 40.0), point(40.0, 36.0, 38.0))
   sheet = quad(
@@ -365,13 +430,13 @@ test "a truncated file isn't trimmed" with scenarios {
 }
 
 test "--trim only adds a line if the ignored bytes could hold a triangle" with scenarios {
-  stacked = cube(0.0, 1.0) + block(vec3(0.0, 0.0, 1.0), vec3(1.0, 1.0, 2.0))
+  tower = stacked(1.0, 0.0, 0) + stacked(1.0, 0.0, 1)
   (ignored, is_trimmed) = each(
     (List.filled(51, u8('x')), false),
     (List.filled(49, u8('x')), true),
     (List.filled(340, u8(0)), true),
   )
-  with_input(file_of(stacked + inside_out(stacked)) + ignored, () => {
+  with_input(file_of(tower + inside_out(tower)) + ignored, () => {
     var lines = run_command("in.stl plain.stl").stdout.lines().map(line => "{line}\n")
     lines.insert(1, "Trimmed nothing, since part of the model may be missing.\n")
     report = run_command("in.stl out.stl --trim 5").stdout

@@ -56,6 +56,7 @@ fn describe_repairs(mended: Mended) -> List<Text> {
     (mended.dropped.not_finite, "with a coordinate that isn't a finite number"),
     (mended.dropped.collapsed, "with two corners in one place"),
     (mended.dropped.repeated, "that repeated another"),
+    (Int(mended.trimmed.inner_walls.size), "of inner walls"),
   ] {
     if count > 0 { repairs.push("Dropped {triangle_count(count)} {reason}.") }
   }

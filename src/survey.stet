@@ -1,4 +1,5 @@
 // Shows what some of a model's faces would come to, once joined into surfaces and patched.
+import graph { UnionFind }
 import ./breaches
 import ./holes { Hole }
 import ./mesh { FaceId, Mesh, Side }
@@ -59,4 +60,18 @@ pub fn Survey.loose_ends(self, junction: Junction) -> List<Size> {
   junction.chunks_by(side => @owners[side.face]).filter_map(sides => {
     if sides.size % 2 == 1 { @owners[sides[0].face] } else { none }
   })
+}
+
+// The faces of the whole model that are linked to an open edge by shared edges, even crowded ones.
+pub fn Survey.sources_in_open_groups(self) -> List<FaceId> {
+  var linked = UnionFind.new(), open = List<Size>()
+  for junction in @junctions {
+    first = @owners[junction[0].face]
+    if junction.size == 1 { open.push(first) }
+    for side in junction { _ = linked.union(first, @owners[side.face]) }
+  }
+
+  groups = linked.labels(@surfaces.size)
+  open_groups = Set.of(open.map(surface => groups[surface]))
+  @sources_of(List.filled_by(groups.size, at => Size(at)).filter(at => open_groups.has(groups[at])))
 }

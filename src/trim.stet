@@ -1,15 +1,17 @@
-// Takes the scraps out of a model.
+// Takes the scraps and the inner walls out of a model.
 import ./holes
 import ./mesh { Face, FaceId, Mesh }
+import ./rooms
 import ./scraps { Scrap }
+import ./spaces
 import ./survey { Survey }
 
 // The faces are numbered as they were before any was taken out.
-pub data Trimmed { scraps: List<Scrap> = [] }
+pub data Trimmed { inner_walls: List<FaceId> = [], scraps: List<Scrap> = [] }
 
 pub fn trim(edit mesh: Mesh, hole_limits: holes.Limits, max_size: F64) -> Trimmed {
   trimmed = plan(mesh, hole_limits, max_size)
-  remove(edit mesh.faces, dropped_faces(trimmed.scraps))
+  remove(edit mesh.faces, trimmed.inner_walls + dropped_faces(trimmed.scraps))
   trimmed
 }
 
@@ -19,13 +21,24 @@ fn plan(mesh: Mesh, hole_limits: holes.Limits, max_size: F64) -> Trimmed {
   loop {
     survey = Survey(mesh, marks(mesh.faces.size, aside), hole_limits)
     sheets = scraps.open_sheets(survey)
-    if sheets.loose.is_empty() {
-      return Trimmed {
-        scraps: scraps.gather(mesh, aside, survey.sources_of(sheets.walls), max_size),
-      }
+    if not sheets.loose.is_empty() {
+      aside += survey.sources_of(sheets.loose)
+      continue
     }
 
-    aside += survey.sources_of(sheets.loose)
+    walls = survey.sources_of(spaces.find(survey).flat_map(layout => rooms.inner_walls(layout)))
+    found = scraps.gather(mesh, aside, survey.sources_of(sheets.walls), max_size)
+
+    // A scrap that's kept has to be put back, since it leaves its group open, or a hole in it.
+    dropped = dropped_faces(found)
+    in_open_groups = if walls.is_empty() or dropped.size == aside.size {
+      survey.sources_in_open_groups()
+    } else {
+      Survey(mesh, marks(mesh.faces.size, dropped), hole_limits).sources_in_open_groups()
+    }
+
+    is_open = marks(mesh.faces.size, in_open_groups)
+    return Trimmed { inner_walls: walls.filter(id => not is_open[id]), scraps: found }
   }
 }
 

@@ -2,7 +2,9 @@ import random
 import vectors { vec3 }
 import ./drawn
 import ./mend { Mended }
-import ./samples { band, block, circle, cube, fin, inside_out, lathe, point, tube }
+import ./samples {
+  band, block, cell, circle, cube, fin, inside_out, lathe, point, quad, recut, tube,
+}
 import ./triangles { Point, Triangle }
 
 fn trimmed(triangles: [Triangle], size: F64, max_hole: F64 = 0.0) -> Mended {
@@ -126,4 +128,65 @@ test "a sound model with fins on it comes out as it was" (seed: u64) {
   mended = mend.mend(given, 0.0, holes.Limits { max_size: 0.0, max_warp: 0.1 }, 1e6)
   expect mended.triangles == sound
   expect mended.trimmed.scraps.map(scrap => scrap.faces[0]).is_sorted()
+}
+
+test "inner walls stay in a group that has an open edge, and go from the others" {
+  stack = cell(0, 0, 0) + cell(0, 0, 1)
+  open = each(
+    copy stack[..2] + stack[3..],
+    stack + fin(origin, point(1.0, 0.0, 0.0), point(0.0, -9.0, 0.0)),
+    stack + cell(1, 0, 2)[1..],
+  )
+  mended = trimmed(open + cell(5, 0, 0) + cell(5, 0, 1), 2.0)
+  expect mended.triangles[..open.size] == open and mended.trimmed.inner_walls.size == 4
+}
+
+test "a hole in a wall that's dropped is neither counted nor listed" {
+  (rim, hole) = (circle(4.0, 1.0, 4), circle(1.0, 1.0, 4))
+  skin = lathe([(0.0, 0.0), (4.0, 1.0), (0.0, 2.0)], 4)
+  mended = trimmed(skin + band(rim, hole), 99.0, max_hole: 3.0)
+  expect mended.triangles == skin and mended.trimmed.inner_walls.size == 8
+  expect mended.holes.is_empty() and mended.fates() == []
+}
+
+test "a cup with a film across its mouth is filled in" {
+  outer = lathe([(0.0, 0.0), (8.0, 0.0), (8.0, 4.0), (2.0, 4.0)], 4)
+  inner = lathe([(2.0, 4.0), (2.0, 1.0), (0.0, 1.0)], 4)
+  film = lathe([(2.0, 4.0), (0.0, 4.0)], 4)
+  expect trimmed(outer + inner + film, 0.0).triangles == outer + film
+}
+
+test "a wall of three layers goes, but all layers between solid and air stay" {
+  fan = List.filled_by(4, i => {
+    corners = [origin, point(1.0, 0.0, 0.0), point(1.0, 1.0, 0.0), point(0.0, 1.0, 0.0)]
+    fin(corners[i], corners[(i + 1) % 4], point(0.3, 0.4, 0.0))[0]
+  })
+
+  expect trimmed(cell(0, 0, 0) + recut(cell(0, 0, -1)) + fan, 9.0).triangles.size == 20
+  expect trimmed(cell(0, 0, 0) + recut(cell(0, 0, -1))[..2] + fan, 9.0).triangles.size == 18
+}
+
+test "a block is merged with two wedges that make up the outline of its top" {
+  whole = recut(cell(0, 0, 1))
+  between =
+    quad(point(1.0, 0.0, 1.0), point(0.0, 1.0, 1.0), point(0.0, 1.0, 2.0), point(1.0, 0.0, 2.0))
+  lower = each(cell(0, 0, 0), inside_out(cell(0, 0, 0)))
+  mended = trimmed(lower + whole + between + inside_out(between), 0.0)
+  expect mended.is_printable() and mended.triangles.size == 20
+}
+
+test "a block that overlaps a stack, or only touches it, is left out of the merging" {
+  (low, high) = each(
+    (vec3(0.0, 0.0, 2.0), vec3(1.0, 0.5, 2.5)),
+    (vec3(0.0, 0.0, 0.0), vec3(1.0, 0.5, 3.0)),
+    (vec3(0.0, -1.0, 1.0), vec3(1.0, 0.0, 1.5)),
+    (vec3(0.5, 0.5, 0.5), vec3(1.5, 1.5, 1.5)),
+    (vec3(1.0, 0.0, 2.0), vec3(2.0, 1.0, 3.0)),
+    (vec3(0.0, 0.0, 0.0), vec3(1.0, 1.0, 0.5)),
+  )
+  (stack, other) = (cell(0, 0, 0) + cell(0, 0, 1), block(low, high))
+  mended = trimmed(each(stack + other, other + stack), 9.0)
+  is_within = high.z == 0.5
+  expect mended.trimmed.inner_walls.size == if is_within { 0 } else { 4 }
+  expect mended.fates() == []
 }

@@ -1,0 +1,84 @@
+// Decides which of a part's rooms are solid, and so which of its walls part nothing.
+import ./spaces { Layout }
+
+// How many times solid and air change places on the way in to a space. So it's odd for a solid.
+pub type Depth = Size
+
+fn is_solid(depth: Depth) -> Bool { depth % 2 == 1 }
+
+// The surfaces that have solid on both sides.
+pub fn inner_walls(layout: Layout) -> List<Size> {
+  all_depths = depths(layout, false)
+  is_fixed = fixed_spaces(layout, all_depths)
+  layout.walls.filter_map(wall => {
+    depth = try all_depths[wall.front]
+    is_spare =
+      all_depths[wall.back] == depth and not is_fixed[wall.front] and not is_fixed[wall.back]
+    if is_spare and is_solid(depth) { wall.surface } else { none }
+  })
+}
+
+// A gap takes the depth of the shallowest space beside it. A space that no wall leads to has none.
+pub fn depths(layout: Layout, is_buried: Bool) -> List<Depth?> {
+  neighbors = neighbors_of(layout)
+  var found = List<Depth?>.filled(layout.spaces.size, none)
+  var level: List<Size> = [layout.around], depth: Depth = Int(is_buried)
+  while not level.is_empty() {
+    for space in level { found[space] = depth }
+
+    // A double wall joins two of the part's own solids. The one that it's buried in isn't its own.
+    joins_rooms = is_solid(depth) and level[0] != layout.around
+    var behind = Set<Size>()
+    while level.pop() is some(from) {
+      for to in neighbors[from] {
+        if found[to] is not none { continue }
+        if layout.spaces[to].is_gap or (joins_rooms and layout.spaces[from].is_gap) {
+          found[to] = depth
+          level.push(to)
+        } else {
+          _ = behind.add(to)
+        }
+      }
+    }
+
+    level = behind.keys().filter(space => found[space] is none)
+    depth += 1
+  }
+
+  found
+}
+
+// The spaces whose walls all stay. One kind is a solid room that's pinched flat, as where a block
+// lies within another and flush with its wall. The other is the gap in a double wall that's needed.
+fn fixed_spaces(layout: Layout, all_depths: [Depth?]) -> List<Bool> {
+  neighbors = neighbors_of(layout)
+  var is_fixed = List.filled_by(layout.spaces.size, at => {
+    if layout.spaces[at].is_gap {
+      neighbors[at].any(other => all_depths[other] != all_depths[at])
+    } else {
+      layout.spaces[at].is_pinched and at != layout.around and all_depths[at].map(is_solid) == true
+    }
+  })
+
+  var pending = List.filled_by(is_fixed.size, at => Size(at)).filter(at => is_fixed[at])
+  while pending.pop() is some(from) {
+    for to in neighbors[from] {
+      if layout.spaces[to].is_gap and not is_fixed[to] {
+        is_fixed[to] = true
+        pending.push(to)
+      }
+    }
+  }
+
+  is_fixed
+}
+
+fn neighbors_of(layout: Layout) -> List<List<Size>> {
+  var neighbors = List.filled(layout.spaces.size, List<Size>())
+  for wall in layout.walls {
+    neighbors[wall.front].push(wall.back)
+    neighbors[wall.back].push(wall.front)
+  }
+
+  neighbors
+}
