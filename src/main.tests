@@ -412,6 +412,27 @@ test "a hole that a scrap kept open is filled" with scenarios {
   expect written[..6] == cone
 }
 
+test "a film across the bore of a two-sided ring is dropped" with scenarios {
+  loops = [(56.0, 40.0, 44.0), (48.0, 42.0, 44.0), (48.0, 42.0, 40.0), (56.0, 40.0, 40.0)].map(
+    ((x, y, z)) => {
+      [point(y, if y == 40.0 { 56.0 } else { 50.0 }, z), point(y, y, z), point(x, y, z)]
+    }
+  )
+
+  ring = List.filled_by(4, i => band(loops[i], loops[(i + 1) % 4])).join([])
+  front = ring + fin(loops[1][0], loops[1][1], loops[1][2])
+  written = expect_trim(file_of(front + inside_out(front)), 12, 0, """
+    Read 50 triangles.
+    Dropped 25 triangles that repeated another.
+    Scraps:
+      10 wide at (45, 46, 44), 1 triangle: dropped
+    Surfaces:
+      solid, closed, 24 triangles
+    Wrote 24 triangles. Ready to print.
+    """)
+  expect written == ring
+}
+
 test "a truncated file isn't trimmed" with scenarios {
   whole = cube(40.0, 44.0) + cube(50.0, 52.0)
   written = expect_trim(file_of(whole)[..84 + 50 * 13 + 20], 5, 1, """

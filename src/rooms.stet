@@ -6,16 +6,26 @@ pub type Depth = Size
 
 fn is_solid(depth: Depth) -> Bool { depth % 2 == 1 }
 
-// The surfaces that have solid on both sides.
-pub fn inner_walls(layout: Layout) -> List<Size> {
-  all_depths = depths(layout, false)
-  is_fixed = fixed_spaces(layout, all_depths)
-  layout.walls.filter_map(wall => {
-    depth = try all_depths[wall.front]
-    is_spare =
-      all_depths[wall.back] == depth and not is_fixed[wall.front] and not is_fixed[wall.back]
-    if is_spare and is_solid(depth) { wall.surface } else { none }
-  })
+// The surfaces that have solid on both sides, and those that have air on both.
+pub data Spare { in_solid: List<Size> = [], in_air: List<Size> = [] }
+
+pub fn find_spare(layouts: [Layout]) -> Spare {
+  var spare = Spare {}
+  for layout in layouts {
+    all_depths = depths(layout, false)
+    is_fixed = fixed_spaces(layout, all_depths)
+    for wall in layout.walls {
+      depth = all_depths[wall.front] else continue
+      if all_depths[wall.back] != depth or is_fixed[wall.front] or is_fixed[wall.back] { continue }
+      if is_solid(depth) {
+        spare.in_solid.push(wall.surface)
+      } else {
+        spare.in_air.push(wall.surface)
+      }
+    }
+  }
+
+  spare
 }
 
 // A gap takes the depth of the shallowest space beside it. A space that no wall leads to has none.

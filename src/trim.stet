@@ -26,7 +26,14 @@ fn plan(mesh: Mesh, hole_limits: holes.Limits, max_size: F64) -> Trimmed {
       continue
     }
 
-    walls = survey.sources_of(spaces.find(survey).flat_map(layout => rooms.inner_walls(layout)))
+    spare = rooms.find_spare(spaces.find(survey))
+    films = spare.in_air.filter(surface => not survey.has_inside[surface])
+    if not films.is_empty() {
+      aside += survey.sources_of(films)
+      continue
+    }
+
+    walls = survey.sources_of(spare.in_solid)
     found = scraps.gather(mesh, aside, survey.sources_of(sheets.walls), max_size)
 
     // A scrap that's kept has to be put back, since it leaves its group open, or a hole in it.

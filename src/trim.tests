@@ -190,3 +190,48 @@ test "a block that overlaps a stack, or only touches it, is left out of the merg
   expect mended.trimmed.inner_walls.size == if is_within { 0 } else { 4 }
   expect mended.fates() == []
 }
+
+// A ring around the z axis whose bore is 4 wide, and a film across the top of that.
+fn ring_and_film() -> (List<Triangle>, List<Triangle>) {
+  (
+    lathe([(2.0, 0.0), (8.0, 0.0), (8.0, 4.0), (2.0, 4.0), (2.0, 0.0)], 4),
+    lathe([(2.0, 4.0), (0.0, 4.0)], 4),
+  )
+}
+
+test "a film across a bore is a scrap, with both layers if it's double" {
+  (ring, film) = ring_and_film()
+  layers = each(copy film, film + inside_out(film))
+  expect trimmed(ring + layers, 3.9).fates() == [(Int(layers.size), :too_large)]
+  expect trimmed(ring + layers, 4.0).triangles == ring
+}
+
+test "a film and the fin on it are one scrap" {
+  (ring, film) = ring_and_film()
+  given = ring + film + fin(film[0].a, film[0].c, point(0.0, 0.0, 9.0))
+  expect trimmed(given, 5.0).fates() == [(5, :too_large)]
+  expect trimmed(given, 6.0).triangles == ring
+}
+
+test "a film that's kept doesn't keep the inner walls of its group" {
+  (ring, film) = ring_and_film()
+  below = lathe([(2.0, -4.0), (8.0, -4.0), (8.0, 0.0), (2.0, 0.0), (2.0, -4.0)], 4)
+  mended = trimmed(ring + film + below, 1.0)
+  expect mended.fates() == [(4, :too_large)] and mended.trimmed.inner_walls.size == 16
+}
+
+test "a film across a cavity is a scrap" {
+  hollow = lathe([(0.0, 0.0), (9.0, 0.0), (9.0, 9.0), (0.0, 9.0)], 4)
+  cavity = lathe([(0.0, 8.0), (2.0, 5.0), (0.0, 1.0)], 4)
+  halves = band(circle(9.0, 0.0, 4), circle(2.0, 5.0, 4))
+  mended = trimmed(hollow + cavity + halves + lathe([(2.0, 5.0), (0.0, 5.0)], 4), 4.0)
+  expect mended.fates() == [(4, :dropped)] and mended.triangles == hollow + cavity
+}
+
+test "a closed surface with no thickness is a scrap, and so is a fin with two sides" {
+  sheet = cell(3, 3, 3)[..2] + inside_out(recut(cell(3, 3, 3)[..2]))
+  box = cube(0.0, 1.0)
+  flap = quad(box[0].a, box[0].b, point(1.0, -1.0, 2.0), point(0.0, -1.0, 2.0))
+  mended = trimmed(box[1..] + sheet + flap + inside_out(recut(flap)), 2.0, max_hole: 2.0)
+  expect mended.fates() == [(4, :dropped), (4, :dropped)] and mended.is_printable()
+}
