@@ -4,15 +4,19 @@ import ./spaces { Layout }
 // How many times solid and air change places on the way in to a space. So it's odd for a solid.
 pub type Depth = Size
 
-fn is_solid(depth: Depth) -> Bool { depth % 2 == 1 }
+pub fn is_solid(depth: Depth) -> Bool { depth % 2 == 1 }
+
+// What lies around a part.
+pub type Surroundings = air | solid | unclear
 
 // The surfaces that have solid on both sides, and those that have air on both.
 pub data Spare { in_solid: List<Size> = [], in_air: List<Size> = [] }
 
-pub fn find_spare(layouts: [Layout]) -> Spare {
+pub fn find_spare(layouts: [Layout], around: [Surroundings]) -> Spare {
   var spare = Spare {}
-  for layout in layouts {
-    all_depths = depths(layout, false)
+  for at, layout in layouts {
+    if around[at] is :unclear { continue }
+    all_depths = depths(layout, around[at] is :solid)
     is_fixed = fixed_spaces(layout, all_depths)
     for wall in layout.walls {
       depth = all_depths[wall.front] else continue

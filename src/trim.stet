@@ -4,6 +4,7 @@ import ./mesh { Face, FaceId, Mesh }
 import ./rooms
 import ./scraps { Scrap }
 import ./spaces
+import ./surroundings
 import ./survey { Survey }
 
 // The faces are numbered as they were before any was taken out.
@@ -26,7 +27,8 @@ fn plan(mesh: Mesh, hole_limits: holes.Limits, max_size: F64) -> Trimmed {
       continue
     }
 
-    spare = rooms.find_spare(spaces.find(survey))
+    layouts = spaces.find(survey)
+    spare = rooms.find_spare(layouts, surroundings.find(survey, layouts))
     films = spare.in_air.filter(surface => not survey.has_inside[surface])
     if not films.is_empty() {
       aside += survey.sources_of(films)
