@@ -132,6 +132,6 @@ fn Fan.link(self, edit joined: UnionFind, edit pinched: List<Flank>) {
   for gap, is_flush in @is_flush {
     (one, other) = @flanks_of(gap)
     _ = joined.union(one, other)
-    if is_flush { pinched.push(one) }
+    if is_flush { pinched.extend([one, other]) }
   }
 }

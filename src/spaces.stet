@@ -1,8 +1,10 @@
 // Measures the spaces into which each closed part divides the world.
+import graph { UnionFind }
 import math
 import extra/space { Bounds }
 import extra/space/bvh
 import ./flanks { Flank }
+import ./mesh { FaceId }
 import ./parts { Part }
 import ./probe { distance_to_face, meet }
 import ./survey { Survey }
@@ -12,6 +14,7 @@ import ./triangles { rounding_error }
 const flush_in_errors = 4.0
 
 pub data Space {
+  volume: F64,
   is_gap: Bool,      // it's between the layers of a double wall
   is_pinched: Bool,  // two of its walls lie flush at an edge
 }
@@ -41,33 +44,30 @@ fn lay_out(survey: Survey, part: Part) -> Layout? {
     for flank in in_space { space_of[flank] = space }
   }
 
-  // Only the space around the part has its walls on the inside, and so measures less than nothing.
-  volumes = members.map(in_space => {
-    math.sum_of(in_space, flank => if is_front(flank) {
-      -spans[flank / 2]
-    } else {
-      spans[flank / 2]
-    })
-  })
-
-  around = volumes.find_min_by(volume => volume) else panic("a part has a surface")
-  areas = part.surfaces.map(index => mesh.area(survey.surfaces[index]))
+  pinched = Set.of(joined.pinched.map(flank => space_of[flank]))
   var spaces = List<Space>()
-  for space, in_space in members {
-    least = margin * math.sum_of(in_space, flank => areas[flank / 2])
-    if space != around and volumes[space] < -least { return none }
-    is_gap = space != around and volumes[space] <= least and is_flat(survey, part, in_space, margin)
-    spaces.push(Space { is_gap, is_pinched: false })
+  for at, in_space in members {
+    volume = math.sum_of(in_space, it => if is_front(it) { -spans[it / 2] } else { spans[it / 2] })
+    area = math.sum_of(in_space, it => mesh.area(survey.surfaces[part.surfaces[it / 2]]))
+    is_gap = volume.abs() <= margin * area and is_flat(survey, part, in_space, margin)
+    spaces.push(Space { volume, is_gap, is_pinched: pinched.has(at) })
   }
 
-  for flank in joined.pinched { spaces[space_of[flank]].is_pinched = true }
+  // Only the space around the part has its walls on the inside, and so measures less than nothing.
+  // If the part has no thickness, that space is flat too, but has no layers pressed together.
+  if spaces.count(space => not space.is_gap and space.volume < 0.0) > 1 { return none }
+  around = spaces.find_min_by(it => (it.is_gap, it.is_gap and it.is_pinched, it.volume))
+    else panic("a part has a surface")
+  spaces[around].is_gap = false
+
   walls = List.filled_by(part.surfaces.size, at => Wall {
     surface: part.surfaces[at],
     front: space_of[2 * at],
     back: space_of[2 * at + 1],
   })
 
-  if is_entangled(survey, walls, margin) { none } else { Layout { walls, spaces, around } }
+  layout = Layout { walls, spaces, around }
+  if is_entangled(survey, layout, joined.pinched, margin) { none } else { layout }
 }
 
 fn is_front(flank: Flank) -> Bool { flank % 2 == 0 }
@@ -104,25 +104,52 @@ fn is_flat(survey: Survey, part: Part, in_space: [Flank], margin: F64) -> Bool {
 
 // Where blocks overlap at a shared edge, the inside of one runs into the outside of the other.
 // Their walls then seem to have the same space on both sides, as a film does. But a film meets
-// nothing except at its edges.
-fn is_entangled(survey: Survey, walls: [Wall], margin: F64) -> Bool {
-  if walls.size == 1 or walls.all(wall => wall.front != wall.back) { return false }
+// nothing except at its edges, and has nothing flush on it but its own layers.
+fn is_entangled(survey: Survey, layout: Layout, pinched: [Flank], margin: F64) -> Bool {
+  films = film_numbers(layout)
+  if layout.walls.size == 1 or films.all(film => film is none) { return false }
+
+  for flank in pinched {
+    wall = layout.walls[flank / 2]
+    space = if is_front(flank) { wall.front } else { wall.back }
+    if films[flank / 2] is not none and not layout.spaces[space].is_gap { return true }
+  }
 
   mesh = survey.mesh
-  faces = walls.flat_map(wall => survey.surfaces[wall.surface])
-  by_place = bvh.new(faces.map(id => mesh.bounds([id]).expand(margin)))
-  var nearby = List<Int>()
-  for wall in walls.filter(it => it.front == it.back) {
-    for id in survey.surfaces[wall.surface] {
-      by_place.query_box(mesh.bounds([id]), edit nearby)
-      is_met = nearby.any(at => {
-        survey.owners[faces[at]] != wall.surface
-          and meet(mesh.outline(id), mesh.outline(faces[at]), margin)
-      })
+  var faces = List<(FaceId, Size?)>(), nearby = List<Int>()
+  for at, wall in layout.walls {
+    faces += survey.surfaces[wall.surface].map(id => (id, films[at]))
+  }
 
-      if is_met { return true }
-    }
+  by_place = bvh.new(faces.map(((id, _)) => mesh.bounds([id]).expand(margin)))
+  for (id, film) in faces {
+    if film is none { continue }
+    by_place.query_box(mesh.bounds([id]), edit nearby)
+    is_met = nearby.any(at => {
+      faces[at].1 != film and meet(mesh.outline(id), mesh.outline(faces[at].0), margin)
+    })
+
+    if is_met { return true }
   }
 
   false
+}
+
+// Numbers the walls that have one space on both sides, gaps aside. Layers of one wall get the same.
+fn film_numbers(layout: Layout) -> List<Size?> {
+  var layered = UnionFind.new()
+  for at, wall in layout.walls {
+    for space in [wall.front, wall.back] {
+      if layout.spaces[space].is_gap { _ = layered.union(at, layout.walls.size + space) }
+    }
+  }
+
+  labels = layered.labels(layout.walls.size)
+  var beside = List.filled(labels.size, List<Size>())
+  for at, wall in layout.walls {
+    beside[labels[at]] += [wall.front, wall.back].filter(space => not layout.spaces[space].is_gap)
+  }
+
+  is_film = beside.map(all => all.all(space => space == all[0]))
+  labels.map(label => if is_film[label] { label } else { none })
 }

@@ -1,0 +1,168 @@
+// These tests trim models that are built on a grid, and check them against a count of cells.
+import random { Rng }
+import vectors { vec3 }
+import ./drawn
+import ./holes
+import ./mend { Mended }
+import ./samples { block, cell, inside_out, recut }
+import ./triangles { Triangle, Vector }
+
+fn trimmed(triangles: [Triangle], size: F64) -> Mended {
+  mend.mend(triangles, 0.0, holes.Limits { max_size: 0.0, max_warp: 0.1 }, size)
+}
+
+type Cell = (Int, Int, Int)
+
+// The square between two cells, which has no wall, a single one or a double one.
+data Square { one: Cell, other: Cell, layers: Int, quad: List<Triangle> }
+
+// The blocks lie in 1..=size, so the cells around them are empty.
+fn squares_of_blocks(edit rng: Rng, size: Int) -> List<Square> {
+  (fullness, doubling) = (2 + rng.below(9), rng.below(5))
+  var all = List<Cell>()
+  for x in 0..=size {
+    for y in 0..=size {
+      for z in 0..=size { all.push((x, y, z)) }
+    }
+  }
+
+  filled = Set.of(all.filter(((x, y, z)) => x * y * z > 0 and rng.below(10) < fullness))
+
+  var squares = List<Square>()
+  for (x, y, z) in all {
+    for (other, at) in [((x, y, z + 1), 0), ((x, y + 1, z), 6), ((x + 1, y, z), 10)] {
+      blocks = Int(filled.has((x, y, z))) + Int(filled.has(other))
+      layers = if blocks == 2 and rng.below(4) >= doubling { 1 } else { blocks }
+      squares.push(Square { one: (x, y, z), other, layers, quad: cell(x, y, z)[at..at + 2] })
+    }
+  }
+
+  squares
+}
+
+// The cells that hold solid, by the ticket's rules. Those outside the squares' reach are air.
+fn solid_cells(squares: [Square], size: Int) -> Set<Cell> {
+  var air = Set<Cell>(), solid = Set<Cell>()
+  for square in squares {
+    for (x, y, z) in [square.one, square.other] {
+      if x * y * z == 0 or max(x, max(y, z)) > size { _ = air.add((x, y, z)) }
+    }
+  }
+
+  for _ in 0..size {
+    spread(squares, edit air, solid, [0])
+    solid.add_all(bordering(squares, air, solid))
+    spread(squares, edit solid, air, [0, 2])
+    air.add_all(bordering(squares, solid, air))
+  }
+
+  solid
+}
+
+fn both_ways(squares: [Square]) -> List<(Cell, Cell, Int)> {
+  squares.flat_map(it => [(it.one, it.other, it.layers), (it.other, it.one, it.layers)])
+}
+
+fn bordering(squares: [Square], these: Set<Cell>, taken: Set<Cell>) -> Set<Cell> {
+  Set.of(both_ways(squares).filter_map(((from, to, _)) => {
+    if these.has(from) and not these.has(to) and not taken.has(to) { to } else { none }
+  }))
+}
+
+fn spread(squares: [Square], edit these: Set<Cell>, taken: Set<Cell>, through: [Int]) {
+  ways = squares.filter(square => through.has(square.layers))
+  loop {
+    more = bordering(ways, these, taken)
+    if more.is_empty() { return }
+    these.add_all(more)
+  }
+}
+
+// The second layer is never an exact repeat, which would make the wall a single one.
+fn wall_of(edit rng: Rng, square: Square) -> List<Triangle> {
+  cut = if rng.below(2) == 0 { recut(square.quad) } else { square.quad }
+  first = drawn.some_turned(edit rng, cut)
+  other_cut = if cut == square.quad { recut(square.quad) } else { square.quad }
+  second = if rng.below(2) == 0 {
+    inside_out(first)
+  } else {
+    drawn.some_turned(edit rng, other_cut)
+  }
+
+  [first, second][..square.layers].join([])
+}
+
+test "blocks lose just the walls between solid cells, and only films are called scraps" (
+  seed: u64,
+) {
+  var rng = random.new(seed)
+  size = 2 + rng.below(4)
+  squares = squares_of_blocks(edit rng, size)
+  solid = solid_cells(squares, size)
+
+  // Each triangle's color is the number of solid cells beside it.
+  walls = squares.flat_map(square => {
+    attribute = u16(Int(solid.has(square.one)) + Int(solid.has(square.other)))
+    wall_of(edit rng, square).map(triangle => Triangle { ..triangle, attribute })
+  })
+
+  var given = copy drawn.tumbled(edit rng, [walls])[0]
+  rng.shuffle(edit given)
+  mended = trimmed(given, [0.0, 1e6][rng.below(2)])
+  expect mended.trimmed.inner_walls.sorted().map(id => given[id])
+    == given.filter(it => it.attribute == 2)
+  expect mended.trimmed.scraps.all(scrap => scrap.faces.all(id => given[id].attribute == 0))
+  expect mended.triangles.count(it => it.attribute == 1) == given.count(it => it.attribute == 1)
+}
+
+test "blocks of any size, even ones that overlap, keep every face that has air beside it" (
+  seed: u64,
+) {
+  var rng = random.new(seed)
+  boxes = List.filled_by(2 + rng.below(12), _ => {
+    low = Vector.zero().map(_ => F64(rng.below(3)))
+    (low, low.map(it => it + 1.0 + F64(rng.below(4) / 3)))
+  })
+
+  given = boxes.flat_map(((low, high)) => {
+    cut = if rng.below(2) == 0 { recut(block(low, high)) } else { block(low, high) }
+    if rng.below(4) == 0 { inside_out(cut) } else { cut }
+  })
+
+  mended = trimmed(given, 1e6)
+  kept = Set.of(mended.triangles.map(it => [it.a, it.b, it.c].sorted_by(p => (p.x, p.y, p.z))))
+  for triangle in given {
+    middle = triangle.a.position().mix(triangle.b.position(), 0.43).mix(triangle.c.position(), 0.31)
+    is_inner = [0.01, -0.01].all(step => {
+      beside = middle + triangle.normal().scale(step)
+      boxes.any(((low, high)) => beside.max(low).min(high) == beside)
+    })
+
+    expect is_inner
+      or kept.has([triangle.a, triangle.b, triangle.c].sorted_by(p => (p.x, p.y, p.z)))
+  }
+
+  expect mended.bad_edges.all((_, uses) => uses.fault() is not :open)
+}
+
+test "a block that's there three times isn't taken for a scrap" {
+  copies = inside_out(cell(2, 2, 2)) + recut(cell(2, 2, 2)) + cell(2, 2, 2)
+  given = inside_out(block(vec3(2.0, 0.0, 0.0), vec3(3.0, 2.0, 2.0))) + copies
+  expect trimmed(given, 99.0).triangles.size == given.size
+}
+
+test "nor is one that's there twice, and overlaps a stack" {
+  twice = recut(block(vec3(0.0, 0.0, 1.0), vec3(1.0, 1.0, 3.0)))
+  given = block(vec3(0.0, 0.0, 0.0), vec3(1.0, 2.0, 1.0))
+    + twice
+    + recut(block(vec3(0.0, 0.0, 1.0), vec3(1.0, 2.0, 2.0)))
+    + inside_out(twice)
+  expect trimmed(given, 99.0).trimmed.scraps.is_empty()
+}
+
+test "blocks that are only a few rounding errors wide keep their outer faces" {
+  shift = each(1e5, 3e5, 5e5, 7e5, 1e6, 4e6)
+  row = cell(0, 0, 0) + cell(0, 0, 1) + cell(0, 0, 2)
+  given = drawn.moved(each(copy row, inside_out(row)), at => at.map(it => it + shift))
+  expect trimmed(given, 0.0).trimmed.inner_walls.all(id => [0, 1, 12, 13, 14, 15, 26, 27].has(id))
+}
