@@ -107,7 +107,8 @@
 - A scrap's line ends "kept, it may be the wall of a solid" if it's small enough, but other surfaces
   end against clearly more of its border than is open, or it's attached, bent and lacks less than a
   fifth of its area, or its patch would breach a cavity. That's decided once the scraps around it
-  are gone.
+  are gone, and not for one that lies flush on a wall, or that would part nothing with its holes
+  filled.
 - A room is a space that one group closes off. Inner walls are dropped only from a group that has no
   open edge left once scraps are dropped and holes are filled.
 - Around a group is air, unless it's buried in another solid. That's decided as it is for a cavity.

@@ -6,8 +6,9 @@ import ./holes
 import ./mesh { FaceId, Mesh, VertexId }
 import ./openings { Opening }
 import ./surfaces { Surface }
-import ./survey { Survey }
+import ./survey { Junction, Survey }
 import ./triangles { Vector }
+import ./wheels
 import ./width
 
 pub table Outcome | label: Str {
@@ -44,7 +45,12 @@ pub fn open_sheets(survey: Survey) -> OpenSheets {
   for junction in survey.junctions {
     if junction.size <= 2 { continue }
     ends = survey.loose_ends(junction)
+    if not ends.any(surface => borders.has(surface)) { continue }
+
+    // Where one layer lies on another, the wall can do without it.
+    layers = flush_surfaces(survey, junction)
     for surface in ends {
+      if layers.has(surface) { continue }
       edit border = borders.get(surface) else continue
       border.is_attached = true
       if ends.size > 1 {
@@ -59,6 +65,19 @@ pub fn open_sheets(survey: Survey) -> OpenSheets {
   for surface, border in borders {
     is_wall = spared.has(surface) or may_be_wall(survey.mesh, survey.surfaces[surface], border)
     if is_wall { found.walls.push(surface) } else { found.loose.push(surface) }
+  }
+
+  found
+}
+
+fn flush_surfaces(survey: Survey, junction: Junction) -> Set<Size> {
+  margin = wheels.flush_margin(survey.mesh.bounds(junction.map(side => side.face)))
+  wheel = wheels.around(survey.mesh, junction, margin) else return Set()
+  var found = Set<Size>()
+  for at, spoke in wheel {
+    if spoke.is_flush {
+      found.extend(wheel[at..at + 2].map(it => survey.owners[junction[it.index].face]))
+    }
   }
 
   found

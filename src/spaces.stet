@@ -8,10 +8,7 @@ import ./mesh { FaceId }
 import ./parts { Part }
 import ./probe { distance_to_face, meet }
 import ./survey { Survey }
-import ./triangles { rounding_error }
-
-// Walls are flush if they're no further apart than this many rounding errors.
-const flush_in_errors = 4.0
+import ./wheels
 
 pub data Space {
   volume: F64,
@@ -33,7 +30,7 @@ pub fn find(survey: Survey) -> List<Layout> {
 fn lay_out(survey: Survey, part: Part) -> Layout? {
   mesh = survey.mesh
   bounds = mesh.bounds(part.surfaces.flat_map(index => survey.surfaces[index]))
-  margin = flush_in_errors * rounding_error(bounds)
+  margin = wheels.flush_margin(bounds)
   spans = part.surfaces.map(index => mesh.volume(survey.surfaces[index], bounds.center()))
   joined = try flanks.join(survey, part, spans, margin)
 

@@ -235,3 +235,20 @@ test "a closed surface with no thickness is a scrap, and so is a fin with two si
   mended = trimmed(box[1..] + sheet + flap + inside_out(recut(flap)), 2.0, max_hole: 2.0)
   expect mended.fates() == [(4, :dropped), (4, :dropped)] and mended.is_printable()
 }
+
+test "half of a wall, or of one of its layers, is a scrap" {
+  (lower, upper) = (cell(0, 0, 0), recut(cell(0, 0, 1)))
+  mended = trimmed(each(copy lower, copy lower[2..]) + upper[..2] + upper[3..], 2.0)
+  expect mended.fates() == [(1, :dropped)]
+  expect mended.triangles == lower[2..] + upper[..2] + upper[4..]
+}
+
+test "an inner wall with a large hole is a scrap, but a cavity's wall with one is kept" {
+  skin = lathe([(0.0, 0.0), (8.0, 4.0), (0.0, 8.0)], 4)
+  ring = band(circle(8.0, 4.0, 4), circle(2.0, 4.0, 4))
+  expect trimmed(skin + ring, 99.0).triangles == skin
+
+  punctured = lathe([(0.0, 6.0), (2.0, 4.0), (0.5, 2.0)], 4)
+  mended = trimmed(skin + ring + punctured, 99.0)
+  expect mended.fates() == [(8, :wall)] and mended.triangles.size == 28
+}

@@ -1,6 +1,8 @@
 // Puts the faces that meet at an edge in the order in which they stand around it.
 import math { tau }
+import extra/space { Bounds }
 import ./mesh { Mesh, Side }
+import ./triangles { rounding_error }
 
 // A face whose angle is less sure than this, in radians, is too thin to be placed.
 const max_slack = 0.5
@@ -14,6 +16,9 @@ pub type Wheel = List<Spoke>
 
 // `slack` is how much of the angle may be rounding.
 data Bearing { index: Size, angle: F64, slack: F64 }
+
+// Walls are flush if they're no further apart than a few rounding errors.
+pub fn flush_margin(bounds: Bounds<F64>) -> F64 { 4.0 * rounding_error(bounds) }
 
 // `margin` is how far rounding may have moved a corner. The last spoke is never flush.
 pub fn around(mesh: Mesh, sides: [Side], margin: F64) -> Wheel? {

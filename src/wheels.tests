@@ -1,7 +1,7 @@
 import random
 import ./drawn
 import ./samples { fin, point, turned }
-import ./triangles { Triangle, rounding_error }
+import ./triangles { Triangle }
 
 // A face on the z axis, which points this many twelfths of a turn around it.
 fn blade(twelfths: Int, length: F64) -> Triangle {
@@ -14,7 +14,7 @@ fn wheel_of(triangles: [Triangle]) -> Wheel? {
   model = Mesh.of(triangles)
   ids = List.filled_by(triangles.size, id => Size(id))
   sides = ids.flat_map(id => model.sides(id).filter(side => side.from + side.to == 1))
-  around(model, sides, 4.0 * rounding_error(model.bounds(ids)))
+  around(model, sides, flush_margin(model.bounds(ids)))
 }
 
 test "faces come in the order of their angles, and those with the same angle are flush" (
