@@ -319,3 +319,42 @@ test "damaged bytes neither crash nor hang the program" (changes: List<(u16, u8)
     () => report.lines(model, mend_with(model.triangles, F64.infinity())).size,
   )
 }
+
+test "nor do they when stacked blocks are trimmed" (changes: List<(u16, u8)>) {
+  stack = cube(0.0, 3.0) + block(vec3(0.0, 0.0, 3.0), vec3(3.0, 3.0, 6.0))
+  var bytes = file_of(stack + inside_out(cube(1.0, 2.0)))
+  for (at, byte) in changes { bytes[84 + Int(at) % (bytes.size - 84)] = byte }
+  model = stl.read(bytes)
+  limits = holes.Limits { max_size: 5.0, max_warp: 0.1 }
+  _ = tasks.isolated(
+    limits: tasks.Limits { cpu: :total(5s), memory: 1 << 28 },
+    () => report.lines(model, mend(model.triangles, 0.001, limits, 1e30)).size,
+  )
+}
+
+test "trimming any jumble counts all that it drops, and drops nothing wide but inner walls" (
+  spots: List<(Spot, Spot, Spot)>,
+  block_triangles: u8,
+  max_hole: Spot,
+  size: Spot,
+) {
+  stack = cube(0.0, 1.0) + block(vec3(0.0, 0.0, 1.0), vec3(1.0, 1.0, 2.0))
+  given = stack.first_items(block_triangles % 32)
+    + spots.map(((a, b, c)) => Triangle { a: at_spot(a), b: at_spot(b), c: at_spot(c) })
+  limits = holes.Limits { max_size: F64(max_hole) / 4.0, max_warp: 0.5 }
+  mended = mend(given, 0.001, limits, F64(size) / 4.0)
+
+  Trimmed { inner_walls, scraps } = mended.trimmed
+  dropped = scraps.filter(scrap => scrap.outcome is :dropped)
+  expect dropped.all(scrap => scrap.size <= F64(size) / 4.0)
+  expect mended.triangles.size
+      + mended.dropped.collapsed
+      + mended.dropped.repeated
+      + inner_walls.size
+      + dropped.sum(scrap => scrap.faces.size)
+    == given.size
+      + mended.holes.sum(hole => if hole.outcome is :filled { hole.patch.size } else { 0 })
+
+  untrimmed = mend(given, 0.001, limits)
+  if untrimmed.is_printable() { expect mended.triangles == untrimmed.triangles }
+}
