@@ -5,7 +5,10 @@ import ./mesh { Face, FaceId, Mesh, VertexId, triangle_of }
 
 pub data Dropped { not_finite: Int = 0, collapsed: Int = 0, repeated: Int = 0 }
 
+pub spec fn Dropped.total(self) -> Int { @not_finite + @collapsed + @repeated }
+
 pub fn drop_not_finite(edit mesh: Mesh, edit dropped: Dropped) {
+  claim mesh.faces.size + dropped.total() == old mesh.faces.size + (old dropped).total()
   claim mesh.points == old mesh.points
   claim every face in mesh.faces { (old mesh).faces.has(face) }
   claim every face in old mesh.faces {
@@ -19,6 +22,7 @@ pub fn drop_not_finite(edit mesh: Mesh, edit dropped: Dropped) {
 }
 
 pub fn drop_useless_faces(edit mesh: Mesh, edit dropped: Dropped, is_trimming: Bool = false) {
+  claim mesh.faces.size + dropped.total() == old mesh.faces.size + (old dropped).total()
   claim mesh.points == old mesh.points
   claim every face in mesh.faces { (old mesh).faces.has(face) }
   claim every face in old mesh.faces { is_needless_or_kept(face, mesh.faces) }

@@ -48,6 +48,10 @@ spec fn spans(rim: [Point], triangle: Triangle) -> Bool {
   rim.has(triangle.a) and rim.has(triangle.b) and rim.has(triangle.c)
 }
 
+pub spec fn count_patches(holes: [Hole]) -> Int {
+  holes.sum(hole => if hole.outcome is :filled { hole.patch.size } else { 0 })
+}
+
 // Each edge's lower vertex comes first.
 type EdgeSet = Set<(VertexId, VertexId)>
 
@@ -99,6 +103,7 @@ pub fn fill(edit mesh: Mesh, edit surfaces: [Surface], holes: [Hole]) {
   proved require every hole in holes { hole.is_planned_on(mesh.points) }
 
   claim is_partition(surfaces, mesh.faces.size)
+  claim mesh.faces.size == old mesh.faces.size + count_patches(holes)
   claim mesh.points == old mesh.points and (old mesh).faces.is_prefix_of(mesh.faces)
   claim every id in (old mesh.faces.size)..mesh.faces.size {
     is_patch(holes, triangle_of(mesh.points, mesh.faces[id]))

@@ -50,8 +50,24 @@ pub fn mend(
     is_from(original, triangle, tolerance) or holes.is_patch(result.holes, triangle)
   }
 
-  // Each of the file's triangles is still there, unless it isn't finite or may have collapsed.
-  claim every given in original { is_accounted_for(given, result.triangles, tolerance) }
+  // Each of the file's triangles is still there, unless it isn't finite, may have collapsed or was
+  // trimmed.
+  claim every given in original {
+    is_accounted_for(given, result.triangles, tolerance)
+      or is_accounted_for(given, result.trimmed.removed, tolerance)
+  }
+
+  claim result.trimmed.removed.size == result.trimmed.count()
+  claim if trim_size is none { result.trimmed.count() == 0 }
+
+  // Every triangle that's dropped is counted.
+  claim result.triangles.size + result.dropped.total() + result.trimmed.count()
+    == original.size + holes.count_patches(result.holes)
+
+  // No scrap is dropped if it was measured to be wider than the chosen size.
+  claim every scrap in result.trimmed.scraps {
+    trim_size is some(size) and scrap.is_judged_by(size)
+  }
 
   // A hole that's above the chosen size isn't filled, and is reported as too large.
   claim every hole in result.holes {
@@ -63,18 +79,63 @@ pub fn mend(
   repair(original, tolerance, hole_limits, trim_size)
 }
 
+// A model that's ready to print without trimming comes out exactly the same with it.
+pub proof fn ready_model_is_not_trimmed(
+  original: [Triangle],
+  tolerance: F64,
+  hole_limits: holes.Limits,
+  trim_size: F64,
+) {
+  claim if mend(original, tolerance, hole_limits, none) returns plain {
+    if mend(original, tolerance, hole_limits, trim_size) returns trimmed {
+      not plain.is_printable() or identical(trimmed, plain)
+    }
+  }
+}
+
 fn repair(
   original: [Triangle],
   tolerance: F64,
   hole_limits: holes.Limits,
   trim_size: F64?,
 ) -> Mended {
+  claim every triangle in result.triangles {
+    is_from(original, triangle, tolerance) or holes.is_patch(result.holes, triangle)
+  }
+
+  claim every given in original {
+    is_accounted_for(given, result.triangles, tolerance)
+      or is_accounted_for(given, result.trimmed.removed, tolerance)
+  }
+
+  claim result.trimmed.removed.size == result.trimmed.count()
+  claim if trim_size is none { result.trimmed.count() == 0 }
+
+  claim result.triangles.size + result.dropped.total() + result.trimmed.count()
+    == original.size + holes.count_patches(result.holes)
+
+  claim every scrap in result.trimmed.scraps {
+    trim_size is some(size) and scrap.is_judged_by(size)
+  }
+
+  claim every hole in result.holes {
+    hole.is_within(hole_limits.max_size) or hole.outcome is :too_large
+  }
+
   var dropped = Dropped {}, joined = 0
   var mesh = connect(original, tolerance, trim_size is not none, edit dropped, edit joined)
+  spec connected = mesh.faces
   trimmed = if trim_size is some(size) {
     trim.trim(edit mesh, hole_limits, size)
   } else {
     Trimmed {}
+  }
+
+  prove every given in original {
+    is_accounted_for(given, triangles_of(mesh.points, mesh.faces), tolerance)
+      or is_accounted_for(given, trimmed.removed, tolerance)
+  } by {
+    trimming_loses_no_more(given, mesh.points, connected, mesh.faces, trimmed.removed, tolerance)
   }
 
   var found = surfaces.find_and_align(edit mesh)
@@ -111,6 +172,7 @@ fn connect(
   edit dropped: Dropped,
   edit joined: Int,
 ) -> Mesh {
+  claim result.faces.size + dropped.total() == original.size + (old dropped).total()
   claim every face in result.faces {
     is_from(original, triangle_of(result.points, face), tolerance)
   }

@@ -344,7 +344,7 @@ test "trimming any jumble counts all that it drops, and drops nothing wide but i
   limits = holes.Limits { max_size: F64(max_hole) / 4.0, max_warp: 0.5 }
   mended = mend(given, 0.001, limits, F64(size) / 4.0)
 
-  Trimmed { inner_walls, scraps } = mended.trimmed
+  Trimmed { inner_walls, scraps, .. } = mended.trimmed
   dropped = scraps.filter(scrap => scrap.outcome is :dropped)
   expect dropped.all(scrap => scrap.size <= F64(size) / 4.0)
   expect mended.triangles.size

@@ -20,6 +20,11 @@ pub fn lines(model: stl.Model, mended: Mended, wants_trim: Bool = false) -> List
   claim every edge, uses in mended.bad_edges { result.has(indented(describe_edge(edge, uses))) }
   claim every surface in mended.surfaces { result.has(indented(describe_surface(surface))) }
 
+  // So does each scrap, and the triangles of inner walls are counted.
+  claim every scrap in mended.trimmed.scraps { result.has(indented(describe_scrap(scrap))) }
+  claim mended.trimmed.inner_walls.is_empty()
+    or result.has(describe_dropped(mended.trimmed.inner_walls.size, "of inner walls"))
+
   var all: List<Text> = [describe_input(model)]
   if wants_trim and model.length.may_lose_triangles() {
     all.push("Trimmed nothing, since part of the model may be missing.")
@@ -58,7 +63,7 @@ fn describe_repairs(mended: Mended) -> List<Text> {
     (mended.dropped.repeated, "that repeated another"),
     (Int(mended.trimmed.inner_walls.size), "of inner walls"),
   ] {
-    if count > 0 { repairs.push("Dropped {triangle_count(count)} {reason}.") }
+    if count > 0 { repairs.push(describe_dropped(count, reason)) }
   }
 
   if mended.turned > 0 {
@@ -67,6 +72,8 @@ fn describe_repairs(mended: Mended) -> List<Text> {
 
   repairs
 }
+
+fn describe_dropped(count: Int, reason: Str) -> Text { "Dropped {triangle_count(count)} {reason}." }
 
 fn describe_scrap(scrap: Scrap) -> Text {
   "{extent(scrap.size, scrap.center)}, {triangle_count(scrap.faces.size)}: {scrap.outcome.label}"

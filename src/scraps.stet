@@ -19,6 +19,11 @@ pub table Outcome | label: Str {
 
 pub data Scrap { faces: List<FaceId>, center: Vector, size: F64, outcome: Outcome }
 
+// It's kept as too large exactly when it was measured to be wider than the limit.
+pub spec fn Scrap.is_judged_by(self, max_size: F64) -> Bool {
+  (@outcome is :too_large) == not (@size <= max_size)
+}
+
 // A fin is open along more of its border than it's attached by, and a fence along as much. A wall
 // is open along less than this share of that.
 const max_open_share = 0.9
@@ -97,6 +102,8 @@ fn distance(mesh: Mesh, from: VertexId, to: VertexId) -> F64 {
 
 // Makes one scrap of those faces that share edges. They come in the order of their first faces.
 pub fn gather(mesh: Mesh, loose: [FaceId], walls: [FaceId], max_size: F64) -> List<Scrap> {
+  claim every scrap in result { scrap.is_judged_by(max_size) }
+
   in_order = (loose + walls).sorted()
   var linked = UnionFind.new()
   Mesh { points: mesh.points, faces: in_order.map(id => mesh.faces[id]) }.each_edge(sides => {
@@ -113,6 +120,8 @@ pub fn gather(mesh: Mesh, loose: [FaceId], walls: [FaceId], max_size: F64) -> Li
 }
 
 fn measure(mesh: Mesh, faces: [FaceId], has_wall: Bool, max_size: F64) -> Scrap {
+  claim result.is_judged_by(max_size)
+
   vertices = Set.of(faces.flat_map(id => mesh.sides(id).map(side => side.from)))
   corners = vertices.map(vertex => mesh.position(vertex))
   size = width.of(corners)

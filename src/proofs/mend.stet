@@ -1,4 +1,4 @@
-// Lemmas that follow the file's triangles through `connect`.
+// Lemmas that follow the file's triangles through `connect` and trimming.
 part of mend
 
 import /src/cleanup { is_needless_or_kept, is_twin }
@@ -80,6 +80,26 @@ proof fn dropping_loses_nothing(
       prove collapses_at(given, point_at(points, face.a), tolerance)
         or collapses_at(given, point_at(points, face.b), tolerance)
         or collapses_at(given, point_at(points, face.c), tolerance)
+    }
+  }
+}
+
+proof fn trimming_loses_no_more(
+  given: Triangle,
+  points: [Point],
+  before: [Face],
+  after: [Face],
+  removed: [Triangle],
+  tolerance: F64,
+) {
+  require is_accounted_for(given, triangles_of(points, before), tolerance)
+  require every face in before { after.has(face) or removed.has(triangle_of(points, face)) }
+  claim is_accounted_for(given, triangles_of(points, after), tolerance)
+    or is_accounted_for(given, removed, tolerance)
+
+  if before.first_where(it => stands_for(given, triangle_of(points, it), tolerance)) is some(face) {
+    if after.find(face) is some(id) {
+      prove stands_for(given, triangles_of(points, after)[id], tolerance)
     }
   }
 }
