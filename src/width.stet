@@ -9,7 +9,7 @@ data Cluster { bounds: Bounds<F64>, points: List<Vector> = [], halves: List<Clus
 
 pub fn of(points: [Vector]) -> F64 {
   all = cluster(points)
-  greatest_distance(all, all, 0.0)
+  greatest_square(all, all, 0.0).sqrt()
 }
 
 fn cluster(points: [Vector]) -> Cluster {
@@ -22,29 +22,35 @@ fn cluster(points: [Vector]) -> Cluster {
   Cluster { bounds, halves: [cluster(sorted[..middle]), cluster(sorted[middle..])] }
 }
 
-// Returns `at_least` unless a point of one is further than that from a point of the other.
-fn greatest_distance(one: Cluster, other: Cluster, at_least: F64) -> F64 {
-  if reach(one, other) <= at_least { return at_least }
+// The square of the greatest distance from a point of one to a point of the other, or `at_least`.
+fn greatest_square(one: Cluster, other: Cluster, at_least: F64) -> F64 {
+  if reach(one.bounds, other.bounds) <= at_least { return at_least }
 
   var greatest = at_least
   if one.halves is [low, high] {
     // A long distance that's found early rules out most pairs. The two take turns to be halved.
-    (far, near) = if reach(low, other) >= reach(high, other) { (0, 1) } else { (1, 0) }
+    (far, near) = if reach(low.bounds, other.bounds) >= reach(high.bounds, other.bounds) {
+      (0, 1)
+    } else {
+      (1, 0)
+    }
+
     for half in [far, near] {
-      greatest = greatest_distance(other, one.halves[half], greatest)
+      greatest = greatest_square(other, one.halves[half], greatest)
     }
   } else if not other.halves.is_empty() {
-    greatest = greatest_distance(other, one, greatest)
+    greatest = greatest_square(other, one, greatest)
   } else {
     for from in one.points {
-      for to in other.points { greatest = max(greatest, (from - to).length()) }
+      if reach(Bounds { low: from, high: from }, other.bounds) <= greatest { continue }
+      for to in other.points { greatest = max(greatest, (from - to).length_squared()) }
     }
   }
 
   greatest
 }
 
-// No point of one is further than this from a point of the other.
-fn reach(one: Cluster, other: Cluster) -> F64 {
-  (one.bounds.high - other.bounds.low).max(other.bounds.high - one.bounds.low).length()
+// No such square is greater than this.
+fn reach(one: Bounds<F64>, other: Bounds<F64>) -> F64 {
+  (one.high - other.low).max(other.high - one.low).length_squared()
 }
