@@ -1,0 +1,61 @@
+#!/usr/bin/env python3
+"""Trims models of 50,000 blocks with the built program, and checks which triangles it writes."""
+import itertools
+import os
+import random
+import struct
+import subprocess
+import time
+
+RECORD = struct.Struct("<12fH")
+QUADS = [(4, 5, 7, 6), (0, 2, 3, 1), (0, 1, 5, 4), (2, 6, 7, 3), (0, 4, 6, 2), (1, 3, 7, 5)]
+STEPS = [(0, 0, 1), (0, 0, -1), (0, -1, 0), (0, 1, 0), (-1, 0, 0), (1, 0, 0)]
+
+
+def blocks(cells):
+    """Returns the triangles that have air on one side, and those of the inner walls."""
+    outer, inner = [], []
+    for x, y, z in sorted(cells):
+        corners = [(x + (i & 1), y + (i >> 1 & 1), z + (i >> 2)) for i in range(8)]
+        for quad, (dx, dy, dz) in zip(QUADS, STEPS):
+            start = random.randrange(2)
+            a, b, c, d = (corners[i] for i in quad[start:] + quad[:start])
+            (inner if (x + dx, y + dy, z + dz) in cells else outer).extend([(a, b, c), (a, c, d)])
+    return outer, inner
+
+
+def check(name, outer, inner, scraps):
+    given = outer + inner + scraps
+    with open("in.stl", "wb") as file:
+        file.write(bytes(80) + struct.pack("<I", len(given)))
+        file.writelines(RECORD.pack(0, 0, 0, *a, *b, *c, 0) for a, b, c in given)
+
+    start = time.monotonic()
+    command = [os.environ["PROGRAM"], "in.stl", "out.stl", "--trim", "5"]
+    run = subprocess.run(command, capture_output=True, text=True, timeout=120)
+    print(f"{name}: {time.monotonic() - start:.1f} s")
+    assert run.returncode == 0, run.stderr + run.stdout[-1000:]
+    assert f"Dropped {len(inner):,} triangles of inner walls." in run.stdout, run.stdout[:1000]
+    assert run.stdout.count(": dropped\n") == len(scraps)
+
+    with open("out.stl", "rb") as file:
+        records = RECORD.iter_unpack(file.read()[84:])
+    assert [(r[3:6], r[6:9], r[9:12]) for r in records] == outer
+
+
+def test_a_hollow_cube_with_fins():
+    cells = set(itertools.product(range(38), repeat=3)) - set(itertools.product(range(9, 25), repeat=3))
+    outer, inner = blocks(cells)
+    edges = {frozenset((a, b)) for a, b, _ in random.sample(outer + inner, 2000)}
+    fins = [(a, b, tuple(it + random.uniform(0.1, 0.4) for it in a)) for a, b in sorted(map(sorted, edges))]
+    check(f"a hollow cube of {len(cells)} blocks", outer, inner, fins)
+
+
+def test_separate_stacks():
+    cells = {(2 * x, 2 * y, z) for x in range(100) for y in range(100) for z in range(5)}
+    check("10,000 stacks of 5 blocks", *blocks(cells), [])
+
+
+random.seed(1)
+test_a_hollow_cube_with_fins()
+test_separate_stacks()
