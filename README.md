@@ -3,11 +3,12 @@
 Repairs a binary STL file for 3D printing. It checks the count against the file's length, joins
 matching corners, finds each connected surface, turns inside-out faces around, keeps enclosed
 cavities hollow and fills small, nearly flat holes. Then it writes the repaired file, and lists the
-edges that still prevent printing.
+edges that still prevent printing. With `--trim`, it also drops inner walls, fins and scraps.
 
     stet build -o mesh-mender
     ./mesh-mender model.stl repaired.stl
     ./mesh-mender model.stl repaired.stl --max-hole 30
+    ./mesh-mender model.stl repaired.stl --trim 5
 
 For a box with one large hole, the first run prints:
 
@@ -27,6 +28,7 @@ For a box with one large hole, the first run prints:
 | `--max-hole SIZE` | 5 | Fill a hole only if no two corners of its rim are further apart than this. |
 | `--max-warp SHARE` | 0.1 | Fill it only if the rim strays from its plane by at most this share of its size. |
 | `--tolerance DISTANCE` | 0.001 | Join corners on open edges that are this close, before looking for holes. 0 joins only exact matches. |
+| `--trim SIZE` | off | Drop inner walls, and each scrap that has no two corners further apart than this. |
 
 Sizes are in the model's own units.
 
@@ -43,15 +45,42 @@ breach a cavity. A million triangles take about 3 seconds and 350 MB. Thousands 
 slivers around a cavity, or of bubbles across a hole, can take half a minute or more. NOTES.md has
 the finer rules.
 
+## Trimming
+A scrap is a surface with no inside that has an open edge or air on both sides: a fin, a stray
+triangle, a film across a bore. An inner wall has solid on both sides, as between two stacked blocks.
+It's dropped whatever its size, once its group has no open edge. For two stacked blocks and a fin,
+`--trim 5` prints:
+
+    Read 25 triangles.
+    Dropped 4 triangles of inner walls.
+    Scraps:
+      3 wide at (41.5, 39, 43.5), 1 triangle: dropped
+    Surfaces:
+      solid, closed, 20 triangles
+    Wrote 20 triangles. Ready to print.
+
+A scrap that's "kept, it may be the wall of a solid" is small enough, but looks like a block's wall
+with a hole in it. Nothing is trimmed if part of the input may be missing. 50,000 blocks take 5 to 15
+seconds.
+
 ## Limits
 - The defaults are for millimetres. A model in metres can lose its detail.
 - A part that's buried in another becomes a cavity. An insert that exactly fills a cavity is dropped.
 - A peg across two solids is left hollow if it alone is inside out.
 - A cavity that crosses its solid's faces, or whose solid is too broken to have an inside, becomes a
   solid.
+- An open cavity that bulges through a hole can become a solid.
 - Two small rims that face each other are filled separately, which can part a rod or seal a bore.
 - A seam all around a part isn't stitched.
 - Trailing text can be read as triangles, and so can a text STL file that has a zero byte.
+
+With `--trim`:
+- A cup with a film across its mouth is filled in.
+- A room that single walls shut off on every side is left hollow. A wall counts as single if one
+  layer repeats the other exactly, or its whole group was exported with both sides.
+- A block that has lost its whole top, or is too broken to have an inside, can pass for a scrap.
+- Parts that overlap, share only an edge, or touch by faces with different outlines aren't merged.
+  Where they overlap at the edges of walls, all the blocks that they're joined to may stay unmerged.
 
 ## What's proved
 The proofs cover every input, for runs that don't crash. Where they speak of distances or finite
@@ -89,11 +118,23 @@ numbers, they take it on trust that a corner's bytes are turned into the right c
 - No hole is filled if two corners of its rim are further apart than `--max-hole`. That the rim
   which was traced is the hole's whole rim is only tested.
 - Each triangle that was read is still there: its corners are within `--tolerance` of one written
-  triangle's. The exceptions are one with a coordinate that isn't finite, and one with two corners
-  within `--tolerance` of one place.
+  triangle's. The exceptions are one with a coordinate that isn't finite, one with two corners
+  within `--tolerance` of one place, and one that was trimmed or repeated one that was.
 - The program saves only after it has found that the output isn't the input file.
 
+**Trimming**
+- Nothing is trimmed without `--trim`, or if part of the input may be missing.
+- A model that's ready to print without `--trim` is mended in exactly the same way with it.
+- The triangles that were read and the patches are as many as those written and those counted as
+  dropped. The report has a line for each scrap, and one with the count of inner walls if there are
+  any. Its other "Dropped" lines are only tested.
+- A scrap is kept as too large exactly when its measured width is above SIZE. Measuring it is only
+  tested.
+
 ## What's only tested
+- Which surfaces are scraps and which are inner walls, and so that trimming drops no face between
+  solid and air. Drawn models of blocks, with single and double walls, are compared with a count of
+  cells. Others overlap, are nested, or have fins.
 - Which way faces point, and which surfaces are cavities. The tests draw rotated, concave and
   ring-shaped solids and cavities, solids with many flaws, broken thin-walled vases, and cavities
   that bulge through a hole. Cavities that span several solids are compared with a count of cells,
