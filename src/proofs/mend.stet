@@ -96,10 +96,4 @@ proof fn trimming_loses_no_more(
   require every face in before { after.has(face) or removed.has(triangle_of(points, face)) }
   claim is_accounted_for(given, triangles_of(points, after), tolerance)
     or is_accounted_for(given, removed, tolerance)
-
-  if before.first_where(it => stands_for(given, triangle_of(points, it), tolerance)) is some(face) {
-    if after.find(face) is some(id) {
-      prove stands_for(given, triangles_of(points, after)[id], tolerance)
-    }
-  }
 }
