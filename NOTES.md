@@ -2,11 +2,11 @@
 
 ## Open questions about the spec
 - **Is a block's wall a scrap if it has a hole that stays open?** Crowded edges can cut it off as a
-  surface with no inside, so the ticket's definition says yes, and rule 11 says no. Rule 11 wins: it's
-  listed and kept, as "it may be the wall of a solid". But a block that has lost its whole top can't
-  be told from a fence on the block below, and is dropped if it's no wider than SIZE.
-- **Is a layer that repeats the other exactly half of a double wall?** It's taken for a repeat, as it
-  is without `--trim`, since a model that was exported twice would otherwise have its cavities
+  surface with no inside, so the ticket's definition says yes, and rule 11 says no. Rule 11 wins:
+  it's listed and kept, as "it may be the wall of a solid". But a block that has lost its whole top
+  can't be told from a fence on the block below, and is dropped if it's no wider than SIZE.
+- **Is a layer that repeats the other exactly half of a double wall?** It's taken for a repeat, as
+  it is without `--trim`, since a model that was exported twice would otherwise have its cavities
   filled. So an inside-out block is left hollow if others with the same cuts are all around it.
 
 ## Rules that must always hold
@@ -99,11 +99,12 @@
 ### With `--trim`
 - A group in which every triangle has another back to back with it first loses the later ones, as
   repeats. Any other group keeps its back-to-back pairs, even once its scraps are gone.
-- A scrap is a surface with no inside that still has an open edge once small holes are filled, or has
-  air on both sides. Scraps that share an edge count as one. One is dropped if no two of its corners
-  are further apart than SIZE, and a hole that it kept open is then filled by the usual rules.
-- Whether a surface has air on both sides is judged as if the other scraps were gone, even those that
-  are kept. A surface that they'd leave with an open edge is a scrap too, if it has no inside.
+- A scrap is a surface with no inside that still has an open edge once small holes are filled, or
+  has air on both sides. Scraps that share an edge count as one. One is dropped if no two of its
+  corners are further apart than SIZE, and a hole that it kept open is then filled by the usual
+  rules.
+- Whether a surface has air on both sides is judged as if the other scraps were gone, even those
+  that are kept. A surface that they'd leave with an open edge is a scrap too, if it has no inside.
 - A scrap's line ends "kept, it may be the wall of a solid" if it's small enough, but other surfaces
   end against clearly more of its border than is open, or it's attached, bent and lacks less than a
   fifth of its area, or its patch would breach a cavity. That's decided once the scraps around it

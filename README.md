@@ -47,9 +47,9 @@ the finer rules.
 
 ## Trimming
 A scrap is a surface with no inside that has an open edge or air on both sides: a fin, a stray
-triangle, a film across a bore. An inner wall has solid on both sides, as between two stacked blocks.
-It's dropped whatever its size, once its group has no open edge. For two stacked blocks and a fin,
-`--trim 5` prints:
+triangle, a film across a bore. An inner wall has solid on both sides, as between two stacked
+blocks. It's dropped whatever its size, once its group has no open edge. For two stacked blocks and
+a fin, `--trim 5` prints:
 
     Read 25 triangles.
     Dropped 4 triangles of inner walls.
@@ -60,8 +60,8 @@ It's dropped whatever its size, once its group has no open edge. For two stacked
     Wrote 20 triangles. Ready to print.
 
 A scrap that's "kept, it may be the wall of a solid" is small enough, but looks like a block's wall
-with a hole in it. Nothing is trimmed if part of the input may be missing. 50,000 blocks take 5 to 15
-seconds.
+with a hole in it. Nothing is trimmed if part of the input may be missing. 50,000 blocks take 5 to
+15 seconds.
 
 ## Limits
 - The defaults are for millimetres. A model in metres can lose its detail.
