@@ -1,13 +1,12 @@
 # Notes
 
 ## Open questions about the spec
-- **Is a block's wall a scrap if it has a hole that stays open?** Crowded edges can cut it off as a
-  surface with no inside, so the ticket's definition says yes, and rule 11 says no. Rule 11 wins:
-  it's listed and kept, as "it may be the wall of a solid". But a block that has lost its whole top
-  can't be told from a fence on the block below, and is dropped if it's no wider than SIZE.
-- **Is a layer that repeats the other exactly half of a double wall?** It's taken for a repeat, as
-  it is without `--trim`, since a model that was exported twice would otherwise have its cavities
-  filled. So an inside-out block is left hollow if others with the same cuts are all around it.
+- **What if the held file would be INPUT,** as when `held/cup.stl` is run again with `--hold held`
+  and still isn't ready? The ticket says that an older file is replaced, and rule 7 says that the
+  original never changes. Rule 7 wins: nothing is written, and the exit code is 2.
+- **What if the held file would be OUTPUT,** as with `inbox/cup.stl queue/cup.stl --hold queue`? The
+  ticket has it both saved there and left as it was. The printer mustn't get it, so nothing is
+  written, and the exit code is 2. A ready model is saved as usual in both cases.
 
 ## Rules that must always hold
 1. A surface is called closed only when every edge belongs to exactly two triangles running in
@@ -27,6 +26,8 @@
 12. Nothing wider than SIZE is trimmed but inner walls, and the report counts every triangle that's
     dropped.
 13. A model that's ready to print without `--trim` comes out exactly the same with it.
+14. With `--hold`, a model that isn't ready to print is saved nowhere but in FOLDER.
+15. `--hold` changes nothing in how a model is mended or judged.
 
 ## Other rules
 - A hole's size is the greatest distance between two corners of its rim. STL has no units, so the
@@ -103,6 +104,9 @@
   has air on both sides. Scraps that share an edge count as one. One is dropped if no two of its
   corners are further apart than SIZE, and a hole that it kept open is then filled by the usual
   rules.
+- A block's wall with a hole that stays open is listed as a scrap, but kept, by rule 11. A block
+  that has lost its whole top can't be told from a fence on the block below, and is dropped if it's
+  no wider than SIZE.
 - Whether a surface has air on both sides is judged as if the other scraps were gone, even those
   that are kept. A surface that they'd leave with an open edge is a scrap too, if it has no inside.
 - A scrap's line ends "kept, it may be the wall of a solid" if it's small enough, but other surfaces
@@ -117,6 +121,9 @@
   group. Any other room that borders solid is a cavity, and within it these rules start again.
 - A double wall is two flush layers with the same outline, however each is cut into triangles, and
   whichever way each faces. Outlines are the same only if they have the same corners.
+- A layer that repeats the other exactly isn't half of a double wall. It's a repeat, as it is
+  without `--trim`, so a model that was exported twice keeps its cavities. An inside-out block is
+  thus left hollow if others with the same cuts are all around it.
 - A wall with a solid room on each side is dropped, whatever its size, with both layers if it's
   double. A double wall between solid and air keeps both.
 - Parts that overlap, share only an edge, or touch by faces with different outlines aren't merged.
@@ -127,3 +134,14 @@
   bounding box.
 - If part of the model may be missing, the run is as without `--trim`, but for a second line that
   says so.
+
+### With `--hold`
+- A model is held if the run would exit with 1, even a closed one of which part may be missing. It
+  gets INPUT's file name as that was given, and replaces an older file of that name in FOLDER.
+- An OUTPUT that is INPUT is refused even if the model would be held. Whether OUTPUT could have been
+  written isn't tested then.
+- A symbolic link of the held file's name isn't followed, since it could lead out of FOLDER. The run
+  fails with exit code 3.
+- The "Held back as" line shows U+FFFD for a control character, a direction mark or a byte that
+  isn't UTF-8, so that a file's name can't add lines to the report. The file keeps its exact name.
+- An empty FOLDER is a wrong option. So is `-`, as it is for INPUT and OUTPUT.
