@@ -46,6 +46,7 @@ data Options {
   max_warp: Amount = 0.1,     // how far a hole's rim may stray from flat, as a share of its width
   tolerance: Amount = 0.001,  // join corners on open edges that are at most this far apart
   trim: Amount?,              // drop inner walls, and fins and scraps up to this wide
+  hold: cli.File?,            // save a model that isn't ready in this folder, instead of as OUTPUT
 }
 
 type Amount = F64 where it >= 0.0, "has to be 0 or more"
@@ -56,7 +57,8 @@ Options is cli.Cli {
   max_hole as "--max-hole SIZE",
   max_warp as "--max-warp SHARE",
   tolerance as "--tolerance DISTANCE",
-  trim as "--trim SIZE"
+  trim as "--trim SIZE",
+  hold as "--hold FOLDER"
 }
 
 const exit_printable: u8 = 0
@@ -76,13 +78,37 @@ fn read_model(options: Options) -> stl.Model {
   }
 }
 
-fn save(options: Options, bytes: [u8]) {
+// It was read as a file, so it has a name.
+fn input_name(options: Options) -> Text {
+  name = options.input.path().name() else panic("INPUT has no file name")
+  system.decode_file_name(name.bytes)
+}
+
+// The name goes in as data, so it stays within the folder, and a link of that name isn't followed.
+fn held_path(folder: cli.File, name: Str) -> Path { "{folder.path()}/{name}" }
+
+// The same place as the report gives it.
+fn held_as(folder: cli.File, name: Str) -> Text {
+  if folder.text().ends_with("/") { "{folder.text()}{name}" } else { "{folder.text()}/{name}" }
+}
+
+// Saves in the folder `hold` if there is one, and otherwise as OUTPUT.
+fn save(options: Options, hold: cli.File?, bytes: [u8]) {
   {
     if io.is_same_file(options.input.path(), options.output.path()) {
       fail Failure { exit_code: exit_bad_input, message: "OUTPUT would overwrite INPUT" }
     }
 
-    io.save(options.output.path(), bytes)
+    if hold is some(folder) {
+      held = held_path(folder, input_name(options))
+      if io.is_same_file(options.input.path(), held) {
+        fail Failure { exit_code: exit_bad_input, message: "the held file would overwrite INPUT" }
+      }
+
+      io.save(held, bytes)
+    } else {
+      io.save(options.output.path(), bytes)
+    }
   } catch io.Error(e) {
     fail Failure { exit_code: exit_not_written, message: "{e}" }
   }
@@ -122,12 +148,14 @@ fn run(options: Options) -> u8 {
   // If part of the model may be missing, a scrap may be all that's left of a part.
   trim = if model.length.may_lose_triangles() { none } else { options.trim }
   mended = mend.mend(model.triangles, options.tolerance, hole_limits, trim)
-  save(options, stl.write(model.header, mended.triangles))
-  lines = report.lines(model, mended, options.trim is not none)
+  is_ready = mended.is_printable() and not model.length.may_lose_triangles()
+  hold = if is_ready { none } else { options.hold }
+  save(options, hold, stl.write(model.header, mended.triangles))
+  held = hold.map(folder => held_as(folder, input_name(options)))
+  lines = report.lines(model, mended, options.trim is not none, held)
   print_report(lines)
   proof first_line_is_listed(lines, "The file is truncated")
 
-  is_ready = mended.is_printable() and not model.length.may_lose_triangles()
   if is_ready { exit_printable } else { exit_needs_attention }
 }
 

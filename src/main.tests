@@ -1,6 +1,7 @@
 // These tests run the real main on a simulated machine.
 import server/scenarios {
-  CommandResult, check_all_or_nothing, check_concurrent, read_file_bytes, run_command, write_file,
+  CommandResult, check_all_or_nothing, check_concurrent, main_host, read_file_bytes, run_command,
+  write_file,
 }
 import random
 import vectors { vec3 }
@@ -500,5 +501,137 @@ test "two runs with one output act as if one ran after the other" with scenarios
   with_input(file_of(cube(0.0, 10.0)), () => {
     write_file("other.stl", file_of(cube(0.0, 20.0)))
     check_concurrent("in.stl out.stl", "other.stl out.stl")
+  })
+}
+
+// A box that lacks half of its top.
+fn open_box() -> List<Triangle> { copy cube(32.0, 52.0)[1..] }
+
+test "a model that isn't ready is held back, and can be mended from there" with scenarios {
+  var given = open_box()
+  given[0] = turned(given[0])
+  scenarios.run(main, autostart: false, () => {
+    write_file("inbox/cup.stl", file_of(given))
+    write_file("held/cup.stl", "an older file\n")
+    write_file("queue/list.txt", "job6\n")
+    expect run_command("inbox/cup.stl queue/job7.stl --hold held") == CommandResult {
+      exit_code: 1,
+      stdout: """
+        Read 11 triangles.
+        Turned 1 triangle around.
+        Holes:
+          28.285 wide at (45.333, 38.667, 52), 3 edges: left open, too large
+        Surfaces:
+          solid, not closed, 11 triangles
+        Edges that prevent printing:
+          (32, 32, 52) to (52, 52, 52): open
+          (52, 32, 52) to (32, 32, 52): open
+          (52, 52, 52) to (52, 32, 52): open
+        Held back as held/cup.stl
+        Wrote 11 triangles. Not ready to print: 3 bad edges.
+
+        """,
+    }
+
+    expect read_file_bytes("held/cup.stl") == file_of(open_box())
+    expect run_command("queue/job7.stl check.stl")
+      == refusal(2, "\"queue/job7.stl\": no such file or folder")
+
+    expect run_command("held/cup.stl queue/job7.stl --max-hole 30") == CommandResult {
+      stdout: """
+        Read 11 triangles.
+        Holes:
+          28.285 wide at (45.333, 38.667, 52), 3 edges: filled
+        Surfaces:
+          solid, closed, 12 triangles
+        Wrote 12 triangles. Ready to print.
+
+        """,
+    }
+  })
+}
+
+test "a model that trimming makes ready isn't held, and FOLDER needn't exist" with scenarios {
+  spare = fin(point(32.0, 32.0, 32.0), point(52.0, 32.0, 32.0), point(42.0, 36.0, 36.0))
+  with_input(file_of(cube(32.0, 52.0) + spare), () => {
+    expect run_command("in.stl out.stl --hold nowhere --trim 30") == CommandResult {
+      stdout: """
+        Read 13 triangles.
+        Scraps:
+          20 wide at (42, 34, 34), 1 triangle: dropped
+        Surfaces:
+          solid, closed, 12 triangles
+        Wrote 12 triangles. Ready to print.
+
+        """,
+    }
+
+    expect read_file_bytes("out.stl") == file_of(cube(32.0, 52.0))
+    expect not main_host().edit_disk(disk => disk.is_folder("nowhere"))
+  })
+}
+
+test "a closed model that's truncated is held, and an older OUTPUT stays" with scenarios {
+  (box, older) = (cube(32.0, 52.0), file_of(cube(32.0, 40.0)))
+  scenarios.run(main, autostart: false, () => {
+    write_file("My box.v2.STL", file_of(box + box)[..84 + 50 * 12])
+    write_file("out.stl", older)
+    write_file("shop/held/list.txt", "none\n")
+    expect run_command("'My box.v2.STL' out.stl --hold shop/held/") == CommandResult {
+      exit_code: 1,
+      stdout: """
+        Read 12 triangles. The file is truncated: its count says 24.
+        Surfaces:
+          solid, closed, 12 triangles
+        Held back as shop/held/My box.v2.STL
+        Wrote 12 triangles. Closed, but part of the model may be missing.
+
+        """,
+    }
+
+    expect read_file_bytes("shop/held/My box.v2.STL") == file_of(box)
+    expect read_file_bytes("out.stl") == older
+  })
+}
+
+test "FOLDER is never made, and can't be empty" with scenarios {
+  with_input(file_of(open_box()), () => {
+    expect run_command("in.stl out.stl --hold nowhere")
+      == refusal(3, "\"nowhere/in.stl\": no such file or folder")
+    expect not main_host().edit_disk(disk => disk.is_folder("nowhere"))
+
+    write_file("sound.stl", file_of(cube(32.0, 52.0)))
+    expect run_command("sound.stl out.stl --hold ''")
+      == refusal(2, "--hold: the path is empty (see --help)")
+    expect read_file_bytes("out.stl") is none
+  })
+}
+
+test "the report gives FOLDER as it was typed, in just one line" with scenarios {
+  (folder, name, shown) = each(
+    ("./held/.", "cup", "./held/./cup"),
+    ("held//", "tasse é.stl", "held//tasse é.stl"),
+    ("held", "a\nReady to print.", "held/a\u{fffd}Ready to print."),
+  )
+  scenarios.run(main, autostart: false, () => {
+    write_file("inbox/{name}", file_of(open_box()))
+    write_file("held/list.txt", "none\n")
+    result = run_command("'inbox/{name}' out.stl --hold {folder}")
+    expect result.stdout.contains(": open\nHeld back as {shown}\nWrote 11 triangles.")
+    expect read_file_bytes("held/{name}") == file_of(open_box())
+  })
+}
+
+test "--hold doesn't let the input be overwritten" with scenarios {
+  bytes = file_of(inside_out(open_box()))
+  with_input(bytes, () => {
+    write_file("held/list.txt", "none\n")
+    expect run_command("in.stl out.stl --hold .")
+      == refusal(2, "the held file would overwrite INPUT")
+    expect run_command("in.stl ./in.stl --hold held") == refusal(2, "OUTPUT would overwrite INPUT")
+    expect read_file_bytes("out.stl") is none and read_file_bytes("held/in.stl") is none
+
+    expect run_command("in.stl out.stl --hold . --max-hole 30").exit_code == 0
+    expect read_file_bytes("in.stl") == bytes
   })
 }

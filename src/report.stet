@@ -1,4 +1,5 @@
 // Words the report.
+import printf
 import ./holes { Hole }
 import ./inspection { Edge, Uses }
 import ./mend { Mended, SurfaceSummary }
@@ -7,7 +8,12 @@ import ./stl
 import ./triangles { Point, Vector }
 
 // The verdict comes last, where it's still on the screen after a long list.
-pub fn lines(model: stl.Model, mended: Mended, wants_trim: Bool = false) -> List<Text> {
+pub fn lines(
+  model: stl.Model,
+  mended: Mended,
+  wants_trim: Bool = false,
+  held_as: Text? = none,
+) -> List<Text> {
   // It ends with "Ready to print." exactly when the model is printable, and all of it was read.
   claim result.last() is some(last)
     and last.ends_with("Ready to print.")
@@ -35,6 +41,7 @@ pub fn lines(model: stl.Model, mended: Mended, wants_trim: Bool = false) -> List
   all += section("Holes:", mended.holes.map(describe_hole))
   all += section("Surfaces:", mended.surfaces.map(describe_surface))
   all += section("Edges that prevent printing:", mended.bad_edges.map(describe_edge))
+  if held_as is some(name) { all.push(describe_held(name)) }
   all.push("Wrote {triangle_count(mended.triangles.size)}. {verdict(model, mended)}")
   all
 }
@@ -103,6 +110,9 @@ fn describe_surface(surface: SurfaceSummary) -> Text {
 fn describe_edge(edge: Edge, uses: Uses) -> Text {
   "{coordinates(edge.from)} to {coordinates(edge.to)}: {uses.fault().label}"
 }
+
+// A student may have chosen the name, so it mustn't be able to add lines to the report.
+fn describe_held(name: Str) -> Text { "Held back as {printf.replace_control_chars(name)}" }
 
 fn verdict(model: stl.Model, mended: Mended) -> Text {
   if not mended.is_printable() { return "Not ready to print: {obstacle(mended)}." }
