@@ -11,7 +11,7 @@ import ./report
 import ./stl
 
 // The only write is one save, which never goes to the file that was read.
-claim never uses files except [io.read, io.is_same_file, io.save]
+claim never uses files except [io.read, io.is_same_file, io.is_within, io.save]
 
 claim before io.save(target, _, _) {
   any io.read(source, _) returned _ { io.is_same_file(source, target) returned false }
@@ -103,6 +103,12 @@ fn save(options: Options, hold: cli.File?, bytes: [u8]) {
       held = held_path(folder, input_name(options))
       if io.is_same_file(options.input.path(), held) {
         fail Failure { exit_code: exit_bad_input, message: "the held file would overwrite INPUT" }
+      }
+
+      // Neither may exist yet, which `is_same_file` would need.
+      output = options.output.path()
+      if io.is_within(held, output) and io.is_within(output, held) {
+        fail Failure { exit_code: exit_bad_input, message: "the held file would be OUTPUT" }
       }
 
       io.save(held, bytes)

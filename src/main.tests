@@ -635,3 +635,18 @@ test "--hold doesn't let the input be overwritten" with scenarios {
     expect read_file_bytes("in.stl") == bytes
   })
 }
+
+test "a model that isn't ready isn't held as OUTPUT itself" with scenarios {
+  folder = each("queue", "./queue/", "queue/../queue")
+  with_input(file_of(open_box()), () => {
+    write_file("queue/list.txt", "job6\n")
+    command = "in.stl queue/in.stl --hold {folder}"
+    expect run_command(command) == refusal(2, "the held file would be OUTPUT")
+    expect read_file_bytes("queue/in.stl") is none
+
+    expect run_command("{command} --max-hole 30").exit_code == 0
+    ready = read_file_bytes("queue/in.stl") else panic("nothing was written")
+    expect run_command(command) == refusal(2, "the held file would be OUTPUT")
+    expect read_file_bytes("queue/in.stl") == ready
+  })
+}

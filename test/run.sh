@@ -16,6 +16,7 @@ expect() {
 }
 
 expect 0 usage "$PROGRAM" --help
+expect 0 '--hold FOLDER' "$PROGRAM" --help
 expect 2 'no such file or folder' "$PROGRAM" missing.stl out.stl
 
 # A header whose count is 5, with nothing after it.
@@ -31,3 +32,25 @@ ln cut.stl hard.stl
 expect 2 'would overwrite' "$PROGRAM" cut.stl symbolic.stl
 expect 2 'would overwrite' "$PROGRAM" cut.stl hard.stl
 cmp cut.stl original.stl
+
+# No link takes a held model to the printer's queue, or onto its original.
+mkdir held queue
+ln -s queue alias
+expect 2 'would be OUTPUT' "$PROGRAM" cut.stl queue/cut.stl --hold alias
+ln -s ../queue/other.stl held/cut.stl
+expect 3 'access is denied' "$PROGRAM" cut.stl queue/job.stl --hold held
+[ -z "$(ls -A queue)" ]
+rm held/cut.stl
+ln -s ../cut.stl held/cut.stl
+expect 3 'access is denied' "$PROGRAM" cut.stl queue/job.stl --hold held
+rm held/cut.stl
+ln cut.stl held/cut.stl
+expect 2 'would overwrite' "$PROGRAM" cut.stl queue/job.stl --hold held
+cmp cut.stl original.stl
+
+# FOLDER itself may be a link.
+rm held/cut.stl
+ln -s held shelf
+expect 1 'Held back as shelf/cut.stl' "$PROGRAM" cut.stl queue/job.stl --hold shelf
+cmp held/cut.stl out.stl
+[ -z "$(ls -A queue)" ]
