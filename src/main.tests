@@ -1,7 +1,7 @@
 // These tests run the real main on a simulated machine.
 import server/scenarios {
-  CommandResult, check_all_or_nothing, check_concurrent, main_host, read_file_bytes, run_command,
-  write_file,
+  CommandResult, check_all_or_nothing, check_concurrent, main_host, read_file, read_file_bytes,
+  run_command, write_file,
 }
 import random
 import vectors { vec3 }
@@ -648,5 +648,57 @@ test "a model that isn't ready isn't held as OUTPUT itself" with scenarios {
     ready = read_file_bytes("queue/in.stl") else panic("nothing was written")
     expect run_command(command) == refusal(2, "the held file would be OUTPUT")
     expect read_file_bytes("queue/in.stl") == ready
+  })
+}
+
+test "--hold only moves the file and adds a line, and only if the exit code is 1" (
+  seed: u64,
+  is_trimming: Bool,
+) with scenarios {
+  var rng = random.new(seed)
+  var triangles = drawn.some_turned(edit rng, drawn.sound_model(edit rng))
+  if rng.below(2) == 0 { _ = triangles.remove(rng.below(triangles.size)) }
+  whole = file_of(triangles)
+  bytes = match rng.below(6) {
+    0 => copy whole[..rng.below(whole.size)]
+    1 => whole + List.filled(51, u8('x'))
+    else => whole
+  }
+
+  options = "--max-hole {rng.below(30)}" + if is_trimming { " --trim 5" } else { "" }
+  with_input(bytes, () => {
+    write_file("out.stl", "an older output")
+    write_file("held/in.stl", "an older held file")
+    plain = run_command("in.stl plain.stl {options}")
+    result = run_command("in.stl out.stl {options} --hold held")
+    if plain.exit_code == 1 {
+      var lines = plain.stdout.lines().map(line => "{line}\n")
+      lines.insert(lines.size - 1, "Held back as held/in.stl\n")
+      expect result == CommandResult { exit_code: 1, stdout: lines.join("") }
+      expect read_file_bytes("held/in.stl") == read_file_bytes("plain.stl")
+      expect read_file("out.stl") == "an older output"
+    } else {
+      expect result == plain
+      expect read_file("held/in.stl") == "an older held file"
+      expect read_file_bytes("out.stl")
+        == (read_file_bytes("plain.stl") else copy "an older output".bytes)
+    }
+  })
+}
+
+test "whatever fails, the held file is the old one or the new one, and OUTPUT stays"
+    with scenarios {
+  with_input(file_of(open_box()), () => {
+    write_file("out.stl", "an earlier repair")
+    write_file("held/in.stl", "an earlier try")
+    check_all_or_nothing("in.stl out.stl --hold held")
+  })
+}
+
+test "two runs that hold models of one name act as if one ran after the other" with scenarios {
+  with_input(file_of(open_box()), () => {
+    write_file("other/in.stl", file_of(cube(0.0, 20.0)[1..]))
+    write_file("held/list.txt", "none\n")
+    check_concurrent("in.stl out.stl --hold held", "other/in.stl out.stl --hold held")
   })
 }
