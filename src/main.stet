@@ -18,10 +18,40 @@ claim before io.save(target, _, _) {
 }
 
 // What's saved is INPUT's header, and its triangles as mended with the options that were given.
-claim before io.save(target, bytes, _) {
+claim before io.save(_, bytes, _) {
   any cli.read<Options>(_, _, _, _, _) returned options {
-    target == options.output.path() and any io.read(source, _) returned contents {
+    any io.read(source, _) returned contents {
       source == options.input.path() and bytes == repaired(contents, options)
+    }
+  }
+}
+
+// It's saved as OUTPUT, unless it isn't ready and there's a folder to hold it in. It's then saved
+// there, once that file has been found not to be OUTPUT.
+claim before io.save(target, _, _) {
+  any cli.read<Options>(_, _, _, _, _) returned options {
+    any stl.read(_) returned model {
+      any mend.mend(_, _, _, _) returned mended {
+        if options.hold is some(folder)
+            and (not mended.is_printable() or model.length.may_lose_triangles()) {
+          target == held_path(folder, input_name(options))
+            and (io.is_within(target, options.output.path()) returned false
+              or io.is_within(options.output.path(), target) returned false)
+        } else {
+          target == options.output.path()
+        }
+      }
+    }
+  }
+}
+
+// With --hold, nothing that's empty, has a bad edge or was cut short is saved but as the held file.
+claim before io.save(target, bytes, _) {
+  every cli.read<Options>(_, _, _, _, _) returned options {
+    if options.hold is some(folder) and target != held_path(folder, input_name(options)) {
+      (any stl.write(_, triangles) returned written {
+        bytes == written and not triangles.is_empty() and inspection.is_watertight(triangles)
+      }) and every io.read(_, _) returned contents { not stl.is_truncated(contents) }
     }
   }
 }
@@ -141,7 +171,18 @@ fn run(options: Options) -> u8 {
     any stl.read(_) returned model {
       any mend.mend(_, _, _, _) returned mended {
         io.save(_, stl.write(model.header, mended.triangles), _) returned _
-          and io.printed() == listing(report.lines(model, mended, options.trim is not none))
+          and io.printed() == listing(
+            report.lines(
+              model,
+              mended,
+              options.trim is not none,
+              if result == 1 and options.hold is some(folder) {
+                held_as(folder, input_name(options))
+              } else {
+                none
+              },
+            )
+          )
           and result
             == if mended.is_printable() and not model.length.may_lose_triangles() { 0 } else { 1 }
       }
@@ -166,6 +207,9 @@ fn run(options: Options) -> u8 {
 }
 
 fn main() -> u8 {
+  // A model is never saved in two places.
+  claim io.save.calls.size <= 1
+
   // No failure of the repair passes for exit code 0 or 1.
   claim result >= 2 or cli.read<Options> failed _ or any run(_) returned code { code == result }
 
@@ -177,13 +221,21 @@ fn main() -> u8 {
     }
   }
 
-  // A binary file that has its header is never refused, unless OUTPUT may be the same file.
+  // A binary file that has its header is never refused, unless two of INPUT, OUTPUT and the held
+  // file may be the same.
   claim after io.read(_, _) returned contents {
     contents.size < 84
       or not contents.has(0)
       or io.save called
       or io.is_same_file returned true
       or io.is_same_file failed _
+      or io.is_within returned true
+      or io.is_within failed _
+  }
+
+  // The last two of those exceptions are only for a run with --hold.
+  claim before io.is_within(_, _) {
+    any cli.read<Options>(_, _, _, _, _) returned options { options.hold is not none }
   }
 
   // A truncated file never exits with 0. Unless it's refused or there's a failure to write, the

@@ -31,6 +31,9 @@ pub fn lines(
   claim mended.trimmed.inner_walls.is_empty()
     or result.has(describe_dropped(mended.trimmed.inner_walls.size, "of inner walls"))
 
+  // A held model's place comes just before the verdict.
+  claim if held_as is some(name) { result[result.size - 2] == describe_held(name) }
+
   var all: List<Text> = [describe_input(model)]
   if wants_trim and model.length.may_lose_triangles() {
     all.push("Trimmed nothing, since part of the model may be missing.")
@@ -59,6 +62,9 @@ fn describe_input(model: stl.Model) -> Text {
 }
 
 fn describe_repairs(mended: Mended) -> List<Text> {
+  claim mended.trimmed.inner_walls.is_empty()
+    or result.has(describe_dropped(mended.trimmed.inner_walls.size, "of inner walls"))
+
   var repairs = List<Text>()
   if mended.joined > 0 {
     repairs.push("Joined {mended.joined.with_noun("corner", "corners")} that nearly matched.")
