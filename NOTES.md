@@ -7,6 +7,10 @@
 - **What if the held file would be OUTPUT,** as with `inbox/cup.stl queue/cup.stl --hold queue`? The
   ticket has it both saved there and left as it was. The printer mustn't get it, so nothing is
   written, and the exit code is 2. A ready model is saved as usual in both cases.
+- **May INPUT or OUTPUT lie behind a symbolic link that's inside FOLDER and leads out of it,** as
+  with `--hold .` where `queue` is a link? The ticket says that a ready run is just as it was. But
+  the limits in package.stet deny such a link in a folder that may be edited, so that run fails
+  with 2 or 3, and writes nothing. Only `anything` in those limits would allow it.
 
 ## Rules that must always hold
 1. A surface is called closed only when every edge belongs to exactly two triangles running in
@@ -139,7 +143,8 @@
 - A model is held if the run would exit with 1, even a closed one of which part may be missing. It
   gets INPUT's file name as that was given, and replaces an older file of that name in FOLDER.
 - An OUTPUT that is INPUT is refused even if the model would be held. Whether OUTPUT could have been
-  written isn't tested then.
+  written isn't tested then. If OUTPUT is a link to a held file that doesn't exist yet, that goes
+  unnoticed, and the model is held.
 - A symbolic link of the held file's name isn't followed, since it could lead out of FOLDER. The run
   fails with exit code 3.
 - The "Held back as" line shows U+FFFD for a control character, a direction mark or a byte that

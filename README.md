@@ -4,11 +4,13 @@ Repairs a binary STL file for 3D printing. It checks the count against the file'
 matching corners, finds each connected surface, turns inside-out faces around, keeps enclosed
 cavities hollow and fills small, nearly flat holes. Then it writes the repaired file, and lists the
 edges that still prevent printing. With `--trim`, it also drops inner walls, fins and scraps.
+With `--hold`, it keeps a model that isn't ready away from the printer.
 
     stet build -o mesh-mender
     ./mesh-mender model.stl repaired.stl
     ./mesh-mender model.stl repaired.stl --max-hole 30
     ./mesh-mender model.stl repaired.stl --trim 5
+    ./mesh-mender inbox/cup.stl queue/job7.stl --hold held
 
 For a box with one large hole, the first run prints:
 
@@ -29,15 +31,16 @@ For a box with one large hole, the first run prints:
 | `--max-warp SHARE` | 0.1 | Fill it only if the rim strays from its plane by at most this share of its size. |
 | `--tolerance DISTANCE` | 0.001 | Join corners on open edges that are this close, before looking for holes. 0 joins only exact matches. |
 | `--trim SIZE` | off | Drop inner walls, and each scrap that has no two corners further apart than this. |
+| `--hold FOLDER` | off | Save a model that isn't ready in this folder, under INPUT's file name, instead of as OUTPUT. |
 
 Sizes are in the model's own units.
 
 | Exit code | Meaning |
 |-|-|
 | 0 | The repaired file is ready to print. |
-| 1 | It was written, but it isn't ready to print, or part of the input may be missing: it was truncated, or 50 or more bytes were ignored that weren't all zero. |
-| 2 | Nothing was written: a wrong option, an unreadable or text file, or an output that is the input. |
-| 3 | The repaired file or the report couldn't be written. |
+| 1 | It was written, but it isn't ready to print, or part of the input may be missing: it was truncated, or 50 or more bytes were ignored that weren't all zero. With `--hold`, it was written in FOLDER. |
+| 2 | Nothing was written: a wrong option, an unreadable or text file, an output that is the input, or a held file that would be either of those two. |
+| 3 | The repaired file, held or not, or the report couldn't be written. |
 
 "Ready to print" means that every surface is closed and has an inside. It doesn't check wall
 thickness, or whether faces cut through each other, though a hole stays open if its patch would
@@ -63,6 +66,17 @@ A scrap that's "kept, it may be the wall of a solid" is small enough, but looks 
 with a hole in it. Nothing is trimmed if part of the input may be missing. 50,000 blocks take 5 to
 15 seconds.
 
+## Holding back
+With `--hold held`, a run that exits with 1 saves `inbox/cup.stl`, as repaired, as `held/cup.stl`.
+That replaces an older file of that name. OUTPUT isn't made, and an older OUTPUT stays as it was.
+The report ends:
+
+    Held back as held/cup.stl
+    Wrote 11 triangles. Not ready to print: 3 bad edges.
+
+A ready model is saved as OUTPUT, and FOLDER isn't touched. FOLDER is never made, so if it's missing
+when a model has to be held, the exit code is 3.
+
 ## Limits
 - The defaults are for millimetres. A model in metres can lose its detail.
 - A part that's buried in another becomes a cavity. An insert that exactly fills a cavity is dropped.
@@ -81,6 +95,11 @@ With `--trim`:
 - A block that has lost its whole top, or is too broken to have an inside, can pass for a scrap.
 - Parts that overlap, share only an edge, or touch by faces with different outlines aren't merged.
   Where they overlap at the edges of walls, all the blocks that they're joined to may stay unmerged.
+
+With `--hold`:
+- Two inputs of the same file name are held as one file, so the later replaces the earlier.
+- INPUT and OUTPUT can't be reached through a symbolic link that's inside FOLDER and leads out of
+  it, as `--hold .` could have it. Access is denied, even if the model is ready.
 
 ## What's proved
 The proofs cover every input, for runs that don't crash. Where they speak of distances or finite
@@ -120,7 +139,18 @@ numbers, they take it on trust that a corner's bytes are turned into the right c
 - Each triangle that was read is still there: its corners are within `--tolerance` of one written
   triangle's. The exceptions are one with a coordinate that isn't finite, one with two corners
   within `--tolerance` of one place, and one that was trimmed or repeated one that was.
-- The program saves only after it has found that the output isn't the input file.
+- The program saves at most one file, and only after it has found that this isn't the input file.
+
+**Holding back**
+- With `--hold`, a model that isn't ready, or of which part may be missing, is saved only as the
+  held file, and only once that's been found not to be OUTPUT. Any other is saved only as OUTPUT.
+  That the held file is FOLDER's file of INPUT's name is only tested.
+- So with `--hold`, nothing is saved but as the held file if it's empty, has a bad edge or comes
+  from a truncated file.
+- The bytes that are saved don't depend on `--hold`, and the rules above for the verdict hold with
+  it too.
+- A held model's report has a line for that just before its last. Its wording, and that the other
+  lines are the same as without `--hold`, are only tested.
 
 **Trimming**
 - Nothing is trimmed without `--trim`, or if part of the input may be missing.
@@ -151,8 +181,9 @@ numbers, they take it on trust that a corner's bytes are turned into the right c
 - How many triangles are read from a file that's longer than its count says, and the normals that
   are written.
 - The rest of the report's words, the error messages, and which failures exit with 2 and which with 3.
-- That a crash leaves the old output or the new one.
+- That a crash leaves the old output or the new one, and the same of a held file.
+- That a link in FOLDER doesn't lead a held model elsewhere.
 
 ## What's checked at run time
-Indexes and arithmetic. A failed check would end the program with code 101. That damaged input
-doesn't cause one is only tested.
+Indexes and arithmetic, and that a held model's INPUT has a file name. A failed check would end the
+program with code 101. That damaged input doesn't cause one is only tested.
