@@ -120,9 +120,12 @@ numbers, they take it on trust that a corner's bytes are turned into the right c
 - Part of the input may be missing exactly when it's truncated, or when 50 or more bytes follow the
   triangles that were read, and aren't all zero. Such a file never exits with 0.
 - Once the options are accepted, the exit code is 0 or 1 only if the file was saved and the whole
-  report printed. It's then 0 exactly when the report ends that way.
+  report printed. It's then 0 exactly when the report ends with "Ready to print."
 
 **Truncated files**
+
+A file counts as truncated if it's shorter than its count says, or if its count is 0 and it ends
+partway through a triangle. One that was cut short in any other way may pass as whole.
 - A truncated file never exits with 0. If it exits with 1, the report says that it's truncated.
 - Every complete triangle of a truncated file is read, bit for bit, and a file of the right length
   is read whole.
@@ -133,20 +136,21 @@ numbers, they take it on trust that a corner's bytes are turned into the right c
 - What's saved is INPUT's header, unchanged, and the triangles that were read from it, as mended with
   the options given. The count and the length are right.
 - Each written triangle is either one of the input's, perhaps turned around, with its color and with
-  no corner moved further than `--tolerance`, or it spans the rim of a hole that's listed as filled.
-- No hole is filled if two corners of its rim are further apart than `--max-hole`. That the rim
-  which was traced is the hole's whole rim is only tested.
+  no corner moved further than `--tolerance`, or it joins three corners of a filled hole's rim.
+- No hole is filled if two corners of its rim are further apart than `--max-hole`. Finding the holes
+  and their whole rims is only tested, and so is listing them in the report.
 - Each triangle that was read is still there: its corners are within `--tolerance` of one written
-  triangle's. The exceptions are one with a coordinate that isn't finite, one with two corners
-  within `--tolerance` of one place, and one that was trimmed or repeated one that was.
+  triangle's. It may be gone only if a coordinate isn't finite, if two of its corners are within
+  `--tolerance` of one place, or if it or a repeat of it was trimmed.
 - The program saves at most one file, and only after it has found that this isn't the input file.
 
 **Holding back**
-- With `--hold`, a model that isn't ready, or of which part may be missing, is saved only as the
-  held file, and only once that's been found not to be OUTPUT. Any other is saved only as OUTPUT.
-  That the held file is FOLDER's file of INPUT's name is only tested.
-- So with `--hold`, nothing is saved but as the held file if it's empty, has a bad edge or comes
-  from a truncated file.
+- With `--hold`, a ready model is saved only as OUTPUT, and any other only as the held file. That
+  the held file is in FOLDER, under INPUT's name, is only tested.
+- So a model that's empty, has a bad edge or comes from a truncated file is saved only as the held
+  file.
+- A model is held only after a check that the held file isn't OUTPUT. That check misses an OUTPUT
+  that's a link to a held file which doesn't exist yet.
 - The bytes that are saved don't depend on `--hold`, and the rules above for the verdict hold with
   it too.
 - A held model's report has a line for that just before its last. Its wording, and that the other
@@ -155,16 +159,19 @@ numbers, they take it on trust that a corner's bytes are turned into the right c
 **Trimming**
 - Nothing is trimmed without `--trim`, or if part of the input may be missing.
 - A model that's ready to print without `--trim` is mended in exactly the same way with it.
-- The triangles that were read and the patches are as many as those written and those counted as
-  dropped. The report has a line for each scrap, and one with the count of inner walls if there are
-  any. Its other "Dropped" lines are only tested.
-- A scrap is kept as too large exactly when its measured width is above SIZE. Measuring it is only
+- Every dropped triangle is counted: those read, plus the patches, equal those written plus those
+  dropped. The report has a line for each scrap, and one that counts the triangles of inner walls if
+  any were dropped. Its other "Dropped" lines are only tested.
+- A scrap is judged too large exactly when its measured width is above SIZE. Measuring it is only
   tested.
+- Which triangles are trimmed isn't proved, only how many. SIZE applies to each scrap alone, so a
+  large part that has come apart into small scraps can be dropped whole, and the rest called ready.
 
 ## What's only tested
 - Which surfaces are scraps and which are inner walls, and so that trimming drops no face between
   solid and air. Drawn models of blocks, with single and double walls, are compared with a count of
-  cells. Others overlap, are nested, or have fins.
+  cells. Others overlap, are nested, or have fins. REVIEWS.md has a case that goes wrong: a part
+  that stands in a cavity can be dropped as a scrap.
 - Which way faces point, and which surfaces are cavities. The tests draw rotated, concave and
   ring-shaped solids and cavities, solids with many flaws, broken thin-walled vases, and cavities
   that bulge through a hole. Cavities that span several solids are compared with a count of cells,
