@@ -434,6 +434,38 @@ test "a film across the bore of a two-sided ring is dropped" with scenarios {
   expect written == ring
 }
 
+test "a box whose sides only nearly meet is one scrap, and too large to drop" with scenarios {
+  sides = block(vec3(56.0625, 56.0625, 56.0625), vec3(59.0, 59.0, 59.0))
+    .chunks(2)
+    .map(side => { drawn.moved(side, at => at + side[0].normal().scale(0.0625)) })
+
+  bytes = file_of(cube(32.0, 52.0) + sides.join([]))
+  with_input(bytes, () => {
+    var lines = run_command("in.stl plain.stl").stdout.lines().map(line => "{line}\n")
+    lines.insert(1, "Scraps:\n")
+    lines.insert(2, "  5.162 wide at (57.531, 57.531, 57.531), 12 triangles: kept, too large\n")
+    expect run_command("in.stl out.stl --trim 5")
+      == CommandResult { exit_code: 1, stdout: lines.join("") }
+    expect read_file_bytes("out.stl") == bytes
+  })
+}
+
+test "scraps are one if their edges miss by a tenth of their length or less" with scenarios {
+  first = fin(point(36.0, 36.0, 56.0), point(36.0, 40.0, 56.0), point(33.0, 38.0, 56.0))
+  above = drawn.moved(first, at => at + vec3(0.0, 0.0, 0.5))
+  beside = fin(point(36.25, 36.0, 56.0), point(39.25, 38.0, 56.0), point(36.25, 40.0, 56.0))
+  written = expect_trim(file_of(cube(32.0, 52.0) + first + above + beside), 7, 0, """
+    Read 15 triangles.
+    Scraps:
+      6.25 wide at (36.125, 38, 56), 2 triangles: dropped
+      4 wide at (34.5, 38, 56.5), 1 triangle: dropped
+    Surfaces:
+      solid, closed, 12 triangles
+    Wrote 12 triangles. Ready to print.
+    """)
+  expect written == cube(32.0, 52.0)
+}
+
 test "a truncated file isn't trimmed" with scenarios {
   whole = cube(40.0, 44.0) + cube(50.0, 52.0)
   written = expect_trim(file_of(whole)[..84 + 50 * 13 + 20], 5, 1, """

@@ -3,7 +3,7 @@ import vectors { vec3 }
 import ./drawn
 import ./mend { Mended }
 import ./samples {
-  band, block, cell, circle, cube, fin, inside_out, lathe, point, quad, recut, tube,
+  ball, band, block, cell, circle, cube, fin, inside_out, lathe, point, quad, recut, tube,
 }
 import ./triangles { Point, Triangle }
 
@@ -27,6 +27,14 @@ test "scraps that share an edge are measured as one, and those that share a corn
   at_one_corner = trimmed(cube(0.0, 1.0) + left + fin(origin, point(1.0, 0.0, 0.0), below), 4.0)
   expect at_one_corner.fates() == [(1, :dropped), (1, :dropped)]
   expect at_one_corner.triangles == cube(0.0, 1.0)
+}
+
+test "a ball whose corners each miss by up to 0.01 is one scrap" {
+  var rng = random.new(1)
+  base = block(vec3(-25.0, -25.0, -25.0), vec3(25.0, 25.0, -20.0))
+  given = base + drawn.moved(ball(20.0, 30), at => at + drawn.vector(edit rng, 0.01))
+  mended = trimmed(given, 5.0, max_hole: 5.0)
+  expect mended.fates() == [(3480, :too_large)] and mended.triangles.size == given.size
 }
 
 test "a triangle with fins on all its edges is part of their scrap" {
