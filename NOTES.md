@@ -32,6 +32,7 @@
 13. A model that's ready to print without `--trim` comes out exactly the same with it.
 14. With `--hold`, a model that isn't ready to print is saved nowhere but in FOLDER.
 15. `--hold` changes nothing in how a model is mended or judged.
+16. A part that's wider than SIZE isn't trimmed away because its edges only nearly match.
 
 ## Other rules
 - A hole's size is the greatest distance between two corners of its rim. STL has no units, so the
@@ -105,9 +106,10 @@
 - A group in which every triangle has another back to back with it first loses the later ones, as
   repeats. Any other group keeps its back-to-back pairs, even once its scraps are gone.
 - A scrap is a surface with no inside that still has an open edge once small holes are filled, or
-  has air on both sides. Scraps that share an edge count as one. One is dropped if no two of its
-  corners are further apart than SIZE, and a hole that it kept open is then filled by the usual
-  rules.
+  has air on both sides. One is dropped if no two of its corners are further apart than SIZE, and a
+  hole that it kept open is then filled by the usual rules.
+- Scraps count as one if any edge of one matches an edge of the other, or nearly does: each end is
+  no further from its match than a tenth of the shorter edge's length. No corner moves for that.
 - A block's wall with a hole that stays open is listed as a scrap, but kept, by rule 11. A block
   that has lost its whole top can't be told from a fence on the block below, and is dropped if it's
   no wider than SIZE.

@@ -62,9 +62,10 @@ a fin, `--trim 5` prints:
       solid, closed, 20 triangles
     Wrote 20 triangles. Ready to print.
 
-A scrap that's "kept, it may be the wall of a solid" is small enough, but looks like a block's wall
-with a hole in it. Nothing is trimmed if part of the input may be missing. 50,000 blocks take 5 to
-15 seconds.
+Scraps count as one if their edges match or nearly do, so a large part whose triangles don't quite
+meet is "kept, too large". A scrap that's "kept, it may be the wall of a solid" is small enough, but
+looks like a block's wall with a hole in it. Nothing is trimmed if part of the input may be missing.
+50,000 blocks take 5 to 15 seconds.
 
 ## Holding back
 With `--hold held`, a run that exits with 1 saves `inbox/cup.stl`, as repaired, as `held/cup.stl`.
@@ -89,6 +90,9 @@ when a model has to be held, the exit code is 3.
 - Trailing text can be read as triangles, and so can a text STL file that has a zero byte.
 
 With `--trim`:
+- Two edges nearly match only if each end is no further from its match than a tenth of the shorter
+  edge's length. A part whose pieces miss by more can be dropped piece by piece, however large it
+  is, and the rest called ready.
 - A cup with a film across its mouth is filled in.
 - A room that single walls shut off on every side is left hollow. A wall counts as single if one
   layer repeats the other exactly, or its whole group was exported with both sides.
@@ -164,14 +168,15 @@ partway through a triangle. One that was cut short in any other way may pass as 
   any were dropped. Its other "Dropped" lines are only tested.
 - A scrap is judged too large exactly when its measured width is above SIZE. Measuring it is only
   tested.
-- Which triangles are trimmed isn't proved, only how many. SIZE applies to each scrap alone, so a
-  large part that has come apart into small scraps can be dropped whole, and the rest called ready.
+- Which triangles are trimmed isn't proved, only how many.
 
 ## What's only tested
 - Which surfaces are scraps and which are inner walls, and so that trimming drops no face between
   solid and air. Drawn models of blocks, with single and double walls, are compared with a count of
   cells. Others overlap, are nested, or have fins. REVIEWS.md has a case that goes wrong: a part
   that stands in a cavity can be dropped as a scrap.
+- Which pieces count as one scrap, and so that a large part isn't dropped for edges that only nearly
+  match. Drawn heaps of triangles are compared with a search of every two edges.
 - Which way faces point, and which surfaces are cavities. The tests draw rotated, concave and
   ring-shaped solids and cavities, solids with many flaws, broken thin-walled vases, and cavities
   that bulge through a hole. Cavities that span several solids are compared with a count of cells,

@@ -1,8 +1,8 @@
 // Finds the fins and stray pieces of a model, and decides which of them are dropped.
-import graph { UnionFind }
 import math
 import extra/space { Bounds }
 import ./holes
+import ./matches
 import ./mesh { FaceId, Mesh, VertexId }
 import ./openings { Opening }
 import ./surfaces { Surface }
@@ -100,20 +100,16 @@ fn distance(mesh: Mesh, from: VertexId, to: VertexId) -> F64 {
   (mesh.position(from) - mesh.position(to)).length()
 }
 
-// Makes one scrap of those faces that share edges. They come in the order of their first faces.
+// Makes one scrap of those faces whose edges match, or nearly do. The scraps come in the order of
+// their first faces.
 pub fn gather(mesh: Mesh, loose: [FaceId], walls: [FaceId], max_size: F64) -> List<Scrap> {
   claim every scrap in result { scrap.is_judged_by(max_size) }
 
   in_order = (loose + walls).sorted()
-  var linked = UnionFind.new()
-  Mesh { points: mesh.points, faces: in_order.map(id => mesh.faces[id]) }.each_edge(sides => {
-    for side in sides[1..] { _ = linked.union(sides[0].face, side.face) }
-  })
-
+  labels =
+    matches.label_faces(Mesh { points: mesh.points, faces: in_order.map(id => mesh.faces[id]) })
   var groups = Map<Size, List<FaceId>>()
-  for at, label in linked.labels(in_order.size) {
-    groups.get_or_insert(label, []).push(in_order[at])
-  }
+  for at, label in labels { groups.get_or_insert(label, []).push(in_order[at]) }
 
   in_walls = Set.of(walls)
   groups.values().map(faces => measure(mesh, faces, faces.any(id => in_walls.has(id)), max_size))
