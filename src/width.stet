@@ -5,26 +5,41 @@ import ./triangles { Vector }
 const max_leaf_size = 16
 
 // A cluster has either its points, or two halves that have them.
-data Cluster { bounds: Bounds<F64>, points: List<Vector> = [], halves: List<Cluster> = [] }
+data Cluster {
+  bounds: Bounds<F64>,
+  from_hub: Bounds<F64>,  // the same, as seen from the middle of all the clusters
+  radius_squared: F64,    // of the point that's furthest from there
+  points: List<Vector> = [],
+  halves: List<Cluster> = [],
+}
 
 pub fn of(points: [Vector]) -> F64 {
-  all = cluster(points)
+  all = cluster(points, Bounds.from_points(points).center())
   greatest_square(all, all, 0.0).sqrt()
 }
 
-fn cluster(points: [Vector]) -> Cluster {
+fn cluster(points: [Vector], hub: Vector) -> Cluster {
   bounds = Bounds.from_points(points)
-  if points.size <= max_leaf_size { return Cluster { bounds, points } }
+  from_hub = Bounds { low: bounds.low - hub, high: bounds.high - hub }
+  var radius_squared = 0.0
+  for point in points {
+    radius_squared = max(radius_squared, (point - hub).length_squared())
+  }
+
+  if points.size <= max_leaf_size { return Cluster { bounds, from_hub, radius_squared, points } }
 
   axis = bounds.size().dominant_axis()
   sorted = points.sorted_by(point => point.component(axis))
   middle = points.size / 2
-  Cluster { bounds, halves: [cluster(sorted[..middle]), cluster(sorted[middle..])] }
+  halves: List<Cluster> = [cluster(sorted[..middle], hub), cluster(sorted[middle..], hub)]
+  Cluster { bounds, from_hub, radius_squared, halves }
 }
 
 // The square of the greatest distance from a point of one to a point of the other, or `at_least`.
 fn greatest_square(one: Cluster, other: Cluster, at_least: F64) -> F64 {
-  if reach(one.bounds, other.bounds) <= at_least { return at_least }
+  if min(reach(one.bounds, other.bounds), reach_around_hub(one, other)) <= at_least {
+    return at_least
+  }
 
   var greatest = at_least
   if one.halves is [low, high] {
@@ -53,4 +68,16 @@ fn greatest_square(one: Cluster, other: Cluster, at_least: F64) -> F64 {
 // No such square is greater than this.
 fn reach(one: Bounds<F64>, other: Bounds<F64>) -> F64 {
   (one.high - other.low).max(other.high - one.low).length_squared()
+}
+
+// Nor than this, which rules out far more pairs on a ball. Seen from the hub, the square of p - q
+// is twice those of p and q, less that of p + q. The factor allows for rounding.
+fn reach_around_hub(one: Cluster, other: Cluster) -> F64 {
+  sums = Bounds {
+    low: one.from_hub.low + other.from_hub.low,
+    high: one.from_hub.high + other.from_hub.high,
+  }
+
+  2.000_000_000_001 * (one.radius_squared + other.radius_squared)
+    - sums.closest_point(Vector.zero()).length_squared()
 }

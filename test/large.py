@@ -118,6 +118,13 @@ def test_a_heap_of_overlapping_parts():
     assert code == 0 and len(mended) == len(heap), report[-1000:]
 
 
+def test_a_ball_of_loose_triangles():
+    loose = [[tuple(it + random.uniform(-0.01, 0.01) for it in p) for p in t] for t in ball(200, 250)]
+    code, report, mended = mend(f"{len(loose)} loose triangles", loose, "--trim", "5")
+    assert code == 1 and f"{len(loose):,} triangles: kept, too large" in report, report[:1000]
+    assert len(mended) == len(loose)
+
+
 def test_long_rims():
     tube = list(band(circle(2, 0, 10_000), circle(2, 3, 10_000)))
     code, report, mended = mend("two holes of 10,000 edges", tube)
@@ -135,5 +142,6 @@ test_a_million_triangles()
 test_a_cavity_between_two_rings()
 test_a_hollow_ball_without_a_cap()
 test_a_heap_of_overlapping_parts()
+test_a_ball_of_loose_triangles()
 test_long_rims()
 test_a_file_that_is_not_stl()
