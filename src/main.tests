@@ -265,6 +265,57 @@ test "a patch is made if it's clear of the cavity, or crosses only another solid
   })
 }
 
+test "a peg or a cavity that passes through a small hole stays what it was" with scenarios {
+  (inner, role) = each(
+    (block(vec3(41.0, 41.0, 36.0), vec3(42.0, 42.0, 42.0)), "solid"),
+    (inside_out(block(vec3(41.0, 41.0, 39.0), vec3(42.0, 42.0, 42.0))), "cavity"),
+  )
+  room = inside_out(cube(40.0, 43.0))
+  bytes = file_of(cube(32.0, 52.0) + room[..2] + room[4..] + inner)
+  with_input(bytes, () => {
+    expect run_command("in.stl out.stl") == CommandResult {
+      stdout: """
+        Read 34 triangles.
+        Holes:
+          4.243 wide at (41.5, 41.5, 40), 4 edges: filled
+        Surfaces:
+          solid, closed, 12 triangles
+          cavity, closed, 12 triangles
+          {role}, closed, 12 triangles
+        Wrote 36 triangles. Ready to print.
+
+        """,
+    }
+
+    expect read_file_bytes("out.stl") is some(written) and written[84..].starts_with(bytes[84..])
+  })
+}
+
+test "a hollow pillar in a hollow box keeps its cavity when its ends are filled" with scenarios {
+  pillar = block(vec3(40.0, 40.0, 34.0), vec3(43.0, 43.0, 50.0))[4..]
+  hollow = inside_out(block(vec3(41.0, 41.0, 36.0), vec3(42.0, 42.0, 48.0)))
+  bytes = file_of(cube(32.0, 52.0) + inside_out(cube(34.0, 50.0)) + pillar + hollow)
+  with_input(bytes, () => {
+    expect run_command("in.stl out.stl") == CommandResult {
+      stdout: """
+        Read 44 triangles.
+        Holes:
+          4.243 wide at (41.5, 41.5, 34), 4 edges: filled
+          4.243 wide at (41.5, 41.5, 50), 4 edges: filled
+        Surfaces:
+          solid, closed, 12 triangles
+          cavity, closed, 12 triangles
+          solid, closed, 12 triangles
+          cavity, closed, 12 triangles
+        Wrote 48 triangles. Ready to print.
+
+        """,
+    }
+
+    expect read_file_bytes("out.stl") is some(written) and written[84..].starts_with(bytes[84..])
+  })
+}
+
 test "the edges that prevent printing are listed" with scenarios {
   with_input(file_of(cube(0.0, 10.5)[1..]), () => {
     result = run_command("in.stl out.stl")
