@@ -5,7 +5,7 @@ import ./drawn { Part }
 import ./holes { Limits }
 import ./mend { Mended, mend }
 import ./samples { band, block, cube, inside_out, lathe, point, quad }
-import ./triangles { Point, Triangle }
+import ./triangles { Point, Triangle, Vector }
 
 const filled: Text = "filled"
 const breach: Text = "left open, a patch would breach a cavity"
@@ -141,4 +141,50 @@ test "a cavity that's too shallow to have an inside without its patch isn't brea
   mended = mend_with(solid + inner, 1e6)
   expect mended.triangles[..solid.size + inner.size] == solid + inner
   expect mended.holes.map(hole => "{hole.outcome.label}") == [outcome]
+}
+
+// Boxes within a large one, which nest, cross and lie flush. Each is near an earlier one.
+fn draw_boxes(edit rng: Rng) -> List<Part> {
+  var boxes: List<(Vector, Vector)> = [(Vector.zero(), vec3(24.0, 24.0, 24.0))]
+  for _ in 0..2 + rng.below(4) {
+    (low, high) = boxes[max(rng.below(boxes.size), rng.below(boxes.size))]
+    var from = low.map(it => it + F64(1 + rng.below(3)))
+    var to = high.map(it => it - F64(1 + rng.below(3)))
+    if rng.below(2) == 0 { from.z = low.z + F64(1 - rng.below(8)) }
+    if rng.below(4) == 0 { to.z = high.z + F64(1 - rng.below(3)) }
+    if from.x < to.x and from.y < to.y and from.z < to.z { boxes.push((from, to)) }
+  }
+
+  boxes.map(((low, high)) => {
+    if rng.below(2) == 0 { block(low, high) } else { inside_out(block(low, high)) }
+  })
+}
+
+// The box loses its top, its bottom, both or neither, or any one triangle.
+fn punctured(edit rng: Rng, box: Part) -> Part {
+  any_one = rng.below(12)
+  (from, to) =
+    [(0, 2), (2, 4), (2, 4), (0, 4), (any_one, any_one + 1), (0, 0), (0, 0)][rng.below(7)]
+  box[..from] + box[to..]
+}
+
+test "if the patches put back what was lost, the solids and cavities are the whole model's" (
+  seed: u64,
+) {
+  var rng = random.new(seed)
+  drawn_boxes = draw_boxes(edit rng)
+  placed = if rng.below(2) == 0 { drawn_boxes } else { drawn.tumbled(edit rng, drawn_boxes) }
+
+  // Mending the model first leaves no face inside out.
+  sound = mend_with(placed.join([]), 0.0).triangles
+  whole = mend_with(sound, 0.0)
+  if whole.turned > 0 or not whole.is_printable() or sound.size != 12 * placed.size { return }
+
+  for _ in 0..8 {
+    given = sound.chunks(12).map(box => punctured(edit rng, box)).join([])
+    mended = mend_with(given, 1e6)
+    if mended.triangles.size < sound.size { continue }
+    expect mended.triangles[..given.size] == given
+    expect mended.surfaces.map(it => it.role) == whole.surfaces.map(it => it.role)
+  }
 }
