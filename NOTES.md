@@ -1,6 +1,10 @@
 # Notes
 
 ## Open questions about the spec
+- **Should a peg through a hole be judged as in the whole model even if that's all inside out?** The
+  ticket asks that only where no face is. In an inside-out solid, such a peg can't be told from a
+  cavity that faces the right way, and rule 10 keeps that hollow. So there the peg still becomes a
+  socket, and a small cavity in its place a solid.
 - **What if the held file would be INPUT,** as when `held/cup.stl` is run again with `--hold held`
   and still isn't ready? The ticket says that an older file is replaced, and rule 7 says that the
   original never changes. Rule 7 wins: nothing is written, and the exit code is 2.
@@ -33,6 +37,8 @@
 14. With `--hold`, a model that isn't ready to print is saved nowhere but in FOLDER.
 15. `--hold` changes nothing in how a model is mended or judged.
 16. A part that's wider than SIZE isn't trimmed away because its edges only nearly match.
+17. If no face was inside out, and the patches just put back what was lost, the solids and cavities
+    are those of the whole model.
 
 ## Other rules
 - A hole's size is the greatest distance between two corners of its rim. STL has no units, so the
@@ -62,9 +68,10 @@
   to its center. The area leaves out patches, is measured to within some 0.5%, and just half isn't
   most. A surface that stays open itself has also to lie within the solid's bounding box, or it
   becomes a solid.
-- Rule 10 doesn't cover a surface that only seemed a cavity while a solid was open. Three nested
-  surfaces that all face outward are solid, solid and cavity while the outermost has a hole. Once
-  that's filled they're solid, cavity and solid, as in any sound model.
+- Rule 10 doesn't cover a surface that only seemed a cavity because of a hole. Three nested surfaces
+  that all face outward are solid, solid and cavity while the outermost has a hole. Once that's
+  filled they're solid, cavity and solid, as in any sound model. A peg through a hole in a cavity's
+  wall seems to be buried, and is a solid once that's filled.
 - The file decides whether a surface within solids is a cavity if it touches another, or its
   container isn't closed, or it lies where a solid and a cavity overlap. It then keeps the direction
   that it had, unless all of those around it were inside out. It also decides between a cavity that
@@ -80,9 +87,13 @@
   of the two has the hole. Its line ends "left open, a patch would breach a cavity", unless it stays
   open for another reason. If two patches would cross only each other, the first is made.
 - What's a cavity is judged for that with only those patches in place that meet no other surface. A
-  patch that crosses another solid is made, and a cavity that it crosses stays one. A patch may also
-  cross a cavity that spans several solids, if that stays buried. A surface that has no inside
-  without its patch counts as a cavity if it lies in the solid, and faces the other way.
+  patch that crosses another solid is made. A patch may also cross a cavity that spans several
+  solids, if that stays buried. A surface that has no inside without its patch counts as a cavity if
+  it lies in the solid, and faces the other way.
+- Once such patches are made, an enclosed surface keeps the role that it had without them if the
+  file has it facing that way. If not, it's judged as in the whole model, unless that model would
+  have the surface, or one around it or directly within it, turned. So a cavity that alone is inside
+  out, and that a patch crosses or makes cross another part, is taken for a peg.
 - A crack with no width, where one edge meets several shorter ones, is a hole as long as the crack.
   It's closed with triangles that have no area.
 - The outline of a flat scrap isn't a hole. Nor is a gap whose rim runs along a crowded edge.

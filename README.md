@@ -85,6 +85,8 @@ when a model has to be held, the exit code is 3.
 - A cavity that crosses its solid's faces, or whose solid is too broken to have an inside, becomes a
   solid.
 - An open cavity that bulges through a hole can become a solid.
+- If a peg or a cavity passes through a hole that's filled, and it or the solid around it is inside
+  out, it can come out as its opposite.
 - Two small rims that face each other are filled separately, which can part a rod or seal a bore.
 - A seam all around a part isn't stitched.
 - Trailing text can be read as triangles, and so can a text STL file that has a zero byte.
@@ -186,6 +188,8 @@ partway through a triangle. One that was cut short in any other way may pass as 
   holes and cracks are filled.
 - That filling a hole never turns a cavity into a solid, and that only the holes whose patches would
   breach a cavity stay open for that reason.
+- That a patched model has the solids and cavities of the whole one, if no face was inside out. The
+  tests draw boxes that nest, cross and lie flush, and take faces out of them.
 - That the repeats which a part loses don't depend on parts that share no edge with it.
 - That holes which touch are told apart, and that no patch seals a pocket or a bore whose rims lie
   in one plane.

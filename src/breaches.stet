@@ -35,7 +35,8 @@ pub fn find(mesh: Mesh, surfaces: [Surface], planned: [Hole]) -> Breaches {
     }
   }
 
-  after = if before.any(it => not it.covers.is_empty()) { whole.judge() } else { copy before }
+  may_differ = before.any(it => it.is_turned or not it.covers.is_empty())
+  after = if may_differ { whole.judge() } else { copy before }
   var breaches = Breaches { holes: over_shallow_cavities(found, planned, cautious, whole, before) }
   for contact in found {
     (one, other) = (planned[contact.hole].surface, contact.surface)
@@ -44,11 +45,30 @@ pub fn find(mesh: Mesh, surfaces: [Surface], planned: [Hole]) -> Breaches {
     }
   }
 
-  for surface, standing in before {
-    if standing.is_enclosed() { breaches.settled[surface] = standing.role }
+  breaches.settled = settled_roles(before, after)
+  breaches
+}
+
+// A hole can mislead too. A peg seems to be buried while the wall that it crosses is missing. So a
+// role that's against the file stands only if, even with all holes filled, the surface or one
+// that's around it or within it is inside out.
+fn settled_roles(before: [Standing], after: [Standing]) -> Settled {
+  around_turned = Set.of(after.filter(it => it.is_turned).flat_map(it => it.containers))
+  var settled = Settled()
+  for surface, seemed in before {
+    is_file_wrong = after[surface].is_turned
+      or around_turned.has(surface)
+      or (seemed.containers + seemed.covers).any(it => after[it].is_turned)
+
+    // A pillar's cavity seems to be an island for as long as the pillar has no inside.
+    lacked_its_solid =
+      seemed.role is :solid and after[surface].containers.any(it => before[it].role is :sheet)
+    if seemed.is_enclosed() and (is_file_wrong or not seemed.is_turned) and not lacked_its_solid {
+      settled[surface] = seemed.role
+    }
   }
 
-  breaches
+  settled
 }
 
 // Whether it does harm for these two surfaces to cross. A cavity that spans several solids crosses

@@ -62,18 +62,26 @@ test "a cavity's hole stays open exactly when a dent in its solid reaches throug
 }
 
 test "a cavity's patch may cross a part that lies in it, however the two were facing" {
-  room = inside_out(cube(1.0, 19.0)[..11])
-  part = block(vec3(10.0, 3.0, 12.0), vec3(19.5, 6.0, 16.0))
   parts = [
     cube(0.0, 20.0),
-    room,
-    part,
+    inside_out(cube(1.0, 19.0)),
+    block(vec3(10.0, 3.0, 12.0), vec3(19.5, 6.0, 16.0)),
     inside_out(block(vec3(11.0, 4.0, 13.0), vec3(12.0, 5.0, 14.0))),
   ]
-  given = parts.flat_map(it => if each(false, true) { inside_out(it) } else { copy it })
+  whole = parts.flat_map(it => if each(false, true) { inside_out(it) } else { copy it })
 
-  mended = mend_with(given, 1e6)
-  expect mended.triangles[..given.size] == parts.join([]) and mended.is_printable()
+  // Some of these make a sound model of other solids and cavities, which has to stay as it is.
+  right = if mend_with(whole, 0.0).turned == 0 { copy whole } else { parts.join([]) }
+  mended = mend_with(whole[..23] + whole[24..], 1e6)
+  expect mended.triangles[..47] == right[..23] + right[24..] and mended.is_printable()
+}
+
+test "a pillar that lacks its ends keeps its cavity, even if the whole model is inside out" {
+  var rng = random.new(u64(each(0..20)))
+  pillar = block(vec3(8.0, 8.0, 2.0), vec3(11.0, 11.0, 18.0))[4..]
+  hollow = inside_out(block(vec3(9.0, 9.0, 4.0), vec3(10.0, 10.0, 16.0)))
+  expect outcomes(edit rng, [cube(0.0, 20.0), inside_out(cube(2.0, 18.0)), copy pillar, hollow])
+    == [filled, filled]
 }
 
 test "a cavity that's closed only by a patch across another part may bulge through a hole" {

@@ -22,7 +22,7 @@ pub data Standing {
 
 pub fn Standing.is_enclosed(self) -> Bool { not @containers.is_empty() or not @covers.is_empty() }
 
-// The role that each enclosed surface had before any patch met another surface.
+// The roles that enclosed surfaces had before any patch met another surface, and are to keep.
 pub type Settled = Map<Size, Role>
 
 data Decision { is_cavity: Bool, is_turned: Bool }
