@@ -406,6 +406,74 @@ test "two halves of a hollow model become a solid around a cavity" with scenario
   expect written == skin
 }
 
+// The corners of a level square around (x, x), counterclockwise from above.
+fn square(x: F64, radius: F64, z: F64) -> List<Point> {
+  [(-1.0, -1.0), (1.0, -1.0), (1.0, 1.0), (-1.0, 1.0)].map(((i, j)) => {
+    point(x + i * radius, x + j * radius, z)
+  })
+}
+
+fn facing_up(corners: [Point]) -> List<Triangle> {
+  quad(corners[0], corners[1], corners[2], corners[3])
+}
+
+test "a pyramid on a cavity's floor is merged with the solid around" with scenarios {
+  (box, room, foot) = (cube(32.0, 52.0), inside_out(cube(37.0, 40.0)), square(38.5, 1.5, 37.0))
+  sides = List.filled_by(4, i => fin(foot[i], foot[(i + 1) % 4], point(38.5, 38.5, 39.0))[0])
+  written = expect_trim(file_of(box + room + inside_out(facing_up(foot)) + sides), 5, 0, """
+    Read 30 triangles.
+    Dropped 4 triangles of inner walls.
+    Surfaces:
+      solid, closed, 12 triangles
+      cavity, closed, 14 triangles
+    Wrote 26 triangles. Ready to print.
+    """)
+  expect written == box + room[..2] + room[4..] + sides
+}
+
+test "so is a post from a cavity's floor to its ceiling" with scenarios {
+  (foot, head) = (square(40.0, 1.0, 37.0), square(40.0, 1.0, 40.0))
+  (floor, ceiling) = (square(40.0, 3.0, 37.0), square(40.0, 3.0, 40.0))
+  skin = cube(32.0, 52.0)
+    + inside_out(band(foot, floor) + band(floor, ceiling) + band(ceiling, head))
+    + band(foot, head)
+  ends = facing_up(foot) + facing_up(head)
+  written = expect_trim(file_of(skin + ends + inside_out(ends)), 5, 0, """
+    Read 52 triangles.
+    Dropped 8 triangles of inner walls.
+    Surfaces:
+      solid, closed, 12 triangles
+      cavity, closed, 32 triangles
+    Wrote 44 triangles. Ready to print.
+    """)
+  expect written == skin
+}
+
+test "a block that covers a cavity's floor keeps its top" with scenarios {
+  part = block(vec3(5.0, 5.0, 5.0), vec3(8.0, 8.0, 6.0))
+  floor = each(copy part[2..4], recut(part[2..4]))
+  given = cube(0.0, 20.0) + inside_out(cube(5.0, 8.0)) + floor + part[4..] + part[..2]
+  with_input(file_of(given), () => {
+    expect not run_command("in.stl out.stl --trim 5").stdout.contains("Scraps:")
+    written = stl.read(read_file_bytes("out.stl") else panic("nothing was written")).triangles
+    expect written.last_items(10) == given.last_items(10)
+  })
+}
+
+test "two cavities that abut are joined" with scenarios {
+  (lower, upper) = (cube(37.0, 40.0), block(vec3(37.0, 37.0, 40.0), vec3(40.0, 40.0, 43.0)))
+  written = expect_trim(file_of(cube(32.0, 52.0) + inside_out(lower + upper)), 5, 0, """
+    Read 36 triangles.
+    Scraps:
+      4.243 wide at (38.5, 38.5, 40), 4 triangles: dropped
+    Surfaces:
+      solid, closed, 12 triangles
+      cavity, closed, 20 triangles
+    Wrote 32 triangles. Ready to print.
+    """)
+  expect written == cube(32.0, 52.0) + inside_out(lower[2..] + upper[..2] + upper[4..])
+}
+
 test "blocks that touch by faces with different outlines aren't merged" with scenarios {
   given = cube(40.0, 44.0) + block(vec3(40.0, 40.0, 44.0), vec3(44.0, 42.0, 46.0))
   written = expect_trim(file_of(given), 10, 1, """
