@@ -4,7 +4,7 @@ import vectors { vec3 }
 import ./drawn
 import ./holes
 import ./mend { Mended }
-import ./samples { block, cell, inside_out, recut }
+import ./samples { block, cell, cube, inside_out, recut }
 import ./triangles { Triangle, Vector }
 
 fn trimmed(triangles: [Triangle], size: F64) -> Mended {
@@ -113,6 +113,89 @@ test "blocks lose just the walls between solid cells, and only films are called 
     == given.filter(it => it.attribute == 2)
   expect mended.trimmed.scraps.all(scrap => scrap.faces.all(id => given[id].attribute == 0))
   expect mended.triangles.count(it => it.attribute == 1) == given.count(it => it.attribute == 1)
+}
+
+// The unit squares of a cavity that has the cells in 1..=size, and of the whole blocks that stand
+// or float in it. Each triangle's color is the number of solid cells beside it.
+fn furnished_cavity(edit rng: Rng, size: Int) -> List<Triangle> {
+  var all = List<Cell>()
+  for x in 1..=size {
+    for y in 1..=size {
+      for z in 1..=size { all.push((x, y, z)) }
+    }
+  }
+
+  rng.shuffle(edit all)
+  (inside, air) = (Set.of(all), Set.of(all[..1 + rng.below(all.size - 1)]))
+  steps = [(0, 0, 1), (0, 0, -1), (0, -1, 0), (0, 1, 0), (-1, 0, 0), (1, 0, 0)]
+  var triangles = List<Triangle>()
+  for (x, y, z) in all {
+    for side, (dx, dy, dz) in steps {
+      next = (x + dx, y + dy, z + dz)
+      attribute = u16(Int(not air.has((x, y, z))) + Int(not air.has(next)))
+      square = cell(x, y, z)[2 * side..2 * side + 2].map(it => Triangle { ..it, attribute })
+      if not air.has((x, y, z)) { triangles += either_cut(edit rng, square) }
+      if not inside.has(next) { triangles += inside_out(either_cut(edit rng, square)) }
+    }
+  }
+
+  triangles
+}
+
+fn either_cut(edit rng: Rng, square: [Triangle]) -> List<Triangle> {
+  if rng.below(2) == 0 { return square }
+  recut(square).map(it => Triangle { ..it, attribute: square[0].attribute })
+}
+
+// One solid or two around that cavity. In all but the first, its shape leaves a doubt.
+fn draw_casing(edit rng: Rng) -> List<Triangle> {
+  casing = match rng.below(4) {
+    0 => cube(-9.0, 9.0)
+    1 => copy cube(-9.0, 9.0)[2..]
+    2 => cube(-9.0, 9.0) + cube(0.5, 1.5)
+    else => block(vec3(-9.0, -9.0, -9.0), vec3(9.0, 9.0, 2.5))
+      + block(vec3(-8.0, -8.0, 1.5), vec3(8.0, 8.0, 8.0))
+  }
+
+  casing.map(it => Triangle { ..it, attribute: 1 })
+}
+
+test "whole blocks in a cavity lose just the walls between solid cells" (seed: u64) {
+  var rng = random.new(seed)
+  sound = draw_casing(edit rng) + furnished_cavity(edit rng, 2 + rng.below(3))
+  var given =
+    copy drawn.tumbled(edit rng, [if rng.below(4) == 0 { inside_out(sound) } else { sound }])[0]
+  rng.shuffle(edit given)
+  mended = trimmed(given, [0.0, 1e6][rng.below(2)])
+  expect mended.trimmed.scraps.is_empty()
+  expect mended.triangles.map(it => it.attribute)
+    == List.filled(given.count(it => it.attribute == 1), u16(1))
+}
+
+test "slabs that lie flush with a cavity's walls keep every face that has air beside it" (
+  seed: u64,
+) {
+  var rng = random.new(seed)
+  is_slab = List.filled_by(2 + rng.below(4), _ => rng.below(2) == 0)
+  var sound = draw_casing(edit rng)
+  top = vec3(4.0, 4.0, 1.0 + F64(is_slab.size))
+  sound += inside_out(block(vec3(1.0, 1.0, 1.0), top))
+  for level in 0..is_slab.size {
+    if not is_slab[level] { continue }
+    slab = block(vec3(1.0, 1.0, 1.0 + F64(level)), vec3(4.0, 4.0, 2.0 + F64(level)))
+    for side, square in slab.chunks(2) {
+      is_bare = side < 2 and is_slab.get(level + 1 - 2 * side) == false
+      sound += either_cut(edit rng, square.map(it => Triangle {
+        ..it,
+        attribute: 7 * u16(is_bare),
+      }))
+    }
+  }
+
+  var given = copy drawn.tumbled(edit rng, [sound])[0]
+  rng.shuffle(edit given)
+  expect trimmed(given, 1e6).triangles.count(it => it.attribute == 7)
+    == given.count(it => it.attribute == 7)
 }
 
 test "blocks of any size, even ones that overlap, keep every face that has air beside it" (
