@@ -39,6 +39,7 @@
 16. A part that's wider than SIZE isn't trimmed away because its edges only nearly match.
 17. If no face was inside out, and the patches just put back what was lost, the solids and cavities
     are those of the whole model.
+18. Trimming keeps a whole part that stands in a cavity.
 
 ## Other rules
 - A hole's size is the greatest distance between two corners of its rim. STL has no units, so the
@@ -134,8 +135,13 @@
 - A room is a space that one group closes off. Inner walls are dropped only from a group that has no
   open edge left once scraps are dropped and holes are filled.
 - Around a group is air, unless it's buried in another solid. That's decided as it is for a cavity.
+  Where the file decides, the group's single outer walls say which way it faces, if it has any.
 - A room is solid if it borders that air, or lies behind a double wall from a solid room of its
   group. Any other room that borders solid is a cavity, and within it these rules start again.
+- In a buried group, a part that stands in a cavity is solid if only double walls join it to the
+  solid around, and those are inner walls. It needs a single wall toward the cavity's air, so a core
+  that fills its cavity is left hollow, even if another cavity abuts that one.
+- A part whose sides lie flush with its cavity's is merged too, and both sets of sides stay.
 - A double wall is two flush layers with the same outline, however each is cut into triangles, and
   whichever way each faces. Outlines are the same only if they have the same corners.
 - A layer that repeats the other exactly isn't half of a double wall. It's a repeat, as it is

@@ -51,8 +51,8 @@ the finer rules.
 ## Trimming
 A scrap is a surface with no inside that has an open edge or air on both sides: a fin, a stray
 triangle, a film across a bore. An inner wall has solid on both sides, as between two stacked
-blocks. It's dropped whatever its size, once its group has no open edge. For two stacked blocks and
-a fin, `--trim 5` prints:
+blocks, or under a part that stands in a cavity. It's dropped whatever its size, once its group has
+no open edge. For two stacked blocks and a fin, `--trim 5` prints:
 
     Read 25 triangles.
     Dropped 4 triangles of inner walls.
@@ -98,6 +98,9 @@ With `--trim`:
 - A cup with a film across its mouth is filled in.
 - A room that single walls shut off on every side is left hollow. A wall counts as single if one
   layer repeats the other exactly, or its whole group was exported with both sides.
+- So a part in a cavity passes for a film, and can be dropped, if the wall that joins it to the
+  solid around is single. That's so if the cavity lacks the floor under it, or if one of the two is
+  inside out and they have the same triangles there.
 - A block that has lost its whole top, or is too broken to have an inside, can pass for a scrap.
 - Parts that overlap, share only an edge, or touch by faces with different outlines aren't merged.
   Where they overlap at the edges of walls, all the blocks that they're joined to may stay unmerged.
@@ -175,8 +178,7 @@ partway through a triangle. One that was cut short in any other way may pass as 
 ## What's only tested
 - Which surfaces are scraps and which are inner walls, and so that trimming drops no face between
   solid and air. Drawn models of blocks, with single and double walls, are compared with a count of
-  cells. Others overlap, are nested, or have fins. REVIEWS.md has a case that goes wrong: a part
-  that stands in a cavity can be dropped as a scrap.
+  cells, and so are blocks that stand in a cavity. Others overlap, are nested, or have fins.
 - Which pieces count as one scrap, and so that a large part isn't dropped for edges that only nearly
   match. Drawn heaps of triangles are compared with a search of every two edges.
 - Which way faces point, and which surfaces are cavities. The tests draw rotated, concave and

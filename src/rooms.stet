@@ -37,10 +37,12 @@ pub fn depths(layout: Layout, is_buried: Bool) -> List<Depth?> {
   neighbors = neighbors_of(layout)
   var found = List<Depth?>.filled(layout.spaces.size, none)
   var level: List<Size> = [layout.around], depth: Depth = Int(is_buried)
+  if is_buried { level += standing_in_cavity(layout, neighbors) }
   while not level.is_empty() {
     for space in level { found[space] = depth }
 
-    // A double wall joins two of the part's own solids. The one that it's buried in isn't its own.
+    // A double wall joins two of the part's own solids. The one that it's buried in isn't its own,
+    // and has been given all that it's joined to already.
     joins_rooms = is_solid(depth) and level[0] != layout.around
     var behind = Set<Size>()
     while level.pop() is some(from) {
@@ -60,6 +62,42 @@ pub fn depths(layout: Layout, is_buried: Bool) -> List<Depth?> {
   }
 
   found
+}
+
+// The spaces of what stands in a buried part's cavity, and is joined to the solid around by double
+// walls only. That goes for a core that fills its cavity too, but no wall of a core is bare.
+fn standing_in_cavity(layout: Layout, neighbors: [List<Size>]) -> List<Size> {
+  is_gap = layout.spaces.map(space => space.is_gap)
+  barred = Set.of(neighbors[layout.around].filter(space => not is_gap[space]) + [layout.around])
+  joined = reachable(neighbors, [layout.around], barred, (from, to) => is_gap[from] or is_gap[to])
+  bare = joined.keys().filter(space => {
+    space != layout.around
+      and not is_gap[space]
+      and neighbors[space].any(other => not joined.has(other))
+  })
+
+  // A room that borders the cavity is solid too, even if its wall to the rest is single.
+  beside_cavity = Set.of(barred.keys().flat_map(space => neighbors[space]))
+  reachable(neighbors, bare, barred, (from, to) => {
+    is_gap[from] or is_gap[to] or joined.has(to) or beside_cavity.has(to)
+  }).keys()
+}
+
+// The starts, and the spaces that can be reached from them without entering one that's barred.
+fn reachable(
+  neighbors: [List<Size>],
+  starts: [Size],
+  barred: Set<Size>,
+  may_cross: fn(Size, Size) -> Bool,
+) -> Set<Size> {
+  var reached = Set.of(starts), pending = copy starts
+  while pending.pop() is some(from) {
+    for to in neighbors[from] {
+      if not barred.has(to) and may_cross(from, to) and reached.add(to) { pending.push(to) }
+    }
+  }
+
+  reached
 }
 
 // The spaces whose walls all stay. One kind is a solid room that's pinched flat, as where a block

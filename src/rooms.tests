@@ -133,7 +133,7 @@ fn furnished_cavity(edit rng: Rng, size: Int) -> List<Triangle> {
     for side, (dx, dy, dz) in steps {
       next = (x + dx, y + dy, z + dz)
       attribute = u16(Int(not air.has((x, y, z))) + Int(not air.has(next)))
-      square = cell(x, y, z)[2 * side..2 * side + 2].map(it => Triangle { ..it, attribute })
+      square = colored(cell(x, y, z)[2 * side..2 * side + 2], attribute)
       if not air.has((x, y, z)) { triangles += either_cut(edit rng, square) }
       if not inside.has(next) { triangles += inside_out(either_cut(edit rng, square)) }
     }
@@ -142,9 +142,13 @@ fn furnished_cavity(edit rng: Rng, size: Int) -> List<Triangle> {
   triangles
 }
 
+fn colored(triangles: [Triangle], attribute: u16) -> List<Triangle> {
+  triangles.map(triangle => Triangle { ..triangle, attribute })
+}
+
 fn either_cut(edit rng: Rng, square: [Triangle]) -> List<Triangle> {
   if rng.below(2) == 0 { return square }
-  recut(square).map(it => Triangle { ..it, attribute: square[0].attribute })
+  colored(recut(square), square[0].attribute)
 }
 
 // One solid or two around that cavity. In all but the first, its shape leaves a doubt.
@@ -157,12 +161,21 @@ fn draw_casing(edit rng: Rng) -> List<Triangle> {
       + block(vec3(-8.0, -8.0, 1.5), vec3(8.0, 8.0, 8.0))
   }
 
-  casing.map(it => Triangle { ..it, attribute: 1 })
+  colored(casing, 1)
 }
 
 test "whole blocks in a cavity lose just the walls between solid cells" (seed: u64) {
   var rng = random.new(seed)
-  sound = draw_casing(edit rng) + furnished_cavity(edit rng, 2 + rng.below(3))
+  size = 2 + rng.below(3)
+  furnished = furnished_cavity(edit rng, size)
+
+  // Where there's a doubt, it takes a bare wall to show that the cavity is one.
+  has_bare_wall = furnished.any(it => {
+    it.attribute == 1 and [1.0, F64(size + 1)].any(wall => it.a.position().x == wall)
+  })
+
+  sound = furnished
+    + if has_bare_wall { draw_casing(edit rng) } else { colored(cube(-9.0, 9.0), 1) }
   var given =
     copy drawn.tumbled(edit rng, [if rng.below(4) == 0 { inside_out(sound) } else { sound }])[0]
   rng.shuffle(edit given)
@@ -185,10 +198,7 @@ test "slabs that lie flush with a cavity's walls keep every face that has air be
     slab = block(vec3(1.0, 1.0, 1.0 + F64(level)), vec3(4.0, 4.0, 2.0 + F64(level)))
     for side, square in slab.chunks(2) {
       is_bare = side < 2 and is_slab.get(level + 1 - 2 * side) == false
-      sound += either_cut(edit rng, square.map(it => Triangle {
-        ..it,
-        attribute: 7 * u16(is_bare),
-      }))
+      sound += either_cut(edit rng, colored(square, 7 * u16(is_bare)))
     }
   }
 

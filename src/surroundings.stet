@@ -1,4 +1,5 @@
 // Finds which parts are buried in a solid, by the same rules that tell a cavity from a solid.
+import math
 import ./mesh { Mesh }
 import ./outside { Role, Settled, Standing }
 import ./rooms { Depth, Surroundings, is_solid }
@@ -49,7 +50,19 @@ fn surroundings_of(layout: Layout, hull: Standing, all: [Standing]) -> Surroundi
 }
 
 // The surfaces between one depth and the next. A `reversed` one has its front to the deeper.
-data Boundary { surfaces: List<Size> = [], reversed: List<Size> = [] }
+// `single` are those that aren't a layer of a double wall.
+data Boundary { surfaces: List<Size> = [], reversed: List<Size> = [], single: List<Size> = [] }
+
+// The layers of a double wall face both ways, so the single walls decide if there are any.
+fn Sketch.faces_inward(self, boundary: Boundary) -> Bool {
+  deciding = if boundary.single.is_empty() { boundary.surfaces } else { boundary.single }
+  reversed = Set.of(boundary.reversed)
+  lead = math.sum_of(deciding, index => {
+    @mesh.area(@surfaces[index]) * if reversed.has(index) { 1.0 } else { -1.0 }
+  })
+
+  lead > 0.0
+}
 
 // Adds a part's shells, and returns the index of the outermost one's surface.
 fn Sketch.add(edit self, layout: Layout, is_buried: Bool) -> Size {
@@ -68,6 +81,9 @@ fn Sketch.add(edit self, layout: Layout, is_buried: Bool) -> Size {
     edit boundary = boundaries.get_or_insert(max(front, back), Boundary {})
     boundary.surfaces.push(wall.surface)
     if front > back { boundary.reversed.push(wall.surface) }
+    if not layout.spaces[wall.front].is_gap and not layout.spaces[wall.back].is_gap {
+      boundary.single.push(wall.surface)
+    }
   }
 
   // The hull's role is what's asked. Those of the shells within it are known.
@@ -81,8 +97,7 @@ fn Sketch.add(edit self, layout: Layout, is_buried: Bool) -> Size {
 
 fn Sketch.add_shell(edit self, boundary: Boundary, role: Role?) {
   faces = boundary.surfaces.flat_map(index => @surfaces[index])
-  reversed = boundary.reversed.flat_map(index => @surfaces[index])
-  @mesh.turn(reversed)
+  @mesh.turn(boundary.reversed.flat_map(index => @surfaces[index]))
 
   bounds = @mesh.bounds(faces)
   if role is some(known) { @settled[@surfaces.size] = known }
@@ -90,7 +105,7 @@ fn Sketch.add_shell(edit self, boundary: Boundary, role: Role?) {
     surface: @surfaces.size,
     bounds,
     volume: @mesh.volume(faces, bounds.center()),
-    faces_inward: 2.0 * @mesh.area(reversed) > @mesh.area(faces),
+    faces_inward: @faces_inward(boundary),
     is_open: false,
     may_bulge: true,
     lids: Frozen.of([]),

@@ -3,8 +3,8 @@ import vectors { vec3 }
 import ./drawn
 import ./holes
 import ./mend { Mended }
-import ./samples { block, cell, cube, inside_out, lathe, point, quad, recut }
-import ./triangles { Triangle }
+import ./samples { band, block, cell, circle, cube, inside_out, lathe, point, quad, recut }
+import ./triangles { Point, Triangle }
 
 fn trimmed(triangles: [Triangle], size: F64) -> Mended {
   mend.mend(triangles, 0.0, holes.Limits { max_size: 0.0, max_warp: 0.1 }, size)
@@ -25,6 +25,38 @@ test "the wall of a buried stack is a film, which stays if it's too large" {
 
   dropped = trimmed(given, 3.0)
   expect dropped.is_printable() and dropped.surfaces.map(it => it.role) == [:solid, :cavity]
+}
+
+test "a core of two blocks that fills its cavity is left hollow" {
+  layers = each(halved_cube(1.0), copy halved_cube(1.0)[2..])
+  mended = trimmed(cube(-5.0, 5.0) + inside_out(recut(cube(-1.0, 1.0))) + layers, 9.0)
+  expect mended.trimmed.inner_walls.is_empty()
+  expect mended.trimmed.scraps.map(it => (Int(it.faces.size), it.outcome))
+    == [(layers.size - 20, :dropped)]
+}
+
+test "a stack that stands in a cavity is solid, even if its own wall is single" {
+  (foot, waist, head) = (circle(2.0, 0.0, 4), circle(2.0, 1.0, 4), circle(2.0, 2.0, 4))
+  room = lathe([(0.0, 3.0), (4.0, 3.0), (4.0, 0.0), (2.0, 0.0)], 4)
+  skin = cube(-9.0, 9.0) + room + band(foot, waist) + band(waist, head) + lid(head)
+  mended = trimmed(skin + lid(foot) + inside_out(lid(foot)) + lid(waist), 9.0)
+  expect mended.triangles == skin and mended.trimmed.inner_walls.size == 6
+}
+
+fn lid(corners: [Point]) -> List<Triangle> { quad(corners[0], corners[1], corners[2], corners[3]) }
+
+test "blocks that line all of a cavity's walls are solid, and leave the middle hollow" {
+  places = List.filled_by(27, i => cell(i % 3, i / 3 % 3, i / 9))
+  lining = places[..13].join([]) + places[14..].join([])
+  room = places.join([]).chunks(2).filter(square => {
+    (
+      square[0].a.position() + square[0].normal().scale(0.5) - vec3(1.5, 1.5, 1.5)
+    ).max_abs_component() > 1.5
+  })
+
+  mended = trimmed(cube(-9.0, 9.0) + inside_out(room.join([])) + lining, 9.0)
+  expect mended.is_printable() and mended.trimmed.scraps.is_empty()
+  expect mended.surfaces.map(it => (it.role, it.triangles.size)) == [(:solid, 12), (:cavity, 12)]
 }
 
 test "nested stacks are solid and hollow by turns" (seed: u64) {
