@@ -1,0 +1,72 @@
+#!/usr/bin/env python3
+"""Times the built program on many slanting rods, against the same number side by side."""
+import math
+import os
+import random
+import resource
+import struct
+import subprocess
+
+RECORD = struct.Struct("<12fH")
+QUADS = [(0, 2, 3, 1), (4, 5, 7, 6), (0, 1, 5, 4), (2, 6, 7, 3), (0, 4, 6, 2), (1, 3, 7, 5)]
+ORIGIN = (0, 0, 0)
+
+# A run may take this many times as long as 40,000 rods side by side, which take about a second.
+MAX_FACTOR = 20
+
+
+def unit(vector):
+    return [it / math.hypot(*vector) for it in vector]
+
+
+def cross(a, b):
+    return [a[i - 2] * b[i - 1] - a[i - 1] * b[i - 2] for i in range(3)]
+
+
+def any_direction():
+    return unit([random.gauss(0, 1) for _ in range(3)])
+
+
+def rod(start, along, length=50, width=0.4):
+    """Its first two triangles are the face at its start."""
+    right = unit(cross(along, any_direction()))
+    up = cross(along, right)
+    corners = [
+        [s + width * (x * r + y * u) + z * a for s, r, u, a in zip(start, right, up, along)]
+        for z in (0, length) for y in (-0.5, 0.5) for x in (-0.5, 0.5)
+    ]
+    quads = ([corners[i] for i in quad] for quad in QUADS)
+    return [triangle for a, b, c, d in quads for triangle in ((a, b, c), (a, c, d))]
+
+
+def mend(name, parts):
+    """Returns the report, and the processor's time, which other scripts beside this one don't add to."""
+    body = b"".join(RECORD.pack(0, 0, 0, *a, *b, *c, 0) for part in parts for a, b, c in part)
+    with open("in.stl", "wb") as file:
+        file.write(bytes(80) + struct.pack("<I", len(body) // RECORD.size) + body)
+
+    start = resource.getrusage(resource.RUSAGE_CHILDREN).ru_utime
+    command = [os.environ["PROGRAM"], "in.stl", "out.stl"]
+    run = subprocess.run(command, capture_output=True, text=True, timeout=120)
+    seconds = resource.getrusage(resource.RUSAGE_CHILDREN).ru_utime - start
+    print(f"{name}: {seconds:.1f} s")
+    assert run.stderr == "" and run.returncode in (0, 1), run.stderr
+    return run.stdout, seconds
+
+
+def check(name, parts, solids, cavities=0, turned=0):
+    report, seconds = mend(name, parts)
+    assert seconds < MAX_FACTOR * side_by_side, f"{name} took {seconds / side_by_side:.0f} times as long"
+    assert (report.count("  solid, "), report.count("  cavity, ")) == (solids, cavities), name
+    assert f"Turned {turned:,} " in report if turned else "Turned" not in report, report[:1000]
+    assert "breach" not in report, name
+
+
+def dandelion(count):
+    return [rod(ORIGIN, any_direction()) for _ in range(count)]
+
+
+random.seed(1)
+_, side_by_side = mend("side by side", [rod((x, y, 0), (0, 0, 1)) for x in range(200) for y in range(200)])
+check("a dandelion", dandelion(40_000), solids=40_000)
+check("a dandelion of open rods", [part[2:] for part in dandelion(8_000)], solids=8_000)
