@@ -66,7 +66,47 @@ def dandelion(count):
     return [rod(ORIGIN, any_direction()) for _ in range(count)]
 
 
+def inside_out(part):
+    return [(a, c, b) for a, b, c in part]
+
+
+def cube(width):
+    return rod((0, 0, -width / 2), (0, 0, 1), width, width)
+
+
+def test_rods_that_start_at_one_point():
+    check("a dandelion", dandelion(40_000), solids=40_000)
+    uneven = [rod(ORIGIN, any_direction(), random.uniform(10, 50)) for _ in range(20_000)]
+    check("rods of any length", uneven, solids=20_000)
+
+
+def test_rods_with_holes():
+    check("open at the middle", [part[2:] for part in dandelion(8_000)], solids=8_000)
+    check("open at the tips", [part[:2] + part[4:] for part in dandelion(20_000)], solids=20_000)
+
+
+def test_rods_among_cavities():
+    check("on a hollow hub", dandelion(20_000) + [cube(20), inside_out(cube(1))], solids=20_001, cavities=1)
+    check("in a hollow box", dandelion(20_000) + [cube(200), inside_out(cube(150))], solids=20_001, cavities=1)
+    check("cast in a block", dandelion(20_000) + [cube(200)], solids=20_001)
+
+
+def test_rods_that_are_inside_out():
+    parts = dandelion(20_000)
+    check("half inside out", parts[::2] + [inside_out(part) for part in parts[1::2]], solids=20_000, turned=120_000)
+
+
+def test_rods_that_share_no_point():
+    straws = [rod([random.uniform(0, 50) for _ in range(3)], any_direction()) for _ in range(20_000)]
+    check("a heap of straws", straws, solids=20_000)
+    bores = [inside_out(rod((x, y, 0), unit((1, 1, 1)))) for x in range(140) for y in range(140)]
+    check("slanting bores side by side", bores + [cube(600)], solids=1, cavities=len(bores))
+
+
 random.seed(1)
 _, side_by_side = mend("side by side", [rod((x, y, 0), (0, 0, 1)) for x in range(200) for y in range(200)])
-check("a dandelion", dandelion(40_000), solids=40_000)
-check("a dandelion of open rods", [part[2:] for part in dandelion(8_000)], solids=8_000)
+test_rods_that_start_at_one_point()
+test_rods_with_holes()
+test_rods_among_cavities()
+test_rods_that_are_inside_out()
+test_rods_that_share_no_point()
