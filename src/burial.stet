@@ -15,6 +15,18 @@ data Plane { point: Vector, normal: Vector }
 // flush with an outer wall is exposed, but the hairline between two parts that abut is no way out.
 const offset_in_margins = 4.0
 
+// Each point that `sample_points` gives for a buried shell is well within this many of a cover.
+pub const reach_in_margins = 4.0 * offset_in_margins
+
+// Points from a few faces all over the surface. A corner is the likeliest to be exposed, but may
+// bulge through a hole of an open cover and still count as buried.
+pub fn sample_points(mesh: Mesh, surface: Surface, may_cover_be_open: Bool) -> List<Vector> {
+  surface.chunks(surface.size.ceil_div(16)).map(ids => ids[0]).flat_map(id => {
+    corners = mesh.outline(id)
+    if may_cover_be_open { [center_of(corners)] } else { copy corners[..] }
+  })
+}
+
 // Whether both sides of every face of the shell are wholly inside the covers.
 pub fn is_buried(edit probe: Probe, mesh: Mesh, surface: Surface, covers: [Shell]) -> Bool {
   bounds = mesh.bounds(surface)
@@ -72,7 +84,7 @@ fn shared_volume(one: Bounds<F64>, other: Bounds<F64>) -> F64 {
   size.x * size.y * size.z
 }
 
-fn center_of(piece: Piece) -> Vector {
+fn center_of(piece: [Vector]) -> Vector {
   var total = Vector.zero()
   for corner in piece { total += corner }
   total.scale(1.0 / F64(piece.size))

@@ -1,6 +1,6 @@
 // Finds which shells lie inside which.
-import extra/space/bvh
 import ./burial
+import ./crowds { Crowd }
 import ./mesh { Mesh }
 import ./probe { Probe }
 import ./shells { Shell }
@@ -17,16 +17,23 @@ pub data Place {
 
 // Sorts the shells largest first. But where either has a hole, a shell may measure more than its
 // container does, and that one then comes just before it.
-pub fn containers_first(edit probe: Probe, shells: [Shell]) -> List<Shell> {
-  by_place = bvh.new(shells.map(shell => shell.bounds))
-  var nearby = List<Int>(), held = Map<Size, F64>()
-  for shell in shells {
-    by_place.query_box(shell.bounds, edit nearby)
-    for at in nearby {
-      other = shells[at]
-      if other.surface == shell.surface or not (shell.is_open or other.is_open) { continue }
-      is_larger = other.volume >= (held.get(shell.surface) else shell.volume)
-      if is_larger and probe.encloses(shell, other) { held[shell.surface] = other.volume }
+pub fn containers_first(
+  edit probe: Probe,
+  mesh: Mesh,
+  surfaces: [Surface],
+  shells: [Shell],
+) -> List<Shell> {
+  var held = Map<Size, F64>()
+  if shells.any(shell => shell.is_open) {
+    crowd = Crowd(mesh, surfaces, shells)
+    for index, inner in shells {
+      for at in crowd.possible_containers(index) {
+        outer = shells[at]
+        is_larger = inner.volume >= (held.get(outer.surface) else outer.volume)
+        if is_larger and (outer.is_open or inner.is_open) and probe.encloses(outer, inner) {
+          held[outer.surface] = inner.volume
+        }
+      }
     }
   }
 
@@ -42,24 +49,20 @@ pub fn find_places(
   surfaces: [Surface],
   shells: [Shell],
 ) -> List<Place> {
-  by_place = bvh.new(shells.map(shell => shell.bounds))
-  var places = List<Place>(), nearby = List<Int>()
+  crowd = Crowd(mesh, surfaces, shells)
+  face_both_ways = shells.any(shell => shell.faces_inward != shells[0].faces_inward)
+  var places = List<Place>()
   for index, shell in shells {
-    by_place.query_box(shell.bounds, edit nearby)
-    var containers = List<Size>(), around_containers = Set<Size>(), neighbors = List<Size>()
-    for other in nearby.filter(other => other != index).sorted_by(other => -other) {
-      if around_containers.has(other) {
-        around_containers.extend(places[other].containers)
-      } else if other < index and probe.encloses(shells[other], shell) {
-        around_containers.extend(places[other].containers)
+    var containers = List<Size>(), around = Set<Size>()
+    for other in crowd.possible_containers(index).sorted_by(other => -other) {
+      if other < index and not around.has(other) and probe.encloses(shells[other], shell) {
         containers.push(other)
-      } else {
-        neighbors.push(other)
+        add_with_containers(edit around, other, places)
       }
     }
 
-    touches_another =
-      not containers.is_empty() and neighbors.any(other => probe.touches(shell, shells[other]))
+    touches_another = not containers.is_empty() and crowd.touches_another(edit probe, index, around)
+    neighbors = if face_both_ways { crowd.possible_covers(edit probe, index, around) } else { [] }
 
     // If its neighbors all face the way that it does, the file doesn't say that it's a cavity.
     is_buried = neighbors.any(other => shells[other].faces_inward != shell.faces_inward)
@@ -77,4 +80,11 @@ pub fn find_places(
   }
 
   places
+}
+
+fn add_with_containers(edit found: Set<Size>, shell: Size, places: [Place]) {
+  var pending: List<Size> = [shell]
+  while pending.pop() is some(next) {
+    if found.add(next) { pending += places[next].containers }
+  }
 }

@@ -41,7 +41,7 @@ pub fn turn_outward(edit mesh: Mesh, surfaces: [Surface], settled: Settled) -> L
 
 pub fn judge(mesh: Mesh, surfaces: [Surface], found: [Shell], settled: Settled) -> List<Standing> {
   var probe = Probe(mesh, surfaces)
-  sorted = nesting.containers_first(edit probe, found)
+  sorted = nesting.containers_first(edit probe, mesh, surfaces, found)
   places = nesting.find_places(edit probe, mesh, surfaces, sorted)
   var standings = List.filled(surfaces.size, Standing {})
   var decisions = List<Decision?>.filled(places.size, none)

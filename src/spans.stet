@@ -86,3 +86,8 @@ pub fn Tree.take_where(
   for edit half in @halves { half.take_where(may_hold, test, edit taken) }
   @halves.retain(half => not half.items.is_empty() or not half.halves.is_empty())
 }
+
+// Whether any item passes `test`, with `may_hold` as above.
+pub fn Tree.any(self, may_hold: fn(Span) -> Bool, test: fn(Size) -> Bool) -> Bool {
+  may_hold(@span) and (@items.any(test) or @halves.any(half => half.any(may_hold, test)))
+}
