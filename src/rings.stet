@@ -2,9 +2,9 @@
 // The gap is then the ring between them, and a patch across either would cover the pipe's bore.
 // The ring may have no width, as where a bore's wall isn't quite joined to the face around it.
 import extra/space { Bounds }
-import extra/space/bvh
 import ./polygon
 import ./rims { Rim }
+import ./spans { Span, Tree }
 import ./triangles { Vector }
 
 // Two rims that are flat but for rounding may be this far apart, as a share of the outer one's
@@ -23,28 +23,54 @@ const min_lean = 0.5
 // Returns a flag for each rim. Only a rim that passes `may_be_outer` counts as going around
 // another.
 pub fn find(rims: [Rim], may_be_outer: fn(Rim) -> Bool) -> List<Bool> {
-  boxes = rims.map(rim => Bounds.from_points(rim.corners))
-  by_place = bvh.new(boxes)
-  var is_in_ring = List.filled(rims.size, false), nearby = List<Int>()
+  // Two points of each rim tell apart those that are in one place, but in different planes.
+  by_place = Tree(rims.map(rim => {
+    Span.between(middle_of_edge(rim, 0), middle_of_edge(rim, rim.corners.size / 3))
+  }))
+
+  var is_in_ring = List.filled(rims.size, false)
   for outer, rim in rims {
     if rim.is_crack() or not may_be_outer(rim) { continue }
-    warp = rim.warp()
+    (warp, bounds) = (rim.warp(), Bounds.from_points(rim.corners))
     thickness = 2.0 * warp + plane_tolerance * rim.size
 
     // The border of a sheet, or an uneven rim, has whole hills near its plane. A hole in one of
     // those has the surface around it, and not a gap.
     may_hold_hills = rim.lean < -min_lean or warp > plane_tolerance * rim.size
-    by_place.query_box(boxes[outer].expand(thickness + seam_tolerance * rim.size), edit nearby)
-    for inner in nearby {
-      if inner == outer or (may_hold_hills and is_puncture(rims[inner], rim)) { continue }
-      if goes_around(rim, thickness, rims[inner]) {
-        is_in_ring[outer] = true
-        is_in_ring[inner] = true
-      }
+    inners = by_place.filter(
+      span => may_lie_in(rim, bounds, thickness, span),
+      inner => {
+        inner != outer
+          and not (may_hold_hills and is_puncture(rims[inner], rim))
+          and goes_around(rim, thickness, rims[inner])
+      },
+    )
+
+    for inner in inners {
+      is_in_ring[outer] = true
+      is_in_ring[inner] = true
     }
   }
 
   is_in_ring
+}
+
+// Whether both ends of the span come close enough to the outer rim's bounds, and to its plane.
+fn may_lie_in(outer: Rim, bounds: Bounds<F64>, thickness: F64, span: Span) -> Bool {
+  // No rim that `goes_around` accepts is wider than the root of the outer one's area.
+  reach = thickness + seam_tolerance * outer.area.length().sqrt()
+  normal = outer.area.normalize_or_zero()
+  [span.start, span.end].all(box => {
+    (one, other) = (normal.times(box.low - outer.center), normal.times(box.high - outer.center))
+    (low, high) = (one.min(other), one.max(other))
+    box.intersects(bounds.expand(2.0 * reach))
+      and low.x + low.y + low.z <= reach
+      and high.x + high.y + high.z >= -reach
+  })
+}
+
+fn middle_of_edge(rim: Rim, at: Size) -> Vector {
+  rim.corners[at].mix(rim.corners[(at + 1) % rim.corners.size], 0.5)
 }
 
 // The surface goes on around it, and it's too small to be the other side of a seam.
@@ -69,6 +95,6 @@ fn goes_around(outer: Rim, thickness: F64, inner: Rim) -> Bool {
 fn points_just_inside(rim: Rim, distance: F64) -> List<Vector> {
   List.filled_by(rim.corners.size, i => {
     (from, to) = (rim.corners[i], rim.corners[(i + 1) % rim.corners.size])
-    from.mix(to, 0.5) + rim.area.cross(to - from).normalize_or_zero().scale(distance)
+    middle_of_edge(rim, i) + rim.area.cross(to - from).normalize_or_zero().scale(distance)
   })
 }

@@ -157,18 +157,11 @@ pub fn Lookup.new(take slants: List<Slant>) -> Lookup {
 
 // Whether `test` passes the index of any slant that meets all the places. It may be given others.
 pub fn Lookup.any_at(self, places: [Slant], test: fn(Size) -> Bool) -> Bool {
-  @tree.any(
-    span => places.all(place => place.may_meet(span)),
-    at => places.all(place => place.may_meet(@spans[at])) and test(at),
-  )
+  @tree.any(span => may_meet_all(places, span), at => may_meet_all(places, @spans[at]) and test(at))
 }
 
 pub fn Lookup.all_at(self, places: [Slant]) -> List<Size> {
-  var found = List<Size>()
-  _ = @any_at(places, at => {
-    found.push(at)
-    false
-  })
-
-  found
+  @tree.filter(span => may_meet_all(places, span), at => may_meet_all(places, @spans[at]))
 }
+
+fn may_meet_all(places: [Slant], span: Span) -> Bool { places.all(place => place.may_meet(span)) }

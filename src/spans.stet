@@ -91,3 +91,14 @@ pub fn Tree.take_where(
 pub fn Tree.any(self, may_hold: fn(Span) -> Bool, test: fn(Size) -> Bool) -> Bool {
   may_hold(@span) and (@items.any(test) or @halves.any(half => half.any(may_hold, test)))
 }
+
+// All the items that pass `test`.
+pub fn Tree.filter(self, may_hold: fn(Span) -> Bool, test: fn(Size) -> Bool) -> List<Size> {
+  var found = List<Size>()
+  _ = @any(may_hold, item => {
+    if test(item) { found.push(item) }
+    false
+  })
+
+  found
+}
