@@ -1,5 +1,5 @@
 // Keeps a hole open if its patch would make a cavity cross the solid around it.
-import ./contacts { Contact }
+import ./contacts { Contacts }
 import ./holes { Hole }
 import ./mesh { Mesh }
 import ./outside { Settled, Standing }
@@ -16,11 +16,18 @@ pub fn find(mesh: Mesh, surfaces: [Surface], planned: [Hole]) -> Breaches {
   proved require is_partition(surfaces, mesh.faces.size)
   proved require every hole in planned { hole.is_planned_on(mesh.points) }
 
-  found = contacts.find(mesh, surfaces, planned)
-  if found.is_empty() { return Breaches {} }
+  if surfaces.size == 1 or planned.all(hole => hole.patch.is_empty()) { return Breaches {} }
+  contacts = Contacts(mesh, surfaces, planned)
+  var probe = Probe(mesh, surfaces)
+
+  // These are the holes whose patches would meet another surface.
+  risky = List
+    .filled_by(planned.size, at => Size(at))
+    .filter(at => contacts.meets_any(edit probe, at, _ => true))
+  if risky.is_empty() { return Breaches {} }
 
   whole = Trial(mesh, surfaces, planned)
-  var cautious = Trial(mesh, surfaces, holes.sparing(planned, Set.of(found.map(it => it.hole))))
+  var cautious = Trial(mesh, surfaces, holes.sparing(planned, Set.of(risky)))
 
   // A cavity counts as closed if it only lacks a patch that was held back.
   closed = Set.of(whole.shells.filter(shell => not shell.is_open).map(shell => shell.surface))
@@ -37,16 +44,15 @@ pub fn find(mesh: Mesh, surfaces: [Surface], planned: [Hole]) -> Breaches {
 
   may_differ = before.any(it => it.is_turned or not it.covers.is_empty())
   after = if may_differ { whole.judge() } else { copy before }
-  var breaches = Breaches { holes: over_shallow_cavities(found, planned, cautious, whole, before) }
-  for contact in found {
-    (one, other) = (planned[contact.hole].surface, contact.surface)
-    if is_breach(one, other, before, after) or is_breach(other, one, before, after) {
-      _ = breaches.holes.add(contact.hole)
-    }
-  }
-
-  breaches.settled = settled_roles(before, after)
-  breaches
+  var breaching =
+    over_shallow_cavities(contacts, edit probe, risky, planned, cautious, whole, before)
+  apart = to_keep_apart(before, after)
+  breaching.extend(
+    risky.filter(
+      hole => apart[planned[hole].surface].any(it => contacts.meets(edit probe, hole, it))
+    )
+  )
+  Breaches { holes: breaching, settled: settled_roles(before, after) }
 }
 
 // A hole can mislead too. A peg seems to be buried while the wall that it crosses is missing. So a
@@ -71,37 +77,45 @@ fn settled_roles(before: [Standing], after: [Standing]) -> Settled {
   settled
 }
 
-// Whether it does harm for these two surfaces to cross. A cavity that spans several solids crosses
-// their walls already, and is only harmed if it's no longer buried.
-fn is_breach(cavity: Size, solid: Size, before: [Standing], after: [Standing]) -> Bool {
-  before[cavity].role is :cavity
-    and before[solid].role is :solid
-    and (before[cavity].containers.has(solid)
-      or (before[cavity].covers.has(solid) and after[cavity].role is not :cavity))
+// For each surface, those that it would do harm to cross. A cavity that spans several solids
+// crosses their walls already, and is only harmed if it's no longer buried.
+fn to_keep_apart(before: [Standing], after: [Standing]) -> List<List<Size>> {
+  var apart = List.filled(before.size, List<Size>())
+  for cavity, standing in before {
+    if standing.role is not :cavity { continue }
+    lost_covers = if after[cavity].role is :cavity { [] } else { standing.covers }
+    for solid in (standing.containers + lost_covers).filter(it => before[it].role is :solid) {
+      apart[cavity].push(solid)
+      apart[solid].push(cavity)
+    }
+  }
+
+  apart
 }
 
 // A cavity may have no inside until it's patched. It's known by lying in the solid that its patch
 // meets, and facing the other way.
 fn over_shallow_cavities(
-  found: [Contact],
+  contacts: Contacts,
+  edit probe: Probe,
+  risky: [Size],
   planned: [Hole],
   cautious: Trial,
   whole: Trial,
   before: [Standing],
 ) -> Set<Size> {
   (outers, inners) = (cautious.shells_by_surface(), whole.shells_by_surface())
-  var probe = Probe(cautious.mesh, cautious.surfaces), breaching = Set<Size>()
-  for contact in found {
-    own = planned[contact.hole].surface
-    if before[own].role is not :sheet or before[contact.surface].role is not :solid { continue }
-    outer = outers.get(contact.surface) else continue
-    inner = inners.get(own) else continue
-    if inner.faces_inward != outer.faces_inward and probe.encloses(outer, inner) {
-      _ = breaching.add(contact.hole)
-    }
-  }
-
-  breaching
+  var patched = Probe(cautious.mesh, cautious.surfaces)
+  Set.of(risky.filter(hole => {
+    own = planned[hole].surface
+    inner = inners.get(own) else return false
+    before[own].role is :sheet and contacts.meets_any(edit probe, hole, surface => {
+      outer = outers.get(surface) else return false
+      before[surface].role is :solid
+        and inner.faces_inward != outer.faces_inward
+        and patched.encloses(outer, inner)
+    })
+  }))
 }
 
 // A copy of the model with some of its holes filled.

@@ -63,7 +63,7 @@ fn is_side_covered(
     middle = center_of(piece) + plane.normal.scale(offset)
     cover = covers.first_where(it => probe.holds(it, middle, margin)) else return false
 
-    nearby = probe.faces_near(cover, Bounds.from_points(piece).expand(offset + margin))
+    nearby = probe.faces_near(cover.surface, Bounds.from_points(piece).expand(offset + margin))
     walls = nearby.filter(wall => {
       plane.meets(wall, offset + margin) and plane_of(wall[0], wall[1], wall[2]).cuts(piece, margin)
     })

@@ -66,7 +66,8 @@ fn Probe.meets_lid(edit self, shell: Shell, lidded: Shell) -> Bool {
   @lid_trees[lidded.surface].query_box(shell.bounds.expand(margin), edit nearby)
   nearby.any(at => {
     lid = lidded.lids[at]
-    @faces_near(shell, Bounds.from_points(lid).expand(margin)).any(face => meet(face, lid, margin))
+    @faces_near(shell.surface, Bounds.from_points(lid).expand(margin))
+      .any(face => meet(face, lid, margin))
   })
 }
 
@@ -75,15 +76,16 @@ pub fn Probe.holds(edit self, shell: Shell, point: Vector, margin: F64) -> Bool 
   box = Bounds.from_points([point]).expand(margin)
   if not shell.bounds.intersects(box) { return false }
   @surrounds(shell, point)
-    or @faces_near(shell, box).any(([a, b, c]) => distance_to_face(point, a, b, c) <= margin)
+    or @faces_near(shell.surface, box)
+      .any(([a, b, c]) => distance_to_face(point, a, b, c) <= margin)
 }
 
-// The corners of each of the shell's faces whose bounds meet the box.
-pub fn Probe.faces_near(edit self, shell: Shell, box: Bounds<F64>) -> List<[Vector; 3]> {
-  @prepare(shell.surface)
+// The corners of each of the surface's faces whose bounds meet the box.
+pub fn Probe.faces_near(edit self, surface: Size, box: Bounds<F64>) -> List<[Vector; 3]> {
+  @prepare(surface)
   var found = List<Int>()
-  @trees[shell.surface].query_box(box, edit found)
-  found.map(at => @mesh.outline(@surfaces[shell.surface][at]))
+  @trees[surface].query_box(box, edit found)
+  found.map(at => @mesh.outline(@surfaces[surface][at]))
 }
 
 // These are spread out, and follow no axis or diagonal that a model is likely to have.

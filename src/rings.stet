@@ -80,11 +80,12 @@ fn is_puncture(inner: Rim, outer: Rim) -> Bool {
 
 fn goes_around(outer: Rim, thickness: F64, inner: Rim) -> Bool {
   // Of two rims that nearly match, either may be the larger.
-  if inner.area.length() > 1.1 * outer.area.length() or inner.is_crack() { return false }
+  if inner.area.length() > 1.1 * outer.area.length() { return false }
   alignment = outer.area.normalize_or_zero().dot(inner.area.normalize_or_zero()).abs()
   if alignment < min_alignment { return false }
   seam = seam_tolerance * inner.area.length() / inner.size
   if inner.corners.any(corner => outer.height_of(corner) > thickness + seam) { return false }
+  if inner.is_crack() { return false }
 
   // The rims may share corners or run along each other, so this tests points off the inner one.
   outline = outer.flatten(outer.corners)
