@@ -1,6 +1,7 @@
 #!/usr/bin/env python3
 """Trims models of 50,000 blocks with the built program, and checks which triangles it writes."""
 import itertools
+import math
 import os
 import random
 import struct
@@ -24,6 +25,23 @@ def blocks(cells):
     return outer, inner
 
 
+def nearly_match(one, other):
+    """Whether an edge of one triangle nearly matches an edge of the other."""
+    return any(
+        max(math.dist(a, c), math.dist(b, d)) <= min(math.dist(a, b), math.dist(c, d)) / 10
+        for a, b in itertools.combinations(one, 2)
+        for c, d in itertools.permutations(other, 2)
+    )
+
+
+def count_scraps(fins):
+    groups = list(range(len(fins)))
+    for i, j in itertools.combinations(range(len(fins)), 2):
+        if math.dist(fins[i][0], fins[j][0]) < 4 and nearly_match(fins[i], fins[j]):
+            groups = [groups[i] if group == groups[j] else group for group in groups]
+    return len(set(groups))
+
+
 def check(name, outer, inner, scraps):
     given = outer + inner + scraps
     with open("in.stl", "wb") as file:
@@ -36,7 +54,7 @@ def check(name, outer, inner, scraps):
     print(f"{name}: {time.monotonic() - start:.1f} s")
     assert run.returncode == 0, run.stderr + run.stdout[-1000:]
     assert f"Dropped {len(inner):,} triangles of inner walls." in run.stdout, run.stdout[:1000]
-    assert run.stdout.count(": dropped\n") == len(scraps)
+    assert run.stdout.count(": dropped\n") == count_scraps(scraps)
 
     with open("out.stl", "rb") as file:
         records = RECORD.iter_unpack(file.read()[84:])
