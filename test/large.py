@@ -119,8 +119,9 @@ def test_a_heap_of_overlapping_parts():
 
 
 def test_a_ball_of_loose_triangles():
-    loose = [[tuple(it + random.uniform(-0.01, 0.01) for it in p) for p in t] for t in ball(200, 250)]
-    code, report, mended = mend(f"{len(loose)} loose triangles", loose, "--trim", "5")
+    # The shortest edges are 0.03 long, and each corner has to miss by less than a tenth of that.
+    loose = [[tuple(it + random.uniform(-7e-4, 7e-4) for it in p) for p in t] for t in ball(200, 250)]
+    code, report, mended = mend(f"{len(loose)} loose triangles", loose, "--trim", "5", "--tolerance", "0")
     assert code == 1 and f"{len(loose):,} triangles: kept, too large" in report, report[:1000]
     assert len(mended) == len(loose)
 
