@@ -8,6 +8,9 @@ import ./mesh { FaceId, Mesh }
 import ./spans { Span, Tree }
 import ./triangles { Vector, rounding_error }
 
+// A model has too few surfaces of more faces than this for a close fit to be worth finding.
+const max_fitted_faces = 4096
+
 // The box `upright`, with each point shifted by `slope` for each unit of its height along `up`.
 // That's one of the axes, and the slope is at right angles to it.
 pub data Slant {
@@ -23,8 +26,10 @@ pub fn Slant.at(point: Vector, margin: F64) -> Slant {
 // Takes in the faces, and whatever only rounding parts from them.
 pub fn Slant.around(mesh: Mesh, faces: [FaceId]) -> Slant {
   bounds = mesh.bounds(faces)
-  axis = bounds.size().dominant_axis()
+  (axis, margin) = (bounds.size().dominant_axis(), rounding_error(bounds))
   up = vec3(F64(Int(axis == 0)), F64(Int(axis == 1)), F64(Int(axis == 2)))
+  plain = Slant { upright: bounds.expand(margin), up }
+  if faces.size > max_fitted_faces { return plain }
 
   // It leans from the middle of the lower corners to that of the upper ones.
   var sums = [Vector.zero(); 2], counts = [0.0; 2]
@@ -45,11 +50,10 @@ pub fn Slant.around(mesh: Mesh, faces: [FaceId]) -> Slant {
     }
   }
 
-  margin = rounding_error(bounds)
   if slope.is_finite() and upright.size().length() < bounds.size().length() {
     Slant { upright: upright.expand(margin * (1.0 + slope.length())), up, slope }
   } else {
-    Slant { upright: bounds.expand(margin), up }
+    plain
   }
 }
 
@@ -66,8 +70,9 @@ pub fn Slant.tips(self, mesh: Mesh, faces: [FaceId]) -> List<Slant> {
   [Slant.at(lowest, 0.0), Slant.at(highest, 0.0)]
 }
 
-// A thin slice, which any convex shape meets if it holds more than 45% of the faces' area.
+// A slice, which any convex shape meets if it holds more than 45% of the faces' area.
 pub fn Slant.waist(self, mesh: Mesh, faces: [FaceId]) -> Slant {
+  if faces.size > max_fitted_faces { return self }
   ramps = faces.map(id => {
     var heights = arrays.map(mesh.outline(id), corner => @up.dot(corner))
     heights.sort_by(height => height)
