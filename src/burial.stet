@@ -35,13 +35,23 @@ pub fn is_buried(edit probe: Probe, mesh: Mesh, surface: Surface, covers: [Shell
   if not reach.contains_bounds(bounds) { return false }
 
   // The covers that take in most of the shell tend to need the fewest cuts.
-  best_first = covers.sorted_by(cover => -shared_volume(cover.bounds, bounds))
+  var best_first = covers.sorted_by(cover => -shared_volume(cover.bounds, bounds))
+  are_all_closed = covers.all(cover => not cover.is_open)
   margin = rounding_error(reach)
   for face in surface {
     (a, b, c) = mesh.corners(face)
     for side in [1.0, -1.0] {
       plane = Plane { point: a, normal: plane_of(a, b, c).normal.scale(side) }
-      if not is_side_covered(edit probe, [a, b, c], plane, best_first, margin) { return false }
+      if not is_side_covered(
+        edit probe,
+        [a, b, c],
+        plane,
+        edit best_first,
+        are_all_closed,
+        margin,
+      ) {
+        return false
+      }
     }
   }
 
@@ -54,14 +64,20 @@ fn is_side_covered(
   edit probe: Probe,
   take face: Piece,
   plane: Plane,
-  covers: [Shell],
+  edit covers: [Shell],
+  are_all_closed: Bool,
   margin: F64,
 ) -> Bool {
   offset = offset_in_margins * margin
   var pending: List<Piece> = [face]
   while pending.pop() is some(piece) {
     middle = center_of(piece) + plane.normal.scale(offset)
-    cover = covers.first_where(it => probe.holds(it, middle, margin)) else return false
+    found = covers.find_where(it => probe.holds(it, middle, margin)) else return false
+    cover = copy covers[found]
+
+    // It's likely to hold the next piece too. But a piece isn't cut at a hole, so where a cover has
+    // one, their order can change the answer.
+    if are_all_closed { covers[..found + 1].rotate_right(1) }
 
     nearby = probe.faces_near(cover.surface, Bounds.from_points(piece).expand(offset + margin))
     walls = nearby.filter(wall => {
