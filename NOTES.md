@@ -5,16 +5,6 @@
   ticket asks that only where no face is. In an inside-out solid, such a peg can't be told from a
   cavity that faces the right way, and rule 10 keeps that hollow. So there the peg still becomes a
   socket, and a small cavity in its place a solid.
-- **What if the held file would be INPUT,** as when `held/cup.stl` is run again with `--hold held`
-  and still isn't ready? The ticket says that an older file is replaced, and rule 7 says that the
-  original never changes. Rule 7 wins: nothing is written, and the exit code is 2.
-- **What if the held file would be OUTPUT,** as with `inbox/cup.stl queue/cup.stl --hold queue`? The
-  ticket has it both saved there and left as it was. The printer mustn't get it, so nothing is
-  written, and the exit code is 2. A ready model is saved as usual in both cases.
-- **May INPUT or OUTPUT lie behind a symbolic link that's inside FOLDER and leads out of it,** as
-  with `--hold .` where `queue` is a link? The ticket says that a ready run is just as it was. But
-  the limits in package.stet deny such a link in a folder that may be edited, so that run fails
-  with 2 or 3, and writes nothing. Only `anything` in those limits would allow it.
 
 ## Rules that must always hold
 1. A surface is called closed only when every edge belongs to exactly two triangles running in
@@ -161,6 +151,13 @@
 ### With `--hold`
 - A model is held if the run would exit with 1, even a closed one of which part may be missing. It
   gets INPUT's file name as that was given, and replaces an older file of that name in FOLDER.
+- If the held file would be INPUT, as when `held/cup.stl` is run again with `--hold held` and still
+  isn't ready, nothing is written, and the exit code is 2.
+- The same goes if it would be OUTPUT, as with `inbox/cup.stl queue/cup.stl --hold queue`. A ready
+  model is saved as usual in both cases.
+- INPUT and OUTPUT may not lie behind a symbolic link that's inside FOLDER and leads out of it, as
+  with `--hold .` where `queue` is a link. That run fails with 2 or 3 and writes nothing, even if
+  the model is ready. The limits in package.stet aren't to be widened for it.
 - An OUTPUT that is INPUT is refused even if the model would be held. Whether OUTPUT could have been
   written isn't tested then. If OUTPUT is a link to a held file that doesn't exist yet, that goes
   unnoticed, and the model is held.
