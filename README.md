@@ -44,9 +44,10 @@ Sizes are in the model's own units.
 
 "Ready to print" means that every surface is closed and has an inside. It doesn't check wall
 thickness, or whether faces cut through each other, though a hole stays open if its patch would
-breach a cavity. A million triangles take about 3 seconds and 350 MB. Thousands of long, slanting
-slivers around a cavity, or of bubbles across a hole, can take half a minute or more. NOTES.md has
-the finer rules.
+breach a cavity. A million triangles take about 3 seconds and 350 MB. 40,000 slanting rods that
+start at one point take about 2 seconds, or 10 if each is open there. Thousands of long, slanting
+slivers around a cavity, of bubbles across a hole, or of parts that are buried in one another can
+take half a minute or more. NOTES.md has the finer rules.
 
 ## Trimming
 A scrap is a surface with no inside that has an open edge or air on both sides: a fin, a stray
@@ -65,7 +66,7 @@ no open edge. For two stacked blocks and a fin, `--trim 5` prints:
 Scraps count as one if their edges match or nearly do, so a large part whose triangles don't quite
 meet is "kept, too large". A scrap that's "kept, it may be the wall of a solid" is small enough, but
 looks like a block's wall with a hole in it. Nothing is trimmed if part of the input may be missing.
-50,000 blocks take 5 to 15 seconds.
+50,000 blocks take 5 to 15 seconds, and a million loose triangles about 30.
 
 ## Holding back
 With `--hold held`, a run that exits with 1 saves `inbox/cup.stl`, as repaired, as `held/cup.stl`.
@@ -80,22 +81,35 @@ when a model has to be held, the exit code is 3.
 
 ## Limits
 - The defaults are for millimetres. A model in metres can lose its detail.
-- A part that's buried in another becomes a cavity. An insert that exactly fills a cavity is dropped.
+- A part that's buried in another becomes a cavity. So a part that's there twice, once very slightly
+  larger, becomes a thin shell.
+- A core that exactly fills a cavity is dropped, and the cavity is left hollow.
 - A peg across two solids is left hollow if it alone is inside out.
 - A cavity that crosses its solid's faces, or whose solid is too broken to have an inside, becomes a
-  solid.
+  solid. So does a pocket that's modelled as an inward box, flush with an outer wall.
+- A sound cavity becomes a solid if only the surface around it is inside out, and it touches a part
+  or another cavity. A part in it then becomes a cavity.
 - An open cavity that bulges through a hole can become a solid.
 - If a peg or a cavity passes through a hole that's filled, and it or the solid around it is inside
   out, it can come out as its opposite.
 - Two small rims that face each other are filled separately, which can part a rod or seal a bore.
+- A patch can cut through its own part's thin wall, as at the top of a dome, and the model is still
+  called ready.
+- A small, bent scrap has its outline filled as a hole. It's kept as a speck of solid or a tiny
+  cavity, even with `--trim`.
 - A seam all around a part isn't stitched.
 - Trailing text can be read as triangles, and so can a text STL file that has a zero byte.
+- An unfinished file passes as whole if it breaks off just between two parts, and either its count
+  is 0 or zeros make up the rest of its length.
+- A truncated model is saved with its count put right, so mending that file again can call it ready.
 
 With `--trim`:
 - Two edges nearly match only if each end is no further from its match than a tenth of the shorter
   edge's length. A part whose pieces miss by more can be dropped piece by piece, however large it
   is, and the rest called ready.
-- A cup with a film across its mouth is filled in.
+- A cup with a film across its mouth is filled in. So is a pocket under a lid, if the lid's
+  underside lacks its faces over the pocket.
+- A core of several blocks that fills a cavity is left hollow, as one of a single block is.
 - A room that single walls shut off on every side is left hollow. A wall counts as single if one
   layer repeats the other exactly, or its whole group was exported with both sides.
 - So a part in a cavity passes for a film, and can be dropped, if the wall that joins it to the
@@ -107,6 +121,8 @@ With `--trim`:
 
 With `--hold`:
 - Two inputs of the same file name are held as one file, so the later replaces the earlier.
+- If OUTPUT is a link to a held file that doesn't exist yet, the model is held, and OUTPUT then
+  leads to it.
 - INPUT and OUTPUT can't be reached through a symbolic link that's inside FOLDER and leads out of
   it, as `--hold .` could have it. Access is denied, even if the model is ready.
 
