@@ -42,16 +42,9 @@ pub fn is_buried(edit probe: Probe, mesh: Mesh, surface: Surface, covers: [Shell
     (a, b, c) = mesh.corners(face)
     for side in [1.0, -1.0] {
       plane = Plane { point: a, normal: plane_of(a, b, c).normal.scale(side) }
-      if not is_side_covered(
-        edit probe,
-        [a, b, c],
-        plane,
-        edit best_first,
-        are_all_closed,
-        margin,
-      ) {
-        return false
-      }
+      is_covered =
+        is_side_covered(edit probe, [a, b, c], plane, edit best_first, are_all_closed, margin)
+      if not is_covered { return false }
     }
   }
 

@@ -41,8 +41,7 @@ pub fn depths(layout: Layout, is_buried: Bool) -> List<Depth?> {
   while not level.is_empty() {
     for space in level { found[space] = depth }
 
-    // A double wall joins two of the part's own solids. The one that it's buried in isn't its own,
-    // and has been given all that it's joined to already.
+    // A double wall joins two of the part's own solids. The one that it's buried in isn't its own.
     joins_rooms = is_solid(depth) and level[0] != layout.around
     var behind = Set<Size>()
     while level.pop() is some(from) {
@@ -64,10 +63,13 @@ pub fn depths(layout: Layout, is_buried: Bool) -> List<Depth?> {
   found
 }
 
-// The spaces of what stands in a buried part's cavity, and is joined to the solid around by double
-// walls only. That goes for a core that fills its cavity too, but no wall of a core is bare.
+// The spaces of whatever stands in a buried part's cavity. Only double walls join it to the solid
+// around, and unlike a core that fills its cavity, it has a bare wall: a single one, toward the
+// air.
 fn standing_in_cavity(layout: Layout, neighbors: [List<Size>]) -> List<Size> {
   is_gap = layout.spaces.map(space => space.is_gap)
+
+  // A room that's behind a single wall from the solid around is a cavity.
   barred = Set.of(neighbors[layout.around].filter(space => not is_gap[space]) + [layout.around])
   joined = reachable(neighbors, [layout.around], barred, (from, to) => is_gap[from] or is_gap[to])
   bare = joined.keys().filter(space => {
