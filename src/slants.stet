@@ -1,6 +1,5 @@
 // Finds the surfaces that come near a place, by boxes that lean as the surfaces do. The upright
 // bounds of a slanting rod are nearly all air, and overlap those of most of its neighbors.
-import arrays
 import math
 import vectors { vec3 }
 import extra/space { Bounds }
@@ -74,7 +73,8 @@ pub fn Slant.tips(self, mesh: Mesh, faces: [FaceId]) -> List<Slant> {
 pub fn Slant.waist(self, mesh: Mesh, faces: [FaceId]) -> Slant {
   if faces.size > max_fitted_faces { return self }
   ramps = faces.map(id => {
-    var heights = arrays.map(mesh.outline(id), corner => @up.dot(corner))
+    (a, b, c) = mesh.corners(id)
+    var heights = [@up.dot(a), @up.dot(b), @up.dot(c)]
     heights.sort_by(height => height)
     Ramp { heights, area: mesh.area_vector(id).length() }
   })
@@ -119,12 +119,12 @@ fn Slant.slice(self, from: F64, to: F64) -> Bounds<F64> {
 
 // Its bottom and its top.
 fn Slant.span(self) -> Span {
-  [start, end] = arrays.map([@up.dot(@upright.low), @up.dot(@upright.high)], height => {
-    Bounds { low, high } = @slice(height, height)
-    Bounds { low: low + @slope.scale(height), high: high + @slope.scale(height) }
-  })
+  Span { start: @section(@up.dot(@upright.low)), end: @section(@up.dot(@upright.high)) }
+}
 
-  Span { start, end }
+fn Slant.section(self, height: F64) -> Bounds<F64> {
+  Bounds { low, high } = @slice(height, height)
+  Bounds { low: low + @slope.scale(height), high: high + @slope.scale(height) }
 }
 
 // The bounds that a box has once the slope is taken away.
