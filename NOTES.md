@@ -1,14 +1,5 @@
 # Notes
 
-## Open questions about the spec
-- **Should a peg through a hole be judged as in the whole model even if that's all inside out?** The
-  ticket asks that only where no face is. In an inside-out solid, such a peg can't be told from a
-  cavity that faces the right way, and rule 10 keeps that hollow. So there the peg still becomes a
-  socket, and a small cavity in its place a solid.
-- **Should rule 18 cover a part whose floor is a single wall,** as when the cavity lacks the floor
-  under it, or one repeats the other exactly? The ticket makes a part solid only behind double
-  walls, and this one has just the shape of a film across the cavity. So it can still be dropped.
-
 ## Rules that must always hold
 1. A surface is called closed only when every edge belongs to exactly two triangles running in
    opposite directions.

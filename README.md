@@ -42,12 +42,7 @@ Sizes are in the model's own units.
 | 2 | Nothing was written: a wrong option, an unreadable or text file, an output that is the input, or a held file that would be either of those two. |
 | 3 | The repaired file, held or not, or the report couldn't be written. |
 
-"Ready to print" means that every surface is closed and has an inside. It doesn't check wall
-thickness, or whether faces cut through each other, though a hole stays open if its patch would
-breach a cavity. A million triangles take about 3 seconds and 350 MB. 40,000 slanting rods that
-start at one point take about 2 seconds, or 10 if each is open there. Thousands of long, slanting
-slivers around a cavity, of bubbles across a hole, or of parts that are buried in one another can
-take half a minute or more. NOTES.md has the finer rules.
+"Ready to print" means that every surface is closed and has an inside. NOTES.md has the finer rules.
 
 ## Trimming
 A scrap is a surface with no inside that has an open edge or air on both sides: a fin, a stray
@@ -66,7 +61,6 @@ no open edge. For two stacked blocks and a fin, `--trim 5` prints:
 Scraps count as one if their edges match or nearly do, so a large part whose triangles don't quite
 meet is "kept, too large". A scrap that's "kept, it may be the wall of a solid" is small enough, but
 looks like a block's wall with a hole in it. Nothing is trimmed if part of the input may be missing.
-50,000 blocks take 5 to 15 seconds, and a million loose triangles about 30.
 
 ## Holding back
 With `--hold held`, a run that exits with 1 saves `inbox/cup.stl`, as repaired, as `held/cup.stl`.
@@ -80,51 +74,83 @@ A ready model is saved as OUTPUT, and FOLDER isn't touched. FOLDER is never made
 when a model has to be held, the exit code is 3.
 
 ## Limits
-- The defaults are for millimetres. A model in metres can lose its detail.
-- A part that's buried in another becomes a cavity. So a part that's there twice, once very slightly
-  larger, becomes a thin shell.
-- A core that exactly fills a cavity is dropped, and the cavity is left hollow.
+### A wrong shape can be called ready
+Each of these can end in "Ready to print.", so `--hold` doesn't catch it.
+
+**What isn't checked**
+- The program doesn't check wall thickness, or whether faces cut through each other, though a hole
+  stays open if its patch would breach a cavity.
+- STL has no units, and the defaults are meant for millimetres. A model in metres can lose its
+  detail.
+
+**Solids and cavities**
+- A part that's buried wholly inside another is taken for a cavity, and the report lists it as one.
+  So a part that's there twice, once very slightly larger, becomes a thin shell.
+- A core that has the same triangles as the cavity that it fills is dropped as repeats, and the
+  cavity is left hollow.
 - A peg across two solids is left hollow if it alone is inside out.
 - A cavity that crosses its solid's faces, or whose solid is too broken to have an inside, becomes a
   solid. So does a pocket that's modelled as an inward box, flush with an outer wall.
 - A sound cavity becomes a solid if only the surface around it is inside out, and it touches a part
   or another cavity. A part in it then becomes a cavity.
 - An open cavity that bulges through a hole can become a solid.
-- If a peg or a cavity passes through a hole that's filled, and it or the solid around it is inside
-  out, it can come out as its opposite.
-- Two small rims that face each other are filled separately, which can part a rod or seal a bore.
-- A patch can cut through its own part's thin wall, as at the top of a dome, and the model is still
-  called ready.
+- A peg or a cavity that passes through a filled hole can come out as its opposite, if it or the
+  solid around it is inside out. So even in a model that's wholly inside out, such a peg can become
+  a socket, and a small cavity in its place a solid.
+
+**Holes**
+- Two small rims that face each other, and aren't in one plane, are filled separately. That can part
+  a rod or seal a bore.
+- A patch can cut through its own part's thin wall, as at the top of a dome.
 - A small, bent scrap has its outline filled as a hole. It's kept as a speck of solid or a tiny
   cavity, even with `--trim`.
-- A seam all around a part isn't stitched.
-- Trailing text can be read as triangles, and so can a text STL file that has a zero byte.
+
+**Unfinished files**
 - An unfinished file passes as whole if it breaks off just between two parts, and either its count
   is 0 or zeros make up the rest of its length.
 - A truncated model is saved with its count put right, so mending that file again can call it ready.
 
-With `--trim`:
+**What `--trim` can lose**
 - Two edges nearly match only if each end is no further from its match than a tenth of the shorter
   edge's length. A part whose pieces miss by more can be dropped piece by piece, however large it
-  is, and the rest called ready.
+  is.
+- A block that's too broken to have an inside can pass for a scrap. So can one that has lost its
+  whole top, since it can't be told from a fence on the block below.
 - A cup with a film across its mouth is filled in. So is a pocket under a lid, if the lid's
   underside lacks its faces over the pocket.
 - A core of several blocks that fills a cavity is left hollow, as one of a single block is.
 - A room that single walls shut off on every side is left hollow. A wall counts as single if one
   layer repeats the other exactly, or its whole group was exported with both sides.
-- So a part in a cavity passes for a film, and can be dropped, if the wall that joins it to the
-  solid around is single. That's so if the cavity lacks the floor under it, or if one of the two is
-  inside out and they have the same triangles there.
-- A block that has lost its whole top, or is too broken to have an inside, can pass for a scrap.
-- Parts that overlap, share only an edge, or touch by faces with different outlines aren't merged.
-  Where they overlap at the edges of walls, all the blocks that they're joined to may stay unmerged.
+- A part in a cavity can be dropped if its floor is a single wall, since it then has the shape of a
+  film. That's so if the cavity lacks the floor under it, or if one of the two is inside out and
+  they have the same triangles there.
 
-With `--hold`:
+### Other limits
+**What isn't mended**
+- A seam all around a part isn't stitched.
+- `--trim` doesn't merge parts that overlap, share only an edge, or touch by faces with different
+  outlines. Where they overlap at the edges of walls, all the blocks that they're joined to may stay
+  unmerged.
+
+**Text**
+- Text after the last triangle can be read as triangles. A text STL file that has a zero byte is
+  read as a truncated binary file.
+
+**Held files**
 - Two inputs of the same file name are held as one file, so the later replaces the earlier.
 - If OUTPUT is a link to a held file that doesn't exist yet, the model is held, and OUTPUT then
   leads to it.
 - INPUT and OUTPUT can't be reached through a symbolic link that's inside FOLDER and leads out of
-  it, as `--hold .` could have it. Access is denied, even if the model is ready.
+  it, as `--hold .` could have it. The run exits with 2 or 3 and writes nothing, even if the model
+  is ready. That comes of the access limits in package.stet, which aren't to be widened for it.
+
+**Speed**
+- A million triangles take about 3 seconds and 350 MB.
+- A model of 40,000 slanting rods that start at one point takes about 2 seconds, or 10 if each rod
+  is open there.
+- With `--trim`, 50,000 blocks take 5 to 15 seconds, and a million loose triangles about 30.
+- Thousands of long, slanting slivers around a cavity, of bubbles across a hole, or of parts that
+  are buried in one another can take half a minute or more.
 
 ## What's proved
 The proofs cover every input, for runs that don't crash. Where they speak of distances or finite
