@@ -1,18 +1,19 @@
 # Printable Mesh Mender
 
-Repairs a binary STL file for 3D printing. It checks the count against the file's length, joins
-matching corners, finds each connected surface, turns inside-out faces around, keeps enclosed
-cavities hollow and fills small, nearly flat holes. Then it writes the repaired file, and lists the
-edges that still prevent printing. With `--trim`, it also drops inner walls, fins and scraps.
-With `--hold`, it keeps a model that isn't ready away from the printer.
+This command repairs a model for 3D printing. A binary STL file lists separate triangles, without
+saying how they connect, and a student's model often has gaps or faces that point the wrong way. The
+command joins matching corners, turns inside-out faces around, keeps enclosed hollows hollow and
+fills small, nearly flat holes. Then it writes a repaired file, and lists the edges that still
+prevent printing. It never changes the original.
+
+## A first run
+Build the program, and give it a model and a name for the repaired file. This sample is a box that
+lacks half of its top.
 
     stet build -o mesh-mender
-    ./mesh-mender model.stl repaired.stl
-    ./mesh-mender model.stl repaired.stl --max-hole 30
-    ./mesh-mender model.stl repaired.stl --trim 5
-    ./mesh-mender inbox/cup.stl queue/job7.stl --hold held
+    ./mesh-mender samples/open-box.stl repaired.stl
 
-For a box with one large hole, the first run prints:
+The hole is too large to be filled unasked, so the program prints this report and exits with 1:
 
     Read 11 triangles.
     Holes:
@@ -25,30 +26,64 @@ For a box with one large hole, the first run prints:
       (20, 20, 20) to (20, 0, 20): open
     Wrote 11 triangles. Not ready to print: 3 bad edges.
 
+Allow a larger hole, and the report ends with "Wrote 12 triangles. Ready to print."
+
+    ./mesh-mender samples/open-box.stl repaired.stl --max-hole 30
+
+## Terms
+- A **face** is a triangle. It's **inside out** if its front points into the material.
+- An edge is **open** if it has just one triangle, and **crowded** if it has more than two. It's
+  **bad**, and prevents printing, unless it has exactly two that run along it in opposite directions.
+- A **surface** is a set of triangles that are connected by edges with exactly two triangles. So
+  parts that share just a corner or a crowded edge are separate surfaces. A surface is **closed** if
+  it has no bad edge.
+- A **group** is all the triangles that are linked by shared edges, even crowded ones. Two stacked
+  blocks are one group of several surfaces.
+- A surface **has an inside** if it mostly surrounds a space, as a box does even with no lid. It's
+  then a **solid**, which has material in it, or a **cavity**, which is a hollow within a solid.
+- A **hole** is a gap in a surface, and its **rim** is the loop of open edges around it. A **patch**
+  is the triangles that fill it. A patch would **breach** a cavity if it made the cavity cross or
+  touch the solid around it.
+- A model is **ready to print** if all of its file was read, it isn't empty, and every surface is
+  closed and has an inside. The limits below say where such a model can still have the wrong shape.
+
+## Options and exit codes
+The command is `mesh-mender INPUT OUTPUT`, with any of these options. Sizes are in the model's own
+units.
+
 | Option | Default | Meaning |
 |-|-|-|
 | `--max-hole SIZE` | 5 | Fill a hole only if no two corners of its rim are further apart than this. |
 | `--max-warp SHARE` | 0.1 | Fill it only if the rim strays from its plane by at most this share of its size. |
 | `--tolerance DISTANCE` | 0.001 | Join corners on open edges that are this close, before looking for holes. 0 joins only exact matches. |
-| `--trim SIZE` | off | Drop inner walls, and each scrap that has no two corners further apart than this. |
-| `--hold FOLDER` | off | Save a model that isn't ready in this folder, under INPUT's file name, instead of as OUTPUT. |
-
-Sizes are in the model's own units.
+| `--trim SIZE` | off | Drop the walls between touching parts, and stray pieces up to this wide. See Trimming. |
+| `--hold FOLDER` | off | Save a model that isn't ready in this folder, instead of as OUTPUT. See Holding back. |
 
 | Exit code | Meaning |
 |-|-|
 | 0 | The repaired file is ready to print. |
 | 1 | It was written, but it isn't ready to print, or part of the input may be missing: it was truncated, or 50 or more bytes were ignored that weren't all zero. With `--hold`, it was written in FOLDER. |
-| 2 | Nothing was written: a wrong option, an unreadable or text file, an output that is the input, or a held file that would be either of those two. |
-| 3 | The repaired file, held or not, or the report couldn't be written. |
+| 2 | Nothing was written. An option was wrong, INPUT was unreadable or a text file, OUTPUT was INPUT, or the file in FOLDER would have been one of those two. |
+| 3 | The repaired file or the report couldn't be written. |
 
-"Ready to print" means that every surface is closed and has an inside. NOTES.md has the finer rules.
+NOTES.md has the finer rules.
 
 ## Trimming
-A scrap is a surface with no inside that has an open edge or air on both sides: a fin, a stray
-triangle, a film across a bore. An inner wall has solid on both sides, as between two stacked
-blocks, or under a part that stands in a cavity. It's dropped whatever its size, once its group has
-no open edge. For two stacked blocks and a fin, `--trim 5` prints:
+`--trim SIZE` drops two kinds of surface that prevent printing.
+
+- A **scrap** is a surface with no inside that has an open edge or air on both sides. It may be a
+  stray triangle, a **fin** that sticks out from a part, or a **film** across an opening. It's
+  dropped if no two of its corners are further apart than SIZE.
+- An **inner wall** has solid on both sides, as between two stacked blocks, or under a part that
+  stands in a cavity. It's dropped whatever its size, once its group has no open edge.
+
+A wall is **double** if it has two flush layers, as where each block brings its own, and otherwise
+**single**. A **room** is a space that one group closes off. This sample is two stacked blocks and a
+fin:
+
+    ./mesh-mender samples/stacked-blocks.stl repaired.stl --trim 5
+
+The blocks become one box:
 
     Read 25 triangles.
     Dropped 4 triangles of inner walls.
@@ -63,11 +98,16 @@ meet is "kept, too large". A scrap that's "kept, it may be the wall of a solid" 
 looks like a block's wall with a hole in it. Nothing is trimmed if part of the input may be missing.
 
 ## Holding back
-With `--hold held`, a run that exits with 1 saves `inbox/cup.stl`, as repaired, as `held/cup.stl`.
-That replaces an older file of that name. OUTPUT isn't made, and an older OUTPUT stays as it was.
+`--hold FOLDER` keeps a model that isn't ready away from the printer. A run that exits with 1 then
+saves the repaired model in FOLDER, under INPUT's file name. That's the **held file**, and it
+replaces an older one of that name. OUTPUT isn't made, and an older OUTPUT stays as it was.
+
+    mkdir -p held
+    ./mesh-mender samples/open-box.stl repaired.stl --hold held
+
 The report ends:
 
-    Held back as held/cup.stl
+    Held back as held/open-box.stl
     Wrote 11 triangles. Not ready to print: 3 bad edges.
 
 A ready model is saved as OUTPUT, and FOLDER isn't touched. FOLDER is never made, so if it's missing

@@ -54,3 +54,10 @@ ln -s held shelf
 expect 1 'Held back as shelf/cut.stl' "$PROGRAM" cut.stl queue/job.stl --hold shelf
 cmp held/cut.stl out.stl
 [ -z "$(ls -A queue)" ]
+
+# The examples in README.md.
+cp "$(dirname "$0")"/../samples/*.stl .
+expect 1 '28.285 wide at (13.333, 6.667, 20), 3 edges: left open' "$PROGRAM" open-box.stl repaired.stl
+expect 0 'Wrote 12 triangles. Ready to print.' "$PROGRAM" open-box.stl repaired.stl --max-hole 30
+expect 0 'Wrote 20 triangles. Ready to print.' "$PROGRAM" stacked-blocks.stl repaired.stl --trim 5
+expect 1 'Held back as held/open-box.stl' "$PROGRAM" open-box.stl repaired.stl --hold held
