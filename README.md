@@ -287,3 +287,23 @@ partway through a triangle. One that was cut short in any other way may pass as 
 ## What's checked at run time
 Indexes and arithmetic, and that a held model's INPUT has a file name. A failed check would end the
 program with code 101. That damaged input doesn't cause one is only tested.
+
+## The code
+src/main.stet is the command, and src/mend.stet runs the repairs in order. Beside them, stl.stet
+reads and writes the files, inspection.stet judges the result and report.stet words the report.
+likeness.stet and proofs/ serve only the claims. The rest is in layers, each of which uses only
+those above it in this table.
+
+| Folder in src/ | What it does |
+|-|-|
+| geometry/ | It defines triangles, meshes and surfaces, and measures them. |
+| joining/ | It drops useless triangles, and joins corners that nearly match. |
+| shells/ | It finds the surfaces that have an inside, and tests how two of them lie. |
+| search/ | It only makes searches fast, by ruling out what's too far away to matter. |
+| roles/ | It decides which surfaces are solids and which are cavities, and turns them to match. |
+| holes/ | It finds the holes, and fills those that may be filled. |
+| trim/ | It serves only `--trim`, and finds the scraps and the inner walls. |
+
+A module's tests lie beside it, and src/testing/ has the helpers that they share. The scripts in
+test/ run the built program. `stet prove` checks the proofs, and `stet test --scripts` runs all the
+tests.

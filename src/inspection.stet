@@ -1,6 +1,6 @@
 // Judges the triangles that are written, by their coordinates alone. It shares nothing with the
 // repairs, so a mistake in one of those can't get an open surface called closed.
-import ./triangles { Point, Triangle }
+import ./geometry/triangles { Point, Triangle }
 
 pub data Edge { from: Point, to: Point }
 

@@ -1,5 +1,5 @@
 import vectors { vec3 }
-import ./samples { block, cube, point, turned }
+import ./testing/samples { block, cube, point, turned }
 
 fn faults(triangles: [Triangle]) -> List<Fault> {
   find_bad_edges(triangles).map((_, uses) => uses.fault())

@@ -1,5 +1,5 @@
 // The terms in which claims compare a repaired model with the one in the file.
-import ./triangles { Point, Triangle }
+import ./geometry/triangles { Point, Triangle }
 
 // The corner is where it was, or no further from there than the tolerance.
 pub spec fn is_near(given: Point, kept: Point, tolerance: F64) -> Bool {

@@ -4,7 +4,7 @@
 import cli
 import io
 import system
-import ./holes
+import ./holes/holes
 import ./inspection
 import ./mend
 import ./report

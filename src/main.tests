@@ -5,9 +5,9 @@ import server/scenarios {
 }
 import random
 import vectors { vec3 }
-import ./drawn
-import ./samples { band, block, cube, file_of, fin, inside_out, point, quad, recut, turned }
-import ./triangles { Point, Triangle }
+import ./geometry/triangles { Point, Triangle }
+import ./testing/drawn
+import ./testing/samples { band, block, cube, file_of, fin, inside_out, point, quad, recut, turned }
 
 // Runs a test's commands on a machine where in.stl holds these bytes.
 fn with_input(bytes: [u8], scene: fn()) {

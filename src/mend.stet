@@ -1,17 +1,17 @@
 // Runs the repairs in order, and has the result inspected.
 part proofs/mend
 
-import ./breaches
-import ./cleanup { Dropped }
-import ./holes { Hole }
+import ./geometry/mesh { Mesh, triangle_of, triangles_of }
+import ./geometry/surfaces
+import ./geometry/triangles { Triangle }
+import ./holes/breaches
+import ./holes/holes { Hole }
+import ./joining/cleanup { Dropped }
+import ./joining/seams
+import ./roles/outside { Role }
+import ./trim/trim { Trimmed }
 import ./inspection { BadEdges }
 import ./likeness { is_accounted_for, is_from }
-import ./mesh { Mesh, triangle_of, triangles_of }
-import ./outside { Role }
-import ./seams
-import ./surfaces
-import ./triangles { Triangle }
-import ./trim { Trimmed }
 
 // `triangles` are indexes into those of the whole model.
 pub data SurfaceSummary { triangles: List<Size>, is_closed: Bool, role: Role }

@@ -3,13 +3,13 @@ import math
 import random
 import tasks
 import vectors { vec3 }
-import ./drawn
-import ./report
-import ./samples {
+import ./geometry/triangles { Point }
+import ./testing/drawn
+import ./testing/samples {
   ball, band, block, cube, file_of, inside_out, landscape, lathe, point, split_at_height, turned,
 }
+import ./report
 import ./stl
-import ./triangles { Point }
 
 fn mend_with(triangles: [Triangle], max_hole: F64) -> Mended {
   mend(triangles, 0.001, holes.Limits { max_size: max_hole, max_warp: 0.5 })

@@ -1,11 +1,11 @@
 // Words the report.
 import printf
-import ./holes { Hole }
+import ./geometry/triangles { Point, Vector }
+import ./holes/holes { Hole }
+import ./trim/scraps { Scrap }
 import ./inspection { Edge, Uses }
 import ./mend { Mended, SurfaceSummary }
-import ./scraps { Scrap }
 import ./stl
-import ./triangles { Point, Vector }
 
 // The verdict comes last, where it's still on the screen after a long list.
 pub fn lines(

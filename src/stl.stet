@@ -1,6 +1,6 @@
 // Reads and writes binary STL: an 80-byte header, a 32-bit count, and 50 bytes for each triangle.
 // Those hold a normal, three corners and a 16-bit attribute. All numbers are little-endian.
-import ./triangles { Point, Triangle }
+import ./geometry/triangles { Point, Triangle }
 
 const header_size = 80
 const records_start = 84

@@ -1,4 +1,4 @@
-import ./samples { cube, file_of, point }
+import ./testing/samples { cube, file_of, point }
 
 test "a triangle is written in the standard layout" {
   triangle = Triangle {

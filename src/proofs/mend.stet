@@ -1,11 +1,11 @@
 // Lemmas that follow the file's triangles through `connect` and trimming.
 part of mend
 
-import /src/cleanup { is_needless_or_kept, is_twin }
+import /src/geometry/mesh { Face, is_made_from, point_at }
+import /src/geometry/triangles { Point }
+import /src/joining/cleanup { is_needless_or_kept, is_twin }
+import /src/joining/seams { is_nudged }
 import /src/likeness { collapses_at, is_copy, is_finite, reaches, stands_for }
-import /src/mesh { Face, is_made_from, point_at }
-import /src/seams { is_nudged }
-import /src/triangles { Point }
 
 proof fn nudged_faces_are_copies(
   original: [Triangle],

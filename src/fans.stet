@@ -1,39 +1,0 @@
-// Where holes touch at a corner, the faces around it fall into fans, with a hole between each two.
-import graph { UnionFind }
-import ./mesh { Face, Mesh, Side, VertexId }
-import ./surfaces { Surface }
-
-// An edge, from such a corner to a neighbor.
-type Spoke = (VertexId, VertexId)
-
-pub type Fans { spokes: Map<Spoke, Size>, labels: List<Size> }
-
-pub fn Fans.new(mesh: Mesh, surface: Surface, open_sides: [Side]) -> Fans {
-  var on_rims = Set<VertexId>(), hubs = Set<VertexId>()
-  for side in open_sides {
-    if not on_rims.add(side.to) { _ = hubs.add(side.to) }
-  }
-
-  var spokes = Map<Spoke, Size>(), joined = UnionFind.new()
-  if not hubs.is_empty() {
-    for id in surface {
-      Face { a, b, c, .. } = mesh.faces[id]
-      for (hub, one, other) in [(a, b, c), (b, c, a), (c, a, b)] {
-        if not hubs.has(hub) { continue }
-        _ = joined.union(number(edit spokes, (hub, one)), number(edit spokes, (hub, other)))
-      }
-    }
-  }
-
-  Fans { labels: joined.labels(spokes.size), spokes }
-}
-
-fn number(edit spokes: Map<Spoke, Size>, spoke: Spoke) -> Size {
-  next = spokes.size
-  spokes.get_or_insert(spoke, next)
-}
-
-// Whether the edges from a corner where holes touch to two of its neighbors belong to one fan.
-pub fn Fans.is_same(self, hub: VertexId, one: VertexId, other: VertexId) -> Bool {
-  @labels[@spokes[(hub, one)]] == @labels[@spokes[(hub, other)]]
-}
