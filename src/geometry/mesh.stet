@@ -1,6 +1,7 @@
 // Triangles that know how they connect: corners in the same place are one vertex.
 import math
 import extra/space { Bounds }
+import ./facets { Facet }
 import ./triangles { Point, Triangle, Vector, area_vector }
 
 // Indexes into a mesh's `points` and `faces`.
@@ -108,18 +109,15 @@ pub spec fn is_only_turned(before: Mesh, after: Mesh) -> Bool {
 
 pub fn Mesh.position(self, vertex: VertexId) -> Vector { @points[vertex].position() }
 
-pub fn Mesh.corners(self, id: FaceId) -> (Vector, Vector, Vector) {
+pub fn Mesh.corners(self, id: FaceId) -> Facet {
   face = @faces[id]
-  (@position(face.a), @position(face.b), @position(face.c))
+  [@position(face.a), @position(face.b), @position(face.c)]
 }
 
-pub fn Mesh.outline(self, id: FaceId) -> [Vector; 3] {
-  (a, b, c) = @corners(id)
-  [a, b, c]
-}
+pub fn Mesh.middle(self, id: FaceId) -> Vector { facets.middle(@corners(id)) }
 
 pub fn Mesh.area_vector(self, id: FaceId) -> Vector {
-  (a, b, c) = @corners(id)
+  [a, b, c] = @corners(id)
   area_vector(a, b, c)
 }
 
@@ -127,13 +125,13 @@ pub fn Mesh.area(self, ids: [FaceId]) -> F64 { math.sum_of(ids, id => @area_vect
 
 // What the faces span with the apex. If they're closed, it's what they enclose, wherever that is.
 pub fn Mesh.volume(self, ids: [FaceId], apex: Vector) -> F64 {
-  math.sum_of(ids, id => @area_vector(id).dot(@corners(id).0 - apex)) / 3.0
+  math.sum_of(ids, id => @area_vector(id).dot(@corners(id)[0] - apex)) / 3.0
 }
 
 pub fn Mesh.bounds(self, ids: [FaceId]) -> Bounds<F64> {
   var bounds = Bounds.empty<F64>()
   for id in ids {
-    (a, b, c) = @corners(id)
+    [a, b, c] = @corners(id)
     bounds = bounds.expand_to_point(a).expand_to_point(b).expand_to_point(c)
   }
 

@@ -2,15 +2,16 @@
 // patches may all meet one another, so no pair is tested until it's asked about.
 import extra/space { Bounds }
 import extra/space/bvh
+import ../geometry/facets { Facet, contact_margin, meet_or_lie_flush }
 import ../geometry/mesh { Mesh }
 import ../geometry/surfaces { Surface }
-import ../geometry/triangles { Vector, area_vector, rounding_error }
+import ../geometry/triangles { rounding_error }
 import ../search/slants { Lookup, Slant }
-import ../shells/probe { Probe, meet }
+import ../shells/probe { Probe }
 import ./holes { Hole }
 
 // The patch of a hole in the surface `owner`. It has no pieces if the hole stays open.
-data Patch { owner: Size, pieces: List<[Vector; 3]>, bounds: Bounds<F64> }
+data Patch { owner: Size, pieces: List<Facet>, bounds: Bounds<F64> }
 
 // The holes of one surface that have patches, and where those are.
 data Patched { holes: List<Size>, by_place: bvh.Tree }
@@ -40,7 +41,7 @@ pub fn Contacts.new(mesh: Mesh, surfaces: [Surface], holes: [Hole]) -> Contacts 
 }
 
 fn patch_of(mesh: Mesh, hole: Hole) -> Patch {
-  pieces: List<[Vector; 3]> =
+  pieces: List<Facet> =
     hole.patch.map(((a, b, c)) => [mesh.position(a), mesh.position(b), mesh.position(c)])
   Patch {
     owner: hole.surface,
@@ -65,7 +66,7 @@ pub fn Contacts.meets(self, edit probe: Probe, hole: Size, surface: Size) -> Boo
   // Of two patches that meet, only one needs to give way, and one that meets a face already does.
   if surface > owner { return false }
   others = @by_owner.get(surface) else return false
-  margin = @margin(owner, surface)
+  margin = contact_margin(@bounds[owner], @bounds[surface])
   var nearby = List<Int>()
   others.by_place.query_box(@patches[hole].bounds.expand(margin), edit nearby)
   nearby.map(at => others.holes[at]).any(other => {
@@ -75,17 +76,12 @@ pub fn Contacts.meets(self, edit probe: Probe, hole: Size, surface: Size) -> Boo
 
 fn Contacts.meets_faces(self, edit probe: Probe, hole: Size, surface: Size) -> Bool {
   patch = @patches[hole]
-  margin = @margin(patch.owner, surface)
+  margin = contact_margin(@bounds[patch.owner], @bounds[surface])
   patch.bounds.intersects(@bounds[surface].expand(margin)) and patch.pieces.any(piece => {
     box = Bounds.from_points(piece).expand(margin)
     box.intersects(@bounds[surface])
-      and probe.faces_near(surface, box).any(face => collide(face, piece, margin))
+      and probe.faces_near(surface, box).any(face => meet_or_lie_flush(face, piece, margin))
   })
-}
-
-// It's that of `Probe.touches`, so nothing that it would find is missed.
-fn Contacts.margin(self, one: Size, other: Size) -> F64 {
-  rounding_error(@bounds[one]) + rounding_error(@bounds[other])
 }
 
 fn overlap(one: Patch, other: Patch, margin: F64) -> Bool {
@@ -93,26 +89,6 @@ fn overlap(one: Patch, other: Patch, margin: F64) -> Bool {
   var nearby = List<Int>()
   one.pieces.any(piece => {
     by_place.query_box(Bounds.from_points(piece).expand(margin), edit nearby)
-    nearby.any(at => collide(piece, other.pieces[at], margin))
-  })
-}
-
-fn collide(one: [Vector; 3], other: [Vector; 3], margin: F64) -> Bool {
-  meet(one, other, margin) or lies_flush(one, other, margin) or lies_flush(other, one, margin)
-}
-
-// Whether one triangle is in the other's plane, and they overlap.
-fn lies_flush(one: [Vector; 3], other: [Vector; 3], margin: F64) -> Bool {
-  normal = area_vector(other[0], other[1], other[2]).normalize_or_zero()
-  one.all(corner => normal.dot(corner - other[0]).abs() <= margin)
-    and not is_beyond_an_edge(one, other, margin)
-    and not is_beyond_an_edge(other, one, margin)
-}
-
-fn is_beyond_an_edge(corners: [Vector; 3], triangle: [Vector; 3], margin: F64) -> Bool {
-  [a, b, c] = triangle
-  [(a, b), (b, c), (c, a)].any(((from, to)) => {
-    inward = area_vector(a, b, c).cross(to - from).normalize_or_zero()
-    corners.all(corner => inward.dot(corner - from) <= margin)
+    nearby.any(at => meet_or_lie_flush(piece, other.pieces[at], margin))
   })
 }

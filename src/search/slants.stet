@@ -33,7 +33,7 @@ pub fn Slant.around(mesh: Mesh, faces: [FaceId]) -> Slant {
   // It leans from the middle of the lower corners to that of the upper ones.
   var sums = [Vector.zero(); 2], counts = [0.0; 2]
   for id in faces {
-    for corner in mesh.outline(id) {
+    for corner in mesh.corners(id) {
       half = Int(up.dot(corner) > up.dot(bounds.center()))
       sums[half] += corner
       counts[half] += 1.0
@@ -44,7 +44,7 @@ pub fn Slant.around(mesh: Mesh, faces: [FaceId]) -> Slant {
   slope = (along - up.times(along)).scale(1.0 / up.dot(along))
   var upright = Bounds.empty<F64>()
   for id in faces {
-    for corner in mesh.outline(id) {
+    for corner in mesh.corners(id) {
       upright = upright.expand_to_point(corner - slope.scale(up.dot(corner)))
     }
   }
@@ -58,9 +58,9 @@ pub fn Slant.around(mesh: Mesh, faces: [FaceId]) -> Slant {
 
 // The lowest corner of the faces, and the highest.
 pub fn Slant.tips(self, mesh: Mesh, faces: [FaceId]) -> List<Slant> {
-  var lowest = mesh.outline(faces[0])[0], highest = lowest
+  var lowest = mesh.corners(faces[0])[0], highest = lowest
   for id in faces {
-    for corner in mesh.outline(id) {
+    for corner in mesh.corners(id) {
       if @up.dot(corner) < @up.dot(lowest) { lowest = corner }
       if @up.dot(corner) > @up.dot(highest) { highest = corner }
     }
@@ -73,7 +73,7 @@ pub fn Slant.tips(self, mesh: Mesh, faces: [FaceId]) -> List<Slant> {
 pub fn Slant.waist(self, mesh: Mesh, faces: [FaceId]) -> Slant {
   if faces.size > max_fitted_faces { return self }
   ramps = faces.map(id => {
-    (a, b, c) = mesh.corners(id)
+    [a, b, c] = mesh.corners(id)
     var heights = [@up.dot(a), @up.dot(b), @up.dot(c)]
     heights.sort_by(height => height)
     Ramp { heights, area: mesh.area_vector(id).length() }

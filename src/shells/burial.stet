@@ -22,8 +22,7 @@ pub const reach_in_margins = 4.0 * offset_in_margins
 // bulge through a hole of an open cover and still count as buried.
 pub fn sample_points(mesh: Mesh, surface: Surface, may_cover_be_open: Bool) -> List<Vector> {
   surface.chunks(surface.size.ceil_div(16)).map(ids => ids[0]).flat_map(id => {
-    corners = mesh.outline(id)
-    if may_cover_be_open { [center_of(corners)] } else { copy corners[..] }
+    if may_cover_be_open { [mesh.middle(id)] } else { copy mesh.corners(id)[..] }
   })
 }
 
@@ -39,7 +38,7 @@ pub fn is_buried(edit probe: Probe, mesh: Mesh, surface: Surface, covers: [Shell
   are_all_closed = covers.all(cover => not cover.is_open)
   margin = rounding_error(reach)
   for face in surface {
-    (a, b, c) = mesh.corners(face)
+    [a, b, c] = mesh.corners(face)
     for side in [1.0, -1.0] {
       plane = Plane { point: a, normal: plane_of(a, b, c).normal.scale(side) }
       is_covered =

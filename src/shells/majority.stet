@@ -21,7 +21,7 @@ pub fn is_true_of_most(mesh: Mesh, surface: Surface, test: fn(Vector) -> Bool) -
   var lead = 0
   for count in 1..=max_points {
     pick = stride.scale(F64(count)).map(it => it - it.floor())
-    (a, b, c) = mesh.corners(surface[areas_so_far.partition_point(it => it < pick.x * area)])
+    [a, b, c] = mesh.corners(surface[areas_so_far.partition_point(it => it < pick.x * area)])
     lead += if test(a.mix(b.mix(c, pick.y), pick.z.sqrt())) { 1 } else { -1 }
 
     // Chance gives a lead of about the square root of the count, so this one is beyond doubt.

@@ -1,14 +1,15 @@
 // Closes each opening of a surface with a rough lid, so that it can be measured as a solid.
 import graph { UnionFind }
 import math
+import ../geometry/facets { Facet }
 import ../geometry/mesh { Mesh, Side, VertexId }
-import ../geometry/triangles { Vector, area_vector }
+import ../geometry/triangles { area_vector }
 
 // Edges of a surface's border that are connected. Each runs as the surface's face does.
 pub type Opening = List<(VertexId, VertexId)>
 
 // Triangles that face the same way as the surface. They're never written.
-pub type Lid = List<[Vector; 3]>
+pub type Lid = List<Facet>
 
 pub fn find(border: [Side]) -> List<Opening> {
   // A surface that runs both ways along a crowded edge has no opening there.

@@ -41,7 +41,7 @@ fn measure(mesh: Mesh, index: Size, surface: Surface, border: [Side]) -> Shell? 
 
   lids = found.flat_map(opening => lid(mesh, opening))
   apex = bounds.center()
-  of_faces = math.sum_of(surface, id => mesh.area_vector(id).dot(mesh.corners(id).0 - apex))
+  of_faces = math.sum_of(surface, id => mesh.area_vector(id).dot(mesh.corners(id)[0] - apex))
   of_lids = math.sum_of(lids, ([a, b, c]) => area_vector(a, b, c).dot(a - apex))
   volume = (of_faces + of_lids) / 3.0
   if volume.abs() <= area * rounding_error(bounds) { return none }

@@ -26,11 +26,10 @@ fn spread_by_area(mesh: Mesh, surface: Surface) -> List<FaceId> {
 }
 
 fn has_clear_view(mesh: Mesh, surface: Surface, from: FaceId, side: F64) -> Bool {
-  (p, q, r) = mesh.corners(from)
-  ray = Ray.new((p + q + r).scale(1.0 / 3.0), mesh.area_vector(from).scale(side))
+  ray = Ray.new(mesh.middle(from), mesh.area_vector(from).scale(side))
     else panic("the face is finite, and has an area")
   surface.all(id => {
-    (a, b, c) = mesh.corners(id)
+    [a, b, c] = mesh.corners(id)
     id == from or ray.intersect_triangle(a, b, c) is none
   })
 }

@@ -3,8 +3,8 @@ import graph { UnionFind }
 import math
 import extra/space { Bounds }
 import extra/space/bvh
+import ../geometry/facets
 import ../geometry/mesh { FaceId }
-import ../shells/probe { distance_to_face, meet }
 import ./flanks { Flank }
 import ./parts { Part }
 import ./survey { Survey }
@@ -85,12 +85,10 @@ fn is_flat(survey: Survey, part: Part, in_space: [Flank], margin: F64) -> Bool {
     // A sliver doesn't show which way it faces.
     if area.length() <= margin * mesh.bounds([id]).size().length() { continue }
 
-    (p, q, r) = mesh.corners(id)
-    middle = (p + q + r).scale(1.0 / 3.0)
+    middle = mesh.middle(id)
     by_place.query_box(Bounds.from_points([middle]), edit nearby)
     is_covered = nearby.any(at => {
-      (a, b, c) = mesh.corners(faces[at].0)
-      faces[at].1.dot(area) < 0.0 and distance_to_face(middle, a, b, c) <= margin
+      faces[at].1.dot(area) < 0.0 and facets.distance(middle, mesh.corners(faces[at].0)) <= margin
     })
 
     if not is_covered { return false }
@@ -123,7 +121,7 @@ fn is_entangled(survey: Survey, layout: Layout, pinched: [Flank], margin: F64) -
     if film is none { continue }
     by_place.query_box(mesh.bounds([id]), edit nearby)
     is_met = nearby.any(at => {
-      faces[at].1 != film and meet(mesh.outline(id), mesh.outline(faces[at].0), margin)
+      faces[at].1 != film and facets.meet(mesh.corners(id), mesh.corners(faces[at].0), margin)
     })
 
     if is_met { return true }
