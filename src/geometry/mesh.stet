@@ -123,6 +123,13 @@ pub fn Mesh.area_vector(self, id: FaceId) -> Vector {
 
 pub fn Mesh.area(self, ids: [FaceId]) -> F64 { math.sum_of(ids, id => @area_vector(id).length()) }
 
+// The sum of the faces' area vectors, if they all point within some 10 degrees of one way.
+pub fn Mesh.area_if_flat(self, ids: [FaceId]) -> Vector? {
+  var total = Vector.zero()
+  for id in ids { total += @area_vector(id) }
+  if total.length() >= 0.985 * @area(ids) { total } else { none }
+}
+
 // What the faces span with the apex. If they're closed, it's what they enclose, wherever that is.
 pub fn Mesh.volume(self, ids: [FaceId], apex: Vector) -> F64 {
   math.sum_of(ids, id => @area_vector(id).dot(@corners(id)[0] - apex)) / 3.0

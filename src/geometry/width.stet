@@ -1,6 +1,32 @@
-// Measures how far apart the two furthest of many points are, without trying every pair.
+// Measures how far apart the two furthest of some points are. There are two ways, which give the
+// same answer. One is proved, and the other is fast.
 import extra/space { Bounds }
 import ./triangles { Vector }
+
+pub spec fn is_wider_than(corners: [Vector], limit: F64) -> Bool {
+  any i in 0..corners.size {
+    any j in 0..i { (corners[i] - corners[j]).length() > limit }
+  }
+}
+
+// Tries every pair. This measures a hole's rim, since the proof that no hole above the chosen size
+// is filled rests on its claim.
+pub fn by_pairs(corners: [Vector]) -> F64 {
+  claim not is_wider_than(corners, result)
+
+  var greatest = 0.0
+  for i in 0..corners.size {
+    for j in 0..i {
+      invariant not is_wider_than(corners[..i], greatest)
+      invariant every k in 0..j { not ((corners[i] - corners[k]).length() > greatest) }
+
+      distance = (corners[i] - corners[j]).length()
+      if distance > greatest { greatest = distance }
+    }
+  }
+
+  greatest
+}
 
 const max_leaf_size = 16
 
@@ -13,7 +39,9 @@ data Cluster {
   halves: List<Cluster> = [],
 }
 
-pub fn of(points: [Vector]) -> F64 {
+// Rules out most pairs by their bounds, and is only tested. This measures a scrap, which may have
+// millions of corners.
+pub fn by_clusters(points: [Vector]) -> F64 {
   all = cluster(points, Bounds.from_points(points).center())
   greatest_square(all, all, 0.0).sqrt()
 }

@@ -12,5 +12,6 @@ test "the width is exactly that of the furthest pair, in a cloud, on a sphere or
   })
 
   distances = points.flat_map(from => points.map(to => (from - to).length()))
-  expect of(points) == (distances.max() else 0.0)
+  expect by_clusters(points) == (distances.max() else 0.0)
+  expect by_pairs(points) == (distances.max() else 0.0)
 }

@@ -3,7 +3,8 @@ import ../geometry/mesh { Face, Mesh, VertexId, triangle_of }
 import ../geometry/polygon
 import ../geometry/surfaces { Surface, is_partition }
 import ../geometry/triangles { Point, Triangle, Vector }
-import ./rims { Rim, is_wider_than }
+import ../geometry/width { is_wider_than }
+import ./rims { Rim }
 import ./rings
 
 // `max_warp` is how far a rim may stray from its plane, as a share of its size.
@@ -62,7 +63,7 @@ pub fn plan(mesh: Mesh, surfaces: [Surface], limits: Limits) -> List<Hole> {
     hole.is_within(limits.max_size) or hole.outcome is :too_large
   }
 
-  sheet_areas = surfaces.map(surface => area_if_flat(mesh, surface))
+  sheet_areas = surfaces.map(surface => mesh.area_if_flat(surface))
   found = rims.find(mesh, surfaces)
   is_in_ring = rings.find(found, rim => {
     not is_outline(rim, sheet_areas[rim.surface]) and is_flat(rim, limits)
@@ -150,13 +151,6 @@ fn plan_patch(rim: Rim, is_in_ring: Bool, limits: Limits, taken: EdgeSet) -> (Ou
 // Any three corners are in one plane, whatever rounding makes of their warp.
 fn is_flat(rim: Rim, limits: Limits) -> Bool {
   rim.corners.size == 3 or rim.warp() <= limits.max_warp * rim.size
-}
-
-// The sum of a surface's area vectors, if they all point within some 10 degrees of one way.
-pub fn area_if_flat(mesh: Mesh, surface: Surface) -> Vector? {
-  var total = Vector.zero()
-  for id in surface { total += mesh.area_vector(id) }
-  if total.length() >= 0.985 * mesh.area(surface) { total } else { none }
 }
 
 // The outline of a flat scrap isn't a hole. A patch would lie back on the scrap, and make a closed

@@ -5,6 +5,7 @@ import ../geometry/mesh { FaceId, Mesh, Side, VertexId }
 import ../geometry/polygon { Corner }
 import ../geometry/surfaces { Surface, sides_by_surface }
 import ../geometry/triangles { Point, Vector, area_vector, rounding_error }
+import ../geometry/width { is_wider_than }
 import ./fans { Fans }
 
 // The vertices run against the surface's own sides, as the faces of a patch would.
@@ -20,12 +21,6 @@ pub type Rim {
   pub readonly lean: F64,
 }
   claim not is_wider_than(@corners, @size)
-
-pub spec fn is_wider_than(corners: [Vector], limit: F64) -> Bool {
-  any i in 0..corners.size {
-    any j in 0..i { (corners[i] - corners[j]).length() > limit }
-  }
-}
 
 pub spec fn Rim.is_on(self, points: [Point]) -> Bool {
   @corners.size == @vertices.size and every i, vertex in @vertices {
@@ -113,7 +108,7 @@ fn Rim.new(mesh: Mesh, surface: Size, vertices: [VertexId], owners: Owners) -> R
     corners,
     center: mesh.center(vertices),
     area,
-    size: diameter(corners),
+    size: width.by_pairs(corners),
     lean,
   }
 }
@@ -129,23 +124,6 @@ fn mean_normal(mesh: Mesh, vertices: [VertexId], owners: Owners) -> Vector {
   }
 
   total.scale(1.0 / perimeter)
-}
-
-fn diameter(corners: [Vector]) -> F64 {
-  claim not is_wider_than(corners, result)
-
-  var greatest = 0.0
-  for i in 0..corners.size {
-    for j in 0..i {
-      invariant not is_wider_than(corners[..i], greatest)
-      invariant every k in 0..j { not ((corners[i] - corners[k]).length() > greatest) }
-
-      distance = (corners[i] - corners[j]).length()
-      if distance > greatest { greatest = distance }
-    }
-  }
-
-  greatest
 }
 
 // Whether the rim has no width, as where one face's edge meets the edges of two smaller faces.

@@ -5,7 +5,6 @@ import ../geometry/mesh { FaceId, Mesh, VertexId }
 import ../geometry/surfaces { Surface }
 import ../geometry/triangles { Vector }
 import ../geometry/width
-import ../holes/holes
 import ../shells/openings { Opening }
 import ./matches
 import ./survey { Junction, Survey }
@@ -92,7 +91,7 @@ fn may_be_wall(mesh: Mesh, surface: Surface, border: Border) -> Bool {
   if not border.is_attached { return false }
   open = math.sum_of(border.open, ((from, to)) => distance(mesh, from, to))
   open < max_open_share * border.held
-    or (holes.area_if_flat(mesh, surface) is none
+    or (mesh.area_if_flat(surface) is none
       and openings.lid_area(mesh, border.open) < max_missing_share * mesh.area(surface))
 }
 
@@ -120,7 +119,7 @@ fn measure(mesh: Mesh, faces: [FaceId], has_wall: Bool, max_size: F64) -> Scrap 
 
   vertices = Set.of(faces.flat_map(id => mesh.sides(id).map(side => side.from)))
   corners = vertices.map(vertex => mesh.position(vertex))
-  size = width.of(corners)
+  size = width.by_clusters(corners)
   Scrap {
     faces,
     center: Bounds.from_points(corners).center(),

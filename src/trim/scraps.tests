@@ -1,6 +1,7 @@
 // These tests trim models whose triangles are all loose.
 import random { Rng }
 import ../geometry/triangles { Point, Triangle }
+import ../holes/holes
 import ../testing/drawn
 import ../testing/samples { fin, point }
 import ../mend { Mended }
@@ -19,7 +20,7 @@ test "a part that's wider than SIZE keeps every triangle, though no two of them 
   part = copy drawn.sound_parts(edit rng)[0]
   lengths = part.flat_map(it => edges_of(it).map(((from, to)) => (from - to).length()))
   miss = (lengths.min() else panic("isn't empty")) * drawn.between(edit rng, 0.005, 0.025)
-  size = 0.9 * width.of(part.map(triangle => triangle.a.position()))
+  size = 0.9 * width.by_clusters(part.map(triangle => triangle.a.position()))
 
   var given =
     drawn.some_turned(edit rng, drawn.moved(part, at => at + drawn.vector(edit rng, miss)))
