@@ -38,11 +38,11 @@ pub fn find(mesh: Mesh, surfaces: [Surface], planned: [Hole]) -> Breaches {
   // of the two would then be turned.
   if before.any(it => it.is_turned) {
     for surface, bare in Trial(mesh, surfaces, []).judge() {
-      if bare.role is :cavity and not before[surface].is_enclosed() { before[surface] = bare }
+      if bare.role is :cavity and not before[surface].place.is_enclosed() { before[surface] = bare }
     }
   }
 
-  may_differ = before.any(it => it.is_turned or not it.covers.is_empty())
+  may_differ = before.any(it => it.is_turned or not it.place.covers.is_empty())
   after = if may_differ { whole.judge() } else { copy before }
   var breaching =
     over_shallow_cavities(contacts, edit probe, risky, planned, cautious, whole, before)
@@ -59,17 +59,19 @@ pub fn find(mesh: Mesh, surfaces: [Surface], planned: [Hole]) -> Breaches {
 // role that's against the file stands only if, even with all holes filled, the surface or one
 // that's around it or within it is inside out.
 fn settled_roles(before: [Standing], after: [Standing]) -> Settled {
-  around_turned = Set.of(after.filter(it => it.is_turned).flat_map(it => it.containers))
+  around_turned = Set.of(after.filter(it => it.is_turned).flat_map(it => it.place.containers))
   var settled = Settled()
   for surface, seemed in before {
     is_file_wrong = after[surface].is_turned
       or around_turned.has(surface)
-      or (seemed.containers + seemed.covers).any(it => after[it].is_turned)
+      or (seemed.place.containers + seemed.place.covers).any(it => after[it].is_turned)
 
     // A pillar's cavity seems to be an island for as long as the pillar has no inside.
     lacked_its_solid =
-      seemed.role is :solid and after[surface].containers.any(it => before[it].role is :sheet)
-    if seemed.is_enclosed() and (is_file_wrong or not seemed.is_turned) and not lacked_its_solid {
+      seemed.role is :solid and after[surface].place.containers.any(it => before[it].role is :sheet)
+    if seemed.place.is_enclosed()
+        and (is_file_wrong or not seemed.is_turned)
+        and not lacked_its_solid {
       settled[surface] = seemed.role
     }
   }
@@ -83,8 +85,8 @@ fn to_keep_apart(before: [Standing], after: [Standing]) -> List<List<Size>> {
   var apart = List.filled(before.size, List<Size>())
   for cavity, standing in before {
     if standing.role is not :cavity { continue }
-    lost_covers = if after[cavity].role is :cavity { [] } else { standing.covers }
-    for solid in (standing.containers + lost_covers).filter(it => before[it].role is :solid) {
+    lost_covers = if after[cavity].role is :cavity { [] } else { standing.place.covers }
+    for solid in (standing.place.containers + lost_covers).filter(it => before[it].role is :solid) {
       apart[cavity].push(solid)
       apart[solid].push(cavity)
     }

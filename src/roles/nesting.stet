@@ -6,18 +6,33 @@ import ../shells/burial
 import ../shells/probe { Probe }
 import ../shells/shells { Shell }
 
-// What lies around a shell. The numbers are indexes of other shells.
+// What lies around a surface. The numbers are indexes of other surfaces.
 pub data Place {
   // The innermost ones that each enclose it. There are several only if they overlap.
-  containers: List<Size>,
-  touches_another: Bool,  // only worked out if it has a container
+  containers: List<Size> = [],
   // Its other neighbors, if they wholly surround it between them. Otherwise this is empty.
-  covers: List<Size>,
+  covers: List<Size> = [],
+  has_open_container: Bool = false,
+  touches_another: Bool = false,  // only worked out if it has a container
+}
+
+pub fn Place.is_enclosed(self) -> Bool { not @containers.is_empty() or not @covers.is_empty() }
+
+pub data Nesting {
+  places: List<Place>,      // for each surface. One that's no shell has nothing around it.
+  outside_in: List<Shell>,  // each comes after its containers, and after at least one of its covers
+}
+
+pub fn find(mesh: Mesh, surfaces: [Surface], shells: [Shell]) -> Nesting {
+  var probe = Probe(mesh, surfaces)
+  sorted = containers_first(edit probe, mesh, surfaces, shells)
+  places = find_places(edit probe, mesh, surfaces, sorted)
+  Nesting { outside_in: from_outside_in(sorted, places), places }
 }
 
 // Sorts the shells largest first. But where either has a hole, a shell may measure more than its
 // container does, and that one then comes just before it.
-pub fn containers_first(
+fn containers_first(
   edit probe: Probe,
   mesh: Mesh,
   surfaces: [Surface],
@@ -43,48 +58,56 @@ pub fn containers_first(
 }
 
 // Each container has to come before what it holds.
-pub fn find_places(
-  edit probe: Probe,
-  mesh: Mesh,
-  surfaces: [Surface],
-  shells: [Shell],
-) -> List<Place> {
+fn find_places(edit probe: Probe, mesh: Mesh, surfaces: [Surface], shells: [Shell]) -> List<Place> {
   crowd = Crowd(mesh, surfaces, shells)
   face_both_ways = shells.any(shell => shell.faces_inward != shells[0].faces_inward)
-  var places = List<Place>()
+  var places = List.filled(surfaces.size, Place {})
   for index, shell in shells {
-    var containers = List<Size>(), around = Set<Size>()
-    for other in crowd.possible_containers(index).sorted_by(other => -other) {
-      if other < index and not around.has(other) and probe.encloses(shells[other], shell) {
-        containers.push(other)
-        add_with_containers(edit around, other, places)
+    var place = Place {}, around = Set<Size>()
+    for at in crowd.possible_containers(index).sorted_by(at => -at) {
+      outer = shells[at]
+      if at < index and not around.has(outer.surface) and probe.encloses(outer, shell) {
+        place.containers.push(outer.surface)
+        if outer.is_open { place.has_open_container = true }
+        add_with_containers(edit around, outer.surface, places)
       }
     }
 
-    touches_another = not containers.is_empty() and crowd.touches_another(edit probe, index, around)
+    place.touches_another =
+      not place.containers.is_empty() and crowd.touches_another(edit probe, index, around)
     neighbors = if face_both_ways { crowd.possible_covers(edit probe, index, around) } else { [] }
 
     // If its neighbors all face the way that it does, the file doesn't say that it's a cavity.
-    is_buried = neighbors.any(other => shells[other].faces_inward != shell.faces_inward)
-      and burial.is_buried(
-        edit probe,
-        mesh,
-        surfaces[shell.surface],
-        neighbors.map(it => shells[it]),
-      )
-    places.push(Place {
-      containers,
-      touches_another,
-      covers: if is_buried { neighbors } else { [] },
-    })
+    if neighbors.any(at => shells[at].faces_inward != shell.faces_inward) {
+      covers = neighbors.map(at => shells[at])
+      if burial.is_buried(edit probe, mesh, surfaces[shell.surface], covers) {
+        place.covers = covers.map(cover => cover.surface)
+      }
+    }
+
+    places[shell.surface] = place
   }
 
   places
 }
 
-fn add_with_containers(edit found: Set<Size>, shell: Size, places: [Place]) {
-  var pending: List<Size> = [shell]
+fn add_with_containers(edit found: Set<Size>, surface: Size, places: [Place]) {
+  var pending: List<Size> = [surface]
   while pending.pop() is some(next) {
     if found.add(next) { pending += places[next].containers }
   }
+}
+
+// The shells that have nothing around them come first, and then the rest from left to right. Size
+// won't do for that, since a shell's covers may all be smaller than it is.
+fn from_outside_in(sorted: [Shell], places: [Place]) -> List<Shell> {
+  // What bulges out to the left of its containers doesn't count.
+  var lefts = List.filled(places.size, 0.0)
+  for shell in sorted {
+    var left = shell.bounds.low.x
+    for container in places[shell.surface].containers { left = max(left, lefts[container]) }
+    lefts[shell.surface] = left
+  }
+
+  sorted.sorted_by(shell => (places[shell.surface].is_enclosed(), lefts[shell.surface]))
 }

@@ -1,9 +1,8 @@
 // Decides which side of each surface is its outside, and turns it that way.
 import ../geometry/mesh { Mesh, is_only_turned }
 import ../geometry/surfaces { Surface }
-import ../shells/probe { Probe }
 import ../shells/shells { Shell }
-import ./nesting { Place }
+import ./nesting { Nesting, Place }
 
 // A cavity's outside is the hollow, so its faces point inward.
 pub table Role | label: Str {
@@ -12,20 +11,13 @@ pub table Role | label: Str {
   sheet        | "surface with no inside"
 }
 
-// What a surface is, and what lies around it. The numbers are indexes of other surfaces.
-pub data Standing {
-  role: Role = :sheet,
-  is_turned: Bool = false,
-  containers: List<Size> = [],
-  covers: List<Size> = [],
-}
+// What a surface is, and what lies around it.
+pub data Standing { place: Place, role: Role = :sheet, is_turned: Bool = false }
 
-pub fn Standing.is_enclosed(self) -> Bool { not @containers.is_empty() or not @covers.is_empty() }
-
-// The roles that enclosed surfaces had before any patch met another surface, and are to keep.
+// The roles that a caller already knows some surfaces to have. holes/breaches knows them from the
+// model before its patches met other surfaces, and trim/surroundings from the rooms of a part.
+// `role_of` says when they count.
 pub type Settled = Map<Size, Role>
-
-data Decision { is_cavity: Bool, is_turned: Bool }
 
 // Returns each surface's role. A sheet keeps facing the way that it did.
 pub fn turn_outward(edit mesh: Mesh, surfaces: [Surface], settled: Settled) -> List<Role> {
@@ -39,72 +31,57 @@ pub fn turn_outward(edit mesh: Mesh, surfaces: [Surface], settled: Settled) -> L
   standings.map(standing => standing.role)
 }
 
+// Returns each surface's standing, and turns nothing.
 pub fn judge(mesh: Mesh, surfaces: [Surface], found: [Shell], settled: Settled) -> List<Standing> {
-  var probe = Probe(mesh, surfaces)
-  sorted = nesting.containers_first(edit probe, mesh, surfaces, found)
-  places = nesting.find_places(edit probe, mesh, surfaces, sorted)
-  var standings = List.filled(surfaces.size, Standing {})
-  var decisions = List<Decision?>.filled(places.size, none)
-  for index in from_outside_in(sorted, places) {
-    shell = sorted[index]
-    is_cavity = is_hollow(shell, places[index], sorted, decisions, settled.get(shell.surface))
-    is_turned = shell.faces_inward != is_cavity
-    decisions[index] = Decision { is_cavity, is_turned }
-    standings[shell.surface] = Standing {
-      role: if is_cavity { :cavity } else { :solid },
-      is_turned,
-      containers: places[index].containers.map(it => sorted[it].surface),
-      covers: places[index].covers.map(it => sorted[it].surface),
-    }
+  Nesting { places, outside_in } = take nesting.find(mesh, surfaces, found)
+
+  // Every surface counts as a sheet until it's judged.
+  var standings = List<Standing>()
+  for place in take places { standings.push(Standing { place }) }
+  for shell in outside_in {
+    role = role_of(shell, standings, settled.get(shell.surface))
+    standings[shell.surface].role = role
+    standings[shell.surface].is_turned = shell.faces_inward != (role is :cavity)
   }
 
   standings
 }
 
-// The shells that have nothing around them come first, and then the rest from left to right. So
-// each comes after its containers, and after at least one of its covers, which may all be smaller.
-fn from_outside_in(sorted: [Shell], places: [Place]) -> List<Size> {
-  // What bulges out to the left of its containers doesn't count.
-  var lefts = List<F64>()
-  for index, place in places {
-    var left = sorted[index].bounds.low.x
-    for container in place.containers { left = max(left, lefts[container]) }
-    lefts.push(left)
-  }
+// What a shell's containers say about it.
+type Setting = uncontained | in_a_cavity | in_a_solid | in_doubt
 
-  List.filled_by(places.size, index => Size(index)).sorted_by(index => {
-    is_enclosed = not places[index].containers.is_empty() or not places[index].covers.is_empty()
-    (is_enclosed, lefts[index])
-  })
+// There's a doubt if a container is open, or if two shells cross, as a pillar does the wall of a
+// room. Their shapes then don't say which is which.
+fn setting_of(place: Place, standings: [Standing]) -> Setting {
+  require place.containers.all(it => standings[it].role is not :sheet)
+
+  if place.containers.is_empty() { return :uncontained }
+  cavities = place.containers.count(it => standings[it].role is :cavity)
+  if cavities == place.containers.size { return :in_a_cavity }
+  is_in_doubt = cavities > 0 or place.touches_another or place.has_open_container
+  if is_in_doubt { :in_doubt } else { :in_a_solid }
 }
 
-// A shell within a solid is a cavity, unless there's a doubt. A container may be open, or two
-// shells may cross, as a pillar does the wall of a room, and their shapes don't say which is which.
-// Nor do they tell a cavity that reaches from one solid into another from a peg that joins the two.
-// But a doubt that only a patch has raised doesn't change what's settled.
-fn is_hollow(
-  shell: Shell,
-  place: Place,
-  all_shells: [Shell],
-  decisions: [Decision?],
-  settled: Role?,
-) -> Bool {
-  if place.containers.is_empty() and settled == :cavity { return true }
-
-  containers = place.containers.map(it => decisions[it] else panic("containers come first"))
-  if containers.all(container => container.is_cavity) {
-    covers = place.covers.filter_map(cover => decisions[cover])
-    return covers.any(cover => not cover.is_cavity) and is_hollow_in_file(shell, covers)
+// A settled role ends a doubt, and keeps a cavity hollow if it no longer seems to have a container.
+fn role_of(shell: Shell, standings: [Standing], settled: Role?) -> Role {
+  place = standings[shell.surface].place
+  match (setting_of(place, standings), settled) {
+    (:in_a_solid, _) => :cavity
+    (:in_doubt, some(role)) => role
+    (:in_doubt, none) => role_in_file(shell, place.containers, standings)
+    (:uncontained, some(:cavity)) => :cavity
+    (:uncontained | :in_a_cavity, _) => role_among_covers(shell, place.covers, standings)
   }
-
-  is_in_doubt = place.touches_another
-    or containers.any(container => container.is_cavity)
-    or place.containers.any(container => all_shells[container].is_open)
-  if not is_in_doubt { return true }
-  if settled is some(role) { role is :cavity } else { is_hollow_in_file(shell, containers) }
 }
 
-// In doubt, the file decides: a shell is turned only if all of those around it were.
-fn is_hollow_in_file(shell: Shell, around: [Decision]) -> Bool {
-  shell.faces_inward != around.all(other => other.is_turned)
+// Shapes don't tell a cavity that reaches from one solid into another from a peg that joins them.
+fn role_among_covers(shell: Shell, covers: [Size], standings: [Standing]) -> Role {
+  judged = covers.filter(it => standings[it].role is not :sheet)
+  is_in_solids = judged.any(it => standings[it].role is :solid)
+  if is_in_solids { role_in_file(shell, judged, standings) } else { :solid }
+}
+
+// Where shapes don't say, the file decides: a shell is turned only if all of those around it were.
+fn role_in_file(shell: Shell, around: [Size], standings: [Standing]) -> Role {
+  if shell.faces_inward != around.all(it => standings[it].is_turned) { :cavity } else { :solid }
 }

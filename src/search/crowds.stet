@@ -11,8 +11,8 @@ import ./slants { Lookup, Slant }
 // A point that's near more shells than this is too likely to be in one to be worth testing.
 const max_tries = 16
 
-// Its methods take and return indexes of the shells. `around` are those that enclose the one that's
-// asked about, and its neighbors are the others whose bounds meet its own.
+// Its methods take and return positions in `shells`. `around` are the surfaces that enclose the
+// shell that's asked about, and its neighbors are the other shells whose bounds meet its own.
 pub type Crowd {
   mesh: read Mesh,
   surfaces: [Surface],
@@ -79,6 +79,6 @@ pub fn Crowd.possible_covers(
 
 fn Crowd.is_neighbor(self, other: Size, index: Size, around: Set<Size>) -> Bool {
   other != index
-    and not around.has(other)
+    and not around.has(@shells[other].surface)
     and @shells[other].bounds.intersects(@shells[index].bounds)
 }

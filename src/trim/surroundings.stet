@@ -45,7 +45,7 @@ fn surroundings_of(layout: Layout, hull: Standing, all: [Standing]) -> Surroundi
   if hull.role is :cavity { return :solid }
 
   // In doubt, the way that a part faces says what it is. One with no room faces no way.
-  is_in_a_solid = hull.containers.any(container => all[container].role is :solid)
+  is_in_a_solid = hull.place.containers.any(container => all[container].role is :solid)
   if is_in_a_solid and not has_room(layout) { :unclear } else { :air }
 }
 
