@@ -4,8 +4,8 @@ part proofs/mend
 import ./geometry/mesh { Mesh, triangle_of, triangles_of }
 import ./geometry/surfaces
 import ./geometry/triangles { Triangle }
-import ./holes/breaches
 import ./holes/holes { Hole }
+import ./holes/patching { Patched }
 import ./joining/cleanup { Dropped }
 import ./joining/seams
 import ./roles/outside { Role }
@@ -138,14 +138,10 @@ fn repair(
     trimming_loses_no_more(given, mesh.points, connected, mesh.faces, trimmed.removed, tolerance)
   }
 
-  var found = surfaces.find_and_align(edit mesh)
-
   // Holes come first, since it's easier to tell what a surface encloses once it's closed.
-  planned = holes.plan(mesh, found, hole_limits)
-  breaching = breaches.find(mesh, found, planned)
-  found_holes = holes.sparing(planned, breaching.holes)
-  holes.fill(edit mesh, edit found, found_holes)
-  roles = outside.turn_outward(edit mesh, found, breaching.settled)
+  Patched { surfaces: found, holes: found_holes, settled } =
+    take patching.align_and_fill(edit mesh, hole_limits)
+  roles = outside.turn_outward(edit mesh, found, settled)
 
   triangles = mesh.triangles()
   inspected = inspection.inspect(triangles, found)

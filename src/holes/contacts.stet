@@ -14,12 +14,12 @@ import ./holes { Hole }
 data Patch { owner: Size, pieces: List<Facet>, bounds: Bounds<F64> }
 
 // The holes of one surface that have patches, and where those are.
-data Patched { holes: List<Size>, by_place: bvh.Tree }
+data OwnPatches { holes: List<Size>, by_place: bvh.Tree }
 
 // Its methods take indexes of holes and of surfaces, and a probe of the model without its patches.
 pub type Contacts {
   patches: List<Patch>,
-  by_owner: Map<Size, Patched>,
+  by_owner: Map<Size, OwnPatches>,
   bounds: List<Bounds<F64>>,  // of each surface
   lookup: Lookup,
 }
@@ -27,9 +27,12 @@ pub type Contacts {
 pub fn Contacts.new(mesh: Mesh, surfaces: [Surface], holes: [Hole]) -> Contacts {
   patches = holes.map(hole => patch_of(mesh, hole))
   made = List.filled_by(holes.size, at => Size(at)).filter(at => not patches[at].pieces.is_empty())
-  var by_owner = Map<Size, Patched>()
+  var by_owner = Map<Size, OwnPatches>()
   for owner, own in made.group_by(at => patches[at].owner) {
-    by_owner[owner] = Patched { holes: own, by_place: bvh.new(own.map(at => patches[at].bounds)) }
+    by_owner[owner] = OwnPatches {
+      holes: own,
+      by_place: bvh.new(own.map(at => patches[at].bounds)),
+    }
   }
 
   Contacts {

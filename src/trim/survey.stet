@@ -2,8 +2,8 @@
 import graph { UnionFind }
 import ../geometry/mesh { FaceId, Mesh, Side }
 import ../geometry/surfaces { Surface }
-import ../holes/breaches
 import ../holes/holes { Hole }
+import ../holes/patching { Patched }
 import ../shells/shells { Shell }
 
 // The sides along an edge that doesn't just have two faces that agree, in order of their surfaces.
@@ -23,10 +23,8 @@ pub data Survey {
 pub fn Survey.new(whole: Mesh, is_left_out: [Bool], limits: holes.Limits) -> Survey {
   sources = List.filled_by(whole.faces.size, id => FaceId(id)).filter(id => not is_left_out[id])
   var mesh = Mesh { points: whole.points, faces: sources.map(id => whole.faces[id]) }
-  var found = surfaces.find_and_align(edit mesh)
-  planned = holes.plan(mesh, found, limits)
-  found_holes = holes.sparing(planned, breaches.find(mesh, found, planned).holes)
-  holes.fill(edit mesh, edit found, found_holes)
+  Patched { surfaces: found, holes: found_holes, .. } =
+    take patching.align_and_fill(edit mesh, limits)
 
   found_shells = shells.find(mesh, found)
   var has_inside = List.filled(found.size, false)
