@@ -53,6 +53,13 @@ fn patch_of(mesh: Mesh, hole: Hole) -> Patch {
   }
 }
 
+pub fn Contacts.owner_of(self, hole: Size) -> Size { @patches[hole].owner }
+
+// The holes whose patches would meet another surface.
+pub fn Contacts.risky_holes(self, edit probe: Probe) -> List<Size> {
+  List.filled_by(@patches.size, at => Size(at)).filter(at => @meets_any(edit probe, at, _ => true))
+}
+
 // Whether the patch meets any of the surfaces that pass `matters`.
 pub fn Contacts.meets_any(self, edit probe: Probe, hole: Size, matters: fn(Size) -> Bool) -> Bool {
   patch = @patches[hole]

@@ -3,8 +3,12 @@
 import ../geometry/mesh { Mesh, triangle_of }
 import ../geometry/surfaces { Surface, is_partition }
 import ../roles/outside { Settled }
+import ../shells/probe { Probe }
 import ./breaches
+import ./contacts { Contacts }
 import ./holes { Hole }
+import ./settling
+import ./trials { Trials }
 
 // The surfaces include their patches.
 pub data Patched { surfaces: List<Surface>, holes: List<Hole>, settled: Settled }
@@ -28,8 +32,24 @@ pub fn align_and_fill(edit mesh: Mesh, limits: holes.Limits) -> Patched {
 
   var found = surfaces.find_and_align(edit mesh)
   planned = holes.plan(mesh, found, limits)
-  breaching = breaches.find(mesh, found, planned)
-  found_holes = holes.sparing(planned, breaching.holes)
+  (breaching, settled) = protect_cavities(mesh, found, planned)
+  found_holes = holes.sparing(planned, breaching)
   holes.fill(edit mesh, edit found, found_holes)
-  Patched { surfaces: found, holes: found_holes, settled: breaching.settled }
+  Patched { surfaces: found, holes: found_holes, settled }
+}
+
+// Filling holes mustn't change what's solid and what's hollow. This returns the indexes of the
+// holes that stay open for that, and the roles that the other patches aren't to change.
+fn protect_cavities(mesh: Mesh, surfaces: [Surface], planned: [Hole]) -> (Set<Size>, Settled) {
+  proved require is_partition(surfaces, mesh.faces.size)
+  proved require every hole in planned { hole.is_planned_on(mesh.points) }
+
+  if surfaces.size == 1 or planned.all(hole => hole.patch.is_empty()) { return (Set(), Map()) }
+  contacts = Contacts(mesh, surfaces, planned)
+  var probe = Probe(mesh, surfaces)
+  risky = contacts.risky_holes(edit probe)
+  if risky.is_empty() { return (Set(), Map()) }
+
+  judged = Trials(mesh, surfaces, planned, risky)
+  (breaches.find(risky, judged, contacts, edit probe), settling.find(judged))
 }

@@ -14,7 +14,7 @@ pub table Role | label: Str {
 // What a surface is, and what lies around it.
 pub data Standing { place: Place, role: Role = :sheet, is_turned: Bool = false }
 
-// The roles that a caller already knows some surfaces to have. holes/breaches knows them from the
+// The roles that a caller already knows some surfaces to have. holes/settling knows them from the
 // model before its patches met other surfaces, and trim/surroundings from the rooms of a part.
 // `role_of` says when they count.
 pub type Settled = Map<Size, Role>
