@@ -24,6 +24,20 @@ pub data Side { from: VertexId, to: VertexId, face: FaceId }
 
 pub fn Face.turned(self) -> Face { Face { ..self, b: @c, c: @b, is_turned: not @is_turned } }
 
+// For each of `count` faces, whether it's listed.
+pub fn marks(count: Size, ids: [FaceId]) -> List<Bool> {
+  claim result.size == count and result.count(is_marked => is_marked) == ids.size
+  claim every id, is_marked in result { is_marked == ids.has(id) }
+
+  var is_marked = List.filled(count, false)
+  for id in ids {
+    if is_marked[id] { panic("no face is listed twice") }
+    is_marked[id] = true
+  }
+
+  is_marked
+}
+
 // Joins the corners that are in exactly the same place.
 pub fn Mesh.of(triangles: [Triangle]) -> Mesh {
   claim result.faces.size == triangles.size

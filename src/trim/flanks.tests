@@ -6,7 +6,7 @@ import ../testing/samples { cell, fin, inside_out, lathe, point, recut }
 // For each closed part, how many spaces it makes, counting the one around it.
 fn spaces_of(triangles: [Triangle]) -> List<Int?> {
   limits = holes.Limits { max_size: 0.0, max_warp: 0.0 }
-  seen = Survey(Mesh.of(triangles), List.filled(triangles.size, false), limits)
+  seen = Survey(Mesh.of(triangles), [], limits)
   parts.find_closed(seen).map(part => {
     volumes = part.surfaces.map(index => seen.mesh.volume(seen.surfaces[index], Vector.zero()))
     join(seen, part, volumes, 1e-6).map(it => Int(Set.of(it.labels).size))

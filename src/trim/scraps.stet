@@ -13,7 +13,7 @@ import ./wheels
 pub table Outcome | label: Str {
   dropped         | "dropped"
   too_large       | "kept, too large"
-  wall            | "kept, it may be the wall of a solid"
+  doubtful        | "kept, it may be the wall of a solid"
 }
 
 pub data Scrap { faces: List<FaceId>, center: Vector, size: F64, outcome: Outcome }
@@ -23,17 +23,17 @@ pub spec fn Scrap.is_judged_by(self, max_size: F64) -> Bool {
   (@outcome is :too_large) == not (@size <= max_size)
 }
 
-// A fin is open along more of its border than it's attached by, and a fence along as much. A wall
-// is open along less than this share of that.
+// A fin is open along more of its border than it's attached by, and a fence along as much. A piece
+// of a solid's skin is open along less than this share of that.
 const max_open_share = 0.9
 
-// A wall that goes around a space may have a longer rim, if it lacks less than this share of its
+// A piece that goes around a space may have a longer rim, if it lacks less than this share of its
 // area. A fence that's as high as it's wide lacks 0.25.
 const max_missing_share = 0.2
 
-// The surfaces that have an open edge and no inside. Crowded edges can cut a solid's wall off as
-// one of them, so those that may be walls are listed apart.
-pub data OpenSheets { loose: List<Size> = [], walls: List<Size> = [] }
+// The surfaces that have an open edge and no inside. Crowded edges can cut a solid's skin off as
+// one of them, so those that may bound a solid are listed apart, as doubtful.
+pub data OpenSheets { loose: List<Size> = [], doubtful: List<Size> = [] }
 
 // `held` is the length along which other surfaces end against this one.
 data Border { open: Opening = [], held: F64 = 0.0, is_attached: Bool = false }
@@ -51,7 +51,7 @@ pub fn open_sheets(survey: Survey) -> OpenSheets {
     ends = survey.loose_ends(junction)
     if not ends.any(surface => borders.has(surface)) { continue }
 
-    // Where one layer lies on another, the wall can do without it.
+    // Where one layer lies on another, the solid can do without it.
     layers = flush_surfaces(survey, junction)
     for surface in ends {
       if layers.has(surface) { continue }
@@ -67,8 +67,9 @@ pub fn open_sheets(survey: Survey) -> OpenSheets {
   spared = Set.of(survey.holes.filter(hole => hole.outcome is :breach).map(hole => hole.surface))
   var found = OpenSheets {}
   for surface, border in borders {
-    is_wall = spared.has(surface) or may_be_wall(survey.mesh, survey.surfaces[surface], border)
-    if is_wall { found.walls.push(surface) } else { found.loose.push(surface) }
+    is_doubtful =
+      spared.has(surface) or may_bound_a_solid(survey.mesh, survey.surfaces[surface], border)
+    if is_doubtful { found.doubtful.push(surface) } else { found.loose.push(surface) }
   }
 
   found
@@ -87,7 +88,7 @@ fn flush_surfaces(survey: Survey, junction: Junction) -> Set<Size> {
   found
 }
 
-fn may_be_wall(mesh: Mesh, surface: Surface, border: Border) -> Bool {
+fn may_bound_a_solid(mesh: Mesh, surface: Surface, border: Border) -> Bool {
   if not border.is_attached { return false }
   open = math.sum_of(border.open, ((from, to)) => distance(mesh, from, to))
   open < max_open_share * border.held
@@ -101,20 +102,20 @@ fn distance(mesh: Mesh, from: VertexId, to: VertexId) -> F64 {
 
 // Makes one scrap of those faces whose edges match, or nearly do. The scraps come in the order of
 // their first faces.
-pub fn gather(mesh: Mesh, loose: [FaceId], walls: [FaceId], max_size: F64) -> List<Scrap> {
+pub fn gather(mesh: Mesh, loose: [FaceId], doubtful: [FaceId], max_size: F64) -> List<Scrap> {
   claim every scrap in result { scrap.is_judged_by(max_size) }
 
-  in_order = (loose + walls).sorted()
+  in_order = (loose + doubtful).sorted()
   labels =
     matches.label_faces(Mesh { points: mesh.points, faces: in_order.map(id => mesh.faces[id]) })
   var groups = Map<Size, List<FaceId>>()
   for at, label in labels { groups.get_or_insert(label, []).push(in_order[at]) }
 
-  in_walls = Set.of(walls)
-  groups.values().map(faces => measure(mesh, faces, faces.any(id => in_walls.has(id)), max_size))
+  in_doubt = Set.of(doubtful)
+  groups.values().map(faces => measure(mesh, faces, faces.any(id => in_doubt.has(id)), max_size))
 }
 
-fn measure(mesh: Mesh, faces: [FaceId], has_wall: Bool, max_size: F64) -> Scrap {
+fn measure(mesh: Mesh, faces: [FaceId], is_doubtful: Bool, max_size: F64) -> Scrap {
   claim result.is_judged_by(max_size)
 
   vertices = Set.of(faces.flat_map(id => mesh.sides(id).map(side => side.from)))
@@ -124,6 +125,12 @@ fn measure(mesh: Mesh, faces: [FaceId], has_wall: Bool, max_size: F64) -> Scrap 
     faces,
     center: Bounds.from_points(corners).center(),
     size,
-    outcome: if not (size <= max_size) { :too_large } else if has_wall { :wall } else { :dropped },
+    outcome: if not (size <= max_size) {
+      :too_large
+    } else if is_doubtful {
+      :doubtful
+    } else {
+      :dropped
+    },
   }
 }

@@ -9,7 +9,7 @@ import ../testing/samples { cell, inside_out, lathe, recut }
 // For each part, its numbers of rooms and of gaps.
 fn rooms_and_gaps(triangles: [Triangle]) -> List<(Int, Int)> {
   limits = holes.Limits { max_size: 0.0, max_warp: 0.0 }
-  find(Survey(Mesh.of(triangles), List.filled(triangles.size, false), limits)).map(layout => {
+  find(Survey(Mesh.of(triangles), [], limits)).map(layout => {
     gaps = layout.spaces.count(space => space.is_gap)
     (layout.spaces.size - 1 - gaps, gaps)
   })

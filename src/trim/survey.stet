@@ -1,6 +1,6 @@
 // Shows what some of a model's faces would come to, once joined into surfaces and patched.
 import graph { UnionFind }
-import ../geometry/mesh { FaceId, Mesh, Side }
+import ../geometry/mesh { FaceId, Mesh, Side, marks }
 import ../geometry/surfaces { Surface }
 import ../holes/holes { Hole }
 import ../holes/patching { Patched }
@@ -20,7 +20,8 @@ pub data Survey {
   junctions: List<Junction>,
 }
 
-pub fn Survey.new(whole: Mesh, is_left_out: [Bool], limits: holes.Limits) -> Survey {
+pub fn Survey.new(whole: Mesh, left_out: [FaceId], limits: holes.Limits) -> Survey {
+  is_left_out = marks(whole.faces.size, left_out)
   sources = List.filled_by(whole.faces.size, id => FaceId(id)).filter(id => not is_left_out[id])
   var mesh = Mesh { points: whole.points, faces: sources.map(id => whole.faces[id]) }
   Patched { surfaces: found, holes: found_holes, .. } =

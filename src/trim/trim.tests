@@ -88,14 +88,14 @@ test "a block isn't dropped for having lost a triangle, however flat or tall it 
   var given = tower(each(0.1, 1.0, 1.5, 8.0))
   given.remove(each(4, 14, 24) + each(0..8))
   mended = trimmed(given, 99.0)
-  expect mended.fates().all(((_, outcome)) => outcome is :wall)
+  expect mended.fates().all(((_, outcome)) => outcome is :doubtful)
   expect mended.triangles.size == given.size
 }
 
 test "a wall with a large hole is listed as a scrap, and kept" {
   given = tower(1.0)[..14] + tower(1.0)[15..]
   expect trimmed(given, 1.0).fates() == [(7, :too_large)]
-  expect trimmed(given, 2.0).fates() == [(7, :wall)]
+  expect trimmed(given, 2.0).fates() == [(7, :doubtful)]
 }
 
 test "a face with a large hole stays when the fins that cut it off go" {
@@ -119,7 +119,7 @@ test "a shallow cavity whose hole stays open for its own sake isn't dropped" {
   solid = lathe([(0.0, 8.0), (5.0, 0.0), (20.0, 0.0), (20.0, 10.0), (0.0, 10.0)], 8)
   given = solid + inside_out(lathe([(18.0, 6.0), (18.0, 9.0), (0.0, 9.0)], 8))
   mended = trimmed(given, 99.0, max_hole: 99.0)
-  expect mended.fates() == [(24, :wall)] and mended.triangles == given
+  expect mended.fates() == [(24, :doubtful)] and mended.triangles == given
 }
 
 test "a sound model with fins on it comes out as it was" (seed: u64) {
@@ -258,5 +258,5 @@ test "an inner wall with a large hole is a scrap, but a cavity's wall with one i
 
   punctured = lathe([(0.0, 6.0), (2.0, 4.0), (0.5, 2.0)], 4)
   mended = trimmed(skin + ring + punctured, 99.0)
-  expect mended.fates() == [(8, :wall)] and mended.triangles.size == 28
+  expect mended.fates() == [(8, :doubtful)] and mended.triangles.size == 28
 }
