@@ -6,7 +6,7 @@ import ./geometry/surfaces
 import ./geometry/triangles { Triangle }
 import ./holes/holes { Hole }
 import ./holes/patching { Patched }
-import ./joining/cleanup { Dropped }
+import ./joining/cleanup { Dropped, KeepBacks }
 import ./joining/seams
 import ./roles/outside { Role }
 import ./trim/trim { Trimmed }
@@ -122,8 +122,15 @@ fn repair(
     hole.is_within(hole_limits.max_size) or hole.outcome is :too_large
   }
 
+  // Trimming takes a group in which every face has a back to have been exported with both sides.
+  keep_backs: KeepBacks = if trim_size is none {
+    :if_crowded
+  } else {
+    :if_crowded_and_not_two_sided
+  }
+
   var dropped = Dropped {}, joined = 0
-  var mesh = connect(original, tolerance, trim_size is not none, edit dropped, edit joined)
+  var mesh = connect(original, tolerance, keep_backs, edit dropped, edit joined)
   spec connected = mesh.faces
   trimmed = if trim_size is some(size) {
     trim.trim(edit mesh, hole_limits, size)
@@ -164,7 +171,7 @@ fn repair(
 fn connect(
   original: [Triangle],
   tolerance: F64,
-  is_trimming: Bool,
+  keep_backs: KeepBacks,
   edit dropped: Dropped,
   edit joined: Int,
 ) -> Mesh {
@@ -180,7 +187,8 @@ fn connect(
   var mesh = Mesh.of(original)
   spec made = mesh.faces
   cleanup.drop_not_finite(edit mesh, edit dropped)
-  cleanup.drop_useless_faces(edit mesh, edit dropped, is_trimming)
+  cleanup.drop_collapsed(edit mesh, edit dropped)
+  cleanup.drop_repeats(edit mesh, edit dropped, keep_backs)
   spec cleaned = mesh.faces
   joined = seams.join_near_corners(edit mesh, tolerance)
   spec nudged = mesh.faces
@@ -192,7 +200,8 @@ fn connect(
   }
 
   if joined > 0 {
-    cleanup.drop_useless_faces(edit mesh, edit dropped, is_trimming)
+    cleanup.drop_collapsed(edit mesh, edit dropped)
+    cleanup.drop_repeats(edit mesh, edit dropped, keep_backs)
     prove every given in original {
       is_accounted_for(given, triangles_of(mesh.points, mesh.faces), tolerance)
     } by {

@@ -21,20 +21,16 @@ pub fn drop_not_finite(edit mesh: Mesh, edit dropped: Dropped) {
   })
 }
 
-pub fn drop_useless_faces(edit mesh: Mesh, edit dropped: Dropped, is_trimming: Bool = false) {
+// A face with three different corners in a line stays, since it holds its neighbors together.
+pub fn drop_collapsed(edit mesh: Mesh, edit dropped: Dropped) {
   claim mesh.faces.size + dropped.total() == old mesh.faces.size + (old dropped).total()
   claim mesh.points == old mesh.points
   claim every face in mesh.faces { (old mesh).faces.has(face) }
   claim every face in old mesh.faces { is_needless_or_kept(face, mesh.faces) }
 
-  // A face with three different corners in a line stays, since it holds its neighbors together.
   dropped.collapsed += drop_where(edit mesh.faces, face => {
     face.a == face.b or face.b == face.c or face.c == face.a
   })
-
-  with_repeats = mesh.faces.size
-  drop_repeats(edit mesh, is_trimming)
-  dropped.repeated += with_repeats - mesh.faces.size
 }
 
 pub spec fn is_needless_or_kept(face: Face, kept: [Face]) -> Bool {
@@ -66,25 +62,43 @@ fn drop_where(edit faces: List<Face>, should_drop: fn(Face) -> Bool) -> Int {
 }
 
 // Two faces that lie back to back may be one face that was exported with both of its sides. Or they
-// may be the walls of two parts that touch, and each part needs its own. If keeping just one would
-// leave a crowded edge in their group, that's the likelier case, so both stay. But when trimming,
-// a group in which every face has a back is taken to have been exported with both sides.
-fn drop_repeats(edit mesh: Mesh, is_trimming: Bool) {
+// may be the walls of two parts that touch, and each part needs its own. This says which groups
+// keep both.
+pub type KeepBacks = if_crowded | if_crowded_and_not_two_sided
+
+// A group is all the faces that are linked by shared edges, crowded ones included.
+data Group {
+  is_crowded: Bool = false,  // it would have a crowded edge even without its backs
+  fronts_without_backs: Int = 0,
+}
+
+fn Group.keeps_backs(self, rule: KeepBacks) -> Bool {
+  match rule {
+    :if_crowded => @is_crowded
+    :if_crowded_and_not_two_sided => @is_crowded and @fronts_without_backs != 0
+  }
+}
+
+pub fn drop_repeats(edit mesh: Mesh, edit dropped: Dropped, rule: KeepBacks) {
+  claim mesh.faces.size + dropped.total() == old mesh.faces.size + (old dropped).total()
   claim mesh.points == old mesh.points
   claim every face in mesh.faces { (old mesh).faces.has(face) }
   claim every face in old mesh.faces { has_twin(mesh.faces, face) }
 
+  with_repeats = mesh.faces.size
   distinct = first_of_each(mesh.faces)
   mesh.faces = distinct.map(it => it.face)
   if distinct.any(it => it.is_back) {
-    keeps_backs = in_groups_that_keep_backs(mesh, distinct, is_trimming)
+    groups = groups_of(mesh, distinct)
     mesh.faces.clear()
     for id, it in distinct {
       invariant every done in distinct[..id] { done.is_back or mesh.faces.has(done.face) }
 
-      if not it.is_back or keeps_backs[id] { mesh.faces.push(it.face) }
+      if not it.is_back or groups[id].keeps_backs(rule) { mesh.faces.push(it.face) }
     }
   }
+
+  dropped.repeated += with_repeats - mesh.faces.size
 }
 
 // Of two faces that lie back to back, the later is the back.
@@ -118,22 +132,20 @@ fn corners_in_order(face: Face) -> Corners {
   if a < b and a < c { (a, b, c) } else if b < c { (b, c, a) } else { (c, a, b) }
 }
 
-// A group is all the faces that are linked by shared edges, crowded ones included.
-fn in_groups_that_keep_backs(mesh: Mesh, distinct: [Distinct], is_trimming: Bool) -> List<Bool> {
+// Returns each face's group.
+fn groups_of(mesh: Mesh, distinct: [Distinct]) -> List<Group> {
   var linked = UnionFind.new(), crowded = List<FaceId>()
   mesh.each_edge(sides => {
     for side in sides[1..] { _ = linked.union(sides[0].face, side.face) }
     if sides.count(side => not distinct[side.face].is_back) > 2 { crowded.push(sides[0].face) }
   })
 
-  groups = linked.labels(mesh.faces.size)
-  crowded_groups = Set.of(crowded.map(id => groups[id]))
-  var fronts_without_backs = List.filled(mesh.faces.size, 0)
+  labels = linked.labels(mesh.faces.size)
+  var groups = List.filled(mesh.faces.size, Group {})
+  for id in crowded { groups[labels[id]].is_crowded = true }
   for id, it in distinct {
-    fronts_without_backs[groups[id]] += if it.is_back { -1 } else { 1 }
+    groups[labels[id]].fronts_without_backs += if it.is_back { -1 } else { 1 }
   }
 
-  groups.map(group => {
-    crowded_groups.has(group) and not (is_trimming and fronts_without_backs[group] == 0)
-  })
+  labels.map(label => groups[label])
 }

@@ -2,10 +2,11 @@ import vectors { vec3 }
 import ../geometry/triangles { Triangle }
 import ../testing/samples { block, cube, point, turned }
 
-fn cleaned(triangles: [Triangle], is_trimming: Bool = false) -> (List<Triangle>, Dropped) {
+fn cleaned(triangles: [Triangle], rule: KeepBacks = :if_crowded) -> (List<Triangle>, Dropped) {
   var mesh = Mesh.of(triangles), dropped = Dropped {}
   drop_not_finite(edit mesh, edit dropped)
-  drop_useless_faces(edit mesh, edit dropped, is_trimming)
+  drop_collapsed(edit mesh, edit dropped)
+  drop_repeats(edit mesh, edit dropped, rule)
   (mesh.triangles(), dropped)
 }
 
@@ -39,7 +40,8 @@ test "when trimming, a crowded group loses its backs only if every face has one"
   finned = cube(0.0, 1.0) + [Triangle { ..cube(0.0, 1.0)[0], c: point(0.5, -1.0, 2.0) }]
   two_sided = finned + finned.map(turned)
   stacked = cube(5.0, 6.0) + block(vec3(5.0, 5.0, 6.0), vec3(6.0, 6.0, 7.0))
-  expect cleaned(two_sided + stacked, true) == (finned + stacked, Dropped { repeated: 13 })
-  expect cleaned(two_sided[1..], true) == (copy two_sided[1..], Dropped {})
+  rule = KeepBacks.if_crowded_and_not_two_sided
+  expect cleaned(two_sided + stacked, rule) == (finned + stacked, Dropped { repeated: 13 })
+  expect cleaned(two_sided[1..], rule) == (copy two_sided[1..], Dropped {})
   expect cleaned(two_sided) == (two_sided, Dropped {})
 }
