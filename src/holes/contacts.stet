@@ -10,15 +10,15 @@ import ../search/slants { Lookup, Slant }
 import ../shells/probe { Probe }
 import ./holes { Hole }
 
-// The patch of a hole in the surface `owner`. It has no pieces if the hole stays open.
-data Patch { owner: Size, pieces: List<Facet>, bounds: Bounds<F64> }
+// Where the patch of a hole in the surface `owner` would lie. It has no pieces if there's no patch.
+data PlacedPatch { owner: Size, pieces: List<Facet>, bounds: Bounds<F64> }
 
 // The holes of one surface that have patches, and where those are.
 data OwnPatches { holes: List<Size>, by_place: bvh.Tree }
 
 // Its methods take indexes of holes and of surfaces, and a probe of the model without its patches.
 pub type Contacts {
-  patches: List<Patch>,
+  patches: List<PlacedPatch>,
   by_owner: Map<Size, OwnPatches>,
   bounds: List<Bounds<F64>>,  // of each surface
   lookup: Lookup,
@@ -43,10 +43,10 @@ pub fn Contacts.new(mesh: Mesh, surfaces: [Surface], holes: [Hole]) -> Contacts 
   }
 }
 
-fn patch_of(mesh: Mesh, hole: Hole) -> Patch {
+fn patch_of(mesh: Mesh, hole: Hole) -> PlacedPatch {
   pieces: List<Facet> =
     hole.patch.map(((a, b, c)) => [mesh.position(a), mesh.position(b), mesh.position(c)])
-  Patch {
+  PlacedPatch {
     owner: hole.surface,
     pieces,
     bounds: Bounds.from_points(pieces.flat_map(it => copy it[..])),
@@ -94,7 +94,7 @@ fn Contacts.meets_faces(self, edit probe: Probe, hole: Size, surface: Size) -> B
   })
 }
 
-fn overlap(one: Patch, other: Patch, margin: F64) -> Bool {
+fn overlap(one: PlacedPatch, other: PlacedPatch, margin: F64) -> Bool {
   by_place = bvh.new(other.pieces.map(piece => Bounds.from_points(piece)))
   var nearby = List<Int>()
   one.pieces.any(piece => {

@@ -3,10 +3,10 @@ import graph { UnionFind }
 import ../geometry/mesh { Face, Mesh, Side, VertexId }
 import ../geometry/surfaces { Surface }
 
-// An edge, from such a corner to a neighbor.
-type Spoke = (VertexId, VertexId)
+// An edge, from such a corner, its hub, to a neighbor.
+type HubEdge = (VertexId, VertexId)
 
-pub type Fans { spokes: Map<Spoke, Size>, labels: List<Size> }
+pub type Fans { edges: Map<HubEdge, Size>, labels: List<Size> }
 
 pub fn Fans.new(mesh: Mesh, surface: Surface, open_sides: [Side]) -> Fans {
   var on_rims = Set<VertexId>(), hubs = Set<VertexId>()
@@ -14,26 +14,26 @@ pub fn Fans.new(mesh: Mesh, surface: Surface, open_sides: [Side]) -> Fans {
     if not on_rims.add(side.to) { _ = hubs.add(side.to) }
   }
 
-  var spokes = Map<Spoke, Size>(), joined = UnionFind.new()
+  var edges = Map<HubEdge, Size>(), joined = UnionFind.new()
   if not hubs.is_empty() {
     for id in surface {
       Face { a, b, c, .. } = mesh.faces[id]
       for (hub, one, other) in [(a, b, c), (b, c, a), (c, a, b)] {
         if not hubs.has(hub) { continue }
-        _ = joined.union(number(edit spokes, (hub, one)), number(edit spokes, (hub, other)))
+        _ = joined.union(number(edit edges, (hub, one)), number(edit edges, (hub, other)))
       }
     }
   }
 
-  Fans { labels: joined.labels(spokes.size), spokes }
+  Fans { labels: joined.labels(edges.size), edges }
 }
 
-fn number(edit spokes: Map<Spoke, Size>, spoke: Spoke) -> Size {
-  next = spokes.size
-  spokes.get_or_insert(spoke, next)
+fn number(edit edges: Map<HubEdge, Size>, edge: HubEdge) -> Size {
+  next = edges.size
+  edges.get_or_insert(edge, next)
 }
 
 // Whether the edges from a corner where holes touch to two of its neighbors belong to one fan.
 pub fn Fans.is_same(self, hub: VertexId, one: VertexId, other: VertexId) -> Bool {
-  @labels[@spokes[(hub, one)]] == @labels[@spokes[(hub, other)]]
+  @labels[@edges[(hub, one)]] == @labels[@edges[(hub, other)]]
 }

@@ -109,7 +109,7 @@ fn first_of_each(faces: [Face]) -> List<Distinct> {
   claim every it in result { faces.has(it.face) }
   claim every face in faces { has_front(result, face) }
 
-  var seen = Set<Corners>(), kept = List<Distinct>()
+  var seen = Set<VertexTriple>(), kept = List<Distinct>()
   for face in faces {
     invariant every (a, b, c) in seen { has_front(kept, Face { a, b, c }) }
 
@@ -124,10 +124,10 @@ spec fn has_front(distinct: [Distinct], face: Face) -> Bool {
   any it in distinct { not it.is_back and is_twin(it.face, face) }
 }
 
-type Corners = (VertexId, VertexId, VertexId)
+type VertexTriple = (VertexId, VertexId, VertexId)
 
 // This is the same whichever corner a face starts at.
-fn corners_in_order(face: Face) -> Corners {
+fn corners_in_order(face: Face) -> VertexTriple {
   (a, b, c) = (face.a, face.b, face.c)
   if a < b and a < c { (a, b, c) } else if b < c { (b, c, a) } else { (c, a, b) }
 }

@@ -2,7 +2,7 @@
 import graph { UnionFind }
 import ./parts { Part }
 import ./survey { Survey }
-import ./wheels
+import ./wheels { Wheel }
 
 // The front of a part's surface number n is flank 2n, and its back is flank 2n + 1.
 pub type Flank = Size
@@ -19,9 +19,6 @@ data Blade { surface: Size, is_forward: Bool }
 fn Blade.near(self) -> Flank { 2 * @surface + Int(@is_forward) }
 fn Blade.far(self) -> Flank { 2 * @surface + Int(not @is_forward) }
 
-// The blades in their order, and whether each lies flush on the next.
-data Fan { blades: List<Blade>, is_flush: List<Bool> }
-
 // `volumes` are those that each surface spans with one point, and `margin` is how far rounding may
 // have moved a corner. Returns none if an edge's faces can't be put in order, and that matters.
 pub fn join(survey: Survey, part: Part, volumes: [F64], margin: F64) -> Joined? {
@@ -33,28 +30,23 @@ pub fn join(survey: Survey, part: Part, volumes: [F64], margin: F64) -> Joined? 
 
   outlines = number_outlines(part.surfaces.size, all_blades)
   var joined = UnionFind.new(), pinched = List<Flank>()
-  var in_doubt = List<Fan>(), unordered = List<List<Blade>>()
+  var in_doubt = List<Wheel<Blade>>(), unordered = List<List<Blade>>()
   for at, junction in part.junctions {
-    wheel = wheels.around(survey.mesh, junction, margin) else {
+    var wheel = wheels.around(survey.mesh, junction, margin, side => all_blades[at][side]) else {
       unordered.push(all_blades[at])
       continue
     }
 
-    var fan = Fan {
-      blades: wheel.map(spoke => all_blades[at][spoke.index]),
-      is_flush: wheel.map(spoke => spoke.is_flush),
-    }
-
-    if fan.sort_layers(outlines, volumes) {
-      fan.link(edit joined, edit pinched)
+    if sort_layers(edit wheel, outlines, volumes) {
+      link(wheel, edit joined, edit pinched)
     } else {
-      in_doubt.push(fan)
+      in_doubt.push(wheel)
     }
   }
 
-  for edit fan in in_doubt {
-    fan.agree_with(edit joined)
-    fan.link(edit joined, edit pinched)
+  for edit wheel in in_doubt {
+    agree_with(edit wheel, edit joined)
+    link(wheel, edit joined, edit pinched)
   }
 
   // Such an edge can be done without, if each space that comes up to it also leaves it.
@@ -79,13 +71,13 @@ fn number_outlines(count: Size, all_blades: [List<Blade>]) -> List<Size> {
 // Layers with one outline have to be in the same order at all of its edges. Their volumes give such
 // an order, which is the true one if they part anywhere. Any others are only put front to front, as
 // in a sound file, and then this returns false.
-fn Fan.sort_layers(edit self, outlines: [Size], volumes: [F64]) -> Bool {
+fn sort_layers(edit wheel: Wheel<Blade>, outlines: [Size], volumes: [F64]) -> Bool {
   var start = 0, is_sure = true
-  for end in 1..=@blades.size {
-    if @is_flush[end - 1] { continue }
-    outline = outlines[@blades[start].surface]
-    is_alike = @blades[start..end].all(blade => outlines[blade.surface] == outline)
-    @blades[start..end].sort_by(blade => {
+  for end in 1..=wheel.blades.size {
+    if wheel.is_flush[end - 1] { continue }
+    outline = outlines[wheel.blades[start].surface]
+    is_alike = wheel.blades[start..end].all(blade => outlines[blade.surface] == outline)
+    wheel.blades[start..end].sort_by(blade => {
       sign = if blade.is_forward { 1.0 } else { -1.0 }
       (if is_alike { sign * volumes[blade.surface] } else { 0.0 }, -sign * F64(blade.surface + 1))
     })
@@ -98,39 +90,39 @@ fn Fan.sort_layers(edit self, outlines: [Size], volumes: [F64]) -> Bool {
 }
 
 // Swaps flush layers for as long as that puts more flanks opposite others of their own space.
-fn Fan.agree_with(edit self, edit joined: UnionFind) {
+fn agree_with(edit wheel: Wheel<Blade>, edit joined: UnionFind) {
   var is_better = true
   while is_better {
     is_better = false
-    for at in 0..@blades.size {
-      if not @is_flush[at] { continue }
-      before = @agreement_around(at, edit joined)
-      @blades.swap(at, at + 1)
-      if @agreement_around(at, edit joined) > before {
+    for at in 0..wheel.blades.size {
+      if not wheel.is_flush[at] { continue }
+      before = agreement_around(wheel, at, edit joined)
+      wheel.blades.swap(at, at + 1)
+      if agreement_around(wheel, at, edit joined) > before {
         is_better = true
       } else {
-        @blades.swap(at, at + 1)
+        wheel.blades.swap(at, at + 1)
       }
     }
   }
 }
 
 // Counts the gaps that have one space on both sides, of the three beside this blade and the next.
-fn Fan.agreement_around(self, at: Size, edit joined: UnionFind) -> Int {
-  [at + @blades.size - 1, at, at + 1].count(gap => {
-    (one, other) = @flanks_of(gap)
+fn agreement_around(wheel: Wheel<Blade>, at: Size, edit joined: UnionFind) -> Int {
+  [at + wheel.blades.size - 1, at, at + 1].count(gap => {
+    (one, other) = flanks_of(wheel, gap)
     joined.find(one) == joined.find(other)
   })
 }
 
 // The gap after a blade has that blade's index.
-fn Fan.flanks_of(self, gap: Int) -> (Flank, Flank) {
-  (@blades[gap % @blades.size].far(), @blades[(gap + 1) % @blades.size].near())
+fn flanks_of(wheel: Wheel<Blade>, gap: Int) -> (Flank, Flank) {
+  (wheel.blades[gap % wheel.blades.size].far(), wheel.blades[(gap + 1) % wheel.blades.size].near())
 }
 
-fn Fan.link(self, edit joined: UnionFind, edit pinched: List<Flank>) {
-  for gap, is_flush in @is_flush {
-    (one, other) = @flanks_of(gap)
+fn link(wheel: Wheel<Blade>, edit joined: UnionFind, edit pinched: List<Flank>) {
+  for gap, is_flush in wheel.is_flush {
+    (one, other) = flanks_of(wheel, gap)
     _ = joined.union(one, other)
     if is_flush { pinched.extend([one, other]) }
   }

@@ -77,12 +77,11 @@ pub fn open_sheets(survey: Survey) -> OpenSheets {
 
 fn flush_surfaces(survey: Survey, junction: Junction) -> Set<Size> {
   margin = wheels.flush_margin(survey.mesh.bounds(junction.map(side => side.face)))
-  wheel = wheels.around(survey.mesh, junction, margin) else return Set()
+  wheel = wheels.around(survey.mesh, junction, margin, at => survey.owners[junction[at].face])
+    else return Set()
   var found = Set<Size>()
-  for at, spoke in wheel {
-    if spoke.is_flush {
-      found.extend(wheel[at..at + 2].map(it => survey.owners[junction[it.index].face]))
-    }
+  for at, is_flush in wheel.is_flush {
+    if is_flush { found.extend(wheel.blades[at..at + 2]) }
   }
 
   found

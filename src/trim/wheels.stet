@@ -7,39 +7,48 @@ import ../geometry/triangles { rounding_error }
 // A face whose angle is less sure than this, in radians, is too thin to be placed.
 const max_slack = 0.5
 
-// `index` is that of the face's side. `is_flush` says that the next face lies flat on this one, so
-// their shapes don't give their order.
-pub data Spoke { index: Size, is_flush: Bool = false }
+// A blade stands for one of the faces. Going around a wheel leaves by the front of each face that
+// runs as the first of the edge's sides does.
+pub data Wheel<T> {
+  blades: List<T>,
+  // For each, whether the next lies flat on it, so that their shapes don't give their order. The
+  // last is never flush.
+  is_flush: List<Bool>,
+}
 
-// Going around a wheel leaves by the front of each face that runs as the first of `sides` does.
-pub type Wheel = List<Spoke>
-
-// `slack` is how much of the angle may be rounding.
-data Bearing { index: Size, angle: F64, slack: F64 }
+// `slack` is how much of it may be rounding.
+data Angle { radians: F64, slack: F64 }
 
 // Walls are flush if they're no further apart than a few rounding errors.
 pub fn flush_margin(bounds: Bounds<F64>) -> F64 { 4.0 * rounding_error(bounds) }
 
-// `margin` is how far rounding may have moved a corner. The last spoke is never flush.
-pub fn around(mesh: Mesh, sides: [Side], margin: F64) -> Wheel? {
-  if sides.size <= 2 { return List.filled_by(sides.size, index => Spoke { index }) }
+// `margin` is how far rounding may have moved a corner. `blade_at` is given the index of a side.
+pub fn around<T>(mesh: Mesh, sides: [Side], margin: F64, blade_at: fn(Size) -> T) -> Wheel<T>? {
+  if sides.size <= 2 {
+    return Wheel {
+      blades: List.filled_by(sides.size, at => blade_at(at)),
+      is_flush: List.filled(sides.size, false),
+    }
+  }
 
-  bearings =
-    List.filled_by(sides.size, at => bearing(mesh, sides, at, margin)).sorted_by(it => it.angle)
-  if bearings.any(it => not (it.slack < max_slack)) { return none }
+  angles = List.filled_by(sides.size, at => angle_of(mesh, sides, at, margin))
+  if angles.any(it => not (it.slack < max_slack)) { return none }
 
-  var wheel = List.filled_by(bearings.size, at => {
-    (this, next) = (bearings[at], bearings[(at + 1) % bearings.size])
-    gap = next.angle - this.angle + if at + 1 == bearings.size { tau } else { 0.0 }
-    Spoke { index: this.index, is_flush: gap <= this.slack + next.slack }
+  var order = List.filled_by(sides.size, at => Size(at))
+  order.sort_by(at => angles[at].radians)
+  var is_flush = List.filled_by(order.size, at => {
+    (this, next) = (angles[order[at]], angles[order[(at + 1) % order.size]])
+    gap = next.radians - this.radians + if at + 1 == order.size { tau } else { 0.0 }
+    gap <= this.slack + next.slack
   })
 
-  last = try wheel.find_last_where(spoke => not spoke.is_flush)
-  wheel.rotate_left(last + 1)
-  wheel
+  last = try is_flush.find_last_where(it => not it)
+  order.rotate_left(last + 1)
+  is_flush.rotate_left(last + 1)
+  Wheel { blades: order.map(at => blade_at(at)), is_flush }
 }
 
-fn bearing(mesh: Mesh, sides: [Side], index: Size, margin: F64) -> Bearing {
+fn angle_of(mesh: Mesh, sides: [Side], index: Size, margin: F64) -> Angle {
   (edge, side) = (sides[0], sides[index])
   start = mesh.position(edge.from)
   along = mesh.position(edge.to) - start
@@ -52,5 +61,5 @@ fn bearing(mesh: Mesh, sides: [Side], index: Size, margin: F64) -> Bearing {
 
   // The edge's own rounding counts for more, the further the tip lies beyond its ends.
   leverage = 1.0 + (tip.dot(axis) / along.length() - 0.5).abs()
-  Bearing { index, angle: y.atan2(x), slack: margin * leverage / x.hypot(y) }
+  Angle { radians: y.atan2(x), slack: margin * leverage / x.hypot(y) }
 }

@@ -10,11 +10,11 @@ fn blade(twelfths: Int, length: F64) -> Triangle {
   fin(point(0.0, 0.0, 0.0), point(0.0, 0.0, 1.0), tip)[0]
 }
 
-fn wheel_of(triangles: [Triangle]) -> Wheel? {
+fn wheel_of(triangles: [Triangle]) -> Wheel<Size>? {
   model = Mesh.of(triangles)
   ids = List.filled_by(triangles.size, id => Size(id))
   sides = ids.flat_map(id => model.sides(id).filter(side => side.from + side.to == 1))
-  around(model, sides, flush_margin(model.bounds(ids)))
+  around(model, sides, flush_margin(model.bounds(ids)), at => at)
 }
 
 test "faces come in the order of their angles, and those with the same angle are flush" (
@@ -28,12 +28,13 @@ test "faces come in the order of their angles, and those with the same angle are
   })
 
   wheel = wheel_of(drawn.tumbled(edit rng, [blades])[0]) else panic("no face is thin")
-  steps = List.filled_by(wheel.size, at => {
-    (angles[wheel[(at + 1) % wheel.size].index] - angles[wheel[at].index]).floor_mod(12)
+  order = wheel.blades
+  steps = List.filled_by(order.size, at => {
+    (angles[order[(at + 1) % order.size]] - angles[order[at]]).floor_mod(12)
   })
 
   expect steps.sum() == if Set.of(angles).size == 1 { 0 } else { 12 }
-  expect wheel.map(spoke => spoke.is_flush) == steps[..wheel.size - 1].map(it => it == 0) + [false]
+  expect wheel.is_flush == steps[..order.size - 1].map(it => it == 0) + [false]
 }
 
 test "a face with no area can't be placed" {
