@@ -7,7 +7,9 @@ import random
 import vectors { vec3 }
 import ./geometry/triangles { Point, Triangle }
 import ./testing/drawn
-import ./testing/samples { band, block, cube, file_of, fin, inside_out, point, quad, recut, turned }
+import ./testing/samples {
+  band, block, cube, file_of, fin, inside_out, point, quad, quad_of, recut, turned,
+}
 
 // Runs a test's commands on a machine where in.stl holds these bytes.
 fn with_input(bytes: [u8], scene: fn()) {
@@ -413,14 +415,10 @@ fn square(x: F64, radius: F64, z: F64) -> List<Point> {
   })
 }
 
-fn facing_up(corners: [Point]) -> List<Triangle> {
-  quad(corners[0], corners[1], corners[2], corners[3])
-}
-
 test "a pyramid on a cavity's floor is merged with the solid around" with scenarios {
   (box, room, foot) = (cube(32.0, 52.0), inside_out(cube(37.0, 40.0)), square(38.5, 1.5, 37.0))
   sides = List.filled_by(4, i => fin(foot[i], foot[(i + 1) % 4], point(38.5, 38.5, 39.0))[0])
-  written = expect_trim(file_of(box + room + inside_out(facing_up(foot)) + sides), 5, 0, """
+  written = expect_trim(file_of(box + room + inside_out(quad_of(foot)) + sides), 5, 0, """
     Read 30 triangles.
     Dropped 4 triangles of inner walls.
     Surfaces:
@@ -437,7 +435,7 @@ test "so is a post from a cavity's floor to its ceiling" with scenarios {
   skin = cube(32.0, 52.0)
     + inside_out(band(foot, floor) + band(floor, ceiling) + band(ceiling, head))
     + band(foot, head)
-  ends = facing_up(foot) + facing_up(head)
+  ends = quad_of(foot) + quad_of(head)
   written = expect_trim(file_of(skin + ends + inside_out(ends)), 5, 0, """
     Read 52 triangles.
     Dropped 8 triangles of inner walls.

@@ -8,12 +8,9 @@ import ./testing/drawn
 import ./testing/samples {
   ball, band, block, cube, file_of, inside_out, landscape, lathe, point, split_at_height, turned,
 }
+import ./testing/settings { exact, lenient, usual }
 import ./report
 import ./stl
-
-fn mend_with(triangles: [Triangle], max_hole: F64) -> Mended {
-  mend(triangles, 0.001, holes.Limits { max_size: max_hole, max_warp: 0.5 })
-}
 
 fn edges_of(triangles: [Triangle]) -> List<(Point, Point)> {
   triangles.flat_map(t => [(t.a, t.b), (t.b, t.c), (t.c, t.a)])
@@ -50,12 +47,12 @@ test "a shuffled, flipped and punctured hollow model gets its volume back" (seed
     }
   }
 
-  mended = mend_with(damaged, 100.0)
+  mended = lenient.mend(damaged, 100.0)
   expect mended.is_printable() and is_watertight(mended.triangles)
   expect mended.triangles.size == sound.size and mended.holes.size == on_rims.size / 3
   expect volume(mended.triangles).is_near(volume(sound), 1e-6)
   expect mended.surfaces.count(surface => surface.role is :cavity) == 1
-  expect mend_with(mended.triangles, 100.0).triangles == mended.triangles
+  expect lenient.mend(mended.triangles, 100.0).triangles == mended.triangles
 }
 
 test "a sound model comes out with just the triangles that it had, whatever the options" (
@@ -116,7 +113,7 @@ test "a pocket is never sealed, however its mouth fails to match its block's" (s
   bent = drawn.moved(body + pocket, at => vec3(at.x, at.y, at.z - curve * at.x * at.x))
   var given = copy drawn.tumbled(edit rng, [bent])[0]
   rng.shuffle(edit given)
-  mended = mend(given, 0.0, holes.Limits { max_size: 1e6, max_warp: 0.1 })
+  mended = exact.mend(given, 1e6)
   expect mended.triangles.size == given.size and not mended.is_printable()
 }
 
@@ -161,7 +158,7 @@ test "each lost triangle is a hole of its own, however the holes touch" (seed: u
   hoop = lathe([(20.0, 0.0), (22.0, 0.0), (22.0, 2.0), (20.0, 0.0)], corners)
   sound = drawn.tumbled(edit rng, [hoop])[0]
   given = punctured(edit rng, sound)
-  mended = mend(given, 0.0, holes.Limits { max_size: 1e6, max_warp: 0.1 })
+  mended = exact.mend(given, 1e6)
   expect mended.holes.map(hole => hole.rim.size) == List.filled(sound.size - given.size, 3)
   expect Set.of(edges_of(mended.triangles)) == Set.of(edges_of(sound))
 }
@@ -176,7 +173,7 @@ test "cracks all around the mouth of a bore are closed, and the bore stays open"
 
   var given = copy damaged
   rng.shuffle(edit given)
-  mended = mend(given, 0.0, holes.Limits { max_size: 1e6, max_warp: 0.1 })
+  mended = exact.mend(given, 1e6)
   expect mended.is_printable() and mended.holes.size == corners
   expect (volume(mended.triangles) / volume(sound)).is_near(1.0, 1e-4)
 }
@@ -212,7 +209,7 @@ test "every small hole in an open relief is filled, whatever its hills are like"
   [sound, given] = drawn.tumbled(edit rng, [relief, kept]) else panic("two parts")
 
   cell = (sound[0].a.position() - sound[0].b.position()).length()
-  mended = mend(given, 0.0, holes.Limits { max_size: 5.0 * cell, max_warp: 0.1 })
+  mended = exact.mend(given, 5.0 * cell)
   expect Set.of(edges_of(mended.triangles)) == Set.of(edges_of(sound))
 }
 
@@ -226,7 +223,7 @@ test "a pipe's bore is never capped, even if the end that it lost was uneven" (s
   })
 
   given = drawn.tumbled(edit rng, [pipe])[0]
-  mended = mend(given, 0.0, holes.Limits { max_size: 1e6, max_warp: 0.1 })
+  mended = exact.mend(given, 1e6)
   expect mended.holes.map(hole => hole.outcome) == [:ring, :ring]
 }
 
@@ -243,7 +240,7 @@ test "any jumble is judged rightly, and keeps its shape" (
   given = cube(0.0, 1.0).first_items(cube_triangles % 16)
     + spots.map(((a, b, c)) => Triangle { a: at_spot(a), b: at_spot(b), c: at_spot(c) })
   limit = F64(max_hole) / 4.0
-  mended = mend_with(given, limit)
+  mended = lenient.mend(given, limit)
   expect mended.bad_edges.is_empty() == is_watertight(mended.triangles)
   expect mended.bad_edges.is_empty() == mended.surfaces.all(surface => surface.is_closed)
 
@@ -288,7 +285,7 @@ fn flawed_part(edit rng: random.Rng) -> List<Triangle> {
 
 // No hole is filled, so each color that's written is that of a triangle which was kept.
 fn colors_kept(triangles: [Triangle]) -> List<u16> {
-  mend_with(triangles, 0.0).triangles.map(triangle => triangle.attribute)
+  lenient.mend(triangles, 0.0).triangles.map(triangle => triangle.attribute)
 }
 
 test "a part loses the same repeats alone as beside parts that share no edge with it" (seed: u64) {
@@ -316,7 +313,7 @@ test "damaged bytes neither crash nor hang the program" (changes: List<(u16, u8)
   model = stl.read(bytes[..bytes.size - lost])
   _ = tasks.isolated(
     limits: tasks.Limits { cpu: :total(5s), memory: 1 << 28 },
-    () => report.lines(model, mend_with(model.triangles, F64.infinity())).size,
+    () => report.lines(model, lenient.mend(model.triangles, F64.infinity())).size,
   )
 }
 
@@ -325,10 +322,9 @@ test "nor do they when stacked blocks are trimmed" (changes: List<(u16, u8)>) {
   var bytes = file_of(stack + inside_out(cube(1.0, 2.0)))
   for (at, byte) in changes { bytes[84 + Int(at) % (bytes.size - 84)] = byte }
   model = stl.read(bytes)
-  limits = holes.Limits { max_size: 5.0, max_warp: 0.1 }
   _ = tasks.isolated(
     limits: tasks.Limits { cpu: :total(5s), memory: 1 << 28 },
-    () => report.lines(model, mend(model.triangles, 0.001, limits, 1e30)).size,
+    () => report.lines(model, usual.trim(model.triangles, 1e30, max_hole: 5.0)).size,
   )
 }
 

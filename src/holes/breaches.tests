@@ -3,16 +3,13 @@ import random { Rng }
 import vectors { vec3 }
 import ../geometry/triangles { Point, Triangle, Vector }
 import ../testing/drawn { Part }
-import ../testing/samples { band, block, cube, inside_out, lathe, point, quad }
-import ../mend { Mended, mend }
+import ../testing/samples { band, block, cube, inside_out, lathe, point, quad_of }
+import ../testing/settings { exact }
+import ../mend { mend }
 import ./holes { Limits }
 
 const filled: Text = "filled"
 const breach: Text = "left open, a patch would breach a cavity"
-
-fn mend_with(triangles: [Triangle], max_size: F64) -> Mended {
-  mend(triangles, 0.0, Limits { max_size, max_warp: 0.1 })
-}
 
 // The parts face the right way, and have to come out so, even if all of them were inside out.
 // Returns what became of the holes, in the order of their parts.
@@ -21,7 +18,7 @@ fn outcomes(edit rng: Rng, parts: [Part]) -> List<Text> {
   for edit part in placed { rng.shuffle(edit part) }
   sound = placed.join([])
 
-  mended = mend_with(if rng.below(2) == 0 { inside_out(sound) } else { copy sound }, 1e6)
+  mended = exact.mend(if rng.below(2) == 0 { inside_out(sound) } else { copy sound }, 1e6)
   expect mended.triangles[..sound.size] == sound
   expect mended.is_printable() == mended.holes.all(hole => hole.outcome is :filled)
   mended.holes.map(hole => "{hole.outcome.label}")
@@ -71,8 +68,8 @@ test "a cavity's patch may cross a part that lies in it, however the two were fa
   whole = parts.flat_map(it => if each(false, true) { inside_out(it) } else { copy it })
 
   // Some of these make a sound model of other solids and cavities, which has to stay as it is.
-  right = if mend_with(whole, 0.0).turned == 0 { copy whole } else { parts.join([]) }
-  mended = mend_with(whole[..23] + whole[24..], 1e6)
+  right = if exact.mend(whole, 0.0).turned == 0 { copy whole } else { parts.join([]) }
+  mended = exact.mend(whole[..23] + whole[24..], 1e6)
   expect mended.triangles[..47] == right[..23] + right[24..] and mended.is_printable()
 }
 
@@ -113,18 +110,16 @@ fn rhombus(x: F64, z_at_x: F64, y: F64, z_at_y: F64) -> List<Point> {
   [point(x, 0.0, z_at_x), point(0.0, y, z_at_y), point(-x, 0.0, z_at_x), point(0.0, -y, z_at_y)]
 }
 
-fn floor_of(corners: [Point]) -> Part { quad(corners[3], corners[2], corners[1], corners[0]) }
-
 // A block with a funnel in its top, which has a warped hole at a height of 10 to 11.
 fn funnel() -> Part {
   (bottom, top) = (rhombus(30.0, -10.0, 30.0, -10.0), rhombus(30.0, 40.0, 30.0, 40.0))
-  floor_of(bottom) + band(bottom, top) + band(top, rhombus(3.0, 10.0, 1.0, 11.0))
+  quad_of(bottom.reversed()) + band(bottom, top) + band(top, rhombus(3.0, 10.0, 1.0, 11.0))
 }
 
 test "of two warped patches that would cross each other and nothing else, one is made" {
   var rng = random.new(1)
   bottom = rhombus(10.0, 0.0, 10.0, 0.0)
-  spire = floor_of(bottom) + band(bottom, rhombus(1.0, 9.2, 3.0, 10.2))
+  spire = quad_of(bottom.reversed()) + band(bottom, rhombus(1.0, 9.2, 3.0, 10.2))
 
   // They cross only if each takes its long diagonal.
   found = List.filled_by(50, _ => outcomes(edit rng, [funnel(), inside_out(spire)]))
@@ -146,7 +141,7 @@ test "a cavity that's too shallow to have an inside without its patch isn't brea
   solid = lathe([(0.0, 8.0), (5.0, 0.0), (20.0, 0.0), (20.0, 10.0), (0.0, 10.0)], 8)
   dish = lathe([(18.0, 6.0), (18.0, 9.0), (0.0, 9.0)], 8)
   (inner, outcome) = each((inside_out(dish), breach), (copy dish, filled))
-  mended = mend_with(solid + inner, 1e6)
+  mended = exact.mend(solid + inner, 1e6)
   expect mended.triangles[..solid.size + inner.size] == solid + inner
   expect mended.holes.map(hole => "{hole.outcome.label}") == [outcome]
 }
@@ -184,13 +179,13 @@ test "if the patches put back what was lost, the solids and cavities are the who
   placed = if rng.below(2) == 0 { drawn_boxes } else { drawn.tumbled(edit rng, drawn_boxes) }
 
   // Mending the model first leaves no face inside out.
-  sound = mend_with(placed.join([]), 0.0).triangles
-  whole = mend_with(sound, 0.0)
+  sound = exact.mend(placed.join([]), 0.0).triangles
+  whole = exact.mend(sound, 0.0)
   if whole.turned > 0 or not whole.is_printable() or sound.size != 12 * placed.size { return }
 
   for _ in 0..8 {
     given = sound.chunks(12).map(box => punctured(edit rng, box)).join([])
-    mended = mend_with(given, 1e6)
+    mended = exact.mend(given, 1e6)
     if mended.triangles.size < sound.size { continue }
     expect mended.triangles[..given.size] == given
     expect mended.surfaces.map(it => it.role) == whole.surfaces.map(it => it.role)

@@ -2,10 +2,9 @@
 import random { Rng }
 import vectors { vec3 }
 import ../geometry/triangles { Triangle, Vector }
-import ../holes/holes { Limits }
 import ../testing/drawn { Part }
 import ../testing/samples { block, inside_out }
-import ../mend { mend }
+import ../testing/settings { exact, usual }
 
 type Cell = [Int; 3]
 
@@ -97,7 +96,7 @@ test "an inward box stays hollow exactly when solids enclose it, however it's ro
 
   given = outer + inside_out(inner)
   damaged = if rng.below(2) == 0 { inside_out(given) } else { copy given }
-  mended = mend(damaged, 0.001, Limits { max_size: 5.0, max_warp: 0.1 })
+  mended = usual.mend(damaged, 5.0)
   if is_enclosed(hollow, solids) {
     expect mended.triangles == given
   } else {
@@ -114,7 +113,7 @@ test "the scenes include many of each kind" {
 }
 
 fn is_left_hollow(given: [Triangle], max_size: F64) -> Bool {
-  surfaces = mend(given, 0.0, Limits { max_size, max_warp: 0.1 }).surfaces
+  surfaces = exact.mend(given, max_size).surfaces
   surfaces[surfaces.size - 1].role is :cavity
 }
 
@@ -143,7 +142,7 @@ test "a patch that's buried in another solid may cross a cavity that spans the t
   lower = block(vec3(0.0, 0.0, 0.0), vec3(10.0, 10.0, 6.0))[2..]
   upper = block(vec3(-1.0, -1.0, 4.0), vec3(11.0, 11.0, 20.0))
   given = lower + upper + inside_out(block(vec3(3.0, 3.0, 2.0), vec3(7.0, 7.0, 18.0)))
-  mended = mend(given, 0.0, Limits { max_size: 1e6, max_warp: 0.1 })
+  mended = exact.mend(given, 1e6)
   expect mended.triangles[..given.size] == given and mended.is_printable()
 }
 

@@ -4,7 +4,7 @@ import random { Rng }
 import vectors { vec3 }
 import extra/space { Quat }
 import ../geometry/triangles { Point, Triangle, Vector }
-import ./samples { ball, band, cube, inside_out, point, quad, turned }
+import ./samples { ball, band, cube, inside_out, point, quad_of, turned }
 
 // The triangles of one closed surface.
 pub type Part = List<Triangle>
@@ -63,9 +63,7 @@ fn bar(sections: [List<Point>]) -> Part {
 
 fn capped_bar(sections: [List<Point>]) -> Part {
   (first, last) = (sections[0], sections[sections.size - 1])
-  bar(sections)
-    + quad(first[3], first[2], first[1], first[0])
-    + quad(last[0], last[1], last[2], last[3])
+  bar(sections) + quad_of(first.reversed()) + quad_of(last)
 }
 
 // Its hole has room for anything within 3 of the origin.

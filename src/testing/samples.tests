@@ -10,6 +10,11 @@ pub fn quad(a: Point, b: Point, c: Point, d: Point) -> List<Triangle> {
   [Triangle { a, b, c }, Triangle { a, b: c, c: d }]
 }
 
+// It faces up if the four corners run counterclockwise, seen from above.
+pub fn quad_of(corners: [Point]) -> List<Triangle> {
+  quad(corners[0], corners[1], corners[2], corners[3])
+}
+
 pub fn fin(a: Point, b: Point, c: Point) -> List<Triangle> { [Triangle { a, b, c }] }
 
 // Faces outward. There are two triangles each for the top, bottom, front, back, left and right.

@@ -2,14 +2,9 @@
 import random { Rng }
 import vectors { vec3 }
 import ../geometry/triangles { Triangle, Vector }
-import ../holes/holes
 import ../testing/drawn
 import ../testing/samples { block, cell, cube, inside_out, recut }
-import ../mend { Mended }
-
-fn trimmed(triangles: [Triangle], size: F64) -> Mended {
-  mend.mend(triangles, 0.0, holes.Limits { max_size: 0.0, max_warp: 0.1 }, size)
-}
+import ../testing/settings { exact }
 
 type Cell = (Int, Int, Int)
 
@@ -40,7 +35,8 @@ fn squares_of_blocks(edit rng: Rng, size: Int) -> List<Square> {
   squares
 }
 
-// The cells that hold solid, by the ticket's rules. Those outside the squares' reach are air.
+// The cells that hold solid: those that border the air, or lie behind a double wall from solid. Any
+// other beside solid is air, and so are those outside the squares' reach.
 fn solid_cells(squares: [Square], size: Int) -> Set<Cell> {
   var air = Set<Cell>(), solid = Set<Cell>()
   for square in squares {
@@ -108,7 +104,7 @@ test "blocks lose just the walls between solid cells, and only films are called 
 
   var given = copy drawn.tumbled(edit rng, [walls])[0]
   rng.shuffle(edit given)
-  mended = trimmed(given, [0.0, 1e6][rng.below(2)])
+  mended = exact.trim(given, [0.0, 1e6][rng.below(2)])
   expect mended.trimmed.inner_walls.sorted().map(id => given[id])
     == given.filter(it => it.attribute == 2)
   expect mended.trimmed.scraps.all(scrap => scrap.faces.all(id => given[id].attribute == 0))
@@ -179,7 +175,7 @@ test "whole blocks in a cavity lose just the walls between solid cells" (seed: u
   var given =
     copy drawn.tumbled(edit rng, [if rng.below(4) == 0 { inside_out(sound) } else { sound }])[0]
   rng.shuffle(edit given)
-  mended = trimmed(given, [0.0, 1e6][rng.below(2)])
+  mended = exact.trim(given, [0.0, 1e6][rng.below(2)])
   expect mended.trimmed.scraps.is_empty()
   expect mended.triangles.map(it => it.attribute)
     == List.filled(given.count(it => it.attribute == 1), u16(1))
@@ -204,7 +200,7 @@ test "slabs that lie flush with a cavity's walls keep every face that has air be
 
   var given = copy drawn.tumbled(edit rng, [sound])[0]
   rng.shuffle(edit given)
-  expect trimmed(given, 1e6).triangles.count(it => it.attribute == 7)
+  expect exact.trim(given, 1e6).triangles.count(it => it.attribute == 7)
     == given.count(it => it.attribute == 7)
 }
 
@@ -222,7 +218,7 @@ test "blocks of any size, even ones that overlap, keep every face that has air b
     if rng.below(4) == 0 { inside_out(cut) } else { cut }
   })
 
-  mended = trimmed(given, 1e6)
+  mended = exact.trim(given, 1e6)
   kept = Set.of(mended.triangles.map(it => [it.a, it.b, it.c].sorted_by(p => (p.x, p.y, p.z))))
   for triangle in given {
     middle = triangle.a.position().mix(triangle.b.position(), 0.43).mix(triangle.c.position(), 0.31)
@@ -241,7 +237,7 @@ test "blocks of any size, even ones that overlap, keep every face that has air b
 test "a block that's there three times isn't taken for a scrap" {
   copies = inside_out(cell(2, 2, 2)) + recut(cell(2, 2, 2)) + cell(2, 2, 2)
   given = inside_out(block(vec3(2.0, 0.0, 0.0), vec3(3.0, 2.0, 2.0))) + copies
-  expect trimmed(given, 99.0).triangles.size == given.size
+  expect exact.trim(given, 99.0).triangles.size == given.size
 }
 
 test "nor is one that's there twice, and overlaps a stack" {
@@ -250,12 +246,13 @@ test "nor is one that's there twice, and overlaps a stack" {
     + twice
     + recut(block(vec3(0.0, 0.0, 1.0), vec3(1.0, 2.0, 2.0)))
     + inside_out(twice)
-  expect trimmed(given, 99.0).trimmed.scraps.is_empty()
+  expect exact.trim(given, 99.0).trimmed.scraps.is_empty()
 }
 
 test "blocks that are only a few rounding errors wide keep their outer faces" {
   shift = each(1e5, 3e5, 5e5, 7e5, 1e6, 4e6)
   row = cell(0, 0, 0) + cell(0, 0, 1) + cell(0, 0, 2)
   given = drawn.moved(each(copy row, inside_out(row)), at => at.map(it => it + shift))
-  expect trimmed(given, 0.0).trimmed.inner_walls.all(id => [0, 1, 12, 13, 14, 15, 26, 27].has(id))
+  expect exact.trim(given, 0.0).trimmed.inner_walls
+    .all(id => [0, 1, 12, 13, 14, 15, 26, 27].has(id))
 }

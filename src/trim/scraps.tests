@@ -1,14 +1,9 @@
 // These tests trim models whose triangles are all loose.
 import random { Rng }
 import ../geometry/triangles { Point, Triangle }
-import ../holes/holes
 import ../testing/drawn
 import ../testing/samples { fin, point }
-import ../mend { Mended }
-
-fn trimmed(triangles: [Triangle], size: F64) -> Mended {
-  mend.mend(triangles, 0.0, holes.Limits { max_size: size, max_warp: 0.1 }, size)
-}
+import ../testing/settings { exact }
 
 fn edges_of(triangle: Triangle) -> [(Vector, Vector); 3] {
   (a, b, c) = (triangle.a.position(), triangle.b.position(), triangle.c.position())
@@ -25,7 +20,7 @@ test "a part that's wider than SIZE keeps every triangle, though no two of them 
   var given =
     drawn.some_turned(edit rng, drawn.moved(part, at => at + drawn.vector(edit rng, miss)))
   rng.shuffle(edit given)
-  expect trimmed(given, size).triangles == given
+  expect exact.trim(given, size, max_hole: size).triangles == given
 }
 
 fn has_matching_edge(one: Triangle, other: Triangle) -> Bool {
@@ -61,7 +56,7 @@ test "scraps are just the groups that a comparison of every two edges gives" (se
     }
   }
 
-  expect trimmed(given, 0.0).trimmed.scraps.map(scrap => scrap.faces)
+  expect exact.trim(given, 0.0).trimmed.scraps.map(scrap => scrap.faces)
     == List.filled_by(given.size, at => Size(at)).group_by(at => groups[at]).values()
 }
 
@@ -69,5 +64,6 @@ test "each end may miss by just a tenth of the shorter edge, and no more" {
   (start, end, count) = each((1.0, 11.0, 1), (-1.0, 11.0, 1), (1.001, 11.001, 2), (1.0, 10.0, 2))
   one = fin(point(0.0, 0.0, 0.0), point(10.0, 0.0, 0.0), point(5.0, 9.0, 0.0))
   other = fin(point(start, 0.0, 0.0), point(end, 0.0, 0.0), point(5.0, -9.0, 0.0))
-  expect trimmed(each(one + other, other + one), 99.0).trimmed.scraps.size == count
+  expect exact.trim(each(one + other, other + one), 99.0, max_hole: 99.0).trimmed.scraps.size
+    == count
 }
