@@ -135,3 +135,33 @@ pub fn cell(x: Int, y: Int, z: Int) -> List<Triangle> {
 pub fn recut(quads: [Triangle]) -> List<Triangle> {
   quads.chunks(2).map(pair => quad(pair[0].b, pair[0].c, pair[1].c, pair[0].a)).join([])
 }
+
+// The corners of a level square around (42, 42), which point along the axes.
+pub fn diamond(radius: F64, z: F64) -> List<Point> {
+  [(0.0, -radius), (radius, 0.0), (0.0, radius), (-radius, 0.0)].map(((x, y)) => {
+    point(42.0 + x, 42.0 + y, z)
+  })
+}
+
+// An octahedron around (42, 42, 42) that has lost this much of its tip.
+pub fn octahedron(radius: F64, lost: F64 = 0.0) -> List<Triangle> {
+  (waist, bottom) = (diamond(radius, 42.0), point(42.0, 42.0, 42.0 - radius))
+  lower = List.filled_by(4, i => Triangle { a: bottom, b: waist[(i + 1) % 4], c: waist[i] })
+  lower + band(waist, diamond(lost, 42.0 + radius - lost)).filter(t => t.b != t.c)
+}
+
+// A cube of this size, on top of others that start at (40, 40, bottom).
+pub fn stacked(size: F64, bottom: F64, level: Int) -> List<Triangle> {
+  low = vec3(40.0, 40.0, bottom + size * F64(level))
+  block(low, low + vec3(size, size, size))
+}
+
+// The corners of a level square around (x, x), counterclockwise from above.
+pub fn square(x: F64, radius: F64, z: F64) -> List<Point> {
+  [(-1.0, -1.0), (1.0, -1.0), (1.0, 1.0), (-1.0, 1.0)].map(((i, j)) => {
+    point(x + i * radius, x + j * radius, z)
+  })
+}
+
+// A box that lacks half of its top.
+pub fn open_box() -> List<Triangle> { copy cube(32.0, 52.0)[1..] }
