@@ -7,7 +7,9 @@ import random
 import vectors { vec3 }
 import ./geometry/triangles { Triangle }
 import ./testing/drawn
-import ./testing/samples { block, cube, file_of, inside_out, octahedron, point, quad, turned }
+import ./testing/samples {
+  band, block, cube, diamond, file_of, inside_out, octahedron, point, quad, turned,
+}
 
 // Runs a test's commands on a machine that has no files yet.
 pub fn on_a_machine(scene: fn()) { scenarios.run(main, autostart: false, scene) }
@@ -66,6 +68,28 @@ test "an inside-out model is turned around" with scenarios {
   })
 }
 
+test "so is one whose cavity spans two solids" with scenarios {
+  sound = block(vec3(33.0, 33.0, 33.0), vec3(45.0, 43.0, 43.0))
+    + block(vec3(41.0, 32.0, 32.0), vec3(53.0, 44.0, 44.0))
+    + inside_out(block(vec3(37.0, 36.0, 36.0), vec3(49.0, 40.0, 40.0)))
+  with_input(file_of(inside_out(sound)), () => {
+    expect run_command("in.stl out.stl") == CommandResult {
+      stdout: """
+        Read 36 triangles.
+        Turned 36 triangles around.
+        Surfaces:
+          solid, closed, 12 triangles
+          solid, closed, 12 triangles
+          cavity, closed, 12 triangles
+        Wrote 36 triangles. Ready to print.
+
+        """,
+    }
+
+    expect read_file_bytes("out.stl") == file_of(sound)
+  })
+}
+
 test "a closed surface with no thickness isn't ready to print" with scenarios {
   (a, b) = (point(0.0, 0.0, 0.0), point(1.0, 0.0, 0.0))
   (c, d) = (point(1.0, 1.0, 0.0), point(0.0, 1.0, 0.0))
@@ -96,6 +120,68 @@ test "a hole is filled once --max-hole reaches the size in the report" with scen
   })
 }
 
+test "a hole that bends around an edge stays open" with scenarios {
+  box = cube(40.0, 42.0)
+  bytes = file_of(box[2..4] + box[6..])
+  with_input(bytes, () => {
+    expect run_command("in.stl out.stl") == CommandResult {
+      exit_code: 1,
+      stdout: """
+        Read 8 triangles.
+        Holes:
+          3.465 wide at (41, 40.667, 41.333), 6 edges: left open, not flat enough
+        Surfaces:
+          surface with no inside, not closed, 8 triangles
+        Edges that prevent printing:
+          (42, 40, 40) to (40, 40, 40): open
+          (40, 42, 42) to (42, 42, 42): open
+          (40, 40, 40) to (40, 40, 42): open
+          (40, 40, 42) to (40, 42, 42): open
+          (42, 42, 42) to (42, 40, 42): open
+          (42, 40, 42) to (42, 40, 40): open
+        Wrote 8 triangles. Not ready to print: 6 bad edges.
+
+        """,
+    }
+
+    expect read_file_bytes("out.stl") == bytes
+  })
+}
+
+test "both rims stay open at a pipe's missing end" with scenarios {
+  loops = [(1.0, 50.0), (1.0, 40.0), (2.0, 40.0), (2.0, 50.0)].map(((radius, z)) => {
+    diamond(radius, z)[3..] + diamond(radius, z)[..3]
+  })
+
+  bytes = file_of(band(loops[2], loops[3]) + band(loops[1], loops[2]) + band(loops[0], loops[1]))
+  with_input(bytes, () => {
+    expect run_command("in.stl out.stl") == CommandResult {
+      exit_code: 1,
+      stdout: """
+        Read 24 triangles.
+        Holes:
+          4 wide at (42, 42, 50), 4 edges: left open, part of a ring-shaped gap
+          2 wide at (42, 42, 50), 4 edges: left open, part of a ring-shaped gap
+        Surfaces:
+          solid, not closed, 24 triangles
+        Edges that prevent printing:
+          (42, 40, 50) to (40, 42, 50): open
+          (44, 42, 50) to (42, 40, 50): open
+          (42, 44, 50) to (44, 42, 50): open
+          (40, 42, 50) to (42, 44, 50): open
+          (41, 42, 50) to (42, 41, 50): open
+          (42, 41, 50) to (43, 42, 50): open
+          (43, 42, 50) to (42, 43, 50): open
+          (42, 43, 50) to (41, 42, 50): open
+        Wrote 24 triangles. Not ready to print: 8 bad edges.
+
+        """,
+    }
+
+    expect read_file_bytes("out.stl") == bytes
+  })
+}
+
 test "a truncated file is still reported when all that it lost was patched" with scenarios {
   with_input(file_of(cube(0.0, 1.0))[..84 + 50 * 11 + 1], () => {
     result = run_command("in.stl out.stl")
@@ -114,6 +200,25 @@ test "a corner that nearly matches is joined, unless --tolerance is 0" with scen
     result = run_command("in.stl out.stl")
     expect result.exit_code == 0 and result.stdout.contains("Joined 1 corner that nearly matched.")
     expect read_file_bytes("out.stl") == file_of(cube(0.0, 10.0))
+  })
+}
+
+test "a larger --tolerance joins a corner that misses by more" with scenarios {
+  var triangles = cube(32.0, 52.0)
+  triangles[11].c = point(52.0625, 32.0, 52.0)
+  with_input(file_of(triangles), () => {
+    expect run_command("in.stl out.stl --tolerance 0.1") == CommandResult {
+      stdout: """
+        Read 12 triangles.
+        Joined 1 corner that nearly matched.
+        Surfaces:
+          solid, closed, 12 triangles
+        Wrote 12 triangles. Ready to print.
+
+        """,
+    }
+
+    expect read_file_bytes("out.stl") == file_of(cube(32.0, 52.0))
   })
 }
 
@@ -151,6 +256,26 @@ test "a drawn model that's cut anywhere yields its complete triangles" (seed: u6
     for at, given in sound[..complete] {
       expect written[at] == given or written[at] == turned(given)
     }
+  })
+}
+
+test "a whole triangle beyond the file's count is read" with scenarios {
+  box = cube(32.0, 52.0)
+  var bytes = file_of(box + [Triangle { ..box[10], b: box[10].c }])
+  bytes.store_le32(80, 12)
+  with_input(bytes, () => {
+    expect run_command("in.stl out.stl") == CommandResult {
+      stdout: """
+        Read 13 triangles, though the file's count says 12.
+        Dropped 1 triangle with two corners in one place.
+        Surfaces:
+          solid, closed, 12 triangles
+        Wrote 12 triangles. Ready to print.
+
+        """,
+    }
+
+    expect read_file_bytes("out.stl") == file_of(box)
   })
 }
 
@@ -350,8 +475,28 @@ test "nothing is written if the input can't be read" with scenarios {
   })
 }
 
+test "a text STL file is refused" with scenarios {
+  text = """
+    solid cup
+      facet normal 0 0 1
+        outer loop
+          vertex 0 0 0
+          vertex 1 0 0
+          vertex 0 1 0
+        endloop
+      endfacet
+    endsolid cup
+
+    """
+  with_input(text, () => {
+    expect run_command("in.stl out.stl")
+      == refusal(2, "the file is text, not binary STL: export the model again as binary")
+    expect read_file_bytes("out.stl") is none
+  })
+}
+
 test "the input is never overwritten, and a failed write is reported" with scenarios {
-  bytes = copy file_of(cube(0.0, 10.0))[..200]
+  bytes = each(copy file_of(cube(0.0, 10.0))[..200], file_of(inside_out(cube(32.0, 52.0))))
   with_input(bytes, () => {
     expect run_command("in.stl ./in.stl") == refusal(2, "OUTPUT would overwrite INPUT")
     expect run_command("in.stl no/out.stl") == refusal(3, "\"no/out.stl\": no such file or folder")

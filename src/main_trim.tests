@@ -163,6 +163,34 @@ test "a fin is dropped, and a sheet that's too large is kept" with scenarios {
   expect written == cube(40.0, 44.0) + sheet
 }
 
+test "a block's sides are kept if they lack a triangle, though they're small enough"
+    with scenarios {
+  (lower, middle, upper) = (stacked(4.0, 40.0, 0), stacked(4.0, 40.0, 1), stacked(4.0, 40.0, 2))
+  given = lower + middle[..2] + middle[5..] + upper[..2] + upper[4..]
+  written = expect_trim(file_of(given), 10, 1, """
+    Read 31 triangles.
+    Scraps:
+      6.929 wide at (42, 42, 46), 7 triangles: kept, it may be the wall of a solid
+    Surfaces:
+      solid, not closed, 12 triangles
+      surface with no inside, not closed, 2 triangles
+      surface with no inside, not closed, 7 triangles
+      solid, not closed, 10 triangles
+    Edges that prevent printing:
+      (44, 40, 44) to (44, 44, 44): more than two triangles
+      (44, 44, 44) to (40, 44, 44): more than two triangles
+      (40, 44, 44) to (40, 40, 44): more than two triangles
+      (40, 40, 48) to (44, 40, 48): more than two triangles
+      (44, 40, 48) to (44, 44, 48): more than two triangles
+      (44, 44, 48) to (40, 44, 48): more than two triangles
+      (40, 44, 48) to (40, 40, 48): more than two triangles
+      (40, 40, 44) to (44, 40, 48): open
+      (44, 40, 48) to (44, 40, 44): open
+    Wrote 31 triangles. Not ready to print: 9 bad edges.
+    """)
+  expect written == given
+}
+
 test "a hole that a scrap kept open is filled" with scenarios {
   rim = [(44.0, 42.0), (43.0, 43.5), (41.0, 43.5), (40.0, 42.0), (41.0, 40.5), (43.0, 40.5)].map(
     ((x, y)) => point(x, y, 50.0)
