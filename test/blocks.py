@@ -2,13 +2,10 @@
 """Trims models of 50,000 blocks with the built program, and checks which triangles it writes."""
 import itertools
 import math
-import os
 import random
-import struct
-import subprocess
-import time
 
-RECORD = struct.Struct("<12fH")
+import program
+
 QUADS = [(4, 5, 7, 6), (0, 2, 3, 1), (0, 1, 5, 4), (2, 6, 7, 3), (0, 4, 6, 2), (1, 3, 7, 5)]
 STEPS = [(0, 0, 1), (0, 0, -1), (0, -1, 0), (0, 1, 0), (-1, 0, 0), (1, 0, 0)]
 
@@ -43,22 +40,12 @@ def count_scraps(fins):
 
 
 def check(name, outer, inner, scraps):
-    given = outer + inner + scraps
-    with open("in.stl", "wb") as file:
-        file.write(bytes(80) + struct.pack("<I", len(given)))
-        file.writelines(RECORD.pack(0, 0, 0, *a, *b, *c, 0) for a, b, c in given)
-
-    start = time.monotonic()
-    command = [os.environ["PROGRAM"], "in.stl", "out.stl", "--trim", "5"]
-    run = subprocess.run(command, capture_output=True, text=True, timeout=120)
-    print(f"{name}: {time.monotonic() - start:.1f} s")
-    assert run.returncode == 0, run.stderr + run.stdout[-1000:]
-    assert f"Dropped {len(inner):,} triangles of inner walls." in run.stdout, run.stdout[:1000]
-    assert run.stdout.count(": dropped\n") == count_scraps(scraps)
-
-    with open("out.stl", "rb") as file:
-        records = RECORD.iter_unpack(file.read()[84:])
-    assert [(r[3:6], r[6:9], r[9:12]) for r in records] == outer
+    program.write_model(outer + inner + scraps)
+    code, report, _ = program.run(name, "--trim", "5")
+    assert code == 0, report[-1000:]
+    assert f"Dropped {len(inner):,} triangles of inner walls." in report, report[:1000]
+    assert report.count(": dropped\n") == count_scraps(scraps)
+    assert program.written_triangles() == outer
 
 
 def test_a_hollow_cube_with_fins():

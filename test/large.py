@@ -1,35 +1,16 @@
 #!/usr/bin/env python3
 """Runs the built program on large models, and checks what it writes with code of its own."""
 import math
-import os
 import random
-import struct
-import subprocess
-import time
 
-RECORD = struct.Struct("<12fH")
+import program
 
 
 def mend(name, triangles, *options):
     """Returns the exit code, the report and the triangles that were written."""
-    body = b"".join(RECORD.pack(0, 0, 0, *a, *b, *c, 0) for a, b, c in triangles)
-    return mend_bytes(name, bytes(80) + struct.pack("<I", len(triangles)) + body, *options)
-
-
-def mend_bytes(name, contents, *options):
-    with open("in.stl", "wb") as file:
-        file.write(contents)
-    start = time.monotonic()
-    command = [os.environ["PROGRAM"], "in.stl", "out.stl", *options]
-    run = subprocess.run(command, capture_output=True, text=True, timeout=120)
-    print(f"{name}: {time.monotonic() - start:.1f} s")
-    assert run.stderr == "", run.stderr
-
-    with open("out.stl", "rb") as file:
-        written = file.read()
-    assert len(written) == 84 + 50 * struct.unpack_from("<I", written, 80)[0]
-    triangles = [(r[3:6], r[6:9], r[9:12]) for r in RECORD.iter_unpack(written[84:])]
-    return run.returncode, run.stdout, triangles
+    program.write_model(triangles)
+    code, report, _ = program.run(name, *options)
+    return code, report, program.written_triangles()
 
 
 def is_watertight(triangles):
@@ -134,8 +115,10 @@ def test_long_rims():
 
 
 def test_a_file_that_is_not_stl():
-    code, report, _ = mend_bytes("20 MB of noise", random.randbytes(20_000_000))
+    program.write_bytes(random.randbytes(20_000_000))
+    code, report, _ = program.run("20 MB of noise")
     assert code == 1 and "truncated" in report and "Not ready to print" in report
+    assert program.written_triangles()
 
 
 random.seed(1)

@@ -1,13 +1,10 @@
 #!/usr/bin/env python3
 """Times the built program on many slanting rods, against the same number side by side."""
 import math
-import os
 import random
-import resource
-import struct
-import subprocess
 
-RECORD = struct.Struct("<12fH")
+import program
+
 QUADS = [(0, 2, 3, 1), (4, 5, 7, 6), (0, 1, 5, 4), (2, 6, 7, 3), (0, 4, 6, 2), (1, 3, 7, 5)]
 ORIGIN = (0, 0, 0)
 
@@ -40,22 +37,12 @@ def rod(start, along, length=50, width=0.4):
 
 
 def mend(name, parts):
-    """Returns the report, and the processor's time, which other scripts beside this one don't add to."""
-    body = b"".join(RECORD.pack(0, 0, 0, *a, *b, *c, 0) for part in parts for a, b, c in part)
-    with open("in.stl", "wb") as file:
-        file.write(bytes(80) + struct.pack("<I", len(body) // RECORD.size) + body)
-
-    start = resource.getrusage(resource.RUSAGE_CHILDREN).ru_utime
-    command = [os.environ["PROGRAM"], "in.stl", "out.stl"]
-    run = subprocess.run(command, capture_output=True, text=True, timeout=120)
-    seconds = resource.getrusage(resource.RUSAGE_CHILDREN).ru_utime - start
-    print(f"{name}: {seconds:.1f} s")
-    assert run.stderr == "" and run.returncode in (0, 1), run.stderr
-    return run.stdout, seconds
+    program.write_model(triangle for part in parts for triangle in part)
+    return program.run(name)
 
 
 def check(name, parts, solids, cavities=0, turned=0):
-    report, seconds = mend(name, parts)
+    _, report, seconds = mend(name, parts)
     assert seconds < MAX_FACTOR * side_by_side, f"{name} took {seconds / side_by_side:.0f} times as long"
     assert (report.count("  solid, "), report.count("  cavity, ")) == (solids, cavities), name
     assert f"Turned {turned:,} " in report if turned else "Turned" not in report, report[:1000]
@@ -106,7 +93,8 @@ def test_rods_that_share_no_point():
 
 
 random.seed(1)
-_, side_by_side = mend("side by side", [rod((x, y, 0), (0, 0, 1)) for x in range(200) for y in range(200)])
+upright = [rod((x, y, 0), (0, 0, 1)) for x in range(200) for y in range(200)]
+side_by_side = mend("side by side", upright).processor_seconds
 test_rods_that_start_at_one_point()
 test_rods_with_holes()
 test_rods_among_cavities()
