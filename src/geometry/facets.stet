@@ -8,8 +8,8 @@ pub type Facet = [Vector; 3]
 
 pub fn middle(facet: Facet) -> Vector { (facet[0] + facet[1] + facet[2]).scale(1.0 / 3.0) }
 
-pub fn distance(point: Vector, facet: Facet) -> F64 {
-  [a, b, c] = facet
+// From the point to the facet that has these corners.
+pub fn distance(point: Vector, a: Vector, b: Vector, c: Vector) -> F64 {
   (closest_point_on_triangle(point, a, b, c) - point).length()
 }
 
@@ -46,7 +46,7 @@ fn has_edge_near(one: Facet, other: Facet, margin: F64) -> Bool {
     if other.has(from) or other.has(to) { return false }
 
     nearest_to_plane = from.mix(to, (start / (start - end)).clamp(0.0, 1.0))
-    distance(nearest_to_plane, other) <= margin
+    distance(nearest_to_plane, a, b, c) <= margin
   })
 }
 

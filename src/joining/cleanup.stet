@@ -89,12 +89,12 @@ pub fn drop_repeats(edit mesh: Mesh, edit dropped: Dropped, rule: KeepBacks) {
   distinct = first_of_each(mesh.faces)
   mesh.faces = distinct.map(it => it.face)
   if distinct.any(it => it.is_back) {
-    groups = groups_of(mesh, distinct)
+    (labels, groups) = groups_of(mesh, distinct)
     mesh.faces.clear()
     for id, it in distinct {
       invariant every done in distinct[..id] { done.is_back or mesh.faces.has(done.face) }
 
-      if not it.is_back or groups[id].keeps_backs(rule) { mesh.faces.push(it.face) }
+      if not it.is_back or groups[labels[id]].keeps_backs(rule) { mesh.faces.push(it.face) }
     }
   }
 
@@ -132,8 +132,8 @@ fn corners_in_order(face: Face) -> VertexTriple {
   if a < b and a < c { (a, b, c) } else if b < c { (b, c, a) } else { (c, a, b) }
 }
 
-// Returns each face's group.
-fn groups_of(mesh: Mesh, distinct: [Distinct]) -> List<Group> {
+// Returns the number of each face's group, and the groups by their numbers.
+fn groups_of(mesh: Mesh, distinct: [Distinct]) -> (List<Size>, List<Group>) {
   var linked = UnionFind.new(), crowded = List<FaceId>()
   mesh.each_edge(sides => {
     for side in sides[1..] { _ = linked.union(sides[0].face, side.face) }
@@ -147,5 +147,5 @@ fn groups_of(mesh: Mesh, distinct: [Distinct]) -> List<Group> {
     groups[labels[id]].fronts_without_backs += if it.is_back { -1 } else { 1 }
   }
 
-  labels.map(label => groups[label])
+  (labels, groups)
 }

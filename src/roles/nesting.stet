@@ -18,8 +18,11 @@ pub data Place {
 
 pub fn Place.is_enclosed(self) -> Bool { not @containers.is_empty() or not @covers.is_empty() }
 
+// Each shell's place, by the index of its surface.
+pub type Places = Map<Size, Place>
+
 pub data Nesting {
-  places: List<Place>,      // for each surface. One that's no shell has nothing around it.
+  places: Places,
   outside_in: List<Shell>,  // each comes after its containers, and after at least one of its covers
 }
 
@@ -58,10 +61,10 @@ fn containers_first(
 }
 
 // Each container has to come before what it holds.
-fn find_places(edit probe: Probe, mesh: Mesh, surfaces: [Surface], shells: [Shell]) -> List<Place> {
+fn find_places(edit probe: Probe, mesh: Mesh, surfaces: [Surface], shells: [Shell]) -> Places {
   crowd = Crowd(mesh, surfaces, shells)
   face_both_ways = shells.any(shell => shell.faces_inward != shells[0].faces_inward)
-  var places = List.filled(surfaces.size, Place {})
+  var places = Places()
   for index, shell in shells {
     var place = Place {}, around = Set<Size>()
     for at in crowd.possible_containers(index).sorted_by(at => -at) {
@@ -91,7 +94,7 @@ fn find_places(edit probe: Probe, mesh: Mesh, surfaces: [Surface], shells: [Shel
   places
 }
 
-fn add_with_containers(edit found: Set<Size>, surface: Size, places: [Place]) {
+fn add_with_containers(edit found: Set<Size>, surface: Size, places: Places) {
   var pending: List<Size> = [surface]
   while pending.pop() is some(next) {
     if found.add(next) { pending += places[next].containers }
@@ -100,9 +103,9 @@ fn add_with_containers(edit found: Set<Size>, surface: Size, places: [Place]) {
 
 // The shells that have nothing around them come first, and then the rest from left to right. Size
 // won't do for that, since a shell's covers may all be smaller than it is.
-fn from_outside_in(sorted: [Shell], places: [Place]) -> List<Shell> {
+fn from_outside_in(sorted: [Shell], places: Places) -> List<Shell> {
   // What bulges out to the left of its containers doesn't count.
-  var lefts = List.filled(places.size, 0.0)
+  var lefts = Map<Size, F64>()
   for shell in sorted {
     var left = shell.bounds.low.x
     for container in places[shell.surface].containers { left = max(left, lefts[container]) }

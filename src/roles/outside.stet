@@ -12,7 +12,7 @@ pub table Role | label: Str {
 }
 
 // What a surface is, and what lies around it.
-pub data Standing { place: Place, role: Role = :sheet, is_turned: Bool = false }
+pub data Standing { place: Place = Place {}, role: Role = :sheet, is_turned: Bool = false }
 
 // The roles that a caller already knows some surfaces to have. holes/settling knows them from the
 // model before its patches met other surfaces, and trim/surroundings from the rooms of a part.
@@ -36,8 +36,8 @@ pub fn judge(mesh: Mesh, surfaces: [Surface], found: [Shell], settled: Settled) 
   Nesting { places, outside_in } = take nesting.find(mesh, surfaces, found)
 
   // Every surface counts as a sheet until it's judged.
-  var standings = List<Standing>()
-  for place in take places { standings.push(Standing { place }) }
+  var standings = List.filled(surfaces.size, Standing {})
+  for surface, place in take places { standings[surface].place = place }
   for shell in outside_in {
     role = role_of(shell, standings, settled.get(shell.surface))
     standings[shell.surface].role = role

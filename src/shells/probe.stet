@@ -74,7 +74,7 @@ pub fn Probe.holds(edit self, shell: Shell, point: Vector, margin: F64) -> Bool 
   box = Bounds.from_points([point]).expand(margin)
   if not shell.bounds.intersects(box) { return false }
   @surrounds(shell, point)
-    or @faces_near(shell.surface, box).any(face => facets.distance(point, face) <= margin)
+    or @faces_near(shell.surface, box).any(([a, b, c]) => facets.distance(point, a, b, c) <= margin)
 }
 
 // The corners of each of the surface's faces whose bounds meet the box.

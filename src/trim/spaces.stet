@@ -88,7 +88,8 @@ fn is_flat(survey: Survey, part: Part, in_space: [Flank], margin: F64) -> Bool {
     middle = mesh.middle(id)
     by_place.query_box(Bounds.from_points([middle]), edit nearby)
     is_covered = nearby.any(at => {
-      faces[at].1.dot(area) < 0.0 and facets.distance(middle, mesh.corners(faces[at].0)) <= margin
+      [a, b, c] = mesh.corners(faces[at].0)
+      faces[at].1.dot(area) < 0.0 and facets.distance(middle, a, b, c) <= margin
     })
 
     if not is_covered { return false }
