@@ -90,7 +90,8 @@
 - Once patches that meet other surfaces are made, an enclosed surface keeps the role that it had
   without them if the file has it facing that way. If not, it's judged as in the whole model, unless
   that model would have the surface, or one around it or directly within it, turned. So a cavity
-  that alone is inside out, and that a patch crosses or makes cross another part, is taken for a peg.
+  that alone is inside out, and that a patch crosses or makes cross another part, is taken for a
+  peg.
 
 ### Scraps, with `--trim`
 - A group in which every triangle has another back to back with it first loses the later ones, as
@@ -130,7 +131,8 @@
 ### The report, with `--trim`
 - The counts of dropped triangles are of the file's own. A hole in a dropped wall or scrap isn't
   listed, and "Turned" counts only triangles that are written.
-- If nothing is trimmed because part of the model may be missing, the second line says so.
+- If part of the model may be missing, the report is as without `--trim`, but for a second line that
+  says so.
 
 ### With `--hold`
 - The held file gets INPUT's file name as that was given.

@@ -33,7 +33,7 @@ Allow a larger hole, and the report ends with "Wrote 12 triangles. Ready to prin
 ## Terms
 - A **face** is a triangle. It's **inside out** if its front points into the material.
 - An edge is **open** if it has just one triangle, and **crowded** if it has more than two. It's
-  **bad**, and prevents printing, unless it has exactly two that run along it in opposite directions.
+  **bad**, and prevents printing, unless exactly two run along it, in opposite directions.
 - A **surface** is a set of triangles that are connected by edges with exactly two triangles. So
   parts that share just a corner or a crowded edge are separate surfaces. A surface is **closed** if
   it has no bad edge.
@@ -44,8 +44,9 @@ Allow a larger hole, and the report ends with "Wrote 12 triangles. Ready to prin
 - A **hole** is a gap in a surface, and its **rim** is the loop of open edges around it. A **patch**
   is the triangles that fill it. A patch would **breach** a cavity if it made the cavity cross or
   touch the solid around it.
-- A model is **ready to print** if all of its file was read, it isn't empty, and every surface is
-  closed and has an inside. The limits below say where such a model can still have the wrong shape.
+- A model is **ready to print** if no part of it may be missing from the file, it isn't empty, and
+  every surface is closed and has an inside. The limits below say where such a model can still have
+  the wrong shape.
 
 ## Options and exit codes
 The command is `mesh-mender INPUT OUTPUT`, with any of these options. Sizes are in the model's own
@@ -224,8 +225,8 @@ partway through a triangle. One that was cut short in any other way may pass as 
   so may be text.
 
 **What's written**
-- What's saved is INPUT's header, unchanged, and the triangles that were read from it, as mended with
-  the options given. The count and the length are right.
+- What's saved is INPUT's header, unchanged, and the triangles that were read from it, as mended
+  with the options given. The count and the length are right.
 - Each written triangle is either one of the input's, perhaps turned around, with its color and with
   no corner moved further than `--tolerance`, or it joins three corners of a filled hole's rim.
 - No hole is filled if two corners of its rim are further apart than `--max-hole`. Finding the holes
@@ -258,35 +259,47 @@ partway through a triangle. One that was cut short in any other way may pass as 
 - Which triangles are trimmed isn't proved, only how many.
 
 ## What's only tested
-- Which surfaces are scraps and which are inner walls, and so that trimming drops no face between
-  solid and air. Drawn models of blocks, with single and double walls, are compared with a count of
-  cells, and so are blocks that stand in a cavity. Others overlap, are nested, or have fins.
-- Which pieces count as one scrap, and so that a large part isn't dropped for edges that only nearly
-  match. Drawn heaps of triangles are compared with a search of every two edges.
-- Which way faces point, and which surfaces are cavities. The tests draw rotated, concave and
-  ring-shaped solids and cavities, solids with many flaws, broken thin-walled vases, and cavities
-  that bulge through a hole. Cavities that span several solids are compared with a count of cells,
-  for boxes that overlap, abut or leave a gap.
-- That a sound model comes out with just the triangles that it had, on the same drawn models.
-- That corners which should be joined are, that useless triangles are dropped, and that small, flat
-  holes and cracks are filled.
-- That filling a hole never turns a cavity into a solid, and that only the holes whose patches would
-  breach a cavity stay open for that reason.
-- That a patched model has the solids and cavities of the whole one, if no face was inside out. The
-  tests draw boxes that nest, cross and lie flush, and take faces out of them.
-- That the repeats which a part loses don't depend on parts that share no edge with it.
-- That holes which touch are told apart, and that no patch seals a pocket or a bore whose rims lie
-  in one plane.
-- The shape of a patch, and that it adds no corner.
-- How many triangles are read from a file that's longer than its count says, and the normals that
-  are written.
-- The rest of the report's words, the error messages, and which failures exit with 2 and which with 3.
-- That a crash leaves the old output or the new one, and the same of a held file.
-- That a link in FOLDER doesn't lead a held model elsewhere.
+No proof covers the following, so they're known to hold only for the models that the tests try.
+
+**Solids and cavities**
+- The tests check which way faces point, and which surfaces are cavities. They draw rotated, concave
+  and ring-shaped solids and cavities, solids with many flaws, broken thin-walled vases, and
+  cavities that bulge through a hole. Cavities that span several solids are compared with a count of
+  cells, for boxes that overlap, abut or leave a gap.
+- A sound model comes out with just the triangles that it had. That's tried on the same models.
+- Filling a hole never turns a cavity into a solid, and only the holes whose patches would breach a
+  cavity stay open for that reason.
+- A patched model has the solids and cavities of the whole one, if no face was inside out. The tests
+  draw boxes that nest, cross and lie flush, and take faces out of them.
+
+**Joining and filling**
+- Corners that should be joined are joined, useless triangles are dropped, and small, flat holes and
+  cracks are filled.
+- The repeats that a part loses don't depend on parts that share no edge with it.
+- Holes that touch are told apart, and no patch seals a pocket or a bore whose rims lie in one
+  plane.
+- A patch has the right shape, and adds no corner.
+
+**Trimming**
+- The tests check which surfaces are scraps and which are inner walls, and so that trimming drops no
+  face between solid and air. Drawn models of blocks, with single and double walls, are compared
+  with a count of cells, and so are blocks that stand in a cavity. Others overlap, are nested, or
+  have fins.
+- They check which pieces count as one scrap, and so that a large part isn't dropped for edges that
+  only nearly match. Drawn heaps of triangles are compared with a search of every two edges.
+
+**Files and messages**
+- The tests check how many triangles are read from a file that's longer than its count says, and the
+  normals that are written.
+- They check the rest of the report's words, the error messages, and which failures exit with 2 and
+  which with 3.
+- A crash leaves the old output or the new one, and the same goes for a held file.
+- A link in FOLDER doesn't lead a held model elsewhere.
 
 ## What's checked at run time
-Indexes and arithmetic, and that a held model's INPUT has a file name. A failed check would end the
-program with code 101. That damaged input doesn't cause one is only tested.
+The program checks its indexes and arithmetic as it runs, and that a held model's INPUT has a file
+name. A failed check would end it with code 101. That damaged input doesn't cause one is only
+tested.
 
 ## The code
 src/main.stet is the command, and src/mend.stet runs the repairs in order. Beside them, stl.stet
